@@ -1,0 +1,18 @@
+// The least and the most that an amount can be. Both are included.
+pub data Bounds { least: i128, most: i128 } where 0 <= least <= most
+
+// Returns the amount, if it can only be one.
+pub fn Bounds.exact(self) -> i128? {
+  if @least == @most { @least } else { none }
+}
+
+pub fn Bounds.has(self, amount: i128) -> Bool { @least <= amount <= @most }
+
+pub Bounds is Shown {
+  fn text(self) -> Text {
+    if @exact() is some(amount) { "exactly {amount}" } else { "{@least} to {@most}" }
+  }
+}
+
+expect "{Bounds { least: 3, most: 3 }}" == "exactly 3"
+expect "{Bounds { least: 0, most: 3 }}" == "0 to 3"

@@ -1,0 +1,13 @@
+// The limits of one physical meter.
+
+// How many values a meter can show: six digits make 1_000_000, and 32 bits make 1 << 32. The upper
+// limit leaves room for the arithmetic in an i128.
+pub type Capacity = i128 where 1 <= it <= 1 << 120
+
+pub data Rate { amount: Int, per: Duration } where amount >= 0 and per > 0s
+
+// A meter shows 0 to capacity - 1, and then rolls over to 0. If it can reset, it may also go back
+// to 0 at any time without notice, as a router's counters do when it restarts.
+pub data Meter { capacity: Capacity, max_rate: Rate, can_reset: Bool }
+
+pub fn Meter.can_show(self, value: i128) -> Bool { 0 <= value < @capacity }
