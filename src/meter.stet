@@ -6,6 +6,14 @@ pub type Capacity = i128 where 1 <= it <= 1 << 120
 
 pub data Rate { amount: Int, per: Duration } where amount >= 0 and per > 0s
 
+// To keep the arithmetic exact, a unit is divided into as many parts as `per` has microseconds.
+// The rate is then `amount` parts each microsecond.
+internal fn Rate.parts_per_unit(self) -> i128 { @per.micros() }
+
+internal fn Rate.parts_between(self, start: Moment, end: Moment) -> i128 {
+  i128(@amount) * (end.micros() - start.micros())
+}
+
 // A meter shows 0 to capacity - 1, and then rolls over to 0. If it can reset, it may also go back
 // to 0 at any time without notice, as a router's counters do when it restarts.
 pub data Meter { capacity: Capacity, max_rate: Rate, can_reset: Bool }

@@ -51,6 +51,17 @@ internal fn Step.explanations(self, limit: i128) -> List<Explanation> {
   found
 }
 
+// The smallest amount that explains the step, however fast the meter had to count.
+internal fn Step.least(self) -> i128 {
+  if @most_rise() >= 0 { return max(@least_rise(), 0) }
+  if @may_reset() { @to.lowest() } else { @least_rise() + @meter.capacity }
+}
+
+// The largest amount that explains the step and is within `limit`.
+internal fn Step.most(self, limit: i128) -> i128? {
+  (@by_resetting(limit) else @by_rolling_over(limit) else @by_counting_up(limit))?.most
+}
+
 fn Step.by_counting_up(self, limit: i128) -> Bounds? {
   amounts(max(@least_rise(), 0), min(@most_rise(), limit))
 }

@@ -1,0 +1,60 @@
+// Keeps a meter to its fastest rate over many steps.
+//
+// A meter shows only whole units, and hides the fraction of the next one that it has counted. That
+// fraction lets a step count one unit more than its time alone would. But it can be spent just
+// once, so rounding each step's limit up by itself would allow a meter that's read often to go at
+// any speed. A tally carries the fraction from step to step instead.
+
+import ./meter { Rate }
+import ./step { Step }
+
+// One way through the steps so far: the units that it counted, and the largest fraction that the
+// meter may now be hiding, in parts of a unit.
+internal data Tally { total: i128, fraction: i128 }
+
+// When a meter is first seen, it may be just about to tick.
+internal fn Tally.new(rate: Rate) -> Tally { Tally { total: 0, fraction: largest_fraction(rate) } }
+
+fn largest_fraction(rate: Rate) -> i128 { rate.parts_per_unit() - 1 }
+
+fn Tally.parts_at_full_speed(self, step: Step) -> i128 {
+  @fraction + step.meter.max_rate.parts_between(step.from.at, step.to.at)
+}
+
+// The most that the rate lets the meter count in the next step.
+internal fn Tally.limit(self, step: Step) -> i128 {
+  @parts_at_full_speed(step) / step.meter.max_rate.parts_per_unit()
+}
+
+internal fn Tally.after(self, step: Step, amount: i128) -> Tally {
+  require 0 <= amount <= @limit(step)
+
+  rate = step.meter.max_rate
+  left = @parts_at_full_speed(step) - amount * rate.parts_per_unit()
+  Tally { total: @total + amount, fraction: min(left, largest_fraction(rate)) }
+}
+
+// Takes the tallies that could still end up highest through one more step. There may be several,
+// since one that's behind may have saved the fraction that a later rollover needs.
+internal fn advance(leaders: [Tally], step: Step) -> List<Tally> {
+  var next = List<Tally>()
+  for tally in leaders {
+    // Staying one unit under the limit already saves the largest fraction, so counting even less
+    // would gain nothing.
+    limit = tally.limit(step)
+    if step.most(limit) is some(amount) { keep_if_best(edit next, tally.after(step, amount)) }
+    if step.most(limit - 1) is some(amount) { keep_if_best(edit next, tally.after(step, amount)) }
+  }
+
+  next
+}
+
+fn keep_if_best(edit leaders: List<Tally>, tally: Tally) {
+  if leaders.any(leader => leader.dominates(tally)) { return }
+  leaders.retain(leader => not tally.dominates(leader))
+  leaders.push(tally)
+}
+
+fn Tally.dominates(self, other: Tally) -> Bool {
+  @total >= other.total and @fraction >= other.fraction
+}
