@@ -4,15 +4,26 @@
 pub module
 
 import ./src/bounds
+import ./src/counter
 import ./src/meter
+import ./src/reading
 import ./src/step
+import ./src/usage
 
 // Describing a counter.
 pub type Capacity = meter.Capacity
 pub type Rate = meter.Rate
 pub type Meter = meter.Meter
+pub type Counter = counter.Counter
+
+// Readings, and what can be wrong with them.
+pub type Reading = reading.Reading
+pub type Unexplained = reading.Unexplained
+pub type Problem = reading.Problem
+pub type Conflict = reading.Conflict
 
 // What was used, and why.
+pub type Usage = usage.Usage
 pub type Bounds = bounds.Bounds
 pub type Mark = step.Mark
 pub type Explanation = step.Explanation

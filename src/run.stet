@@ -2,6 +2,7 @@
 
 import ./bounds { Bounds }
 import ./meter { Meter }
+import ./reading { Conflict }
 import ./step { Mark, Step }
 import ./tally { Tally, advance }
 
@@ -14,11 +15,25 @@ internal type Run {
   leaders: List<Tally>,
 } where marks.size > 0
 
+pub Run is Equal
+
 internal fn Run.new(meter: Meter, first: Mark) -> Run {
   require first.suits(meter)
 
   start = Tally(meter.max_rate)
   Run { meter, marks: [first], slowest: start, leaders: [start] }
+}
+
+// Returns none if the marks have a conflict.
+internal fn Run.through(meter: Meter, marks: [Mark]) -> Run? {
+  require marks.size > 0
+
+  var run = Run(meter, marks[0])
+  for mark in marks[1..] {
+    if not run.push(mark) { return none }
+  }
+
+  run
 }
 
 internal fn Run.last(self) -> Mark { @marks[@marks.size - 1] }
@@ -37,4 +52,35 @@ internal fn Run.push(edit self, mark: Mark) -> Bool {
 internal fn Run.bounds(self) -> Bounds {
   fastest = @leaders.max_by(tally => tally.total) else panic("a run has no explanation")
   Bounds { least: @slowest.total, most: fastest.total }
+}
+
+// Lists the stretches in which the meter would have had to count too fast. The search starts afresh
+// at the end of each, so they don't overlap.
+internal fn conflicts(meter: Meter, marks: [Mark]) -> List<Conflict> {
+  first = marks.first() else return []
+  var run = Run(meter, first), found = List<Conflict>()
+  for mark in marks[1..] {
+    if run.push(mark) { continue }
+    found.push(run.conflict_with(mark) else panic("a mark was refused without a conflict"))
+    run = Run(meter, mark)
+  }
+
+  found
+}
+
+// Finds the shortest stretch that ends at `next` and is too fast. Both of its values are known,
+// since a step to or from an unknown value needs no counting.
+fn Run.conflict_with(self, next: Mark) -> Conflict? {
+  var needed: i128 = 0, to = next
+  for from in reverse @marks {
+    needed += Step { meter: @meter, from, to }.least()
+    allowed = Tally(@meter.max_rate).limit(Step { meter: @meter, from, to: next })
+    if needed > allowed {
+      return Conflict { from: try from.reading(), to: try next.reading(), needed, allowed }
+    }
+
+    to = from
+  }
+
+  none
 }

@@ -2,6 +2,7 @@
 
 import ./bounds { Bounds }
 import ./meter { Meter }
+import ./reading { Reading }
 
 // A moment in a meter's life, and what it showed then. The value is none if nobody wrote it down.
 pub data Mark { at: Moment, value: i128? }
@@ -20,6 +21,12 @@ pub data Explanation { cause: Cause, amount: Bounds }
 // Two neighboring marks of one meter.
 internal data Step { meter: Meter, from: Mark, to: Mark }
   where from.at <= to.at and from.suits(meter) and to.suits(meter)
+
+internal fn Mark.of_reading(reading: Reading) -> Mark {
+  Mark { at: reading.at, value: reading.value }
+}
+
+internal fn Mark.reading(self) -> Reading? { Reading { at: @at, value: try @value } }
 
 internal fn Mark.suits(self, meter: Meter) -> Bool {
   if @value is some(value) { meter.can_show(value) } else { true }
