@@ -5,6 +5,7 @@ pub module
 
 import ./src/bounds
 import ./src/counter
+import ./src/interval
 import ./src/meter
 import ./src/reading
 import ./src/step
@@ -25,6 +26,8 @@ pub type Conflict = reading.Conflict
 // What was used, and why.
 pub type Usage = usage.Usage
 pub type Bounds = bounds.Bounds
+pub type Interval = interval.Interval
 pub type Mark = step.Mark
 pub type Explanation = step.Explanation
 pub type Cause = step.Cause
+pub type Verdict = interval.Verdict

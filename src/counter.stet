@@ -21,7 +21,7 @@ pub fn Counter.across(self, readings: [Reading]) -> Usage fails Unexplained {
   if @problems(readings).first() is some(problem) { fail Unexplained { counter: @name, problem } }
 
   run = Run.through(@meter, readings.map(Mark.of_reading)) else panic("a conflict was missed")
-  Usage.of_run(run)
+  Usage.of_run(@name, run)
 }
 
 // Lists what can't be explained. Rates mean nothing if the readings are out of order, so then only

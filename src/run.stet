@@ -1,10 +1,11 @@
 // The marks of one meter in order of time, and what it counted from the first to the last.
 
 import ./bounds { Bounds }
+import ./interval { Interval }
 import ./meter { Meter }
 import ./reading { Conflict }
 import ./step { Mark, Step }
-import ./tally { Tally, advance }
+import ./tally { Tally, advance, step_limits }
 
 // Something always explains a run's marks, since `push` refuses any other.
 internal type Run {
@@ -52,6 +53,18 @@ internal fn Run.push(edit self, mark: Mark) -> Bool {
 internal fn Run.bounds(self) -> Bounds {
   fastest = @leaders.max_by(tally => tally.total) else panic("a run has no explanation")
   Bounds { least: @slowest.total, most: fastest.total }
+}
+
+internal fn Run.intervals(self, counter: Str) -> List<Interval> {
+  steps = List.filled_by(@marks.size - 1, i => {
+    Step { meter: @meter, from: @marks[i], to: @marks[i + 1] }
+  })
+
+  limits = step_limits(@meter.max_rate, steps)
+  List.filled_by(steps.size, i => {
+    step = steps[i]
+    Interval { counter, from: step.from, to: step.to, explanations: step.explanations(limits[i]) }
+  })
 }
 
 // Lists the stretches in which the meter would have had to count too fast. The search starts afresh

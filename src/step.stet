@@ -18,6 +18,17 @@ pub type Cause =
 // One thing that may have happened, and how much was used if it did.
 pub data Explanation { cause: Cause, amount: Bounds }
 
+pub Explanation is Shown {
+  fn text(self) -> Text {
+    match @cause {
+      :counted_up => "counted up ({@amount})"
+      :rolled_over(1) => "rolled over once ({@amount})"
+      :rolled_over(times) => "rolled over 1 to {times} times ({@amount})"
+      :reset => "reset ({@amount})"
+    }
+  }
+}
+
 // Two neighboring marks of one meter.
 internal data Step { meter: Meter, from: Mark, to: Mark }
   where from.at <= to.at and from.suits(meter) and to.suits(meter)

@@ -34,6 +34,26 @@ internal fn Tally.after(self, step: Step, amount: i128) -> Tally {
   Tally { total: @total + amount, fraction: min(left, largest_fraction(rate)) }
 }
 
+// The most that each step can count while all the others can still be explained, which is when they
+// count as little as they can.
+internal fn step_limits(rate: Rate, steps: [Step]) -> List<i128> {
+  // The rate is the same with time reversed. So whatever fraction a tally lacks after it has gone
+  // backward through the later steps is what a step has to leave for them.
+  var reserved = List.filled(steps.size, i128(0)), backward = Tally(rate)
+  for i, step in reverse steps {
+    reserved[i] = largest_fraction(rate) - backward.fraction
+    backward = backward.after(step, step.least())
+  }
+
+  var limits = List<i128>(), forward = Tally(rate)
+  for i, step in steps {
+    limits.push((forward.parts_at_full_speed(step) - reserved[i]) / rate.parts_per_unit())
+    forward = forward.after(step, step.least())
+  }
+
+  limits
+}
+
 // Takes the tallies that could still end up highest through one more step. There may be several,
 // since one that's behind may have saved the fraction that a later rollover needs.
 internal fn advance(leaders: [Tally], step: Step) -> List<Tally> {

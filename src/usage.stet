@@ -1,20 +1,27 @@
 // The difference between readings, as a value.
 
 import ./bounds { Bounds }
+import ./interval { Interval, Verdict, rollover_verdict }
 import ./run { Run }
 
 // What a counter counted from one reading to a later one.
-pub type Usage { run: Run }
+pub type Usage { counter: Text, run: Run }
 
 pub Usage is Equal
 
-internal fn Usage.of_run(take run: Run) -> Usage { Usage { run } }
+internal fn Usage.of_run(counter: Str, take run: Run) -> Usage { Usage { counter, run } }
 
 // The least and the most that can have been used.
 pub fn Usage.bounds(self) -> Bounds { @run.bounds() }
 
 // Returns the amount, if only one fits the readings.
 pub fn Usage.exact(self) -> i128? { @bounds().exact() }
+
+// Lists the explanations that fit, from each reading to the next.
+pub fn Usage.intervals(self) -> List<Interval> { @run.intervals(@counter) }
+
+// Whether there was a rollover anywhere in this usage.
+pub fn Usage.rollover(self) -> Verdict { rollover_verdict(@intervals()) }
 
 pub Usage is Shown {
   fn text(self) -> Text { "{@bounds()}" }

@@ -1,4 +1,4 @@
-import rolling { Bounds, Conflict, Meter, Problem, Rate, Reading }
+import rolling { Bounds, Conflict, Meter, Problem, Rate, Reading, Usage }
 
 // Three digits, which take at least ten hours to go around.
 pub const dial = Meter { capacity: 1000, max_rate: Rate { amount: 100, per: 1h }, can_reset: false }
@@ -9,4 +9,9 @@ pub fn range(least: i128, most: i128) -> Bounds { Bounds { least, most } }
 
 pub fn too_fast(from: Reading, to: Reading, needed: i128, allowed: i128) -> Problem {
   :too_fast(Conflict { from, to, needed, allowed })
+}
+
+// Each interval's explanations, as a line of text.
+pub fn explained(usage: Usage) -> List<Text> {
+  usage.intervals().map(interval => interval.explanations.map(one => "{one}").join(" or "))
 }
