@@ -16,6 +16,8 @@ pub type Capacity = meter.Capacity
 pub type Rate = meter.Rate
 pub type Meter = meter.Meter
 pub type Counter = counter.Counter
+pub type Replacement = counter.Replacement
+pub type BadReplacement = counter.BadReplacement
 
 // Readings, and what can be wrong with them.
 pub type Reading = reading.Reading

@@ -37,6 +37,7 @@ internal fn Run.through(meter: Meter, marks: [Mark]) -> Run? {
   run
 }
 
+internal fn Run.first(self) -> Mark { @marks[0] }
 internal fn Run.last(self) -> Mark { @marks[@marks.size - 1] }
 
 // Adds a mark at the end. If nothing can explain it, returns false and changes nothing.

@@ -14,6 +14,8 @@ pub type Cause =
   | rolled_over(i128)
   // It reset at least once, and may have rolled over too.
   | reset
+  // One meter was taken out and another put in, which takes no time and counts nothing.
+  | replaced
 
 // One thing that may have happened, and how much was used if it did.
 pub data Explanation { cause: Cause, amount: Bounds }
@@ -25,6 +27,7 @@ pub Explanation is Shown {
       :rolled_over(1) => "rolled over once ({@amount})"
       :rolled_over(times) => "rolled over 1 to {times} times ({@amount})"
       :reset => "reset ({@amount})"
+      :replaced => "replaced"
     }
   }
 }

@@ -1,0 +1,30 @@
+// One counter's part of a usage: a run for each meter that it had, from one reading to another.
+
+import ./bounds { Bounds }
+import ./interval { Interval }
+import ./run { Run }
+import ./step { Explanation }
+
+internal type Track { internal readonly counter: Text, runs: List<Run> } where runs.size > 0
+
+pub Track is Equal
+
+internal fn Track.new(counter: Str, take runs: List<Run>) -> Track { Track { counter, runs } }
+
+// The runs don't overlap, so even at the fastest rate over all of time, their sum fits.
+internal fn Track.bounds(self) -> Bounds {
+  Bounds { least: @runs.sum(run => run.bounds().least), most: @runs.sum(run => run.bounds().most) }
+}
+
+const replaced = Explanation { cause: :replaced, amount: Bounds { least: 0, most: 0 } }
+
+internal fn Track.intervals(self) -> List<Interval> {
+  var intervals = @runs[0].intervals(@counter)
+  for i in 1..@runs.size {
+    (from, to) = (@runs[i - 1].last(), @runs[i].first())
+    intervals.push(Interval { counter: @counter, from, to, explanations: [replaced] })
+    intervals.append(@runs[i].intervals(@counter))
+  }
+
+  intervals
+}
