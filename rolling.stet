@@ -7,6 +7,7 @@ import ./src/bounds
 import ./src/counter
 import ./src/interval
 import ./src/meter
+import ./src/mismatch
 import ./src/reading
 import ./src/step
 import ./src/usage
@@ -33,3 +34,8 @@ pub type Mark = step.Mark
 pub type Explanation = step.Explanation
 pub type Cause = step.Cause
 pub type Verdict = interval.Verdict
+
+// Why usages can't be combined.
+pub type Mismatch = mismatch.Mismatch
+pub type MismatchReason = mismatch.MismatchReason
+pub type TooLarge = mismatch.TooLarge

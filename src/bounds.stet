@@ -8,6 +8,12 @@ pub fn Bounds.exact(self) -> i128? {
 
 pub fn Bounds.has(self, amount: i128) -> Bool { @least <= amount <= @most }
 
+// Returns none if the sum doesn't fit in an i128.
+pub fn Bounds.checked_add(self, other: Bounds) -> Bounds? {
+  most = try @most.checked_add(other.most)
+  Bounds { least: @least + other.least, most }
+}
+
 pub Bounds is Shown {
   fn text(self) -> Text {
     if @exact() is some(amount) { "exactly {amount}" } else { "{@least} to {@most}" }

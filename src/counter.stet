@@ -74,7 +74,7 @@ pub fn Counter.across(self, readings: [Reading]) -> Usage fails Unexplained {
     }
 
     marks = within_period.marks(readings)
-    runs.push(Run.through(installation.meter, marks) else panic("a conflict was missed"))
+    runs.push(Run.through(installation.meter, marks) catch _ { panic("a conflict was missed") })
   }
 
   Usage.of_track(Track(@name, runs))

@@ -25,30 +25,31 @@ internal fn Run.new(meter: Meter, first: Mark) -> Run {
   Run { meter, marks: [first], slowest: start, leaders: [start] }
 }
 
-// Returns none if the marks have a conflict.
-internal fn Run.through(meter: Meter, marks: [Mark]) -> Run? {
+internal fn Run.through(meter: Meter, marks: [Mark]) -> Run fails Conflict {
   require marks.size > 0
 
   var run = Run(meter, marks[0])
-  for mark in marks[1..] {
-    if not run.push(mark) { return none }
-  }
-
+  run.extend(marks[1..])
   run
 }
 
 internal fn Run.first(self) -> Mark { @marks[0] }
 internal fn Run.last(self) -> Mark { @marks[@marks.size - 1] }
 
-// Adds a mark at the end. If nothing can explain it, returns false and changes nothing.
-internal fn Run.push(edit self, mark: Mark) -> Bool {
+internal fn Run.extend(edit self, marks: [Mark]) fails Conflict {
+  for mark in marks { @push(mark) }
+}
+
+// Adds a mark at the end. If nothing can explain it, the run stays as it was.
+fn Run.push(edit self, mark: Mark) fails Conflict {
   step = Step { meter: @meter, from: @last(), to: mark }
-  if step.least() > @slowest.limit(step) { return false }
+  if step.least() > @slowest.limit(step) {
+    fail @conflict_with(mark) else panic("a mark was refused without a conflict")
+  }
 
   @slowest = @slowest.after(step, step.least())
   @leaders = advance(@leaders, step)
   @marks.push(mark)
-  true
 }
 
 internal fn Run.bounds(self) -> Bounds {
@@ -74,9 +75,10 @@ internal fn conflicts(meter: Meter, marks: [Mark]) -> List<Conflict> {
   first = marks.first() else return []
   var run = Run(meter, first), found = List<Conflict>()
   for mark in marks[1..] {
-    if run.push(mark) { continue }
-    found.push(run.conflict_with(mark) else panic("a mark was refused without a conflict"))
-    run = Run(meter, mark)
+    run.push(mark) catch conflict {
+      found.push(conflict)
+      run = Run(meter, mark)
+    }
   }
 
   found

@@ -5,11 +5,7 @@ const dial = Meter { capacity: 10, max_rate: Rate { amount: 10, per: 1m }, can_r
 
 fn mark(second: Int, value: i128) -> Mark { Mark { at: Moment.from_seconds(second), value } }
 
-fn run_of(marks: [Mark], meter: Meter = dial) -> Run {
-  var run = Run(meter, marks[0])
-  for next in marks[1..] { expect run.push(next) }
-  run
-}
+fn run_of(marks: [Mark], meter: Meter = dial) -> Run { Run.through(meter, marks) }
 
 test "a run adds up its steps" {
   expect run_of([mark(0, 7)]).bounds().exact() == 0
@@ -20,9 +16,10 @@ test "a run adds up its steps" {
 test "a meter may tick at once, but not twice" {
   var run = run_of([mark(0, 0), mark(1, 1)])
   before = run
-  expect not run.push(mark(6, 2))
+  expect run.push(mark(6, 2)) fails Conflict { needed: 2, allowed: 1, .. }
   expect run == before
-  expect run.push(mark(7, 2))
+  run.push(mark(7, 2))
+  expect run.bounds().exact() == 2
 }
 
 test "two rollovers can't both use the hidden fraction" {

@@ -2,6 +2,8 @@
 
 import ./bounds { Bounds }
 import ./interval { Interval }
+import ./mismatch { Mismatch }
+import ./reading { Reading, Unexplained }
 import ./run { Run }
 import ./step { Explanation }
 
@@ -10,6 +12,14 @@ internal type Track { internal readonly counter: Text, runs: List<Run> } where r
 pub Track is Equal
 
 internal fn Track.new(counter: Str, take runs: List<Run>) -> Track { Track { counter, runs } }
+
+internal fn Track.start(self) -> Reading {
+  @runs[0].first().reading() else panic("a track starts with an unknown value")
+}
+
+internal fn Track.end(self) -> Reading {
+  @runs[@runs.size - 1].last().reading() else panic("a track ends with an unknown value")
+}
 
 // The runs don't overlap, so even at the fastest rate over all of time, their sum fits.
 internal fn Track.bounds(self) -> Bounds {
@@ -27,4 +37,23 @@ internal fn Track.intervals(self) -> List<Interval> {
   }
 
   intervals
+}
+
+// A failure may leave the track partly joined.
+internal fn Track.join(edit self, later: Track) fails Mismatch | Unexplained {
+  if @end() != later.start() {
+    fail Mismatch { counter: @counter, reason: :not_end_to_end(@end(), later.start()) }
+  }
+
+  edit run = @runs[@runs.size - 1]
+  rest = later.runs[0]
+  if run.meter != rest.meter {
+    fail Mismatch { counter: @counter, reason: :different_meters }
+  }
+
+  run.extend(rest.marks[1..]) catch conflict {
+    fail Unexplained { counter: @counter, problem: :too_fast(conflict) }
+  }
+
+  @runs.extend(later.runs[1..])
 }

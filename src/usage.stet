@@ -2,27 +2,69 @@
 
 import ./bounds { Bounds }
 import ./interval { Interval, Verdict, rollover_verdict }
+import ./mismatch { Mismatch, TooLarge }
+import ./reading { Unexplained }
 import ./track { Track }
 
-// What a counter counted from one reading to a later one.
-pub type Usage { track: Track }
+// What some counters counted, each from one of its readings to a later one.
+pub type Usage { tracks: Map<Text, Track>, total: Bounds }
 
 pub Usage is Equal
 
-internal fn Usage.of_track(take track: Track) -> Usage { Usage { track } }
+const nothing = Bounds { least: 0, most: 0 }
+
+// The usage of no counters, to start a sum with.
+pub fn Usage.zero() -> Usage { Usage { tracks: Map(), total: nothing } }
+
+internal fn Usage.of_track(take track: Track) -> Usage {
+  var usage = Usage { tracks: Map(), total: track.bounds() }
+  usage.tracks[track.counter] = track
+  usage
+}
 
 // The least and the most that can have been used.
-pub fn Usage.bounds(self) -> Bounds { @track.bounds() }
+pub fn Usage.bounds(self) -> Bounds { @total }
 
 // Returns the amount, if only one fits the readings.
-pub fn Usage.exact(self) -> i128? { @bounds().exact() }
+pub fn Usage.exact(self) -> i128? { @total.exact() }
 
-// Lists the explanations that fit, from each reading to the next.
-pub fn Usage.intervals(self) -> List<Interval> { @track.intervals() }
+// Lists the explanations that fit, counter by counter and from each reading to the next.
+pub fn Usage.intervals(self) -> List<Interval> {
+  var intervals = List<Interval>()
+  for _, track in @tracks { intervals.append(track.intervals()) }
+  intervals
+}
 
 // Whether there was a rollover anywhere in this usage.
 pub fn Usage.rollover(self) -> Verdict { rollover_verdict(@intervals()) }
 
+// Adds the usage of other counters.
+pub fn Usage.add(take self, other: Usage) -> Usage fails Mismatch | TooLarge {
+  var tracks = take @tracks
+  for counter, track in other.tracks {
+    if tracks.has(counter) { fail Mismatch { counter, reason: :counted_twice } }
+    tracks[counter] = track
+  }
+
+  Usage { tracks, total: @total.checked_add(other.total) else fail TooLarge {} }
+}
+
+// Extends this usage by one of the same counters that starts with the readings that it ends with.
+// Together they may need more than the rate allows, though each is explained by itself.
+pub fn Usage.join(take self, later: Usage) -> Usage fails Mismatch | Unexplained | TooLarge {
+  for counter, _ in later.tracks {
+    if not @tracks.has(counter) { fail Mismatch { counter, reason: :missing } }
+  }
+
+  var tracks = take @tracks, total = nothing
+  for counter, edit track in tracks {
+    track.join(later.tracks.get(counter) else fail Mismatch { counter, reason: :missing })
+    total = total.checked_add(track.bounds()) else fail TooLarge {}
+  }
+
+  Usage { tracks, total }
+}
+
 pub Usage is Shown {
-  fn text(self) -> Text { "{@bounds()}" }
+  fn text(self) -> Text { "{@total}" }
 }

@@ -1,0 +1,89 @@
+import rolling {
+  Counter, Meter, Mismatch, Rate, Reading, Replacement, TooLarge, Unexplained, Usage,
+}
+import ./helpers { at, dial, hour, range }
+
+const gas = Counter("gas", dial)
+const water = Counter("water", Meter { ..dial, can_reset: true })
+
+test "usages join end to end" {
+  joined = gas.between(at(0, 900), at(1, 990)).join(gas.between(at(1, 990), at(2, 40)))
+  expect joined.exact() == 140
+  expect joined == gas.across([at(0, 900), at(1, 990), at(2, 40)])
+}
+
+test "a gap, an overlap or another value at the seam is refused" {
+  later = gas.between(each(at(3, 50), at(1, 50), at(2, 51)), at(4, 90))
+  expect gas.between(at(0, 0), at(2, 50)).join(later) fails Mismatch {
+    counter: "gas",
+    reason: :not_end_to_end(_, _),
+  }
+}
+
+test "only the same counters with the same meters join" {
+  first = gas.between(at(0, 0), at(1, 50))
+  second = gas.between(at(1, 50), at(2, 60))
+  other = water.between(at(1, 50), at(2, 60))
+  expect first.join(second.add(other)) fails Mismatch { counter: "water", reason: :missing }
+  expect first.add(other).join(second) fails Mismatch { counter: "water", reason: :missing }
+
+  impostor = Counter("gas", Meter { ..dial, capacity: 100 })
+  expect first.join(impostor.between(at(1, 50), at(2, 60))) fails Mismatch {
+    counter: "gas",
+    reason: :different_meters,
+  }
+}
+
+test "a usage still joins after a later replacement is recorded" {
+  var replaced = gas
+  first = replaced.between(at(0, 0), at(1, 50))
+  replaced.replace(Replacement { at: hour(2), closing: 60, opening: 0 })
+  expect first.join(replaced.between(at(1, 50), at(3, 5))).exact() == 65
+}
+
+test "usages that are too fast together don't join" {
+  daily = Counter("gas", Meter { ..dial, max_rate: Rate { amount: 1, per: 24h } })
+  expect daily.between(at(0, 5), at(1, 6))
+    .join(daily.between(at(1, 6), at(2, 7))) fails Unexplained {
+      counter: "gas",
+      problem: :too_fast(_),
+    }
+}
+
+test "usages add across counters, and keep their explanations" {
+  sum = Usage.zero()
+    .add(gas.between(at(0, 990), at(1, 40)))
+    .add(water.between(at(0, 500), at(2, 30)))
+  expect sum.bounds() == range(80, 250)
+  expect sum.rollover() == :certain
+  expect sum.intervals().map(interval => interval.counter) == ["gas", "water"]
+}
+
+test "a counter isn't added twice" {
+  usage = gas.between(at(0, 0), at(1, 50))
+  sum = usage.add(water.between(at(0, 0), at(1, 50)))
+  expect sum.add(usage) fails Mismatch { counter: "gas", reason: :counted_twice }
+}
+
+test "it doesn't matter whether usages are added or joined first" {
+  early_gas = gas.between(at(0, 900), at(1, 990))
+  late_gas = gas.between(at(1, 990), at(30, 40))
+  early_water = water.between(at(0, 500), at(2, 30))
+  late_water = water.between(at(2, 30), at(3, 35))
+  expect early_gas.add(early_water).join(late_water.add(late_gas))
+    == early_water.join(late_water).add(early_gas.join(late_gas))
+}
+
+test "a total that doesn't fit is refused" {
+  fastest = Meter { ..dial, max_rate: Rate { amount: Int.max_value(), per: 1us } }
+  first = Reading { at: Moment.epoch() - 1us * (1 << 59), value: 0 }
+  last = Reading { at: Moment.epoch() + 1us * (1 << 59), value: 0 }
+  var early = Usage.zero(), late = Usage.zero()
+  for n in 0..32 {
+    early = early.add(Counter("{n}", fastest).between(first, at(0, 0)))
+    late = late.add(Counter("{n}", fastest).between(at(0, 0), last))
+  }
+
+  expect early.add(Counter("one more", fastest).between(first, last)) fails TooLarge {}
+  expect early.join(late) fails TooLarge {}
+}
