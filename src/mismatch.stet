@@ -1,6 +1,6 @@
 import ./reading { Reading }
 
-// Why usages don't go together. It names the counter that's in the way.
+// Why a usage doesn't go with another, or with a reading. It names the counter that's in the way.
 pub data Mismatch { counter: Text, reason: MismatchReason }
 
 pub type MismatchReason =
@@ -12,6 +12,8 @@ pub type MismatchReason =
   | not_end_to_end(Reading, Reading)
   // The usages meet at one reading, but give its meter different limits.
   | different_meters
+  // An extra reading is before the usage starts, or after it ends.
+  | outside_period(Reading)
 
 pub Mismatch is Shown {
   fn text(self) -> Text {
@@ -20,6 +22,7 @@ pub Mismatch is Shown {
       :missing => "a usage doesn't have this counter"
       :not_end_to_end(end, start) => "one usage ends with {end}, but the next starts with {start}"
       :different_meters => "the usages give the same meter different limits"
+      :outside_period(reading) => "{reading} is outside the usage's period"
     }
 
     "{@counter}: {why}"

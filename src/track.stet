@@ -5,7 +5,7 @@ import ./interval { Interval }
 import ./mismatch { Mismatch }
 import ./reading { Reading, Unexplained }
 import ./run { Run }
-import ./step { Explanation }
+import ./step { Explanation, Mark }
 
 internal type Track { internal readonly counter: Text, runs: List<Run> } where runs.size > 0
 
@@ -56,4 +56,21 @@ internal fn Track.join(edit self, later: Track) fails Mismatch | Unexplained {
   }
 
   @runs.extend(later.runs[1..])
+}
+
+internal fn Track.narrow(edit self, reading: Reading) fails Mismatch | Unexplained {
+  if not (@start().at <= reading.at <= @end().at) {
+    fail Mismatch { counter: @counter, reason: :outside_period(reading) }
+  }
+
+  edit run = @runs[@runs.partition_point(earlier => earlier.first().at <= reading.at) - 1]
+  if not run.meter.can_show(reading.value) {
+    fail Unexplained { counter: @counter, problem: :out_of_range(reading) }
+  }
+
+  var marks = copy run.marks
+  marks.insert(marks.partition_point(mark => mark.at <= reading.at), Mark.of_reading(reading))
+  run = Run.through(run.meter, marks) catch conflict {
+    fail Unexplained { counter: @counter, problem: :too_fast(conflict) }
+  }
 }

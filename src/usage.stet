@@ -3,7 +3,7 @@
 import ./bounds { Bounds }
 import ./interval { Interval, Verdict, rollover_verdict }
 import ./mismatch { Mismatch, TooLarge }
-import ./reading { Unexplained }
+import ./reading { Reading, Unexplained }
 import ./track { Track }
 
 // What some counters counted, each from one of its readings to a later one.
@@ -20,6 +20,15 @@ internal fn Usage.of_track(take track: Track) -> Usage {
   var usage = Usage { tracks: Map(), total: track.bounds() }
   usage.tracks[track.counter] = track
   usage
+}
+
+fn Usage.of_tracks(take tracks: Map<Text, Track>) -> Usage fails TooLarge {
+  var total = nothing
+  for _, track in tracks {
+    total = total.checked_add(track.bounds()) else fail TooLarge {}
+  }
+
+  Usage { tracks, total }
 }
 
 // The least and the most that can have been used.
@@ -56,13 +65,22 @@ pub fn Usage.join(take self, later: Usage) -> Usage fails Mismatch | Unexplained
     if not @tracks.has(counter) { fail Mismatch { counter, reason: :missing } }
   }
 
-  var tracks = take @tracks, total = nothing
+  var tracks = take @tracks
   for counter, edit track in tracks {
     track.join(later.tracks.get(counter) else fail Mismatch { counter, reason: :missing })
-    total = total.checked_add(track.bounds()) else fail TooLarge {}
   }
 
-  Usage { tracks, total }
+  Usage.of_tracks(tracks)
+}
+
+// Takes in an extra reading of one counter, from within its period, and keeps only the explanations
+// that agree with it.
+pub fn Usage.narrow(take self, counter: Str, reading: Reading) -> Usage
+    fails Mismatch | Unexplained {
+  var tracks = take @tracks
+  edit track = tracks.get(counter) else fail Mismatch { counter, reason: :missing }
+  track.narrow(reading)
+  Usage.of_tracks(tracks) catch _ { panic("an extra reading widened the bounds") }
 }
 
 pub Usage is Shown {
