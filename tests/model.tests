@@ -1,0 +1,214 @@
+// Compares the package with a model that moves a tiny meter's wheel a notch at a time, in every way
+// that its limits allow, and keeps the ways that show what was seen.
+
+import rolling {
+  Bounds, Counter, Explanation, Meter, Rate, Reading, Replacement, Unexplained, Usage, Verdict,
+}
+
+type Small = Int where 0 <= it <= 3
+type Positive = Int where 1 <= it <= 4
+
+// The wheel moves up to `speed` notches a second, and the meter ticks once in `notches`.
+data Machine { capacity: Positive, speed: Small, notches: Positive, can_reset: Bool }
+
+type Sight = reading(Small) | replacement(Small?, Small?, Machine)
+data Event { wait: Small, sight: Sight }
+
+data Story { machine: Machine, first: Small, middle: List<Event>, wait: Small, last: Small }
+  where middle.size <= 4
+
+// What happened in one interval.
+data Outcome { amount: Int = 0, rollovers: Int = 0, was_reset: Bool = false }
+
+// One way that things may have gone. Only one interval is watched at a time, to keep these few.
+data World {
+  value: Int,
+  notch: Int,
+  total: Int = 0,
+  has_rolled_over: Bool = false,
+  watched: Outcome = Outcome {},
+}
+
+// The events after the first reading, with each value brought into its meter's range. A
+// replacement waits at least a second, since a reading at that moment would be of the new meter.
+fn Story.events(self) -> List<Event> {
+  var events = List<Event>(), capacity = @machine.capacity
+  for event in @middle + [Event { wait: @wait, sight: :reading(@last) }] {
+    match event.sight {
+      :reading(value) => events.push(Event { ..event, sight: :reading(value % capacity) })
+      :replacement(closing, opening, next) => {
+        sight = Sight.replacement(
+          closing.map(value => value % capacity),
+          opening.map(value => value % next.capacity),
+          next,
+        )
+
+        events.push(Event { wait: max(event.wait, 1), sight })
+        capacity = next.capacity
+      }
+    }
+  }
+
+  events
+}
+
+fn Story.worlds(self, watched_event: Int? = none) -> List<World> {
+  var machine = @machine
+  var worlds = install([World { value: 0, notch: 0 }], machine, @first % machine.capacity)
+  for i, event in @events() {
+    if event.wait > 0 { worlds = maybe_reset(worlds, machine, watched_event == i) }
+    for _ in 0..event.wait * machine.speed {
+      moved = worlds + worlds.map(world => world.moved(machine, watched_event == i))
+      worlds = maybe_reset(moved, machine, watched_event == i)
+    }
+
+    match event.sight {
+      :reading(value) => worlds = showing(worlds, value)
+      :replacement(closing, opening, next) => {
+        worlds = install(showing(worlds, closing), next, opening)
+        machine = next
+      }
+    }
+  }
+
+  worlds
+}
+
+fn showing(worlds: [World], value: Int?) -> List<World> {
+  worlds.filter(world => value is none or value == world.value)
+}
+
+fn install(worlds: [World], machine: Machine, opening: Int?) -> List<World> {
+  var next = Set<World>()
+  for world in worlds {
+    for value in 0..machine.capacity {
+      for notch in 0..machine.notches { next.add(World { ..world, value, notch }) }
+    }
+  }
+
+  showing(next.keys(), opening)
+}
+
+fn World.moved(self, machine: Machine, is_watched: Bool) -> World {
+  var next = World { ..self, notch: (@notch + 1) % machine.notches }
+  if next.notch > 0 { return next }
+
+  next.value = (@value + 1) % machine.capacity
+  next.total += 1
+  if is_watched { next.watched.amount += 1 }
+  if next.value > 0 { return next }
+
+  next.has_rolled_over = true
+  if is_watched { next.watched.rollovers += 1 }
+  next
+}
+
+fn maybe_reset(worlds: [World], machine: Machine, is_watched: Bool) -> List<World> {
+  var next = Set.of(worlds)
+  for world in worlds {
+    watched = Outcome { ..world.watched, was_reset: world.watched.was_reset or is_watched }
+    if machine.can_reset { next.add(World { ..world, value: 0, watched }) }
+  }
+
+  next.keys()
+}
+
+fn span(amounts: [Int]) -> Bounds? { Bounds { least: try amounts.min(), most: try amounts.max() } }
+
+fn verdict(worlds: [World]) -> Verdict {
+  if worlds.all(world => world.has_rolled_over) { return :certain }
+  if worlds.any(world => world.has_rolled_over) { :possible } else { :ruled_out }
+}
+
+fn explanations(outcomes: [Outcome]) -> List<Explanation> {
+  plain = outcomes.filter(outcome => not outcome.was_reset and outcome.rollovers == 0)
+  rolled = outcomes.filter(outcome => not outcome.was_reset and outcome.rollovers > 0)
+  reset = outcomes.filter(outcome => outcome.was_reset)
+  [plain, rolled, reset].filter_map(group => {
+    busiest = try group.max_by(outcome => outcome.rollovers)
+    amount = try span(group.map(outcome => outcome.amount))
+    if busiest.was_reset { return Explanation { cause: :reset, amount } }
+    if busiest.rollovers == 0 { return Explanation { cause: :counted_up, amount } }
+    Explanation { cause: :rolled_over(busiest.rollovers), amount }
+  })
+}
+
+fn Machine.meter(self) -> Meter {
+  Meter {
+    capacity: @capacity,
+    max_rate: Rate { amount: @speed, per: 1s * @notches },
+    can_reset: @can_reset,
+  }
+}
+
+// The story as the package is told it.
+fn Story.told(self) -> (Counter, List<Reading>) {
+  var counter = Counter("tiny", @machine.meter()), at = Moment.epoch()
+  var readings: List<Reading> = [Reading { at, value: @first % @machine.capacity }]
+  for event in @events() {
+    at += 1s * event.wait
+    match event.sight {
+      :reading(value) => readings.push(Reading { at, value })
+      :replacement(closing, opening, next) =>
+        counter.replace(Replacement { at, closing, opening, meter: next.meter() })
+    }
+  }
+
+  (counter, readings)
+}
+
+fn expect_as_modeled(story: Story) {
+  (counter, readings) = story.told()
+  worlds = story.worlds()
+  if worlds.is_empty() {
+    expect counter.across(readings) fails Unexplained { problem: :too_fast(_), .. }
+    return
+  }
+
+  usage = counter.across(readings)
+  expect usage.bounds() == span(worlds.map(world => world.total))
+  expect usage.rollover() == verdict(worlds)
+
+  intervals = usage.intervals().filter(interval => interval.explanations[0].cause != :replaced)
+  expect intervals.size == story.events().size
+  for i, interval in intervals {
+    expect interval.explanations == explanations(story.worlds(i).map(world => world.watched))
+  }
+}
+
+test "bounds, explanations, verdicts and refusals are just what the model finds" (story: Story) {
+  expect_as_modeled(story)
+}
+
+test "the model agrees on every three readings of a meter whose rate isn't whole" {
+  machine = Machine { capacity: 3, speed: 3, notches: each(2, 4), can_reset: each(false, true) }
+  middle = Event { wait: each(0..4), sight: :reading(each(0..3)) }
+  story = Story { machine, first: each(0..3), middle: [middle], wait: each(0..4), last: each(0..3) }
+  expect_as_modeled(story)
+}
+
+test "joining the differences gives the usage across all the readings" (story: Story) {
+  (counter, readings) = story.told()
+  if story.worlds().is_empty() { return }
+
+  var joined = counter.across(readings[..1])
+  for i in 1..readings.size {
+    joined = joined.join(counter.between(readings[i - 1], readings[i]))
+  }
+
+  expect joined == counter.across(readings)
+}
+
+test "extra readings never widen the bounds, and end at those of all the readings" (story: Story) {
+  (counter, readings) = story.told()
+  if story.worlds().is_empty() { return }
+
+  var usage = counter.between(readings[0], readings[readings.size - 1])
+  for reading in readings[1..readings.size - 1] {
+    before = usage.bounds()
+    usage = usage.narrow("tiny", reading)
+    expect before.least <= usage.bounds().least and usage.bounds().most <= before.most
+  }
+
+  expect usage == counter.across(readings)
+}
