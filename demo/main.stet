@@ -1,0 +1,52 @@
+// A program that uses the package, on an odometer, a router's byte counter and two water meters.
+
+import rolling { Counter, Meter, Rate, Reading, Replacement, Usage }
+
+const new_year = Moment.from_seconds(1_798_761_600)
+const day = 24h
+
+fn reading(after: Duration, value: i128) -> Reading { Reading { at: new_year + after, value } }
+
+fn show(title: Str, usage: Usage) {
+  Console.print("{title}: {usage}, rollover {usage.rollover().name.replace("_", " ")}")
+  for interval in usage.intervals() {
+    explanations = interval.explanations.map(explanation => "{explanation}")
+    Console.print("  {interval.counter}: {explanations.join(" or ")}")
+  }
+}
+
+fn show_odometer() {
+  max_rate = Rate { amount: 200, per: 1h }
+  van = Counter("van", Meter { capacity: 1_000_000, max_rate, can_reset: false })
+  show("Kilometers", van.between(reading(0s, 999_900), reading(day, 150)))
+
+  for problem in van.problems([reading(day, 150), reading(day * 2, 140)]) {
+    Console.print("Unexplained: {problem}")
+  }
+}
+
+fn show_router() {
+  max_rate = Rate { amount: 12_500_000, per: 1s }
+  uplink = Counter("uplink", Meter { capacity: 1 << 32, max_rate, can_reset: true })
+  bytes = uplink.between(reading(0s, 3_000_000_000), reading(6m, 3_100_000_000))
+  show("Bytes", bytes)
+  show("With a reading halfway", bytes.narrow("uplink", reading(3m, 3_040_000_000)))
+}
+
+fn show_water() {
+  meter = Meter { capacity: 100_000, max_rate: Rate { amount: 3, per: 1h }, can_reset: false }
+  garden = Counter("garden", meter)
+  var house = Counter("house", meter)
+  house.replace(Replacement { at: new_year + day * 40, closing: 52_016, opening: 0 })
+
+  january = house.between(reading(0s, 52_000), reading(day * 31, 52_012))
+  february = house.between(reading(day * 31, 52_012), reading(day * 59, 7))
+  outside = garden.between(reading(0s, 310), reading(day * 59, 312))
+  show("Cubic meters", january.join(february).add(outside))
+}
+
+fn main() {
+  show_odometer()
+  show_router()
+  show_water()
+}
