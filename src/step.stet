@@ -1,6 +1,7 @@
 // The ways in which a meter can get from one value to the next.
 
 import ./bounds { Bounds }
+import ./history { Event }
 import ./meter { Meter }
 import ./reading { Reading }
 
@@ -59,6 +60,12 @@ fn Step.may_reset(self) -> Bool { @meter.can_reset and @from.at < @to.at }
 
 // Lists what may have happened, if the meter counted no more than `limit`.
 internal fn Step.explanations(self, limit: i128) -> List<Explanation> {
+  claim every event: Event {
+    if event.links(@meter, @from, @to) and event.amount <= limit {
+      any explanation in result { event.is_described_by(explanation) }
+    }
+  }
+
   var found = List<Explanation>()
   if @by_counting_up(limit) is some(amount) {
     found.push(Explanation { cause: :counted_up, amount })
@@ -74,12 +81,23 @@ internal fn Step.explanations(self, limit: i128) -> List<Explanation> {
 
 // The smallest amount that explains the step, however fast the meter had to count.
 internal fn Step.least(self) -> i128 {
+  claim every event: Event {
+    if event.links(@meter, @from, @to) { result <= event.amount }
+  }
+
   if @most_rise() >= 0 { return max(@least_rise(), 0) }
   if @may_reset() { @to.lowest() } else { @least_rise() + @meter.capacity }
 }
 
 // The largest amount that explains the step and is within `limit`.
 internal fn Step.most(self, limit: i128) -> i128? {
+  claim if result is some(most) { 0 <= most <= limit }
+  claim every event: Event {
+    if event.links(@meter, @from, @to) and event.amount <= limit {
+      result is some(most) and event.amount <= most
+    }
+  }
+
   (@by_resetting(limit) else @by_rolling_over(limit) else @by_counting_up(limit))?.most
 }
 
