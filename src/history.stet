@@ -61,3 +61,25 @@ internal spec fn Event.is_described_by(self, explanation: Explanation) -> Bool {
     :replaced => false
   }
 }
+
+// The fraction that the meter hides after a history, or the most that it can hide before one.
+internal spec fn hidden(history: [Event], meter: Meter) -> Int {
+  if history.size == 0 { return meter.max_rate.per.micros() - 1 }
+  history[history.size - 1].end_fraction
+}
+
+// Whatever explains one more mark is a history of the earlier marks, and then one more event.
+internal proof fn split_last(meter: Meter, marks: [Mark], next: Mark) {
+  require marks.size > 0
+
+  claim every history: [Event] {
+    if explains(history, meter, marks + [next]) {
+      earlier = history[..history.size - 1]
+      event = history[history.size - 1]
+      explains(earlier, meter, marks)
+        and event.fits(meter, marks[marks.size - 1], next)
+        and event.start_fraction <= hidden(earlier, meter)
+        and used(history) == used(earlier) + event.amount
+    }
+  }
+}

@@ -1,11 +1,12 @@
 // The marks of one meter in order of time, and what it counted from the first to the last.
 
 import ./bounds { Bounds }
+import ./history { Event, explains, hidden, split_last, used }
 import ./interval { Interval }
 import ./meter { Meter }
 import ./reading { Conflict }
 import ./step { Mark, Step }
-import ./tally { Tally, advance, step_limits }
+import ./tally { Tally, advance, reaches, step_limits }
 
 // Something always explains a run's marks, since `push` refuses any other.
 internal type Run {
@@ -15,6 +16,18 @@ internal type Run {
   slowest: Tally,
   leaders: List<Tally>,
 } where marks.size > 0
+  claim encloses(@slowest, @leaders, @meter, @marks)
+
+// Whether whatever could have left these marks is between the slowest tally and a leader.
+spec fn encloses(slowest: Tally, leaders: [Tally], meter: Meter, marks: [Mark]) -> Bool {
+  every history: [Event] {
+    if explains(history, meter, marks) {
+      slowest.total <= used(history)
+        and hidden(history, meter) <= slowest.fraction
+        and reaches(leaders, used(history), hidden(history, meter))
+    }
+  }
+}
 
 pub Run is Equal
 
@@ -42,6 +55,13 @@ internal fn Run.extend(edit self, marks: [Mark]) fails Conflict {
 
 // Adds a mark at the end. If nothing can explain it, the run stays as it was.
 fn Run.push(edit self, mark: Mark) fails Conflict {
+  claim @meter == old @meter
+  claim if succeeds { @marks == old @marks + [mark] }
+  claim if fails {
+    every history: [Event] { not explains(history, @meter, old @marks + [mark]) }
+  }
+
+  proof split_last(@meter, @marks, mark)
   step = Step { meter: @meter, from: @last(), to: mark }
   if step.least() > @slowest.limit(step) {
     fail @conflict_with(mark) else panic("a mark was refused without a conflict")
@@ -53,6 +73,10 @@ fn Run.push(edit self, mark: Mark) fails Conflict {
 }
 
 internal fn Run.bounds(self) -> Bounds {
+  claim every history: [Event] {
+    if explains(history, @meter, @marks) { result.least <= used(history) <= result.most }
+  }
+
   fastest = @leaders.max_by(tally => tally.total) else panic("a run has no explanation")
   Bounds { least: @slowest.total, most: fastest.total }
 }

@@ -5,6 +5,7 @@
 // once, so rounding each step's limit up by itself would allow a meter that's read often to go at
 // any speed. A tally carries the fraction from step to step instead.
 
+import ./history { Event }
 import ./meter { Rate }
 import ./step { Step }
 
@@ -23,11 +24,22 @@ fn Tally.parts_at_full_speed(self, step: Step) -> i128 {
 
 // The most that the rate lets the meter count in the next step.
 internal fn Tally.limit(self, step: Step) -> i128 {
+  claim every event: Event {
+    if @allows(step, event) { event.amount <= result }
+  }
+
   @parts_at_full_speed(step) / step.meter.max_rate.parts_per_unit()
 }
 
 internal fn Tally.after(self, step: Step, amount: i128) -> Tally {
   require 0 <= amount <= @limit(step)
+
+  claim result.total == @total + amount
+  claim every event: Event {
+    if @allows(step, event) and (amount <= event.amount or amount < @limit(step)) {
+      event.end_fraction <= result.fraction
+    }
+  }
 
   rate = step.meter.max_rate
   left = @parts_at_full_speed(step) - amount * rate.parts_per_unit()
@@ -57,19 +69,33 @@ internal fn step_limits(rate: Rate, steps: [Step]) -> List<i128> {
 // Takes the tallies that could still end up highest through one more step. There may be several,
 // since one that's behind may have saved the fraction that a later rollover needs.
 internal fn advance(leaders: [Tally], step: Step) -> List<Tally> {
+  claim every tally in leaders { follows(result, tally, step) }
+
   var next = List<Tally>()
-  for tally in leaders {
-    // Staying one unit under the limit already saves the largest fraction, so counting even less
-    // would gain nothing.
-    limit = tally.limit(step)
-    if step.most(limit) is some(amount) { keep_if_best(edit next, tally.after(step, amount)) }
-    if step.most(limit - 1) is some(amount) { keep_if_best(edit next, tally.after(step, amount)) }
+  for i, tally in leaders {
+    invariant every done in leaders[..i] { follows(next, done, step) }
+
+    add_successors(edit next, tally, step)
   }
 
   next
 }
 
+fn add_successors(edit next: List<Tally>, tally: Tally, step: Step) {
+  claim follows(next, tally, step)
+  claim every kept in old next { reaches(next, kept.total, kept.fraction) }
+
+  // Staying one unit under the limit already saves the largest fraction, so counting even less
+  // would gain nothing.
+  limit = tally.limit(step)
+  if step.most(limit) is some(amount) { keep_if_best(edit next, tally.after(step, amount)) }
+  if step.most(limit - 1) is some(amount) { keep_if_best(edit next, tally.after(step, amount)) }
+}
+
 fn keep_if_best(edit leaders: List<Tally>, tally: Tally) {
+  claim reaches(leaders, tally.total, tally.fraction)
+  claim every kept in old leaders { reaches(leaders, kept.total, kept.fraction) }
+
   if leaders.any(leader => leader.dominates(tally)) { return }
   leaders.retain(leader => not tally.dominates(leader))
   leaders.push(tally)
@@ -77,4 +103,22 @@ fn keep_if_best(edit leaders: List<Tally>, tally: Tally) {
 
 fn Tally.dominates(self, other: Tally) -> Bool {
   @total >= other.total and @fraction >= other.fraction
+}
+
+internal spec fn reaches(leaders: [Tally], total: Int, fraction: Int) -> Bool {
+  any leader in leaders { leader.total >= total and leader.fraction >= fraction }
+}
+
+// Whether the event could be the meter's next, given the fraction that it may be hiding.
+internal spec fn Tally.allows(self, step: Step, event: Event) -> Bool {
+  event.fits(step.meter, step.from, step.to) and event.start_fraction <= @fraction
+}
+
+// Whether `next` keeps up with everything that could come after the tally.
+internal spec fn follows(next: [Tally], tally: Tally, step: Step) -> Bool {
+  every event: Event {
+    if tally.allows(step, event) {
+      reaches(next, tally.total + event.amount, event.end_fraction)
+    }
+  }
 }
