@@ -1,6 +1,8 @@
 // What a meter can really do, in terms that the claims use. None of this is compiled, and it shares
 // no arithmetic with the code that it judges.
 
+part proofs/history
+
 import ./meter { Meter }
 import ./step { Explanation, Mark }
 
@@ -10,8 +12,8 @@ internal spec data Event {
   start: Int,
   end: Int,
   // The fraction of a unit that it hid at each end, over the microseconds in its rate's `per`.
-  start_fraction: Int,
-  end_fraction: Int,
+  start_fraction: Int = 0,
+  end_fraction: Int = 0,
   amount: Int,
   rollovers: Int,
   was_reset: Bool,
@@ -68,18 +70,16 @@ internal spec fn hidden(history: [Event], meter: Meter) -> Int {
   history[history.size - 1].end_fraction
 }
 
-// Whatever explains one more mark is a history of the earlier marks, and then one more event.
-internal proof fn split_last(meter: Meter, marks: [Mark], next: Mark) {
-  require marks.size > 0
+// Whether the meter can count just this amount between the marks, at some speed.
+internal spec fn can_count(meter: Meter, from: Mark, to: Mark, amount: Int) -> Bool {
+  any event: Event { event.links(meter, from, to) and event.amount == amount }
+}
 
-  claim every history: [Event] {
-    if explains(history, meter, marks + [next]) {
-      earlier = history[..history.size - 1]
-      event = history[history.size - 1]
-      explains(earlier, meter, marks)
-        and event.fits(meter, marks[marks.size - 1], next)
-        and event.start_fraction <= hidden(earlier, meter)
-        and used(history) == used(earlier) + event.amount
-    }
+// Whether some history of the marks counts just this total, and ends with this fraction.
+internal spec fn is_attained(meter: Meter, marks: [Mark], total: Int, fraction: Int) -> Bool {
+  any history: [Event] {
+    explains(history, meter, marks)
+      and used(history) == total
+      and hidden(history, meter) == fraction
   }
 }

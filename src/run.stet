@@ -1,12 +1,12 @@
 // The marks of one meter in order of time, and what it counted from the first to the last.
 
 import ./bounds { Bounds }
-import ./history { Event, explains, hidden, split_last, used }
+import ./history { Event, explains, hidden, is_attained, split_last, used }
 import ./interval { Interval }
 import ./meter { Meter }
 import ./reading { Conflict }
 import ./step { Mark, Step }
-import ./tally { Tally, advance, reaches, step_limits }
+import ./tally { Tally, advance, reaches, stays_attained, step_limits }
 
 // Something always explains a run's marks, since `push` refuses any other.
 internal type Run {
@@ -17,6 +17,8 @@ internal type Run {
   leaders: List<Tally>,
 } where marks.size > 0
   claim encloses(@slowest, @leaders, @meter, @marks)
+  claim is_attained(@meter, @marks, @slowest.total, @slowest.fraction)
+  claim every leader in @leaders { is_attained(@meter, @marks, leader.total, leader.fraction) }
 
 // Whether whatever could have left these marks is between the slowest tally and a leader.
 spec fn encloses(slowest: Tally, leaders: [Tally], meter: Meter, marks: [Mark]) -> Bool {
@@ -34,6 +36,7 @@ pub Run is Equal
 internal fn Run.new(meter: Meter, first: Mark) -> Run {
   require first.suits(meter)
 
+  prove explains([], meter, [first])
   start = Tally(meter.max_rate)
   Run { meter, marks: [first], slowest: start, leaders: [start] }
 }
@@ -69,12 +72,29 @@ fn Run.push(edit self, mark: Mark) fails Conflict {
 
   @slowest = @slowest.after(step, step.least())
   @leaders = advance(@leaders, step)
+  proof stays_attained(old @slowest, @slowest, step, @marks)
+  prove every leader in @leaders {
+    is_attained(@meter, @marks + [mark], leader.total, leader.fraction)
+  } by {
+    if (old @leaders).first_where(tally => tally.leads_to(leader, step)) is some(before) {
+      stays_attained(before, leader, step, @marks)
+    }
+  }
+
   @marks.push(mark)
 }
 
 internal fn Run.bounds(self) -> Bounds {
   claim every history: [Event] {
     if explains(history, @meter, @marks) { result.least <= used(history) <= result.most }
+  }
+
+  claim any history: [Event] {
+    explains(history, @meter, @marks) and used(history) == result.least
+  }
+
+  claim any history: [Event] {
+    explains(history, @meter, @marks) and used(history) == result.most
   }
 
   fastest = @leaders.max_by(tally => tally.total) else panic("a run has no explanation")

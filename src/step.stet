@@ -1,7 +1,9 @@
 // The ways in which a meter can get from one value to the next.
 
+part proofs/step
+
 import ./bounds { Bounds }
-import ./history { Event }
+import ./history { Event, can_count }
 import ./meter { Meter }
 import ./reading { Reading }
 
@@ -81,6 +83,12 @@ internal fn Step.explanations(self, limit: i128) -> List<Explanation> {
 
 // The smallest amount that explains the step, however fast the meter had to count.
 internal fn Step.least(self) -> i128 {
+  claim can_count(@meter, @from, @to, result) by {
+    can_turn(self, result, 0)
+    can_turn(self, result, 1)
+    can_restart(self, result)
+  }
+
   claim every event: Event {
     if event.links(@meter, @from, @to) { result <= event.amount }
   }
@@ -92,6 +100,12 @@ internal fn Step.least(self) -> i128 {
 // The largest amount that explains the step and is within `limit`.
 internal fn Step.most(self, limit: i128) -> i128? {
   claim if result is some(most) { 0 <= most <= limit }
+  claim if result is some(most) { can_count(@meter, @from, @to, most) } by {
+    can_turn(self, result else 0, 0)
+    can_turn(self, result else 0, (limit - @least_rise()) / @meter.capacity)
+    can_restart(self, result else 0)
+  }
+
   claim every event: Event {
     if event.links(@meter, @from, @to) and event.amount <= limit {
       result is some(most) and event.amount <= most

@@ -5,9 +5,11 @@
 // once, so rounding each step's limit up by itself would allow a meter that's read often to go at
 // any speed. A tally carries the fraction from step to step instead.
 
-import ./history { Event }
+part proofs/tally
+
+import ./history { Event, add_event, can_count, is_attained }
 import ./meter { Rate }
-import ./step { Step }
+import ./step { Mark, Step }
 
 // One way through the steps so far: the units that it counted, and the largest fraction that the
 // meter may now be hiding, in parts of a unit.
@@ -70,10 +72,16 @@ internal fn step_limits(rate: Rate, steps: [Step]) -> List<i128> {
 // since one that's behind may have saved the fraction that a later rollover needs.
 internal fn advance(leaders: [Tally], step: Step) -> List<Tally> {
   claim every tally in leaders { follows(result, tally, step) }
+  claim every after in result {
+    any tally in leaders { tally.leads_to(after, step) }
+  }
 
   var next = List<Tally>()
   for i, tally in leaders {
     invariant every done in leaders[..i] { follows(next, done, step) }
+    invariant every after in next {
+      any before in leaders { before.leads_to(after, step) }
+    }
 
     add_successors(edit next, tally, step)
   }
@@ -83,6 +91,7 @@ internal fn advance(leaders: [Tally], step: Step) -> List<Tally> {
 
 fn add_successors(edit next: List<Tally>, tally: Tally, step: Step) {
   claim follows(next, tally, step)
+  claim every after in next { (old next).has(after) or tally.leads_to(after, step) }
   claim every kept in old next { reaches(next, kept.total, kept.fraction) }
 
   // Staying one unit under the limit already saves the largest fraction, so counting even less
@@ -94,6 +103,7 @@ fn add_successors(edit next: List<Tally>, tally: Tally, step: Step) {
 
 fn keep_if_best(edit leaders: List<Tally>, tally: Tally) {
   claim reaches(leaders, tally.total, tally.fraction)
+  claim every leader in leaders { leader == tally or (old leaders).has(leader) }
   claim every kept in old leaders { reaches(leaders, kept.total, kept.fraction) }
 
   if leaders.any(leader => leader.dominates(tally)) { return }
@@ -121,4 +131,25 @@ internal spec fn follows(next: [Tally], tally: Tally, step: Step) -> Bool {
       reaches(next, tally.total + event.amount, event.end_fraction)
     }
   }
+}
+
+// Whether the step can take the meter from this tally to that one.
+internal spec fn Tally.leads_to(self, after: Tally, step: Step) -> Bool {
+  amount = after.total - @total
+  motion = Event {
+    start: 0,
+    end: 0,
+    rollovers: 0,
+    was_reset: false,
+    amount,
+    start_fraction: @fraction,
+    end_fraction: after.fraction,
+  }
+
+  can_count(step.meter, step.from, step.to, amount)
+    and if 0 <= @fraction < step.meter.max_rate.per.micros() {
+      motion.keeps_to_rate(step.meter, step.from, step.to)
+    } else {
+      true
+    }
 }
