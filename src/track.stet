@@ -39,8 +39,14 @@ internal fn Track.intervals(self) -> List<Interval> {
   intervals
 }
 
+internal spec fn Track.meets(self, later: Track) -> Bool {
+  @runs[@runs.size - 1].last() == later.runs[0].first()
+}
+
 // A failure may leave the track partly joined.
 internal fn Track.join(edit self, later: Track) fails Mismatch | Unexplained {
+  claim if succeeds { (old self).meets(later) }
+
   if @end() != later.start() {
     fail Mismatch { counter: @counter, reason: :not_end_to_end(@end(), later.start()) }
   }

@@ -49,18 +49,34 @@ pub fn Usage.rollover(self) -> Verdict { rollover_verdict(@intervals()) }
 
 // Adds the usage of other counters.
 pub fn Usage.add(take self, other: Usage) -> Usage fails Mismatch | TooLarge {
-  var tracks = take @tracks
-  for counter, track in other.tracks {
-    if tracks.has(counter) { fail Mismatch { counter, reason: :counted_twice } }
-    tracks[counter] = track
+  spec overlaps = any counter, _ in other.tracks { (old @tracks).has(counter) }
+
+  claim fails == (overlaps or old @total.most + other.total.most > i128.max_value())
+  claim if succeeds {
+    result.bounds().least == old @total.least + other.total.least
+      and result.bounds().most == old @total.most + other.total.most
   }
 
+  for counter, _ in other.tracks {
+    if @tracks.has(counter) { fail Mismatch { counter, reason: :counted_twice } }
+  }
+
+  var tracks = take @tracks
+  for counter, track in other.tracks { tracks[counter] = track }
   Usage { tracks, total: @total.checked_add(other.total) else fail TooLarge {} }
 }
 
 // Extends this usage by one of the same counters that starts with the readings that it ends with.
 // Together they may need more than the rate allows, though each is explained by itself.
 pub fn Usage.join(take self, later: Usage) -> Usage fails Mismatch | Unexplained | TooLarge {
+  // No counter has a gap or an overlap at the seam.
+  claim if succeeds {
+    (every counter, _ in later.tracks { (old @tracks).has(counter) })
+      and every counter, track in old @tracks {
+        later.tracks.get(counter) is some(next) and track.meets(next)
+      }
+  }
+
   for counter, _ in later.tracks {
     if not @tracks.has(counter) { fail Mismatch { counter, reason: :missing } }
   }
