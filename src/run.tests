@@ -33,3 +33,17 @@ test "the highest total may count less at first, to save the fraction" {
   expect run_of([mark(0, 0), mark(31, 5), mark(80, 9)], resetting).bounds()
     == Bounds { least: 9, most: 14 }
 }
+
+test "only the tallies that could still end up highest are kept" (
+  waits: List<(u8, u8)>,
+  can_reset: Bool,
+) {
+  var run = Run(Meter { ..dial, can_reset }, mark(0, 0))
+  for (wait, value) in waits {
+    run.push(mark(run.last().at.seconds() + wait % 70, value % 10)) catch _ { continue }
+    for i in 1..run.leaders.size {
+      (behind, ahead) = (run.leaders[i - 1], run.leaders[i])
+      expect behind.total < ahead.total and behind.fraction > ahead.fraction
+    }
+  }
+}

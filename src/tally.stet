@@ -96,45 +96,74 @@ fn reserved_fractions(rate: Rate, steps: [Step]) -> List<i128> {
 }
 
 // Takes the tallies that could still end up highest through one more step. There may be several,
-// since one that's behind may have saved the fraction that a later rollover needs.
+// since one that's behind may have saved the fraction that a later rollover needs. They're kept in
+// order of rising total and falling fraction.
 internal fn advance(leaders: [Tally], step: Step) -> List<Tally> {
   claim every tally in leaders { follows(result, tally, step) }
-  claim every after in result {
-    any tally in leaders { tally.leads_to(after, step) }
-  }
+  claim come_from(result, leaders, step)
 
+  // Staying one unit under the limit already saves the largest fraction, so counting even less
+  // would gain nothing, and only one of these is kept.
   var next = List<Tally>()
   for i, tally in leaders {
-    invariant every done in leaders[..i] { follows(next, done, step) }
-    invariant every after in next {
-      any before in leaders { before.leads_to(after, step) }
-    }
+    invariant every done in leaders[..i] { follows_under_limit(next, done, step) }
+    invariant come_from(next, leaders, step)
 
-    add_successors(edit next, tally, step)
+    if tally.under_limit(step) is some(after) { keep_if_best(edit next, after) }
+  }
+
+  for i, tally in leaders {
+    invariant every leader in leaders { follows_under_limit(next, leader, step) }
+    invariant every done in leaders[..i] { follows(next, done, step) }
+    invariant come_from(next, leaders, step)
+
+    if tally.at_limit(step) is some(after) { keep_if_best(edit next, after) }
   }
 
   next
 }
 
-fn add_successors(edit next: List<Tally>, tally: Tally, step: Step) {
-  claim follows(next, tally, step)
-  claim every after in next { (old next).has(after) or tally.leads_to(after, step) }
-  claim every kept in old next { reaches(next, kept.total, kept.fraction) }
+fn Tally.under_limit(self, step: Step) -> Tally? {
+  claim if result is some(after) { @leads_to(after, step) }
+  claim every event: Event {
+    if @allows(step, event) and @has_unit_to_spare(step, event) {
+      result is some(after)
+        and after.total >= @total + event.amount
+        and after.fraction >= event.end_fraction
+    }
+  }
 
-  // Staying one unit under the limit already saves the largest fraction, so counting even less
-  // would gain nothing.
-  limit = tally.limit(step)
-  if step.most(limit) is some(amount) { keep_if_best(edit next, tally.after(step, amount)) }
-  if step.most(limit - 1) is some(amount) { keep_if_best(edit next, tally.after(step, amount)) }
+  @after(step, try step.most(@limit(step) - 1))
 }
 
+fn Tally.at_limit(self, step: Step) -> Tally? {
+  claim if result is some(after) { @leads_to(after, step) }
+  claim every event: Event {
+    if @allows(step, event) and not @has_unit_to_spare(step, event) {
+      result is some(after)
+        and after.total >= @total + event.amount
+        and after.fraction >= event.end_fraction
+    }
+  }
+
+  limit = @limit(step)
+  if step.most(limit) == limit { @after(step, limit) } else { none }
+}
+
+// Tallies arrive with rising totals, so only those at the end of the list need comparing.
 fn keep_if_best(edit leaders: List<Tally>, tally: Tally) {
   claim reaches(leaders, tally.total, tally.fraction)
   claim every leader in leaders { leader == tally or (old leaders).has(leader) }
   claim every kept in old leaders { reaches(leaders, kept.total, kept.fraction) }
 
-  if leaders.any(leader => leader.dominates(tally)) { return }
-  leaders.retain(leader => not tally.dominates(leader))
+  if leaders.last() is some(last) and last.dominates(tally) { return }
+  while leaders.last() is some(last) and tally.dominates(last) {
+    invariant leaders.size <= old leaders.size and leaders == (old leaders)[..leaders.size]
+    invariant every dropped in (old leaders)[leaders.size..] { tally.dominates(dropped) }
+
+    _ = leaders.pop()
+  }
+
   leaders.push(tally)
 }
 
@@ -200,5 +229,25 @@ spec fn are_left(fractions: [i128], steps: [Step], first: Int) -> Bool {
     if passes(history, steps) {
       every i in first..steps.size { fractions[i] <= history[i].end_fraction }
     }
+  }
+}
+
+spec fn follows_under_limit(next: [Tally], tally: Tally, step: Step) -> Bool {
+  every event: Event {
+    if tally.allows(step, event) and tally.has_unit_to_spare(step, event) {
+      reaches(next, tally.total + event.amount, event.end_fraction)
+    }
+  }
+}
+
+spec fn Tally.has_unit_to_spare(self, step: Step, event: Event) -> Bool {
+  rate = step.meter.max_rate
+  elapsed = step.to.at.micros() - step.from.at.micros()
+  (event.amount + 1) * rate.per.micros() <= @fraction + rate.amount * elapsed
+}
+
+internal spec fn come_from(next: [Tally], leaders: [Tally], step: Step) -> Bool {
+  every after in next {
+    any before in leaders { before.leads_to(after, step) }
   }
 }

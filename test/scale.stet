@@ -1,7 +1,7 @@
 // Runs long logs and large sums, which would take far too long if each join or addition went
 // through all that came before it.
 
-import rolling { Counter, Meter, Rate, Reading, Usage }
+import rolling { Bounds, Counter, Meter, Rate, Reading, Usage }
 
 // A year of readings, one each minute.
 const minutes = 525_600
@@ -22,6 +22,20 @@ fn confirm<E>(what: Str, holds: fn() -> Bool fails E) fails E {
   Console.print("{what}: {Clock.monotonic() - start}")
 }
 
+// Each reading is a microsecond too soon for a reset that doesn't use the hidden fraction, so each
+// leaves one more way to the highest total open. This is the slowest kind of log.
+fn bounds_contrived_log(last: Int) -> Bool {
+  meter = Meter { capacity: 1 << 32, max_rate: Rate { amount: 1, per: 1s }, can_reset: true }
+  var log = List<Reading>(), at = Moment.epoch()
+  for value in 0..=last {
+    at += 1s * value - 1us
+    log.push(Reading { at, value })
+  }
+
+  Counter("contrived", meter).across(log).bounds()
+    == Bounds { least: last, most: last * (last + 1) / 2 }
+}
+
 fn main() {
   total = i128(minutes) * bytes_per_minute
   log = List.filled_by(minutes + 1, i => {
@@ -33,6 +47,7 @@ fn main() {
   confirm("across", () => steady.across(log).exact() == total)
   confirm("rollover", () => resetting.across(log).rollover() == :possible)
   confirm("narrow", () => resetting.across(log).narrow("resetting", log[9]).bounds().has(total))
+  confirm("contrived", () => bounds_contrived_log(3000))
 
   confirm("problems", () => {
     falling = log.map(reading => Reading { ..reading, value: (1 << 32) - 1 - reading.value })
