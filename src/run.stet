@@ -6,7 +6,7 @@ import ./interval { Interval }
 import ./meter { Meter }
 import ./reading { Conflict }
 import ./step { Mark, Step }
-import ./tally { Tally, advance, passes, reaches, stays_attained, step_limits }
+import ./tally { Tally, advance, reaches, stays_attained, step_limits }
 
 // Something always explains a run's marks, since `push` refuses any other.
 internal type Run {
@@ -114,10 +114,6 @@ internal fn Run.intervals(self, counter: Str) -> List<Interval> {
   steps = List.filled_by(@marks.size - 1, i => {
     Step { meter: @meter, from: @marks[i], to: @marks[i + 1] }
   })
-
-  prove every history: [Event] {
-    if explains(history, @meter, @marks) { passes(history, steps) }
-  }
 
   limits = step_limits(@meter.max_rate, steps)
   List.filled_by(steps.size, i => {

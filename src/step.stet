@@ -101,7 +101,6 @@ internal fn Step.least(self) -> i128 {
 internal fn Step.most(self, limit: i128) -> i128? {
   claim if result is some(most) { 0 <= most <= limit }
   claim if result is some(most) { can_count(@meter, @from, @to, most) } by {
-    can_turn(self, result else 0, 0)
     can_turn(self, result else 0, (limit - @least_rise()) / @meter.capacity)
     can_restart(self, result else 0)
   }

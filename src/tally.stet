@@ -59,6 +59,7 @@ internal fn step_limits(rate: Rate, steps: [Step]) -> List<i128> {
   reserved = reserved_fractions(rate, steps)
   var limits = List<i128>(), tally = Tally(rate)
   for i, step in steps {
+    // No history hides a larger fraction than the tally does, so none gets past its limits.
     invariant limits.size == i and are_limits(limits, steps)
     invariant every history: [Event] {
       if i < steps.size and passes(history, steps) { history[i].start_fraction <= tally.fraction }
@@ -80,6 +81,7 @@ fn reserved_fractions(rate: Rate, steps: [Step]) -> List<i128> {
 
   var reserved = List.filled(steps.size, i128(0)), tally = Tally(rate)
   for i, step in reverse steps {
+    // Every history enters the later steps with at least the fraction that the tally lacks.
     invariant reserved.size == steps.size and are_left(reserved, steps, i)
     invariant if i == steps.size { tally.fraction == largest_fraction(rate) }
     invariant every history: [Event] {
@@ -107,7 +109,6 @@ internal fn advance(leaders: [Tally], step: Step) -> List<Tally> {
   var next = List<Tally>()
   for i, tally in leaders {
     invariant every done in leaders[..i] { follows_under_limit(next, done, step) }
-    invariant come_from(next, leaders, step)
 
     if tally.under_limit(step) is some(after) { keep_if_best(edit next, after) }
   }
@@ -115,7 +116,6 @@ internal fn advance(leaders: [Tally], step: Step) -> List<Tally> {
   for i, tally in leaders {
     invariant every leader in leaders { follows_under_limit(next, leader, step) }
     invariant every done in leaders[..i] { follows(next, done, step) }
-    invariant come_from(next, leaders, step)
 
     if tally.at_limit(step) is some(after) { keep_if_best(edit next, after) }
   }
@@ -158,6 +158,7 @@ fn keep_if_best(edit leaders: List<Tally>, tally: Tally) {
 
   if leaders.last() is some(last) and last.dominates(tally) { return }
   while leaders.last() is some(last) and tally.dominates(last) {
+    // Only tallies that the new one makes up for are dropped.
     invariant leaders.size <= old leaders.size and leaders == (old leaders)[..leaders.size]
     invariant every dropped in (old leaders)[leaders.size..] { tally.dominates(dropped) }
 
@@ -170,6 +171,8 @@ fn keep_if_best(edit leaders: List<Tally>, tally: Tally) {
 fn Tally.dominates(self, other: Tally) -> Bool {
   @total >= other.total and @fraction >= other.fraction
 }
+
+// The rest of this file defines the terms of the claims above.
 
 internal spec fn reaches(leaders: [Tally], total: Int, fraction: Int) -> Bool {
   any leader in leaders { leader.total >= total and leader.fraction >= fraction }
@@ -210,7 +213,8 @@ internal spec fn Tally.leads_to(self, after: Tally, step: Step) -> Bool {
     }
 }
 
-internal spec fn passes(history: [Event], steps: [Step]) -> Bool {
+// Whether the events, one after another, could have been these steps.
+spec fn passes(history: [Event], steps: [Step]) -> Bool {
   history.size == steps.size
     and (every i, step in steps { history[i].fits(step.meter, step.from, step.to) })
     and every i in 1..history.size { history[i].start_fraction == history[i - 1].end_fraction }
@@ -224,6 +228,7 @@ spec fn are_limits(limits: [i128], steps: [Step]) -> Bool {
   }
 }
 
+// Whether every history ends each step from `first` on with at least that step's fraction.
 spec fn are_left(fractions: [i128], steps: [Step], first: Int) -> Bool {
   0 <= first and fractions.size == steps.size and every history: [Event] {
     if passes(history, steps) {

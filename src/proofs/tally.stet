@@ -7,7 +7,6 @@ internal proof fn stays_attained(before: Tally, after: Tally, step: Step, marks:
 
   claim is_attained(step.meter, marks + [step.to], after.total, after.fraction)
 
-  prove 0 <= before.fraction < step.meter.max_rate.per.micros()
   prove every event: Event {
     if event.links(step.meter, step.from, step.to) and event.amount == after.total - before.total {
       is_attained(step.meter, marks + [step.to], after.total, after.fraction)
