@@ -53,6 +53,10 @@ internal spec fn explains(history: [Event], meter: Meter, marks: [Mark]) -> Bool
     and every i in 1..history.size { history[i].start_fraction == history[i - 1].end_fraction }
 }
 
+internal spec fn is_unexplained(meter: Meter, marks: [Mark]) -> Bool {
+  every history: [Event] { not explains(history, meter, marks) }
+}
+
 internal spec fn used(history: [Event]) -> Int { history.sum(event => event.amount) }
 
 internal spec fn Event.is_described_by(self, explanation: Explanation) -> Bool {

@@ -1,7 +1,9 @@
 // The marks of one meter in order of time, and what it counted from the first to the last.
 
 import ./bounds { Bounds }
-import ./history { Event, explains, hidden, is_attained, split_last, used }
+import ./history {
+  Event, explains, hidden, is_attained, is_unexplained, split_last, stays_unexplained, used,
+}
 import ./interval { Interval }
 import ./meter { Meter }
 import ./reading { Conflict }
@@ -44,6 +46,11 @@ internal fn Run.new(meter: Meter, first: Mark) -> Run {
 internal fn Run.through(meter: Meter, marks: [Mark]) -> Run fails Conflict {
   require marks.size > 0
 
+  // The marks are kept as they were given, and are only refused if nothing explains them.
+  claim if succeeds { result.meter == meter and result.marks == marks }
+  claim if fails { is_unexplained(meter, marks) }
+
+  prove marks == [marks[0]] + marks[1..]
   var run = Run(meter, marks[0])
   run.extend(marks[1..])
   run
@@ -53,16 +60,24 @@ internal fn Run.first(self) -> Mark { @marks[0] }
 internal fn Run.last(self) -> Mark { @marks[@marks.size - 1] }
 
 internal fn Run.extend(edit self, marks: [Mark]) fails Conflict {
-  for mark in marks { @push(mark) }
+  claim @meter == old @meter
+  claim if succeeds { @marks == old @marks + marks }
+  claim if fails { is_unexplained(@meter, old @marks + marks) }
+
+  for i, mark in marks {
+    invariant @meter == old @meter and @marks == old @marks + marks[..i]
+
+    prove old @marks + marks == @marks + [mark] + marks[i + 1..]
+    proof stays_unexplained(@meter, @marks + [mark], marks[i + 1..])
+    @push(mark)
+  }
 }
 
 // Adds a mark at the end. If nothing can explain it, the run stays as it was.
 fn Run.push(edit self, mark: Mark) fails Conflict {
   claim @meter == old @meter
   claim if succeeds { @marks == old @marks + [mark] }
-  claim if fails {
-    every history: [Event] { not explains(history, @meter, old @marks + [mark]) }
-  }
+  claim if fails { is_unexplained(@meter, old @marks + [mark]) }
 
   proof split_last(@meter, @marks, mark)
   step = Step { meter: @meter, from: @last(), to: mark }

@@ -31,3 +31,14 @@ internal proof fn add_event(meter: Meter, marks: [Mark], next: Mark, total: Int,
     }
   }
 }
+
+// More marks can't make up for ones that nothing explains.
+internal proof fn stays_unexplained(meter: Meter, marks: [Mark], more: [Mark]) {
+  require marks.size > 0
+
+  claim if is_unexplained(meter, marks) { is_unexplained(meter, marks + more) }
+
+  prove every history: [Event] {
+    if explains(history, meter, marks + more) { explains(history[..marks.size - 1], meter, marks) }
+  }
+}
