@@ -13,3 +13,15 @@
 4. Readings that nothing can explain are reported as I gave them, and never adjusted. Readings that something can explain are accepted.
 5. Joining and adding never count anything twice, and joining never skips a gap.
 6. An extra reading never widens the bounds.
+
+## Other rules
+- Counters are told apart by name alone. Two periods of one counter can be joined but never added, even if they don't overlap. To total such periods, use `checked_add` on their bounds.
+- Readings that are out of order are reported and not sorted, and then no other problem is listed.
+- A repeated reading is accepted. Two different values at one moment are reported as too fast.
+- One reading gives a usage of exactly 0. No readings is a problem.
+- A report of too fast counting names the shortest stretch that shows it. The search starts afresh at its end, so one stray reading may appear in two reports.
+- A meter's opening and closing values from outside the period are checked against the readings given to `between`, `across` and `problems`. They aren't part of the usage, so they don't narrow it, and `join` and `narrow` don't see them.
+- A usage keeps what was known when it was made. A replacement that's recorded later doesn't change it.
+- Each new meter may be about to tick, so the rate rounds up once for each meter. A reset isn't assumed to clear the hidden fraction.
+- Any number of rollovers in one interval is one explanation, and so is any number of resets. Not every amount between the bounds need be possible.
+- A capacity is at most 2^120.
