@@ -50,7 +50,6 @@ internal fn Run.through(meter: Meter, marks: [Mark]) -> Run fails Conflict {
   claim if succeeds { result.meter == meter and result.marks == marks }
   claim if fails { is_unexplained(meter, marks) }
 
-  prove marks == [marks[0]] + marks[1..]
   var run = Run(meter, marks[0])
   run.extend(marks[1..])
   run
@@ -67,7 +66,6 @@ internal fn Run.extend(edit self, marks: [Mark]) fails Conflict {
   for i, mark in marks {
     invariant @meter == old @meter and @marks == old @marks + marks[..i]
 
-    prove old @marks + marks == @marks + [mark] + marks[i + 1..]
     proof stays_unexplained(@meter, @marks + [mark], marks[i + 1..])
     @push(mark)
   }

@@ -158,8 +158,9 @@ fn keep_if_best(edit leaders: List<Tally>, tally: Tally) {
 
   if leaders.last() is some(last) and last.dominates(tally) { return }
   while leaders.last() is some(last) and tally.dominates(last) {
-    // Only tallies that the new one makes up for are dropped.
     invariant leaders.size <= old leaders.size and leaders == (old leaders)[..leaders.size]
+
+    // Only tallies that the new one makes up for are dropped.
     invariant every dropped in (old leaders)[leaders.size..] { tally.dominates(dropped) }
 
     _ = leaders.pop()
