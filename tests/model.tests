@@ -176,6 +176,43 @@ fn expect_as_modeled(story: Story) {
   }
 }
 
+// Cuts the story at each reading in turn. Where both halves are explained, their join is the usage
+// across all the readings, or is refused with the same report.
+fn expect_joins_as_modeled(story: Story) {
+  (counter, readings) = story.told()
+  is_explained = not story.worlds().is_empty()
+  for seam in 0..readings.size {
+    earlier = counter.across(readings[..=seam]) catch _ { continue }
+    later = counter.across(readings[seam..]) catch _ { continue }
+    if is_explained {
+      expect earlier.join(later) == counter.across(readings)
+    } else {
+      expect earlier.join(later) fails Unexplained { counter: "tiny", problem }
+        and problem == counter.problems(readings)[0]
+    }
+  }
+}
+
+// Holds back each inner reading in turn. Where the others are explained, narrowing by it gives the
+// usage across all the readings, or is refused with the same report.
+fn expect_narrows_as_modeled(story: Story) {
+  (counter, readings) = story.told()
+  is_explained = not story.worlds().is_empty()
+  for held in 1..readings.size - 1 {
+    others = readings[..held] + readings[held + 1..]
+    usage = counter.across(others) catch _ { continue }
+    extra = readings[held]
+    if is_explained {
+      expect usage.narrow("tiny", extra) == counter.across(readings)
+    } else {
+      // An extra reading goes after any others at its moment.
+      in_order = (others + [extra]).sorted_by(reading => reading.at)
+      expect usage.narrow("tiny", extra) fails Unexplained { counter: "tiny", problem }
+        and problem == counter.problems(in_order)[0]
+    }
+  }
+}
+
 test "bounds, explanations, verdicts and refusals are just what the model finds" (story: Story) {
   expect_as_modeled(story)
 }
@@ -185,6 +222,16 @@ test "the model agrees on every three readings of a meter whose rate isn't whole
   middle = Event { wait: each(0..4), sight: :reading(each(0..3)) }
   story = Story { machine, first: each(0..3), middle: [middle], wait: each(0..4), last: each(0..3) }
   expect_as_modeled(story)
+  expect_joins_as_modeled(story)
+  expect_narrows_as_modeled(story)
+}
+
+test "a join is refused just when the model finds no way" (story: Story) {
+  expect_joins_as_modeled(story)
+}
+
+test "an extra reading is refused just when the model finds no way" (story: Story) {
+  expect_narrows_as_modeled(story)
 }
 
 test "joining the differences gives the usage across all the readings" (story: Story) {
