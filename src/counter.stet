@@ -74,7 +74,10 @@ pub fn Counter.across(self, readings: [Reading]) -> Usage fails Unexplained {
     }
 
     marks = within_period.marks(readings)
-    runs.push(Run.through(installation.meter, marks) catch _ { panic("a conflict was missed") })
+    opening = if i == 0 { installation.opening } else { none }
+    runs.push(Run.through(installation.meter, opening, marks) catch _ {
+      panic("a conflict was missed")
+    })
   }
 
   Usage.of_track(Track(@name, runs))

@@ -79,11 +79,22 @@ internal spec fn can_count(meter: Meter, from: Mark, to: Mark, amount: Int) -> B
   any event: Event { event.links(meter, from, to) and event.amount == amount }
 }
 
-// Whether some history of the marks counts just this total, and ends with this fraction.
-internal spec fn is_attained(meter: Meter, marks: [Mark], total: Int, fraction: Int) -> Bool {
-  any history: [Event] {
+// Whether some history of the marks counts just this total from `marks[start]` on, and ends with
+// this fraction.
+internal spec fn is_attained(
+  meter: Meter,
+  marks: [Mark],
+  start: Int,
+  total: Int,
+  fraction: Int,
+) -> Bool {
+  0 <= start < marks.size and any history: [Event] {
     explains(history, meter, marks)
-      and used(history) == total
+      and used(history[start..]) == total
       and hidden(history, meter) == fraction
   }
+}
+
+internal spec fn listed(mark: Mark?) -> [Mark] {
+  if mark is some(known) { [known] } else { [] }
 }

@@ -10,7 +10,7 @@ pub type MismatchReason =
   | missing
   // One usage ends at the first reading, and the next starts at the second.
   | not_end_to_end(Reading, Reading)
-  // The usages meet at one reading, but give its meter different limits.
+  // The usages meet at one reading, but disagree on its meter's limits or on a replacement.
   | different_meters
   // An extra reading is before the usage starts, or after it ends.
   | outside_period(Reading)
@@ -21,7 +21,7 @@ pub Mismatch is Shown {
       :counted_twice => "it's in both usages, so join them instead of adding them"
       :missing => "a usage doesn't have this counter"
       :not_end_to_end(end, start) => "one usage ends with {end}, but the next starts with {start}"
-      :different_meters => "the usages give the same meter different limits"
+      :different_meters => "the usages disagree on a meter's limits or its replacement"
       :outside_period(reading) => "{reading} is outside the usage's period"
     }
 

@@ -1,8 +1,8 @@
-// The marks of one meter in order of time, and what it counted from the first to the last.
+// The marks of one meter in order of time, and what it counted from the start of a period.
 
 import ./bounds { Bounds }
 import ./history {
-  Event, explains, hidden, is_attained, is_unexplained, split_last, stays_unexplained, used,
+  Event, explains, hidden, is_attained, is_unexplained, listed, split_last, stays_unexplained, used,
 }
 import ./interval { Interval }
 import ./meter { Meter }
@@ -14,21 +14,32 @@ import ./tally { Tally, advance, reaches, stays_attained, step_limits }
 internal type Run {
   internal readonly meter: Meter,
   internal readonly marks: List<Mark>,
+  // Where the period starts among the marks. An opening from before then counts for nothing, but it
+  // may show that the meter wasn't about to tick.
+  internal readonly start: Size,
   // Counts as little as it can in every step, which also leaves the most room for the next.
   slowest: Tally,
   leaders: List<Tally>,
-} where marks.size > 0
-  claim encloses(@slowest, @leaders, @meter, @marks)
-  claim is_attained(@meter, @marks, @slowest.total, @slowest.fraction)
-  claim every leader in @leaders { is_attained(@meter, @marks, leader.total, leader.fraction) }
+} where start <= 1 and start < marks.size
+  claim encloses(@slowest, @leaders, @meter, @marks, @start)
+  claim is_attained(@meter, @marks, @start, @slowest.total, @slowest.fraction)
+  claim every leader in @leaders {
+    is_attained(@meter, @marks, @start, leader.total, leader.fraction)
+  }
 
 // Whether whatever could have left these marks is between the slowest tally and a leader.
-spec fn encloses(slowest: Tally, leaders: [Tally], meter: Meter, marks: [Mark]) -> Bool {
-  every history: [Event] {
+spec fn encloses(
+  slowest: Tally,
+  leaders: [Tally],
+  meter: Meter,
+  marks: [Mark],
+  start: Int,
+) -> Bool {
+  0 <= start < marks.size and every history: [Event] {
     if explains(history, meter, marks) {
-      slowest.total <= used(history)
+      slowest.total <= used(history[start..])
         and hidden(history, meter) <= slowest.fraction
-        and reaches(leaders, used(history), hidden(history, meter))
+        and reaches(leaders, used(history[start..]), hidden(history, meter))
     }
   }
 }
@@ -39,32 +50,49 @@ internal fn Run.new(meter: Meter, first: Mark) -> Run {
   require first.suits(meter)
 
   prove explains([], meter, [first])
-  start = Tally(meter.max_rate)
-  Run { meter, marks: [first], slowest: start, leaders: [start] }
+  tally = Tally(meter.max_rate)
+  Run { meter, marks: [first], start: 0, slowest: tally, leaders: [tally] }
 }
 
-internal fn Run.through(meter: Meter, marks: [Mark]) -> Run fails Conflict {
+// The period is that of `marks`, and `opening` is from before it.
+internal fn Run.through(meter: Meter, opening: Mark?, marks: [Mark]) -> Run fails Conflict {
   require marks.size > 0
 
   // The marks are kept as they were given, and are only refused if nothing explains them.
-  claim if succeeds { result.meter == meter and result.marks == marks }
-  claim if fails { is_unexplained(meter, marks) }
+  claim if succeeds {
+    result.meter == meter and result.marks == listed(opening) + marks
+  }
 
-  var run = Run(meter, marks[0])
+  claim if succeeds { result.start == listed(opening).size }
+  claim if fails { is_unexplained(meter, listed(opening) + marks) }
+
+  var run = Run(meter, opening else marks[0])
+  if opening is not none {
+    proof stays_unexplained(meter, run.marks + [marks[0]], marks[1..])
+    run.push(marks[0])
+    tally = Tally { ..run.slowest, total: 0 }
+    run = Run { meter, marks: run.marks, start: 1, slowest: tally, leaders: [tally] }
+  }
+
   run.extend(marks[1..])
   run
 }
 
-internal fn Run.first(self) -> Mark { @marks[0] }
+internal fn Run.opening(self) -> Mark? {
+  if @start > 0 { @marks[0] } else { none }
+}
+
+internal fn Run.period(self) -> [Mark] { @marks[@start..] }
+internal fn Run.first(self) -> Mark { @marks[@start] }
 internal fn Run.last(self) -> Mark { @marks[@marks.size - 1] }
 
 internal fn Run.extend(edit self, marks: [Mark]) fails Conflict {
-  claim @meter == old @meter
+  claim @meter == old @meter and @start == old @start
   claim if succeeds { @marks == old @marks + marks }
   claim if fails { is_unexplained(@meter, old @marks + marks) }
 
   for i, mark in marks {
-    invariant @meter == old @meter and @marks == old @marks + marks[..i]
+    invariant @meter == old @meter and @start == old @start and @marks == old @marks + marks[..i]
 
     proof stays_unexplained(@meter, @marks + [mark], marks[i + 1..])
     @push(mark)
@@ -73,11 +101,11 @@ internal fn Run.extend(edit self, marks: [Mark]) fails Conflict {
 
 // Adds a mark at the end. If nothing can explain it, the run stays as it was.
 fn Run.push(edit self, mark: Mark) fails Conflict {
-  claim @meter == old @meter
+  claim @meter == old @meter and @start == old @start
   claim if succeeds { @marks == old @marks + [mark] }
   claim if fails { is_unexplained(@meter, old @marks + [mark]) }
 
-  proof split_last(@meter, @marks, mark)
+  proof split_last(@meter, @marks, @start, mark)
   step = Step { meter: @meter, from: @last(), to: mark }
   if step.least() > @slowest.limit(step) {
     fail @conflict_with(mark) else panic("a mark was refused without a conflict")
@@ -85,12 +113,12 @@ fn Run.push(edit self, mark: Mark) fails Conflict {
 
   @slowest = @slowest.after(step, step.least())
   @leaders = advance(@leaders, step)
-  proof stays_attained(old @slowest, @slowest, step, @marks)
+  proof stays_attained(old @slowest, @slowest, step, @marks, @start)
   prove every leader in @leaders {
-    is_attained(@meter, @marks + [mark], leader.total, leader.fraction)
+    is_attained(@meter, @marks + [mark], @start, leader.total, leader.fraction)
   } by {
     if (old @leaders).first_where(tally => tally.leads_to(leader, step)) is some(before) {
-      stays_attained(before, leader, step, @marks)
+      stays_attained(before, leader, step, @marks, @start)
     }
   }
 
@@ -99,15 +127,15 @@ fn Run.push(edit self, mark: Mark) fails Conflict {
 
 internal fn Run.bounds(self) -> Bounds {
   claim every history: [Event] {
-    if explains(history, @meter, @marks) { result.least <= used(history) <= result.most }
+    if explains(history, @meter, @marks) { result.least <= used(history[@start..]) <= result.most }
   }
 
   claim any history: [Event] {
-    explains(history, @meter, @marks) and used(history) == result.least
+    explains(history, @meter, @marks) and used(history[@start..]) == result.least
   }
 
   claim any history: [Event] {
-    explains(history, @meter, @marks) and used(history) == result.most
+    explains(history, @meter, @marks) and used(history[@start..]) == result.most
   }
 
   fastest = @leaders.max_by(tally => tally.total) else panic("a run has no explanation")
@@ -115,12 +143,12 @@ internal fn Run.bounds(self) -> Bounds {
 }
 
 internal fn Run.intervals(self, counter: Str) -> List<Interval> {
-  claim result.size == @marks.size - 1
+  claim result.size == @marks.size - 1 - @start
 
   // Whatever really happened is listed.
   claim every history: [Event] {
     if explains(history, @meter, @marks) {
-      every i, interval in result { interval.lists(history[i]) }
+      every i, interval in result { interval.lists(history[@start + i]) }
     }
   }
 
@@ -129,9 +157,9 @@ internal fn Run.intervals(self, counter: Str) -> List<Interval> {
   })
 
   limits = step_limits(@meter.max_rate, steps)
-  List.filled_by(steps.size, i => {
-    step = steps[i]
-    Interval { counter, from: step.from, to: step.to, explanations: step.explanations(limits[i]) }
+  List.filled_by(steps.size - @start, i => {
+    (step, limit) = (steps[@start + i], limits[@start + i])
+    Interval { counter, from: step.from, to: step.to, explanations: step.explanations(limit) }
   })
 }
 

@@ -5,7 +5,7 @@ const dial = Meter { capacity: 10, max_rate: Rate { amount: 10, per: 1m }, can_r
 
 fn mark(second: Int, value: i128) -> Mark { Mark { at: Moment.from_seconds(second), value } }
 
-fn run_of(marks: [Mark], meter: Meter = dial) -> Run { Run.through(meter, marks) }
+fn run_of(marks: [Mark], meter: Meter = dial) -> Run { Run.through(meter, none, marks) }
 
 test "a run adds up its steps" {
   expect run_of([mark(0, 7)]).bounds().exact() == 0

@@ -51,17 +51,39 @@ internal fn Track.join(edit self, later: Track) fails Mismatch | Unexplained {
     fail Mismatch { counter: @counter, reason: :not_end_to_end(@end(), later.start()) }
   }
 
-  edit run = @runs[@runs.size - 1]
   rest = later.runs[0]
-  if run.meter != rest.meter {
+  if @runs[@runs.size - 1].meter != rest.meter or not @admits_opening(rest.opening()) {
     fail Mismatch { counter: @counter, reason: :different_meters }
   }
 
-  run.extend(rest.marks[1..]) catch conflict {
+  opening = if @runs.size > 1 { none } else { latest(@runs[0].opening(), rest.opening()) }
+  edit run = @runs[@runs.size - 1]
+  {
+    if opening != run.opening() { run = Run.through(run.meter, opening, run.period()) }
+    run.extend(rest.period()[1..])
+  } catch conflict {
     fail Unexplained { counter: @counter, problem: :too_fast(conflict) }
   }
 
   @runs.extend(later.runs[1..])
+}
+
+// Whether a later track's opening agrees with this one. Either track may have been made before a
+// replacement was recorded, which only matters if it has readings from both sides of that.
+fn Track.admits_opening(self, opening: Mark?) -> Bool {
+  mark = opening else return true
+  run = @runs[@runs.size - 1]
+  own = if @runs.size > 1 { run.first() } else { run.opening() }
+  if own is some(known) and known.at == mark.at { known == mark } else { mark.at <= run.first().at }
+}
+
+// If two openings differ, the earlier is of a meter that turned out to have been replaced.
+fn latest(opening: Mark?, other: Mark?) -> Mark? {
+  if opening is some(one) and other is some(two) and one.at < two.at {
+    other
+  } else {
+    opening else other
+  }
 }
 
 internal fn Track.narrow(edit self, reading: Reading) fails Mismatch | Unexplained {
@@ -74,9 +96,9 @@ internal fn Track.narrow(edit self, reading: Reading) fails Mismatch | Unexplain
     fail Unexplained { counter: @counter, problem: :out_of_range(reading) }
   }
 
-  var marks = copy run.marks
+  var marks = copy run.period()
   marks.insert(marks.partition_point(mark => mark.at <= reading.at), Mark.of_reading(reading))
-  run = Run.through(run.meter, marks) catch conflict {
+  run = Run.through(run.meter, run.opening(), marks) catch conflict {
     fail Unexplained { counter: @counter, problem: :too_fast(conflict) }
   }
 }

@@ -14,8 +14,17 @@ data Machine { capacity: Positive, speed: Small, notches: Positive, can_reset: B
 type Sight = reading(Small) | replacement(Small?, Small?, Machine)
 data Event { wait: Small, sight: Sight }
 
-data Story { machine: Machine, first: Small, middle: List<Event>, wait: Small, last: Small }
-  where middle.size <= 4
+// An opening or a closing value from outside the period, and how far outside it is.
+data Edge { wait: Small, value: Small? }
+
+data Story {
+  machine: Machine,
+  opening: Edge? = none,
+  first: Small,
+  middle: List<Event>,
+  wait: Small,
+  last: Small,
+} where middle.size <= 4
 
 // What happened in one interval.
 data Outcome { amount: Int = 0, rollovers: Int = 0, was_reset: Bool = false }
@@ -54,14 +63,9 @@ fn Story.events(self) -> List<Event> {
 
 fn Story.worlds(self, watched_event: Int? = none) -> List<World> {
   var machine = @machine
-  var worlds = install([World { value: 0, notch: 0 }], machine, @first % machine.capacity)
+  var worlds = showing(@worlds_at_start(), @first % machine.capacity)
   for i, event in @events() {
-    if event.wait > 0 { worlds = maybe_reset(worlds, machine, watched_event == i) }
-    for _ in 0..event.wait * machine.speed {
-      moved = worlds + worlds.map(world => world.moved(machine, watched_event == i))
-      worlds = maybe_reset(moved, machine, watched_event == i)
-    }
-
+    worlds = waited(worlds, machine, event.wait, watched_event == i)
     match event.sight {
       :reading(value) => worlds = showing(worlds, value)
       :replacement(closing, opening, next) => {
@@ -69,6 +73,32 @@ fn Story.worlds(self, watched_event: Int? = none) -> List<World> {
         machine = next
       }
     }
+  }
+
+  worlds
+}
+
+// Only the wheel's position carries over from before the period.
+fn Story.worlds_at_start(self) -> List<World> {
+  edge = @opening else Edge { wait: 0, value: none }
+  opened = install([World { value: 0, notch: 0 }], @machine, edge.shown_by(@machine))
+  waited(opened, @machine, edge.wait).map(world => World { value: world.value, notch: world.notch })
+}
+
+fn Edge.shown_by(self, machine: Machine) -> Int? { @value.map(value => value % machine.capacity) }
+
+fn waited(
+  before: [World],
+  machine: Machine,
+  seconds: Int,
+  is_watched: Bool = false,
+) -> List<World> {
+  if seconds == 0 { return before }
+
+  var worlds = maybe_reset(before, machine, is_watched)
+  for _ in 0..seconds * machine.speed {
+    moved = worlds + worlds.map(world => world.moved(machine, is_watched))
+    worlds = maybe_reset(moved, machine, is_watched)
   }
 
   worlds
@@ -144,6 +174,10 @@ fn Machine.meter(self) -> Meter {
 // The story as the package is told it.
 fn Story.told(self) -> (Counter, List<Reading>) {
   var counter = Counter("tiny", @machine.meter()), at = Moment.epoch()
+  if @opening is some(edge) {
+    counter.replace(Replacement { at: at - 1s * edge.wait, opening: edge.shown_by(@machine) })
+  }
+
   var readings: List<Reading> = [Reading { at, value: @first % @machine.capacity }]
   for event in @events() {
     at += 1s * event.wait
@@ -224,6 +258,19 @@ test "the model agrees on every three readings of a meter whose rate isn't whole
   expect_as_modeled(story)
   expect_joins_as_modeled(story)
   expect_narrows_as_modeled(story)
+}
+
+test "the model agrees on every opening before two readings" {
+  machine = Machine { capacity: 2, speed: 3, notches: 4, can_reset: each(false, true) }
+  opening = Edge { wait: each(0..3), value: each(0..2) }
+  expect_as_modeled(Story {
+    machine,
+    opening,
+    first: each(0..2),
+    middle: [],
+    wait: each(0..4),
+    last: each(0..2),
+  })
 }
 
 test "a join is refused just when the model finds no way" (story: Story) {

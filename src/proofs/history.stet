@@ -1,8 +1,8 @@
 part of history
 
 // Whatever explains one more mark is a history of the earlier marks, and then one more event.
-internal proof fn split_last(meter: Meter, marks: [Mark], next: Mark) {
-  require marks.size > 0
+internal proof fn split_last(meter: Meter, marks: [Mark], start: Int, next: Mark) {
+  require 0 <= start < marks.size
 
   claim every history: [Event] {
     if explains(history, meter, marks + [next]) {
@@ -11,22 +11,29 @@ internal proof fn split_last(meter: Meter, marks: [Mark], next: Mark) {
       explains(earlier, meter, marks)
         and event.fits(meter, marks[marks.size - 1], next)
         and event.start_fraction <= hidden(earlier, meter)
-        and used(history) == used(earlier) + event.amount
+        and used(history[start..]) == used(earlier[start..]) + event.amount
     }
   }
 }
 
-internal proof fn add_event(meter: Meter, marks: [Mark], next: Mark, total: Int, event: Event) {
+internal proof fn add_event(
+  meter: Meter,
+  marks: [Mark],
+  start: Int,
+  next: Mark,
+  total: Int,
+  event: Event,
+) {
   require 0 < marks.size <= Size.max_items()
-  require is_attained(meter, marks, total, event.start_fraction)
+  require is_attained(meter, marks, start, total, event.start_fraction)
   require event.fits(meter, marks[marks.size - 1], next)
 
-  claim is_attained(meter, marks + [next], total + event.amount, event.end_fraction)
+  claim is_attained(meter, marks + [next], start, total + event.amount, event.end_fraction)
 
   prove every history: [Event] {
     if explains(history, meter, marks) and hidden(history, meter) == event.start_fraction {
       explains(history + [event], meter, marks + [next])
-        and used(history + [event]) == used(history) + event.amount
+        and used((history + [event])[start..]) == used(history[start..]) + event.amount
         and hidden(history + [event], meter) == event.end_fraction
     }
   }
