@@ -20,8 +20,9 @@
 - A repeated reading is accepted. Two different values at one moment are reported as too fast.
 - One reading gives a usage of exactly 0. No readings is a problem.
 - A report of too fast counting names the shortest stretch that shows it. The search starts afresh at its end, so one stray reading may appear in two reports.
-- A meter's opening and closing values from outside the period are checked against the readings given to `between`, `across` and `problems`. They aren't part of the usage, so they don't narrow it, and `join` and `narrow` don't see them.
+- A meter's opening and closing values from outside the period add nothing to a usage, but they're evidence like any reading. They can narrow its bounds and explanations, and every call refuses readings that they rule out.
 - A usage keeps what was known when it was made. A replacement that's recorded later doesn't change it.
+- A join keeps what either usage knew of the meter at the seam. It's refused as `:different_meters` if they record its opening or closing differently, or if one counts that meter from before an opening, or up to a closing, that only the other knew of.
 - Each new meter may be about to tick, so the rate rounds up once for each meter. A reset isn't assumed to clear the hidden fraction.
 - Any number of rollovers in one interval is one explanation, and so is any number of resets. Not every amount between the bounds need be possible.
 - A capacity is at most 2^120.

@@ -2,8 +2,9 @@
 
 import ./meter { Meter }
 import ./reading { Problem, Reading, Unexplained }
-import ./run { Run, conflicts }
+import ./run { conflicts }
 import ./step { Mark }
+import ./stint { Stint }
 import ./track { Track }
 import ./usage { Usage }
 
@@ -64,7 +65,7 @@ pub fn Counter.across(self, readings: [Reading]) -> Usage fails Unexplained {
   if @problems(readings).first() is some(problem) { fail Unexplained { counter: @name, problem } }
 
   involved = @in_service(readings)
-  var runs = List<Run>()
+  var stints = List<Stint>()
   for i, installation in involved {
     // The first meter's opening and the last one's closing are outside the period.
     within_period = Installation {
@@ -75,12 +76,13 @@ pub fn Counter.across(self, readings: [Reading]) -> Usage fails Unexplained {
 
     marks = within_period.marks(readings)
     opening = if i == 0 { installation.opening } else { none }
-    runs.push(Run.through(installation.meter, opening, marks) catch _ {
+    closing = if i == involved.size - 1 { installation.closing } else { none }
+    stints.push(Stint(installation.meter, opening, marks, closing) catch _ {
       panic("a conflict was missed")
     })
   }
 
-  Usage.of_track(Track(@name, runs))
+  Usage.of_track(Track(@name, stints))
 }
 
 // Lists what can't be explained, meter by meter. Rates mean nothing if the readings are out of

@@ -1,5 +1,7 @@
 // The marks of one meter in order of time, and what it counted from the start of a period.
 
+part proofs/run
+
 import ./bounds { Bounds }
 import ./history {
   Event, explains, hidden, is_attained, is_unexplained, listed, split_last, stays_unexplained, used,
@@ -7,6 +9,7 @@ import ./history {
 import ./interval { Interval }
 import ./meter { Meter }
 import ./reading { Conflict }
+import ./record { Record }
 import ./step { Mark, Step }
 import ./tally { Tally, advance, reaches, stays_attained, step_limits }
 
@@ -106,11 +109,8 @@ fn Run.push(edit self, mark: Mark) fails Conflict {
   claim if fails { is_unexplained(@meter, old @marks + [mark]) }
 
   proof split_last(@meter, @marks, @start, mark)
-  step = Step { meter: @meter, from: @last(), to: mark }
-  if step.least() > @slowest.limit(step) {
-    fail @conflict_with(mark) else panic("a mark was refused without a conflict")
-  }
-
+  @check_next(mark)
+  step = @step_to(mark)
   @slowest = @slowest.after(step, step.least())
   @leaders = advance(@leaders, step)
   proof stays_attained(old @slowest, @slowest, step, @marks, @start)
@@ -125,39 +125,71 @@ fn Run.push(edit self, mark: Mark) fails Conflict {
   @marks.push(mark)
 }
 
-internal fn Run.bounds(self) -> Bounds {
-  claim every history: [Event] {
-    if explains(history, @meter, @marks) { result.least <= used(history[@start..]) <= result.most }
-  }
+// Fails if the meter can't get to this mark in time.
+internal fn Run.check_next(self, mark: Mark) fails Conflict {
+  claim succeeds == @record(mark).is_explained()
 
-  claim any history: [Event] {
-    explains(history, @meter, @marks) and used(history[@start..]) == result.least
+  proof stays_enclosed(self, mark)
+  proof can_close(self, @slowest, mark)
+  if not @slowest.can_take(@step_to(mark)) {
+    fail @conflict_with(mark) else panic("a mark was refused without a conflict")
   }
-
-  claim any history: [Event] {
-    explains(history, @meter, @marks) and used(history[@start..]) == result.most
-  }
-
-  fastest = @leaders.max_by(tally => tally.total) else panic("a run has no explanation")
-  Bounds { least: @slowest.total, most: fastest.total }
 }
 
-internal fn Run.intervals(self, counter: Str) -> List<Interval> {
+fn Run.step_to(self, mark: Mark) -> Step { Step { meter: @meter, from: @last(), to: mark } }
+
+internal spec fn Run.record(self, closing: Mark?) -> Record {
+  claim result.all_marks() == @marks + listed(closing) and result.start() == @start
+
+  Record { meter: @meter, opening: @opening(), marks: @period(), closing }
+}
+
+// What the meter counted in the period, if it then got to the closing.
+internal fn Run.bounds(self, closing: Mark? = none) -> Bounds {
+  spec record = @record(closing)
+
+  proved require record.is_explained()
+
+  claim every history: [Event] {
+    if record.allows(history) { result.least <= record.used(history) <= result.most }
+  }
+
+  claim record.can_use(result.least) and record.can_use(result.most)
+
+  proof stays_enclosed(self, closing)
+  proof can_close(self, @slowest, closing)
+  var most = @slowest.total
+  for i, leader in @leaders {
+    invariant most >= @slowest.total and record.can_use(most)
+    invariant every done in @leaders[..i] {
+      if @is_in_time(done, closing) { done.total <= most }
+    }
+
+    proof can_close(self, leader, closing)
+    if closing is some(mark) and not leader.can_take(@step_to(mark)) { continue }
+    most = max(most, leader.total)
+  }
+
+  Bounds { least: @slowest.total, most }
+}
+
+internal fn Run.intervals(self, counter: Str, closing: Mark?) -> List<Interval> {
   claim result.size == @marks.size - 1 - @start
 
   // Whatever really happened is listed.
   claim every history: [Event] {
-    if explains(history, @meter, @marks) {
+    if @record(closing).allows(history) {
       every i, interval in result { interval.lists(history[@start + i]) }
     }
   }
 
-  steps = List.filled_by(@marks.size - 1, i => {
+  var steps = List.filled_by(@marks.size - 1, i => {
     Step { meter: @meter, from: @marks[i], to: @marks[i + 1] }
   })
 
+  if closing is some(mark) { steps.push(@step_to(mark)) }
   limits = step_limits(@meter.max_rate, steps)
-  List.filled_by(steps.size - @start, i => {
+  List.filled_by(@marks.size - 1 - @start, i => {
     (step, limit) = (steps[@start + i], limits[@start + i])
     Interval { counter, from: step.from, to: step.to, explanations: step.explanations(limit) }
   })

@@ -34,6 +34,27 @@ internal fn Tally.limit(self, step: Step, reserved: i128 = 0) -> i128 {
   (@parts_at_full_speed(step) - reserved) / step.meter.max_rate.parts_per_unit()
 }
 
+internal fn Tally.can_take(self, step: Step) -> Bool {
+  claim if 0 <= @fraction < step.meter.max_rate.per.micros() {
+    result == any event: Event { @allows(step, event) }
+  }
+
+  (least, limit) = (step.least(), @limit(step))
+  prove every event: Event {
+    if 0 <= @fraction < step.meter.max_rate.per.micros()
+        and event.links(step.meter, step.from, step.to)
+        and event.amount <= limit {
+      @allows(step, Event {
+        ..event,
+        start_fraction: @fraction,
+        end_fraction: if event.amount == 0 { @fraction } else { 0 },
+      })
+    }
+  }
+
+  least <= limit
+}
+
 internal fn Tally.after(self, step: Step, amount: i128) -> Tally {
   require 0 <= amount <= @limit(step)
 

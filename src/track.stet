@@ -1,46 +1,51 @@
-// One counter's part of a usage: a run for each meter that it had, from one reading to another.
+// One counter's part of a usage: a stint for each meter that it had, from one reading to another.
 
 import ./bounds { Bounds }
 import ./interval { Interval }
 import ./mismatch { Mismatch }
 import ./reading { Reading, Unexplained }
-import ./run { Run }
 import ./step { Explanation, Mark }
+import ./stint { Stint }
 
-internal type Track { internal readonly counter: Text, runs: List<Run> } where runs.size > 0
+internal type Track { internal readonly counter: Text, stints: List<Stint> } where stints.size > 0
 
 pub Track is Equal
 
-internal fn Track.new(counter: Str, take runs: List<Run>) -> Track { Track { counter, runs } }
+internal fn Track.new(counter: Str, take stints: List<Stint>) -> Track { Track { counter, stints } }
+
+fn Track.last(self) -> read Stint { @stints[@stints.size - 1] }
 
 internal fn Track.start(self) -> Reading {
-  @runs[0].first().reading() else panic("a track starts with an unknown value")
+  @stints[0].run.first().reading() else panic("a track starts with an unknown value")
 }
 
 internal fn Track.end(self) -> Reading {
-  @runs[@runs.size - 1].last().reading() else panic("a track ends with an unknown value")
+  @last().run.last().reading() else panic("a track ends with an unknown value")
 }
 
-// The runs don't overlap, so even at the fastest rate over all of time, their sum fits.
+// The stints don't overlap, so even at the fastest rate over all of time, their sum fits.
 internal fn Track.bounds(self) -> Bounds {
-  Bounds { least: @runs.sum(run => run.bounds().least), most: @runs.sum(run => run.bounds().most) }
+  Bounds {
+    least: @stints.sum(stint => stint.bounds().least),
+    most: @stints.sum(stint => stint.bounds().most),
+  }
 }
 
 const replaced = Explanation { cause: :replaced, amount: Bounds { least: 0, most: 0 } }
 
 internal fn Track.intervals(self) -> List<Interval> {
-  var intervals = @runs[0].intervals(@counter)
-  for i in 1..@runs.size {
-    (from, to) = (@runs[i - 1].last(), @runs[i].first())
+  var intervals = @stints[0].intervals(@counter)
+  for i in 1..@stints.size {
+    (from, to) = (@stints[i - 1].run.last(), @stints[i].run.first())
     intervals.push(Interval { counter: @counter, from, to, explanations: [replaced] })
-    intervals.append(@runs[i].intervals(@counter))
+    intervals.append(@stints[i].intervals(@counter))
   }
 
   intervals
 }
 
 internal spec fn Track.meets(self, later: Track) -> Bool {
-  @runs[@runs.size - 1].last() == later.runs[0].first()
+  @last().run.last() == later.stints[0].run.first()
 }
 
 // A failure may leave the track partly joined.
@@ -51,30 +56,44 @@ internal fn Track.join(edit self, later: Track) fails Mismatch | Unexplained {
     fail Mismatch { counter: @counter, reason: :not_end_to_end(@end(), later.start()) }
   }
 
-  rest = later.runs[0]
-  if @runs[@runs.size - 1].meter != rest.meter or not @admits_opening(rest.opening()) {
+  next = later.stints[0]
+  if @last().run.meter != next.run.meter
+      or not @admits_opening(next.run.opening())
+      or not later.admits_closing(@last().closing) {
     fail Mismatch { counter: @counter, reason: :different_meters }
   }
 
-  opening = if @runs.size > 1 { none } else { latest(@runs[0].opening(), rest.opening()) }
-  edit run = @runs[@runs.size - 1]
+  opening = if @stints.size > 1 { none } else { latest(@last().run.opening(), next.run.opening()) }
+  closing = if later.stints.size > 1 { none } else { next.closing else @last().closing }
+  edit stint = @stints[@stints.size - 1]
   {
-    if opening != run.opening() { run = Run.through(run.meter, opening, run.period()) }
-    run.extend(rest.period()[1..])
+    if opening != stint.run.opening() {
+      stint = Stint(stint.run.meter, opening, stint.run.period(), none)
+    }
+
+    stint.extend(next.run.period()[1..], closing)
   } catch conflict {
     fail Unexplained { counter: @counter, problem: :too_fast(conflict) }
   }
 
-  @runs.extend(later.runs[1..])
+  @stints.extend(later.stints[1..])
 }
 
 // Whether a later track's opening agrees with this one. Either track may have been made before a
 // replacement was recorded, which only matters if it has readings from both sides of that.
 fn Track.admits_opening(self, opening: Mark?) -> Bool {
   mark = opening else return true
-  run = @runs[@runs.size - 1]
-  own = if @runs.size > 1 { run.first() } else { run.opening() }
+  run = @last().run
+  own = if @stints.size > 1 { run.first() } else { run.opening() }
   if own is some(known) and known.at == mark.at { known == mark } else { mark.at <= run.first().at }
+}
+
+// Whether an earlier track's closing agrees with this one.
+fn Track.admits_closing(self, closing: Mark?) -> Bool {
+  mark = closing else return true
+  stint = @stints[0]
+  own = if @stints.size > 1 { stint.run.last() } else { stint.closing }
+  if own is some(known) { known == mark } else { stint.run.last().at < mark.at }
 }
 
 // If two openings differ, the earlier is of a meter that turned out to have been replaced.
@@ -91,14 +110,15 @@ internal fn Track.narrow(edit self, reading: Reading) fails Mismatch | Unexplain
     fail Mismatch { counter: @counter, reason: :outside_period(reading) }
   }
 
-  edit run = @runs[@runs.partition_point(earlier => earlier.first().at <= reading.at) - 1]
+  edit stint = @stints[@stints.partition_point(earlier => earlier.run.first().at <= reading.at) - 1]
+  run = stint.run
   if not run.meter.can_show(reading.value) {
     fail Unexplained { counter: @counter, problem: :out_of_range(reading) }
   }
 
   var marks = copy run.period()
   marks.insert(marks.partition_point(mark => mark.at <= reading.at), Mark.of_reading(reading))
-  run = Run.through(run.meter, run.opening(), marks) catch conflict {
+  stint = Stint(run.meter, run.opening(), marks, stint.closing) catch conflict {
     fail Unexplained { counter: @counter, problem: :too_fast(conflict) }
   }
 }

@@ -54,3 +54,47 @@ test "usages that disagree on an opening don't join" {
 
   expect earlier.join(later) fails Mismatch { counter: "digit", reason: :different_meters }
 }
+
+fn closed(n: Int, value: i128) -> Counter {
+  var counter = unreplaced
+  counter.replace(Replacement { at: micro(n), closing: value })
+  counter
+}
+
+test "a closing after the period narrows the bounds" {
+  expect unreplaced.between(at(0, 0), at(91, 0)).bounds() == range(0, 10)
+
+  usage = closed(92, 1).between(at(0, 0), at(91, 0))
+  expect usage.exact() == 0 and usage.rollover() == :ruled_out
+}
+
+test "across, join and narrow all refuse readings that a closing rules out" {
+  counter = closed(13, 2)
+  (first, middle, last) = (at(0, 0), at(11, 0), at(12, 1))
+  report = Unexplained { counter: "digit", problem: too_fast(middle, at(13, 2), 2, 1) }
+  expect counter.across([first, middle, last]) fails e and e == report
+  expect counter.between(first, last).narrow("digit", middle) fails Unexplained(e) and e == report
+  expect counter.between(first, at(1, 0))
+      .join(unreplaced.across([at(1, 0), middle, last])) fails Unexplained(e)
+    and e == report
+}
+
+test "a join keeps a closing that only one of the usages knew of" {
+  counter = closed(92, 1)
+  (first, middle, last) = (at(0, 0), at(91, 0), at(91, 0))
+  whole = counter.across([first, middle, last])
+  expect unreplaced.between(first, middle).join(counter.between(middle, last)) == whole
+  expect counter.between(first, middle).join(unreplaced.between(middle, last)) == whole
+}
+
+test "usages that disagree on a closing don't join" {
+  earlier = closed(50, 1).between(at(0, 1), at(10, 1))
+  later = each(
+    unreplaced.between(at(10, 1), at(50, 1)),
+    closed(50, 2).between(at(10, 1), at(20, 1)),
+    closed(50, 2).between(at(10, 1), at(60, 1)),
+    closed(51, 1).between(at(10, 1), at(20, 1)),
+  )
+
+  expect earlier.join(later) fails Mismatch { counter: "digit", reason: :different_meters }
+}

@@ -24,6 +24,7 @@ data Story {
   middle: List<Event>,
   wait: Small,
   last: Small,
+  closing: Edge? = none,
 } where middle.size <= 4
 
 // What happened in one interval.
@@ -75,7 +76,13 @@ fn Story.worlds(self, watched_event: Int? = none) -> List<World> {
     }
   }
 
-  worlds
+  worlds.filter(world => @can_close(world, machine))
+}
+
+// Whether the wheel can go on from the end of the period to show the closing value.
+fn Story.can_close(self, world: World, machine: Machine) -> Bool {
+  edge = @closing else return true
+  not showing(waited([world], machine, max(edge.wait, 1)), edge.shown_by(machine)).is_empty()
 }
 
 // Only the wheel's position carries over from before the period.
@@ -173,7 +180,7 @@ fn Machine.meter(self) -> Meter {
 
 // The story as the package is told it.
 fn Story.told(self) -> (Counter, List<Reading>) {
-  var counter = Counter("tiny", @machine.meter()), at = Moment.epoch()
+  var counter = Counter("tiny", @machine.meter()), at = Moment.epoch(), machine = @machine
   if @opening is some(edge) {
     counter.replace(Replacement { at: at - 1s * edge.wait, opening: edge.shown_by(@machine) })
   }
@@ -183,9 +190,18 @@ fn Story.told(self) -> (Counter, List<Reading>) {
     at += 1s * event.wait
     match event.sight {
       :reading(value) => readings.push(Reading { at, value })
-      :replacement(closing, opening, next) =>
+      :replacement(closing, opening, next) => {
         counter.replace(Replacement { at, closing, opening, meter: next.meter() })
+        machine = next
+      }
     }
+  }
+
+  if @closing is some(edge) {
+    counter.replace(Replacement {
+      at: at + 1s * max(edge.wait, 1),
+      closing: edge.shown_by(machine),
+    })
   }
 
   (counter, readings)
@@ -261,7 +277,7 @@ test "the model agrees on every three readings of a meter whose rate isn't whole
 }
 
 test "the model agrees on every opening before two readings" {
-  machine = Machine { capacity: 2, speed: 3, notches: 4, can_reset: each(false, true) }
+  machine = Machine { capacity: 2, speed: each(1, 3), notches: 4, can_reset: each(false, true) }
   opening = Edge { wait: each(0..3), value: each(0..2) }
   expect_as_modeled(Story {
     machine,
@@ -271,6 +287,24 @@ test "the model agrees on every opening before two readings" {
     wait: each(0..4),
     last: each(0..2),
   })
+}
+
+test "the model agrees on every closing after three readings" {
+  machine = Machine { capacity: 2, speed: each(1, 3), notches: 4, can_reset: each(false, true) }
+  middle = Event { wait: each(0..3), sight: :reading(each(0..2)) }
+  closing = Edge { wait: 1, value: each(0..2) }
+  story = Story {
+    machine,
+    first: each(0..2),
+    middle: [middle],
+    wait: each(0..3),
+    last: each(0..2),
+    closing,
+  }
+
+  expect_as_modeled(story)
+  expect_joins_as_modeled(story)
+  expect_narrows_as_modeled(story)
 }
 
 test "a join is refused just when the model finds no way" (story: Story) {
