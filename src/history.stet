@@ -22,7 +22,7 @@ internal spec data Event {
 // Whether the event takes the meter from one mark's value to the other's, at any speed.
 internal spec fn Event.links(self, meter: Meter, from: Mark, to: Mark) -> Bool {
   if not shows(meter, from, @start) or not shows(meter, to, @end) { return false }
-  if @amount < 0 or @rollovers < 0 { return false }
+  if from.at > to.at or @amount < 0 or @rollovers < 0 { return false }
   if @was_reset {
     return meter.can_reset and from.at < to.at and @end <= @amount
   }

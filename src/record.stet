@@ -1,6 +1,8 @@
 // What a usage rests on, and the amounts that this allows, in terms that the claims use. Like
 // history.stet, it isn't compiled and shares no arithmetic with the code.
 
+part proofs/record
+
 import ./history { Event, explains, listed, used }
 import ./meter { Meter }
 import ./step { Mark }
@@ -31,4 +33,23 @@ internal spec fn Record.used(self, history: [Event]) -> Int {
 
 internal spec fn Record.can_use(self, amount: Int) -> Bool {
   any history: [Event] { @allows(history) and @used(history) == amount }
+}
+
+// How much each of several meters used.
+internal spec data Shares { amounts: List<Int> }
+
+internal spec fn Shares.fit(self, records: [Record]) -> Bool {
+  @amounts.size == records.size and every i, record in records { record.can_use(@amounts[i]) }
+}
+
+// Whether the meters can use just this total between them.
+internal spec fn can_total(records: [Record], total: Int) -> Bool {
+  any shares: Shares { shares.fit(records) and shares.amounts.sum() == total }
+}
+
+// Whether these are the least and the most that the meters can use between them.
+internal spec fn are_extremes(least: Int, most: Int, records: [Record]) -> Bool {
+  can_total(records, least) and can_total(records, most) and every shares: Shares {
+    if shares.fit(records) { least <= shares.amounts.sum() <= most }
+  }
 }

@@ -50,7 +50,12 @@ internal fn Stint.extend(edit self, marks: [Mark], closing: Mark?) fails Conflic
   @closing = closing
 }
 
-internal fn Stint.bounds(self) -> Bounds { @run.bounds(@closing) }
+internal fn Stint.bounds(self) -> Bounds {
+  claim never panics
+  claim @record().has_extremes(result.least, result.most)
+
+  @run.bounds(@closing)
+}
 
 internal fn Stint.intervals(self, counter: Str) -> List<Interval> {
   @run.intervals(counter, @closing)

@@ -1,17 +1,23 @@
 // One counter's part of a usage: a stint for each meter that it had, from one reading to another.
 
+part proofs/track
+
 import ./bounds { Bounds }
 import ./interval { Interval }
 import ./mismatch { Mismatch }
 import ./reading { Reading, Unexplained }
+import ./record { Record, add_extremes, are_extremes }
 import ./step { Explanation, Mark }
 import ./stint { Stint }
 
-internal type Track { internal readonly counter: Text, stints: List<Stint> } where stints.size > 0
+internal type Track { internal readonly counter: Text, internal readonly stints: List<Stint> }
+  where stints.size > 0
 
 pub Track is Equal
 
 internal fn Track.new(counter: Str, take stints: List<Stint>) -> Track { Track { counter, stints } }
+
+internal spec fn Track.records(self) -> [Record] { @stints.map(stint => stint.record()) }
 
 fn Track.last(self) -> read Stint { @stints[@stints.size - 1] }
 
@@ -25,6 +31,8 @@ internal fn Track.end(self) -> Reading {
 
 // The stints don't overlap, so even at the fastest rate over all of time, their sum fits.
 internal fn Track.bounds(self) -> Bounds {
+  claim result.least == least_of(@stints) and result.most == most_of(@stints)
+
   Bounds {
     least: @stints.sum(stint => stint.bounds().least),
     most: @stints.sum(stint => stint.bounds().most),

@@ -1,15 +1,27 @@
 // The difference between readings, as a value.
 
+part proofs/usage
+
 import ./bounds { Bounds }
 import ./interval { Interval, Verdict, rollover_verdict }
 import ./mismatch { Mismatch, TooLarge }
 import ./reading { Reading, Unexplained }
-import ./track { Track }
+import ./record { Record, are_extremes }
+import ./track { Track, add_stints, least_of, most_of }
 
 // What some counters counted, each from one of its readings to a later one.
 pub type Usage { tracks: Map<Text, Track>, total: Bounds }
+  claim @total.least == least_in(@tracks.values()) and @total.most == most_in(@tracks.values())
+  claim every counter, track in @tracks { track.counter == counter }
 
 pub Usage is Equal
+
+spec fn least_in(tracks: [Track]) -> Int { tracks.sum(track => least_of(track.stints)) }
+spec fn most_in(tracks: [Track]) -> Int { tracks.sum(track => most_of(track.stints)) }
+spec fn records_in(tracks: [Track]) -> [Record] { tracks.flat_map(track => track.records()) }
+
+// A record for each meter of each counter.
+internal spec fn Usage.records(self) -> [Record] { records_in(@tracks.values()) }
 
 const nothing = Bounds { least: 0, most: 0 }
 
@@ -23,6 +35,11 @@ internal fn Usage.of_track(take track: Track) -> Usage {
 }
 
 fn Usage.of_tracks(take tracks: Map<Text, Track>) -> Usage fails TooLarge {
+  proved require every counter, track in tracks { track.counter == counter }
+
+  claim fails == (most_in((old tracks).values()) > i128.max_value())
+  claim if succeeds { identical(result.tracks, old tracks) }
+
   var total = nothing
   for _, track in tracks {
     total = total.checked_add(track.bounds()) else fail TooLarge {}
@@ -32,10 +49,21 @@ fn Usage.of_tracks(take tracks: Map<Text, Track>) -> Usage fails TooLarge {
 }
 
 // The least and the most that can have been used.
-pub fn Usage.bounds(self) -> Bounds { @total }
+pub fn Usage.bounds(self) -> Bounds {
+  claim are_extremes(result.least, result.most, @records())
+
+  proof add_tracks(@tracks.values())
+  @total
+}
 
 // Returns the amount, if only one fits the readings.
-pub fn Usage.exact(self) -> i128? { @total.exact() }
+pub fn Usage.exact(self) -> i128? {
+  claim every amount: i128 {
+    (result == amount) == are_extremes(amount, amount, @records())
+  }
+
+  @bounds().exact()
+}
 
 // Lists the explanations that fit, counter by counter and from each reading to the next.
 pub fn Usage.intervals(self) -> List<Interval> {
@@ -57,12 +85,28 @@ pub fn Usage.add(take self, other: Usage) -> Usage fails Mismatch | TooLarge {
       and result.bounds().most == old @total.most + other.total.most
   }
 
+  // Every counter of either usage is kept as it was, so none can be added again.
+  claim if succeeds {
+    result.tracks.entry_list() == (old @tracks).entry_list() + other.tracks.entry_list()
+  }
+
+  claim if succeeds { result.records() == (old self).records() + other.records() }
+
   for counter, _ in other.tracks {
     if @tracks.has(counter) { fail Mismatch { counter, reason: :counted_twice } }
   }
 
   var tracks = take @tracks
-  for counter, track in other.tracks { tracks[counter] = track }
+  for counter, track in other.tracks {
+    invariant tracks.entry_list() + _rest.entry_list()
+      == (old @tracks).entry_list() + other.tracks.entry_list()
+    invariant every name, _ in _rest { not tracks.has(name) }
+    invariant every name, kept in tracks { kept.counter == name }
+
+    tracks[counter] = track
+  }
+
+  prove tracks.values() == (old @tracks).values() + other.tracks.values()
   Usage { tracks, total: @total.checked_add(other.total) else fail TooLarge {} }
 }
 

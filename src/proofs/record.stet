@@ -1,0 +1,45 @@
+part of record
+
+// The same as `are_extremes`, for one meter.
+internal spec fn Record.has_extremes(self, least: Int, most: Int) -> Bool {
+  @can_use(least) and @can_use(most) and every history: [Event] {
+    if @allows(history) { least <= @used(history) <= most }
+  }
+}
+
+internal proof fn add_extremes(
+  records: [Record],
+  least: Int,
+  most: Int,
+  next: Record,
+  next_least: Int,
+  next_most: Int,
+) {
+  require are_extremes(least, most, records) and next.has_extremes(next_least, next_most)
+
+  claim are_extremes(least + next_least, most + next_most, records + [next])
+
+  add_share(records, least, next, next_least)
+  add_share(records, most, next, next_most)
+  prove every shares: Shares {
+    if shares.fit(records + [next]) {
+      least + next_least <= shares.amounts.sum() <= most + next_most
+    }
+  } by {
+    prove Shares { amounts: shares.amounts[..records.size] }.fit(records)
+    prove next.can_use(shares.amounts[records.size])
+  }
+}
+
+proof fn add_share(records: [Record], total: Int, next: Record, amount: Int) {
+  require can_total(records, total) and next.can_use(amount)
+
+  claim can_total(records + [next], total + amount)
+
+  prove every shares: Shares {
+    more = Shares { amounts: shares.amounts + [amount] }
+    if shares.fit(records) {
+      more.fit(records + [next]) and more.amounts.sum() == shares.amounts.sum() + amount
+    }
+  }
+}
