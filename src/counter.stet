@@ -1,7 +1,11 @@
 // A counter's description, and the check of readings against it.
 
+part proofs/counter
+
+import ./history { listed }
 import ./meter { Meter }
-import ./reading { Problem, Reading, Unexplained }
+import ./reading { Conflict, Problem, Reading, Unexplained }
+import ./record { Record }
 import ./run { conflicts }
 import ./step { Mark }
 import ./stint { Stint }
@@ -31,17 +35,39 @@ pub BadReplacement is Shown {
 
 // Something that's counted, by one meter after another. Its name tells it from other counters.
 pub type Counter { pub readonly name: Text, installations: List<Installation> }
+  claim are_consecutive(@installations)
 
 // One meter's time in service. The first has no opening, and the last has no closing.
 type Installation { meter: Meter, opening: Mark? = none, closing: Mark? = none }
 
 // `meter` is the one that was there before any of the replacements.
 pub fn Counter.new(name: Str, meter: Meter) -> Counter {
+  claim result.name == name and result.installations == [Installation { meter }]
+
   Counter { name, installations: [Installation { meter }] }
 }
 
 // Records a replacement, which has to be later than any before it.
 pub fn Counter.replace(edit self, replacement: Replacement) fails BadReplacement {
+  spec before = old @installations
+  spec last = before[before.size - 1]
+  spec closed = Installation {
+    ..last,
+    closing: Mark { at: replacement.at, value: replacement.closing },
+  }
+
+  spec opened = Installation {
+    meter: replacement.meter else last.meter,
+    opening: Mark { at: replacement.at, value: replacement.opening },
+  }
+
+  claim @installations
+    == if succeeds { before[..before.size - 1] + [closed, opened] } else { before }
+  claim succeeds
+    == ((every mark in listed(last.opening) { mark.at < replacement.at })
+      and 0 <= (replacement.closing else 0) < closed.meter.capacity
+      and 0 <= (replacement.opening else 0) < opened.meter.capacity)
+
   at = replacement.at
   edit current = @installations[@installations.size - 1]
   if current.opening is some(previous) and previous.at >= at { fail :not_after_previous(at) }
@@ -57,41 +83,56 @@ pub fn Counter.replace(edit self, replacement: Replacement) fails BadReplacement
 
 // The difference between two readings.
 pub fn Counter.between(self, earlier: Reading, later: Reading) -> Usage fails Unexplained {
+  claim succeeds == @can_explain([earlier, later])
+  claim if succeeds {
+    result.is_only_of(@name) and result.records() == @records([earlier, later])
+  }
+
   @across([earlier, later])
 }
 
 // The usage from the first reading to the last. If they have any problems, it fails with the first.
 pub fn Counter.across(self, readings: [Reading]) -> Usage fails Unexplained {
+  claim succeeds == @can_explain(readings)
+  claim if succeeds {
+    result.is_only_of(@name) and result.records() == @records(readings)
+  }
+
   if @problems(readings).first() is some(problem) { fail Unexplained { counter: @name, problem } }
 
   involved = @in_service(readings)
   var stints = List<Stint>()
   for i, installation in involved {
-    // The first meter's opening and the last one's closing are outside the period.
-    within_period = Installation {
-      meter: installation.meter,
-      opening: if i == 0 { none } else { installation.opening },
-      closing: if i == involved.size - 1 { none } else { installation.closing },
+    invariant stints.size == i
+    invariant every j, stint in stints { stint.record() == involved[j].record(readings) }
+
+    prove @records(readings)[i] == installation.record(readings)
+    stint = installation.stint(
+      readings,
+      is_first: i == 0,
+      is_last: i == involved.size - 1,
+    ) catch _ {
+      panic("a conflict was missed")
     }
 
-    marks = within_period.marks(readings)
-    opening = if i == 0 { installation.opening } else { none }
-    closing = if i == involved.size - 1 { installation.closing } else { none }
-    stints.push(Stint(installation.meter, opening, marks, closing) catch _ {
-      panic("a conflict was missed")
-    })
+    stints.push(stint)
   }
 
+  prove stints.map(stint => stint.record()) == @records(readings)
   Usage.of_track(Track(@name, stints))
 }
 
 // Lists what can't be explained, meter by meter. Rates mean nothing if the readings are out of
 // order, so then only that is reported.
 pub fn Counter.problems(self, readings: [Reading]) -> List<Problem> {
+  claim result.is_empty() == @can_explain(readings)
+
   if readings.is_empty() { return [:no_readings] }
 
   var problems = List<Problem>()
   for i in 1..readings.size {
+    invariant problems.is_empty() == are_in_order(readings[..i])
+
     if readings[i].at < readings[i - 1].at {
       problems.push(:out_of_order(readings[i - 1], readings[i]))
     }
@@ -99,47 +140,208 @@ pub fn Counter.problems(self, readings: [Reading]) -> List<Problem> {
 
   if not problems.is_empty() { return problems }
 
-  for installation in @in_service(readings) {
-    for reading in installation.own(readings) {
-      if not installation.meter.can_show(reading.value) { problems.push(:out_of_range(reading)) }
-    }
+  involved = @in_service(readings)
+  for i, installation in involved {
+    invariant problems.is_empty() == every j in 0..i { @records(readings)[j].is_explained() }
 
-    for conflict in conflicts(installation.meter, installation.marks(readings)) {
-      problems.push(:too_fast(conflict))
-    }
+    problems.append(installation.problems(readings))
   }
 
   problems
 }
 
+fn Installation.problems(self, readings: [Reading]) -> List<Problem> {
+  proved require readings.size > 0 and are_in_order(readings) and @overlaps(readings)
+
+  claim result.is_empty() == @record(readings).is_explained()
+
+  var problems = List<Problem>()
+  own = @own(readings)
+  for i, reading in own {
+    invariant problems.is_empty() == every done in own[..i] { @meter.can_show(done.value) }
+
+    if not @meter.can_show(reading.value) { problems.push(:out_of_range(reading)) }
+  }
+
+  proof has_marks(self, readings)
+  spec before = problems.size
+  for i, conflict in conflicts(@meter, @marks(readings)) {
+    invariant problems.size == before + i
+
+    problems.push(:too_fast(conflict))
+  }
+
+  problems
+}
+
+// The first meter's opening and the last one's closing are outside the period.
+fn Installation.stint(self, readings: [Reading], is_first: Bool, is_last: Bool) -> Stint
+    fails Conflict {
+  proved require readings.size > 0 and are_in_order(readings) and @overlaps(readings)
+  proved require is_first == @is_open_by(readings[0].at)
+  proved require is_last == not @is_closed_by(readings[readings.size - 1].at)
+  proved require @record(readings).is_explained()
+
+  // So `across` never panics over a conflict that `problems` missed.
+  claim succeeds and result.record() == @record(readings)
+
+  within_period = Installation {
+    meter: @meter,
+    opening: if is_first { none } else { @opening },
+    closing: if is_last { none } else { @closing },
+  }
+
+  proof has_marks(self, readings)
+  prove within_period.served(readings) == @served(readings)
+  opening = if is_first { @opening } else { none }
+  closing = if is_last { @closing } else { none }
+  Stint(@meter, opening, within_period.marks(readings), closing)
+}
+
 // The meters that were in service at some time from the first reading to the last.
 fn Counter.in_service(self, readings: [Reading]) -> [Installation] {
+  proved require readings.size > 0 and are_in_order(readings)
+
+  claim result.size > 0 and result == @installations.filter(one => one.overlaps(readings))
+  claim every i, one in result {
+    one.overlaps(readings)
+      and one.is_open_by(readings[0].at) == (i == 0)
+      and one.is_closed_by(readings[readings.size - 1].at) == (i < result.size - 1)
+  }
+
+  proof filter_is_slice(
+    @installations,
+    one => one.overlaps(readings),
+    @index_at(readings[0].at),
+    @index_at(readings[readings.size - 1].at) + 1,
+  )
   @installations[@index_at(readings[0].at)..@index_at(readings[readings.size - 1].at) + 1]
 }
 
 fn Counter.index_at(self, at: Moment) -> Int {
+  claim 0 <= result < @installations.size
+  claim every i, one in @installations {
+    one.is_open_by(at) == (i <= result) and one.is_closed_by(at) == (i < result)
+  }
+
   @installations.partition_point(past => past.closing is some(closing) and closing.at <= at)
 }
 
 // The readings that were taken while this meter was in service.
 fn Installation.own(self, readings: [Reading]) -> [Reading] {
+  proved require are_in_order(readings)
+
+  claim result == @served(readings)
+
   start = if @opening is some(mark) { count_before(readings, mark.at) } else { 0 }
   end = if @closing is some(mark) { count_before(readings, mark.at) } else { readings.size }
+  proof if start <= end {
+    filter_is_slice(readings, reading => @serves(reading.at), start, end)
+  }
+
   readings[start..end]
 }
 
 fn count_before(readings: [Reading], at: Moment) -> Int {
+  proved require are_in_order(readings)
+
+  claim 0 <= result <= readings.size
+  claim every i, reading in readings { (reading.at < at) == (i < result) }
+
   readings.partition_point(reading => reading.at < at)
 }
 
 // All that's known of this meter. It leaves out the readings that get reported as out of range.
 fn Installation.marks(self, readings: [Reading]) -> List<Mark> {
+  proved require are_in_order(readings)
+
+  claim if every reading in @served(readings) { @meter.can_show(reading.value) } {
+    result == listed(@opening) + as_marks(@served(readings)) + listed(@closing)
+  }
+
   var marks = List<Mark>()
   if @opening is some(mark) { marks.push(mark) }
-  for reading in @own(readings) {
+  own = @own(readings)
+  for i, reading in own {
+    invariant if every one in own { @meter.can_show(one.value) } {
+      marks == listed(@opening) + as_marks(own[..i])
+    }
+
     if @meter.can_show(reading.value) { marks.push(Mark.of_reading(reading)) }
   }
 
   if @closing is some(mark) { marks.push(mark) }
   marks
+}
+
+// The rest of this file defines the terms of the claims above.
+
+spec fn Counter.can_explain(self, readings: [Reading]) -> Bool {
+  readings.size > 0
+    and are_in_order(readings)
+    and every record in @records(readings) { record.is_explained() }
+}
+
+spec fn are_in_order(readings: [Reading]) -> Bool {
+  every j in 0..readings.size {
+    every i in 0..j { readings[i].at <= readings[j].at }
+  }
+}
+
+// What's known of each meter that was in service from the first reading to the last.
+spec fn Counter.records(self, readings: [Reading]) -> [Record] {
+  require readings.size > 0
+
+  @installations.filter(one => one.overlaps(readings)).map(one => one.record(readings))
+}
+
+spec fn Installation.record(self, readings: [Reading]) -> Record {
+  require readings.size > 0
+
+  opens_before = @is_open_by(readings[0].at)
+  closes_after = not @is_closed_by(readings[readings.size - 1].at)
+  Record {
+    meter: @meter,
+    opening: if opens_before { @opening } else { none },
+    marks: listed(if opens_before { none } else { @opening })
+      + as_marks(@served(readings))
+      + listed(if closes_after { none } else { @closing }),
+    closing: if closes_after { @closing } else { none },
+  }
+}
+
+spec fn as_marks(readings: [Reading]) -> [Mark] {
+  readings.map(reading => Mark { at: reading.at, value: reading.value })
+}
+
+spec fn Installation.served(self, readings: [Reading]) -> [Reading] {
+  readings.filter(reading => @serves(reading.at))
+}
+
+spec fn Installation.serves(self, at: Moment) -> Bool { @is_open_by(at) and not @is_closed_by(at) }
+
+spec fn Installation.overlaps(self, readings: [Reading]) -> Bool {
+  readings.size > 0
+    and @is_open_by(readings[readings.size - 1].at)
+    and not @is_closed_by(readings[0].at)
+}
+
+spec fn Installation.is_open_by(self, at: Moment) -> Bool {
+  if @opening is some(mark) { mark.at <= at } else { true }
+}
+
+spec fn Installation.is_closed_by(self, at: Moment) -> Bool {
+  @closing is some(mark) and mark.at <= at
+}
+
+// Whether just one of the meters is in service at every moment.
+spec fn are_consecutive(installations: [Installation]) -> Bool {
+  installations.size > 0
+    and installations[0].opening is none
+    and installations[installations.size - 1].closing is none
+    and every j in 1..installations.size {
+      installations[j].opening is some(opening)
+        and installations[j - 1].closing?.at == opening.at
+        and every i in 0..j { installations[i].is_closed_by(opening.at) }
+    }
 }

@@ -49,6 +49,7 @@ internal spec fn Event.fits(self, meter: Meter, from: Mark, to: Mark) -> Bool {
 // Whether the events, one after another, could have left these marks.
 internal spec fn explains(history: [Event], meter: Meter, marks: [Mark]) -> Bool {
   history.size == marks.size - 1
+    and shows(meter, marks[0], marks[0].value else 0)
     and (every i in 0..history.size { history[i].fits(meter, marks[i], marks[i + 1]) })
     and every i in 1..history.size { history[i].start_fraction == history[i - 1].end_fraction }
 }

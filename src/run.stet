@@ -198,9 +198,15 @@ internal fn Run.intervals(self, counter: Str, closing: Mark?) -> List<Interval> 
 // Lists the stretches in which the meter would have had to count too fast. The search starts afresh
 // at the end of each, so they don't overlap.
 internal fn conflicts(meter: Meter, marks: [Mark]) -> List<Conflict> {
+  claim if marks.size > 0 { result.is_empty() == not is_unexplained(meter, marks) }
+
   first = marks.first() else return []
   var run = Run(meter, first), found = List<Conflict>()
-  for mark in marks[1..] {
+  for i, mark in marks[1..] {
+    invariant run.meter == meter
+    invariant if found.is_empty() { run.marks == marks[..=i] } else { is_unexplained(meter, marks) }
+
+    proof stays_unexplained(meter, run.marks + [mark], marks[i + 2..])
     run.push(mark) catch conflict {
       found.push(conflict)
       run = Run(meter, mark)

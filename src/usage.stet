@@ -23,12 +23,18 @@ spec fn records_in(tracks: [Track]) -> [Record] { tracks.flat_map(track => track
 // A record for each meter of each counter.
 internal spec fn Usage.records(self) -> [Record] { records_in(@tracks.values()) }
 
+internal spec fn Usage.is_only_of(self, counter: Str) -> Bool {
+  @tracks.size == 1 and @tracks.has(counter)
+}
+
 const nothing = Bounds { least: 0, most: 0 }
 
 // The usage of no counters, to start a sum with.
 pub fn Usage.zero() -> Usage { Usage { tracks: Map(), total: nothing } }
 
 internal fn Usage.of_track(take track: Track) -> Usage {
+  claim result.is_only_of(old track.counter) and result.records() == (old track).records()
+
   var usage = Usage { tracks: Map(), total: track.bounds() }
   usage.tracks[track.counter] = track
   usage
