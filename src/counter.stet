@@ -1,12 +1,10 @@
 // A counter's description, and the check of readings against it.
 
-part proofs/counter
-
 import ./history { listed }
+import ./installation { Installation, are_in_order, filter_is_slice }
 import ./meter { Meter }
-import ./reading { Conflict, Problem, Reading, Unexplained }
+import ./reading { Problem, Reading, Unexplained }
 import ./record { Record }
-import ./run { conflicts }
 import ./step { Mark }
 import ./stint { Stint }
 import ./track { Track }
@@ -36,9 +34,6 @@ pub BadReplacement is Shown {
 // Something that's counted, by one meter after another. Its name tells it from other counters.
 pub type Counter { pub readonly name: Text, installations: List<Installation> }
   claim are_consecutive(@installations)
-
-// One meter's time in service. The first has no opening, and the last has no closing.
-type Installation { meter: Meter, opening: Mark? = none, closing: Mark? = none }
 
 // `meter` is the one that was there before any of the replacements.
 pub fn Counter.new(name: Str, meter: Meter) -> Counter {
@@ -107,11 +102,8 @@ pub fn Counter.across(self, readings: [Reading]) -> Usage fails Unexplained {
     invariant every j, stint in stints { stint.record() == involved[j].record(readings) }
 
     prove @records(readings)[i] == installation.record(readings)
-    stint = installation.stint(
-      readings,
-      is_first: i == 0,
-      is_last: i == involved.size - 1,
-    ) catch _ {
+    (is_first, is_last) = (i == 0, i == involved.size - 1)
+    stint = installation.stint(readings, is_first, is_last) catch _ {
       panic("a conflict was missed")
     }
 
@@ -150,54 +142,6 @@ pub fn Counter.problems(self, readings: [Reading]) -> List<Problem> {
   problems
 }
 
-fn Installation.problems(self, readings: [Reading]) -> List<Problem> {
-  proved require readings.size > 0 and are_in_order(readings) and @overlaps(readings)
-
-  claim result.is_empty() == @record(readings).is_explained()
-
-  var problems = List<Problem>()
-  own = @own(readings)
-  for i, reading in own {
-    invariant problems.is_empty() == every done in own[..i] { @meter.can_show(done.value) }
-
-    if not @meter.can_show(reading.value) { problems.push(:out_of_range(reading)) }
-  }
-
-  proof has_marks(self, readings)
-  spec before = problems.size
-  for i, conflict in conflicts(@meter, @marks(readings)) {
-    invariant problems.size == before + i
-
-    problems.push(:too_fast(conflict))
-  }
-
-  problems
-}
-
-// The first meter's opening and the last one's closing are outside the period.
-fn Installation.stint(self, readings: [Reading], is_first: Bool, is_last: Bool) -> Stint
-    fails Conflict {
-  proved require readings.size > 0 and are_in_order(readings) and @overlaps(readings)
-  proved require is_first == @is_open_by(readings[0].at)
-  proved require is_last == not @is_closed_by(readings[readings.size - 1].at)
-  proved require @record(readings).is_explained()
-
-  // So `across` never panics over a conflict that `problems` missed.
-  claim succeeds and result.record() == @record(readings)
-
-  within_period = Installation {
-    meter: @meter,
-    opening: if is_first { none } else { @opening },
-    closing: if is_last { none } else { @closing },
-  }
-
-  proof has_marks(self, readings)
-  prove within_period.served(readings) == @served(readings)
-  opening = if is_first { @opening } else { none }
-  closing = if is_last { @closing } else { none }
-  Stint(@meter, opening, within_period.marks(readings), closing)
-}
-
 // The meters that were in service at some time from the first reading to the last.
 fn Counter.in_service(self, readings: [Reading]) -> [Installation] {
   proved require readings.size > 0 and are_in_order(readings)
@@ -209,13 +153,10 @@ fn Counter.in_service(self, readings: [Reading]) -> [Installation] {
       and one.is_closed_by(readings[readings.size - 1].at) == (i < result.size - 1)
   }
 
-  proof filter_is_slice(
-    @installations,
-    one => one.overlaps(readings),
-    @index_at(readings[0].at),
-    @index_at(readings[readings.size - 1].at) + 1,
-  )
-  @installations[@index_at(readings[0].at)..@index_at(readings[readings.size - 1].at) + 1]
+  start = @index_at(readings[0].at)
+  end = @index_at(readings[readings.size - 1].at) + 1
+  proof filter_is_slice(@installations, one => one.overlaps(readings), start, end)
+  @installations[start..end]
 }
 
 fn Counter.index_at(self, at: Moment) -> Int {
@@ -227,53 +168,6 @@ fn Counter.index_at(self, at: Moment) -> Int {
   @installations.partition_point(past => past.closing is some(closing) and closing.at <= at)
 }
 
-// The readings that were taken while this meter was in service.
-fn Installation.own(self, readings: [Reading]) -> [Reading] {
-  proved require are_in_order(readings)
-
-  claim result == @served(readings)
-
-  start = if @opening is some(mark) { count_before(readings, mark.at) } else { 0 }
-  end = if @closing is some(mark) { count_before(readings, mark.at) } else { readings.size }
-  proof if start <= end {
-    filter_is_slice(readings, reading => @serves(reading.at), start, end)
-  }
-
-  readings[start..end]
-}
-
-fn count_before(readings: [Reading], at: Moment) -> Int {
-  proved require are_in_order(readings)
-
-  claim 0 <= result <= readings.size
-  claim every i, reading in readings { (reading.at < at) == (i < result) }
-
-  readings.partition_point(reading => reading.at < at)
-}
-
-// All that's known of this meter. It leaves out the readings that get reported as out of range.
-fn Installation.marks(self, readings: [Reading]) -> List<Mark> {
-  proved require are_in_order(readings)
-
-  claim if every reading in @served(readings) { @meter.can_show(reading.value) } {
-    result == listed(@opening) + as_marks(@served(readings)) + listed(@closing)
-  }
-
-  var marks = List<Mark>()
-  if @opening is some(mark) { marks.push(mark) }
-  own = @own(readings)
-  for i, reading in own {
-    invariant if every one in own { @meter.can_show(one.value) } {
-      marks == listed(@opening) + as_marks(own[..i])
-    }
-
-    if @meter.can_show(reading.value) { marks.push(Mark.of_reading(reading)) }
-  }
-
-  if @closing is some(mark) { marks.push(mark) }
-  marks
-}
-
 // The rest of this file defines the terms of the claims above.
 
 spec fn Counter.can_explain(self, readings: [Reading]) -> Bool {
@@ -282,56 +176,11 @@ spec fn Counter.can_explain(self, readings: [Reading]) -> Bool {
     and every record in @records(readings) { record.is_explained() }
 }
 
-spec fn are_in_order(readings: [Reading]) -> Bool {
-  every j in 0..readings.size {
-    every i in 0..j { readings[i].at <= readings[j].at }
-  }
-}
-
 // What's known of each meter that was in service from the first reading to the last.
 spec fn Counter.records(self, readings: [Reading]) -> [Record] {
   require readings.size > 0
 
   @installations.filter(one => one.overlaps(readings)).map(one => one.record(readings))
-}
-
-spec fn Installation.record(self, readings: [Reading]) -> Record {
-  require readings.size > 0
-
-  opens_before = @is_open_by(readings[0].at)
-  closes_after = not @is_closed_by(readings[readings.size - 1].at)
-  Record {
-    meter: @meter,
-    opening: if opens_before { @opening } else { none },
-    marks: listed(if opens_before { none } else { @opening })
-      + as_marks(@served(readings))
-      + listed(if closes_after { none } else { @closing }),
-    closing: if closes_after { @closing } else { none },
-  }
-}
-
-spec fn as_marks(readings: [Reading]) -> [Mark] {
-  readings.map(reading => Mark { at: reading.at, value: reading.value })
-}
-
-spec fn Installation.served(self, readings: [Reading]) -> [Reading] {
-  readings.filter(reading => @serves(reading.at))
-}
-
-spec fn Installation.serves(self, at: Moment) -> Bool { @is_open_by(at) and not @is_closed_by(at) }
-
-spec fn Installation.overlaps(self, readings: [Reading]) -> Bool {
-  readings.size > 0
-    and @is_open_by(readings[readings.size - 1].at)
-    and not @is_closed_by(readings[0].at)
-}
-
-spec fn Installation.is_open_by(self, at: Moment) -> Bool {
-  if @opening is some(mark) { mark.at <= at } else { true }
-}
-
-spec fn Installation.is_closed_by(self, at: Moment) -> Bool {
-  @closing is some(mark) and mark.at <= at
 }
 
 // Whether just one of the meters is in service at every moment.

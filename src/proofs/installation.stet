@@ -1,6 +1,6 @@
-part of counter
+part of installation
 
-proof fn filter_is_slice<T: Exact>(items: [T], keep: fn(T) -> Bool, start: Int, end: Int) {
+internal proof fn filter_is_slice<T: Exact>(items: [T], keep: fn(T) -> Bool, start: Int, end: Int) {
   require 0 <= start <= end <= items.size
   require every i, item in items { keep(item) == (start <= i < end) }
 

@@ -1,0 +1,157 @@
+// One meter's share of a counter's readings.
+
+part proofs/installation
+
+import ./history { listed }
+import ./meter { Meter }
+import ./reading { Conflict, Problem, Reading }
+import ./record { Record }
+import ./run { conflicts }
+import ./step { Mark }
+import ./stint { Stint }
+
+// One meter's time in service. The first has no opening, and the last has no closing.
+internal data Installation { meter: Meter, opening: Mark? = none, closing: Mark? = none }
+
+internal fn Installation.problems(self, readings: [Reading]) -> List<Problem> {
+  proved require readings.size > 0 and are_in_order(readings) and @overlaps(readings)
+
+  claim result.is_empty() == @record(readings).is_explained()
+
+  var problems = List<Problem>()
+  own = @own(readings)
+  for i, reading in own {
+    invariant problems.is_empty() == every done in own[..i] { @meter.can_show(done.value) }
+
+    if not @meter.can_show(reading.value) { problems.push(:out_of_range(reading)) }
+  }
+
+  proof has_marks(self, readings)
+  spec before = problems.size
+  for i, conflict in conflicts(@meter, @marks(readings)) {
+    invariant problems.size == before + i
+
+    problems.push(:too_fast(conflict))
+  }
+
+  problems
+}
+
+// The first meter's opening and the last one's closing are outside the period.
+internal fn Installation.stint(self, readings: [Reading], is_first: Bool, is_last: Bool) -> Stint
+    fails Conflict {
+  proved require readings.size > 0 and are_in_order(readings) and @overlaps(readings)
+  proved require is_first == @is_open_by(readings[0].at)
+  proved require is_last == not @is_closed_by(readings[readings.size - 1].at)
+  proved require @record(readings).is_explained()
+
+  // So `across` never panics over a conflict that `problems` missed.
+  claim succeeds and result.record() == @record(readings)
+
+  within_period = Installation {
+    meter: @meter,
+    opening: if is_first { none } else { @opening },
+    closing: if is_last { none } else { @closing },
+  }
+
+  proof has_marks(self, readings)
+  prove within_period.served(readings) == @served(readings)
+  opening = if is_first { @opening } else { none }
+  closing = if is_last { @closing } else { none }
+  Stint(@meter, opening, within_period.marks(readings), closing)
+}
+
+// The readings that were taken while this meter was in service.
+fn Installation.own(self, readings: [Reading]) -> [Reading] {
+  proved require are_in_order(readings)
+
+  claim result == @served(readings)
+
+  start = if @opening is some(mark) { count_before(readings, mark.at) } else { 0 }
+  end = if @closing is some(mark) { count_before(readings, mark.at) } else { readings.size }
+  proof if start <= end {
+    filter_is_slice(readings, reading => @serves(reading.at), start, end)
+  }
+
+  readings[start..end]
+}
+
+fn count_before(readings: [Reading], at: Moment) -> Int {
+  proved require are_in_order(readings)
+
+  claim 0 <= result <= readings.size
+  claim every i, reading in readings { (reading.at < at) == (i < result) }
+
+  readings.partition_point(reading => reading.at < at)
+}
+
+// All that's known of this meter. It leaves out the readings that get reported as out of range.
+fn Installation.marks(self, readings: [Reading]) -> List<Mark> {
+  proved require are_in_order(readings)
+
+  claim if every reading in @served(readings) { @meter.can_show(reading.value) } {
+    result == listed(@opening) + as_marks(@served(readings)) + listed(@closing)
+  }
+
+  var marks = List<Mark>()
+  if @opening is some(mark) { marks.push(mark) }
+  own = @own(readings)
+  for i, reading in own {
+    invariant if every one in own { @meter.can_show(one.value) } {
+      marks == listed(@opening) + as_marks(own[..i])
+    }
+
+    if @meter.can_show(reading.value) { marks.push(Mark.of_reading(reading)) }
+  }
+
+  if @closing is some(mark) { marks.push(mark) }
+  marks
+}
+
+// The rest of this file defines the terms of the claims above.
+
+internal spec fn are_in_order(readings: [Reading]) -> Bool {
+  every j in 0..readings.size {
+    every i in 0..j { readings[i].at <= readings[j].at }
+  }
+}
+
+// What's known of this meter, for the period from the first reading to the last.
+internal spec fn Installation.record(self, readings: [Reading]) -> Record {
+  require readings.size > 0
+
+  opens_before = @is_open_by(readings[0].at)
+  closes_after = not @is_closed_by(readings[readings.size - 1].at)
+  Record {
+    meter: @meter,
+    opening: if opens_before { @opening } else { none },
+    marks: listed(if opens_before { none } else { @opening })
+      + as_marks(@served(readings))
+      + listed(if closes_after { none } else { @closing }),
+    closing: if closes_after { @closing } else { none },
+  }
+}
+
+spec fn as_marks(readings: [Reading]) -> [Mark] {
+  readings.map(reading => Mark { at: reading.at, value: reading.value })
+}
+
+spec fn Installation.served(self, readings: [Reading]) -> [Reading] {
+  readings.filter(reading => @serves(reading.at))
+}
+
+spec fn Installation.serves(self, at: Moment) -> Bool { @is_open_by(at) and not @is_closed_by(at) }
+
+internal spec fn Installation.overlaps(self, readings: [Reading]) -> Bool {
+  readings.size > 0
+    and @is_open_by(readings[readings.size - 1].at)
+    and not @is_closed_by(readings[0].at)
+}
+
+internal spec fn Installation.is_open_by(self, at: Moment) -> Bool {
+  if @opening is some(mark) { mark.at <= at } else { true }
+}
+
+internal spec fn Installation.is_closed_by(self, at: Moment) -> Bool {
+  @closing is some(mark) and mark.at <= at
+}
