@@ -3,7 +3,7 @@
 
 part proofs/record
 
-import ./history { Event, explains, listed, used }
+import ./history { Event, explains, listed, stays_unexplained, used }
 import ./meter { Meter }
 import ./step { Mark }
 
@@ -52,4 +52,8 @@ internal spec fn are_extremes(least: Int, most: Int, records: [Record]) -> Bool 
   can_total(records, least) and can_total(records, most) and every shares: Shares {
     if shares.fit(records) { least <= shares.amounts.sum() <= most }
   }
+}
+
+internal spec fn can_exceed(records: [Record], limit: Int) -> Bool {
+  any shares: Shares { shares.fit(records) and shares.amounts.sum() > limit }
 }

@@ -4,9 +4,10 @@ part proofs/track
 
 import ./bounds { Bounds }
 import ./interval { Interval }
+import ./joining { agree, can_join, joined, meet, seam }
 import ./mismatch { Mismatch }
 import ./reading { Reading, Unexplained }
-import ./record { Record, add_extremes, are_extremes }
+import ./record { Record, add_extremes, are_extremes, explains_start }
 import ./step { Explanation, Mark }
 import ./stint { Stint }
 
@@ -52,14 +53,18 @@ internal fn Track.intervals(self) -> List<Interval> {
   intervals
 }
 
-internal spec fn Track.meets(self, later: Track) -> Bool {
-  @last().run.last() == later.stints[0].run.first()
-}
-
 // A failure may leave the track partly joined.
 internal fn Track.join(edit self, later: Track) fails Mismatch | Unexplained {
-  claim if succeeds { (old self).meets(later) }
+  spec earlier = (old self).records()
 
+  claim @counter == old @counter
+  claim succeeds == can_join(earlier, later.records())
+  claim if succeeds { @records() == joined(earlier, later.records()) }
+
+  spec before = @last().record()
+  spec after = later.stints[0].record()
+  prove earlier[earlier.size - 1] == before and later.records()[0] == after
+  prove meet(earlier, later.records()) == (@last().run.last() == later.stints[0].run.first())
   if @end() != later.start() {
     fail Mismatch { counter: @counter, reason: :not_end_to_end(@end(), later.start()) }
   }
@@ -73,6 +78,16 @@ internal fn Track.join(edit self, later: Track) fails Mismatch | Unexplained {
 
   opening = if @stints.size > 1 { none } else { latest(@last().run.opening(), next.run.opening()) }
   closing = if later.stints.size > 1 { none } else { next.closing else @last().closing }
+  spec whole = Record {
+    meter: before.meter,
+    opening,
+    marks: before.marks + after.marks[1..],
+    closing,
+  }
+
+  prove agree(earlier, later.records()) and seam(earlier, later.records()) == whole
+  proof explains_start(whole, before.marks.size)
+  prove whole.marks[..before.marks.size] == before.marks
   edit stint = @stints[@stints.size - 1]
   {
     if opening != stint.run.opening() {

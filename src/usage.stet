@@ -4,9 +4,10 @@ part proofs/usage
 
 import ./bounds { Bounds }
 import ./interval { Interval, Verdict, rollover_verdict }
+import ./joining { can_join, joined }
 import ./mismatch { Mismatch, TooLarge }
 import ./reading { Reading, Unexplained }
-import ./record { Record, are_extremes }
+import ./record { Record, are_extremes, can_exceed }
 import ./track { Track, add_stints, least_of, most_of }
 
 // What some counters counted, each from one of its readings to a later one.
@@ -22,6 +23,11 @@ spec fn records_in(tracks: [Track]) -> [Record] { tracks.flat_map(track => track
 
 // A record for each meter of each counter.
 internal spec fn Usage.records(self) -> [Record] { records_in(@tracks.values()) }
+
+// The records of one counter's meters, oldest first.
+internal spec fn Usage.records_of(self, counter: Str) -> [Record] {
+  if @tracks.get(counter) is some(track) { track.records() } else { [] }
+}
 
 internal spec fn Usage.is_only_of(self, counter: Str) -> Bool {
   @tracks.size == 1 and @tracks.has(counter)
@@ -119,12 +125,25 @@ pub fn Usage.add(take self, other: Usage) -> Usage fails Mismatch | TooLarge {
 // Extends this usage by one of the same counters that starts with the readings that it ends with.
 // Together they may need more than the rate allows, though each is explained by itself.
 pub fn Usage.join(take self, later: Usage) -> Usage fails Mismatch | Unexplained | TooLarge {
-  // No counter has a gap or an overlap at the seam.
+  spec earlier = old self
+  spec fits_together = (every counter, _ in later.tracks { earlier.tracks.has(counter) })
+    and every counter, track in earlier.tracks {
+      can_join(track.records(), later.records_of(counter))
+    }
+
+  spec all = earlier.tracks.values()
+    .flat_map(track => joined(track.records(), later.records_of(track.counter)))
+
+  claim (succeeds or fails TooLarge) == fits_together
+  claim if fails TooLarge(_) { can_exceed(all, i128.max_value()) }
   claim if succeeds {
-    (every counter, _ in later.tracks { (old @tracks).has(counter) })
-      and every counter, track in old @tracks {
-        later.tracks.get(counter) is some(next) and track.meets(next)
-      }
+    result.records() == all and result.tracks.keys() == earlier.tracks.keys()
+  }
+
+  claim if succeeds {
+    every counter, track in result.tracks {
+      track.records() == joined(earlier.records_of(counter), later.records_of(counter))
+    }
   }
 
   for counter, _ in later.tracks {
@@ -133,9 +152,27 @@ pub fn Usage.join(take self, later: Usage) -> Usage fails Mismatch | Unexplained
 
   var tracks = take @tracks
   for counter, edit track in tracks {
+    invariant tracks.keys() == earlier.tracks.keys()
+    invariant every name, now in tracks {
+      earlier.tracks.get(name) is some(was)
+        and now.counter == name
+        and if _rest.has(name) {
+          now == was
+        } else {
+          can_join(was.records(), later.records_of(name))
+            and now.records() == joined(was.records(), later.records_of(name))
+        }
+    }
+
     track.join(later.tracks.get(counter) else fail Mismatch { counter, reason: :missing })
   }
 
+  proof add_tracks(tracks.values())
+  prove every i, was in earlier.tracks.values() {
+    tracks.values()[i].records() == joined(was.records(), later.records_of(was.counter))
+  }
+
+  prove records_in(tracks.values()) == all
   Usage.of_tracks(tracks)
 }
 

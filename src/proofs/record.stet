@@ -43,3 +43,16 @@ proof fn add_share(records: [Record], total: Int, next: Record, amount: Int) {
     }
   }
 }
+
+// Whatever explains a record also explains its first marks, with no closing.
+internal proof fn explains_start(record: Record, count: Int) {
+  require 0 < count <= record.marks.size
+
+  spec start = Record { ..record, marks: record.marks[..count], closing: none }
+
+  claim if record.is_explained() { start.is_explained() }
+
+  rest = record.marks[count..] + listed(record.closing)
+  prove record.all_marks() == start.all_marks() + rest
+  stays_unexplained(record.meter, start.all_marks(), rest)
+}
