@@ -1,8 +1,9 @@
 // A counter's description, and the check of readings against it.
 
 import ./history { listed }
-import ./installation { Installation, are_in_order, filter_is_slice }
+import ./installation { Installation, are_in_order }
 import ./meter { Meter }
+import ./proofs/lists { filter_is_slice }
 import ./reading { Problem, Reading, Unexplained }
 import ./record { Record }
 import ./step { Mark }
@@ -110,6 +111,14 @@ pub fn Counter.across(self, readings: [Reading]) -> Usage fails Unexplained {
     stints.push(stint)
   }
 
+  prove every i in 1..stints.size {
+    stints[i - 1].run.last() == involved[i - 1].closing
+      and stints[i].run.first() == involved[i].opening
+  } by {
+    prove stints[i - 1].record().marks.last() == stints[i - 1].run.last()
+    prove stints[i].record().marks.first() == stints[i].run.first()
+  }
+
   prove stints.map(stint => stint.record()) == @records(readings)
   Usage.of_track(Track(@name, stints))
 }
@@ -152,6 +161,8 @@ fn Counter.in_service(self, readings: [Reading]) -> [Installation] {
       and one.is_open_by(readings[0].at) == (i == 0)
       and one.is_closed_by(readings[readings.size - 1].at) == (i < result.size - 1)
   }
+
+  claim every i in 1..result.size { result[i - 1].closing?.at == result[i].opening?.at }
 
   start = @index_at(readings[0].at)
   end = @index_at(readings[readings.size - 1].at) + 1

@@ -4,6 +4,7 @@ part proofs/installation
 
 import ./history { listed }
 import ./meter { Meter }
+import ./proofs/lists { filter_is_slice }
 import ./reading { Conflict, Problem, Reading }
 import ./record { Record }
 import ./run { conflicts }

@@ -5,6 +5,7 @@ part proofs/record
 
 import ./history { Event, explains, listed, stays_unexplained, used }
 import ./meter { Meter }
+import ./proofs/lists { keeps_rising }
 import ./step { Mark }
 
 // All that's known of one meter: its marks in a period, and its opening and its closing if they're
@@ -15,6 +16,10 @@ internal spec fn Record.all_marks(self) -> [Mark] { listed(@opening) + @marks + 
 
 // Where the period starts among all the marks.
 internal spec fn Record.start(self) -> Int { listed(@opening).size }
+
+internal spec fn Record.has_begun_by(self, at: Moment) -> Bool {
+  @marks.first() is some(mark) and mark.at <= at
+}
 
 internal spec fn Record.allows(self, history: [Event]) -> Bool {
   @marks.size > 0 and explains(history, @meter, @all_marks())

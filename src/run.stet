@@ -91,7 +91,7 @@ internal fn Run.last(self) -> Mark { @marks[@marks.size - 1] }
 
 internal fn Run.extend(edit self, marks: [Mark]) fails Conflict {
   claim @meter == old @meter and @start == old @start
-  claim if succeeds { @marks == old @marks + marks }
+  claim if succeeds { @marks == old @marks + marks } else { (old @marks).is_prefix_of(@marks) }
   claim if fails { is_unexplained(@meter, old @marks + marks) }
 
   for i, mark in marks {
@@ -105,7 +105,7 @@ internal fn Run.extend(edit self, marks: [Mark]) fails Conflict {
 // Adds a mark at the end. If nothing can explain it, the run stays as it was.
 fn Run.push(edit self, mark: Mark) fails Conflict {
   claim @meter == old @meter and @start == old @start
-  claim if succeeds { @marks == old @marks + [mark] }
+  claim @marks == if succeeds { old @marks + [mark] } else { old @marks }
   claim if fails { is_unexplained(@meter, old @marks + [mark]) }
 
   proof split_last(@meter, @marks, @start, mark)

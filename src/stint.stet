@@ -42,6 +42,7 @@ internal fn Stint.extend(edit self, marks: [Mark], closing: Mark?) fails Conflic
 
   claim succeeds == after.is_explained()
   claim if succeeds { @record() == after }
+  claim @run.first() == (old @run).first()
 
   proof stays_unexplained(@run.meter, @run.marks + marks, listed(closing))
   @closing = none

@@ -3,20 +3,32 @@
 part proofs/track
 
 import ./bounds { Bounds }
+import ./history { Event }
 import ./interval { Interval }
 import ./joining { agree, can_join, joined, meet, seam }
 import ./mismatch { Mismatch }
+import ./narrowing { can_narrow, narrowed, never_widens, with_reading }
+import ./proofs/lists { keeps_rising }
 import ./reading { Reading, Unexplained }
-import ./record { Record, add_extremes, are_extremes, explains_start }
+import ./record { Record, add_extremes, are_extremes, explains_start, marks_rise }
 import ./step { Explanation, Mark }
 import ./stint { Stint }
 
 internal type Track { internal readonly counter: Text, internal readonly stints: List<Stint> }
   where stints.size > 0
+  claim are_back_to_back(@stints)
+
+internal spec fn are_back_to_back(stints: [Stint]) -> Bool {
+  every i in 1..stints.size { stints[i - 1].run.last().at == stints[i].run.first().at }
+}
 
 pub Track is Equal
 
-internal fn Track.new(counter: Str, take stints: List<Stint>) -> Track { Track { counter, stints } }
+internal fn Track.new(counter: Str, take stints: List<Stint>) -> Track {
+  proved require are_back_to_back(stints)
+
+  Track { counter, stints }
+}
 
 internal spec fn Track.records(self) -> [Record] { @stints.map(stint => stint.record()) }
 
@@ -129,19 +141,40 @@ fn latest(opening: Mark?, other: Mark?) -> Mark? {
 }
 
 internal fn Track.narrow(edit self, reading: Reading) fails Mismatch | Unexplained {
+  spec before = (old self).records()
+
+  claim @counter == old @counter
+  claim succeeds == can_narrow(before, reading)
+  claim if succeeds { @records() == narrowed(before, reading) }
+  claim least_of(old @stints) <= least_of(@stints) and most_of(@stints) <= most_of(old @stints)
+
+  prove before[0].marks[0] == @stints[0].run.first()
+  prove before[before.size - 1].marks.last() == @last().run.last()
   if not (@start().at <= reading.at <= @end().at) {
     fail Mismatch { counter: @counter, reason: :outside_period(reading) }
   }
 
-  edit stint = @stints[@stints.partition_point(earlier => earlier.run.first().at <= reading.at) - 1]
+  serving = @stints.partition_point(earlier => earlier.run.first().at <= reading.at) - 1
+  proof is_serving(self, reading, serving)
+  edit stint = @stints[serving]
   run = stint.run
+  index = run.period().partition_point(mark => mark.at <= reading.at)
+  proof never_widens(stint.record(), reading, index)
+  spec more = with_reading(before[serving], reading)
   if not run.meter.can_show(reading.value) {
+    prove more.all_marks()[more.start() + index].value == reading.value
+    prove not more.is_explained()
     fail Unexplained { counter: @counter, problem: :out_of_range(reading) }
   }
 
   var marks = copy run.period()
-  marks.insert(marks.partition_point(mark => mark.at <= reading.at), Mark.of_reading(reading))
+  marks.insert(index, Mark.of_reading(reading))
+  spec was = stint
+  prove marks == more.marks
   stint = Stint(run.meter, run.opening(), marks, stint.closing) catch conflict {
     fail Unexplained { counter: @counter, problem: :too_fast(conflict) }
   }
+
+  prove stint.record() == more
+  proof bounds_stay_within(was, stint)
 }

@@ -6,6 +6,7 @@ import ./bounds { Bounds }
 import ./interval { Interval, Verdict, rollover_verdict }
 import ./joining { can_join, joined }
 import ./mismatch { Mismatch, TooLarge }
+import ./narrowing { can_narrow, narrowed }
 import ./reading { Reading, Unexplained }
 import ./record { Record, are_extremes, can_exceed }
 import ./track { Track, add_stints, least_of, most_of }
@@ -180,6 +181,26 @@ pub fn Usage.join(take self, later: Usage) -> Usage fails Mismatch | Unexplained
 // that agree with it.
 pub fn Usage.narrow(take self, counter: Str, reading: Reading) -> Usage
     fails Mismatch | Unexplained {
+  spec before = old self
+
+  claim succeeds == can_narrow(before.records_of(counter), reading)
+  claim if succeeds {
+    result.records_of(counter) == narrowed(before.records_of(counter), reading)
+  }
+
+  claim if succeeds {
+    every other: Text {
+      other == counter or result.tracks.get(other) == before.tracks.get(other)
+    }
+  }
+
+  // The bounds never widen, so the total always fits.
+  claim if succeeds {
+    before.bounds().least <= result.bounds().least and result.bounds().most <= before.bounds().most
+  }
+
+  claim Usage.of_tracks never failed
+
   var tracks = take @tracks
   edit track = tracks.get(counter) else fail Mismatch { counter, reason: :missing }
   track.narrow(reading)

@@ -1,19 +1,5 @@
 part of installation
 
-internal proof fn filter_is_slice<T: Exact>(items: [T], keep: fn(T) -> Bool, start: Int, end: Int) {
-  require 0 <= start <= end <= items.size
-  require every i, item in items { keep(item) == (start <= i < end) }
-
-  claim identical(items.filter(keep), items[start..end])
-
-  filter_none(items[..start], keep)
-  filter_all(items[start..end], keep)
-  filter_none(items[end..], keep)
-  filter_join(items[..start], items[start..end], keep)
-  filter_join(items[..start] + items[start..end], items[end..], keep)
-  prove identical(items, items[..start] + items[start..end] + items[end..])
-}
-
 // A meter that was in service has a mark in the period, and explains only readings that it can
 // show.
 proof fn has_marks(installation: Installation, readings: [Reading]) {

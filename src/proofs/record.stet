@@ -56,3 +56,16 @@ internal proof fn explains_start(record: Record, count: Int) {
   prove record.all_marks() == start.all_marks() + rest
   stays_unexplained(record.meter, start.all_marks(), rest)
 }
+
+internal proof fn marks_rise(record: Record) {
+  require record.is_explained()
+
+  claim every j in 0..record.marks.size {
+    every i in 0..=j { record.marks[i].at <= record.marks[j].at }
+  }
+
+  all = record.all_marks()
+  prove every i in 1..all.size { all[i - 1].at <= all[i].at }
+  prove every i, mark in record.marks { mark == all[record.start() + i] }
+  keeps_rising(record.marks, mark => mark.at.micros())
+}

@@ -27,3 +27,36 @@ internal proof fn add_stints(records: [Record], least: Int, most: Int, stints: [
     prove earlier + [last.record()] == records + stints.map(stint => stint.record())
   }
 }
+
+// Only this stint gets the reading, so only it can refuse it.
+proof fn is_serving(track: Track, reading: Reading, index: Int) {
+  require 0 <= index < track.stints.size and track.stints[index].run.first().at <= reading.at
+  require index + 1 == track.stints.size or reading.at < track.stints[index + 1].run.first().at
+
+  spec records = track.records()
+  spec more = with_reading(records[index], reading)
+
+  claim narrowed(records, reading) == records.with_item_at(index, more)
+  claim more.is_explained() == every record in narrowed(records, reading) { record.is_explained() }
+
+  prove every stint in track.stints { stint.run.first().at <= stint.run.last().at } by {
+    marks_rise(stint.record())
+  }
+
+  keeps_rising(track.stints, stint => stint.run.first().at.micros())
+  prove every i, record in records { record.has_begun_by(reading.at) == (i <= index) }
+  prove narrowed(records, reading) == records.with_item_at(index, more)
+  prove narrowed(records, reading)[index] == more
+}
+
+proof fn bounds_stay_within(before: Stint, after: Stint) {
+  require every history: [Event] {
+    if after.record().allows(history) { before.record().can_use(after.record().used(history)) }
+  }
+
+  claim before.bounds().least <= after.bounds().least
+    and after.bounds().most <= before.bounds().most
+
+  prove before.record().can_use(after.bounds().least)
+  prove before.record().can_use(after.bounds().most)
+}
