@@ -1,4 +1,5 @@
 import ./history { Event }
+import ./record { Record }
 import ./step { Explanation, Mark }
 
 // The time from one of a counter's marks to its next, with everything that may have happened in it.
@@ -10,6 +11,10 @@ pub type Verdict = ruled_out | possible | certain
 pub fn Interval.rollover(self) -> Verdict {
   claim every event: Event {
     if result is :certain and @lists(event) { event.rollovers > 0 and not event.was_reset }
+  }
+
+  claim every event: Event {
+    if result is :ruled_out and @lists(event) { event.rollovers == 0 or event.was_reset }
   }
 
   if not @explanations.any(is_rollover) { return :ruled_out }
@@ -29,4 +34,51 @@ internal fn rollover_verdict(intervals: [Interval]) -> Verdict {
 
 internal spec fn Interval.lists(self, event: Event) -> Bool {
   any explanation in @explanations { event.is_described_by(explanation) }
+}
+
+// Whether this is the interval after one of the record's marks, and lists whatever happened in it.
+internal spec fn Interval.covers(self, record: Record, i: Int) -> Bool {
+  0 <= i < record.marks.size - 1
+    and @from == record.marks[i]
+    and @to == record.marks[i + 1]
+    and every history: [Event] {
+      if record.allows(history) { @lists(history[record.start() + i]) }
+    }
+}
+
+internal spec fn Interval.is_part_of(self, record: Record) -> Bool {
+  any i in 0..record.marks.size - 1 { @covers(record, i) }
+}
+
+internal spec fn cover_all_of(intervals: [Interval], record: Record) -> Bool {
+  every i in 0..record.marks.size - 1 {
+    any interval in intervals { interval.covers(record, i) }
+  }
+}
+
+// Whether these are the records' intervals, with nothing missing and only replacements added.
+internal spec fn describe(intervals: [Interval], records: [Record]) -> Bool {
+  (every record in records { cover_all_of(intervals, record) }) and every interval in intervals {
+    interval.is_replacement() or any record in records { interval.is_part_of(record) }
+  }
+}
+
+spec fn Interval.is_replacement(self) -> Bool {
+  @explanations is [only] and only.cause is :replaced
+}
+
+internal proof fn describe_both(
+  intervals: [Interval],
+  records: [Record],
+  more: [Interval],
+  others: [Record],
+) {
+  require describe(intervals, records) and describe(more, others)
+
+  claim describe(intervals + more, records + others)
+
+  prove every i, interval in more { (intervals + more)[intervals.size + i] == interval }
+  prove every i, interval in intervals { (intervals + more)[i] == interval }
+  prove every i, record in others { (records + others)[records.size + i] == record }
+  prove every i, record in records { (records + others)[i] == record }
 }

@@ -40,6 +40,17 @@ internal spec fn Record.can_use(self, amount: Int) -> Bool {
   any history: [Event] { @allows(history) and @used(history) == amount }
 }
 
+// Whether there's an interval of the period that only a rollover explains.
+internal spec fn Record.must_roll_over(self) -> Bool {
+  any i in 0..@marks.size - 1 {
+    every history: [Event] {
+      if @allows(history) {
+        history[@start() + i].rollovers > 0 and not history[@start() + i].was_reset
+      }
+    }
+  }
+}
+
 // How much each of several meters used.
 internal spec data Shares { amounts: List<Int> }
 

@@ -175,13 +175,7 @@ internal fn Run.bounds(self, closing: Mark? = none) -> Bounds {
 
 internal fn Run.intervals(self, counter: Str, closing: Mark?) -> List<Interval> {
   claim result.size == @marks.size - 1 - @start
-
-  // Whatever really happened is listed.
-  claim every history: [Event] {
-    if @record(closing).allows(history) {
-      every i, interval in result { interval.lists(history[@start + i]) }
-    }
-  }
+  claim every i, interval in result { interval.covers(@record(closing), i) }
 
   var steps = List.filled_by(@marks.size - 1, i => {
     Step { meter: @meter, from: @marks[i], to: @marks[i + 1] }

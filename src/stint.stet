@@ -2,7 +2,7 @@
 
 import ./bounds { Bounds }
 import ./history { Event, is_unexplained, listed, split_last, stays_unexplained }
-import ./interval { Interval }
+import ./interval { Interval, describe }
 import ./meter { Meter }
 import ./reading { Conflict }
 import ./record { Record }
@@ -59,5 +59,10 @@ internal fn Stint.bounds(self) -> Bounds {
 }
 
 internal fn Stint.intervals(self, counter: Str) -> List<Interval> {
-  @run.intervals(counter, @closing)
+  claim describe(result, [@record()])
+
+  intervals = @run.intervals(counter, @closing)
+  prove every i in 0..@record().marks.size - 1 { intervals[i].covers(@record(), i) }
+  prove [@record()][0] == @record()
+  intervals
 }

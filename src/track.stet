@@ -4,7 +4,7 @@ part proofs/track
 
 import ./bounds { Bounds }
 import ./history { Event }
-import ./interval { Interval }
+import ./interval { Interval, describe, describe_both }
 import ./joining { agree, can_join, joined, meet, seam }
 import ./mismatch { Mismatch }
 import ./narrowing { can_narrow, narrowed, never_widens, with_reading }
@@ -55,11 +55,22 @@ internal fn Track.bounds(self) -> Bounds {
 const replaced = Explanation { cause: :replaced, amount: Bounds { least: 0, most: 0 } }
 
 internal fn Track.intervals(self) -> List<Interval> {
+  claim describe(result, @records())
+
   var intervals = @stints[0].intervals(@counter)
+  prove @records()[..1] == [@stints[0].record()]
   for i in 1..@stints.size {
+    invariant describe(intervals, @records()[..i])
+
     (from, to) = (@stints[i - 1].run.last(), @stints[i].run.first())
-    intervals.push(Interval { counter: @counter, from, to, explanations: [replaced] })
-    intervals.append(@stints[i].intervals(@counter))
+    change = Interval { counter: @counter, from, to, explanations: [replaced] }
+    proof describe_both(intervals, @records()[..i], [change], [])
+    intervals.push(change)
+
+    own = @stints[i].intervals(@counter)
+    proof describe_both(intervals, @records()[..i], own, [@stints[i].record()])
+    prove @records()[..i] + [@stints[i].record()] == @records()[..=i]
+    intervals.append(own)
   }
 
   intervals

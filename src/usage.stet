@@ -3,7 +3,8 @@
 part proofs/usage
 
 import ./bounds { Bounds }
-import ./interval { Interval, Verdict, rollover_verdict }
+import ./history { Event }
+import ./interval { Interval, Verdict, describe, describe_both, rollover_verdict }
 import ./joining { can_join, joined }
 import ./mismatch { Mismatch, TooLarge }
 import ./narrowing { can_narrow, narrowed }
@@ -80,13 +81,40 @@ pub fn Usage.exact(self) -> i128? {
 
 // Lists the explanations that fit, counter by counter and from each reading to the next.
 pub fn Usage.intervals(self) -> List<Interval> {
+  claim describe(result, @records())
+
   var intervals = List<Interval>()
-  for _, track in @tracks { intervals.append(track.intervals()) }
+  spec var done = 0
+  for _, track in @tracks {
+    invariant done == @tracks.size - _rest.size()
+      and describe(intervals, records_in(@tracks.values()[..done]))
+
+    own = track.intervals()
+    proof describe_both(intervals, records_in(@tracks.values()[..done]), own, track.records())
+    prove records_in(@tracks.values()[..=done])
+      == records_in(@tracks.values()[..done]) + track.records()
+    intervals.append(own)
+    spec done += 1
+  }
+
   intervals
 }
 
 // Whether there was a rollover anywhere in this usage.
-pub fn Usage.rollover(self) -> Verdict { rollover_verdict(@intervals()) }
+pub fn Usage.rollover(self) -> Verdict {
+  claim if result is :certain {
+    any record in @records() { record.must_roll_over() }
+  }
+
+  intervals = @intervals()
+  prove every interval in intervals {
+    every record in @records() {
+      if interval.rollover() is :certain and interval.is_part_of(record) { record.must_roll_over() }
+    }
+  }
+
+  rollover_verdict(intervals)
+}
 
 // Adds the usage of other counters.
 pub fn Usage.add(take self, other: Usage) -> Usage fails Mismatch | TooLarge {
