@@ -1,7 +1,10 @@
 // A counter's description, and the check of readings against it.
 
+part laws, proofs/laws
+
 import ./history { listed }
-import ./installation { Installation, are_in_order }
+import ./installation { Installation, are_in_order, as_marks, has_marks }
+import ./joining { agree, can_join, joined, meet, seam }
 import ./meter { Meter }
 import ./proofs/lists { filter_is_slice }
 import ./reading { Problem, Reading, Unexplained }

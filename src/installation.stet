@@ -133,15 +133,17 @@ internal spec fn Installation.record(self, readings: [Reading]) -> Record {
   }
 }
 
-spec fn as_marks(readings: [Reading]) -> [Mark] {
+internal spec fn as_marks(readings: [Reading]) -> [Mark] {
   readings.map(reading => Mark { at: reading.at, value: reading.value })
 }
 
-spec fn Installation.served(self, readings: [Reading]) -> [Reading] {
+internal spec fn Installation.served(self, readings: [Reading]) -> [Reading] {
   readings.filter(reading => @serves(reading.at))
 }
 
-spec fn Installation.serves(self, at: Moment) -> Bool { @is_open_by(at) and not @is_closed_by(at) }
+internal spec fn Installation.serves(self, at: Moment) -> Bool {
+  @is_open_by(at) and not @is_closed_by(at)
+}
 
 internal spec fn Installation.overlaps(self, readings: [Reading]) -> Bool {
   readings.size > 0

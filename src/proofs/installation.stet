@@ -2,7 +2,7 @@ part of installation
 
 // A meter that was in service has a mark in the period, and explains only readings that it can
 // show.
-proof fn has_marks(installation: Installation, readings: [Reading]) {
+internal proof fn has_marks(installation: Installation, readings: [Reading]) {
   require are_in_order(readings) and installation.overlaps(readings)
 
   spec record = installation.record(readings)

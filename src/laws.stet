@@ -1,0 +1,38 @@
+// It makes no difference how a counter's readings are handed over. These laws check the terms of
+// the claims on `Usage` against those on `Counter.across`, which are defined without them.
+
+part of counter
+
+// Joining two usages of a counter is accepted just when all their readings are, and gives the same
+// records.
+internal proof fn joining_is_as_across(counter: Counter, earlier: [Reading], later: [Reading]) {
+  require counter.can_explain(earlier) and counter.can_explain(later)
+  require earlier[earlier.size - 1] == later[0]
+
+  spec all = earlier + later[1..]
+
+  claim joined(counter.records(earlier), counter.records(later)) == counter.records(all)
+  claim can_join(counter.records(earlier), counter.records(later)) == counter.can_explain(all)
+
+  prove are_in_order(all) and all[0] == earlier[0] and all[all.size - 1] == later[later.size - 1]
+  first = counter.serving_at(earlier[0].at)
+  shared = counter.serving_at(later[0].at)
+  last = counter.serving_at(later[later.size - 1].at)
+  lists_records(counter, earlier)
+  lists_records(counter, later)
+  lists_records(counter, all)
+
+  meters = counter.installations
+  prove every i in first..shared { meters[i].record(earlier) == meters[i].record(all) } by {
+    ignores_later(meters[i], earlier, later)
+  }
+
+  prove every i in shared + 1..=last { meters[i].record(later) == meters[i].record(all) } by {
+    ignores_earlier(meters[i], earlier, later)
+  }
+
+  (before, after) = (counter.records(earlier), counter.records(later))
+  shares_seam(meters[shared], earlier, later, before, after)
+  prove joined(before, after) == counter.records(all)
+  prove counter.records(all)[shared - first] == seam(before, after)
+}
