@@ -6,6 +6,7 @@ import ./history { listed }
 import ./installation { Installation, are_in_order, as_marks, has_marks }
 import ./joining { agree, can_join, joined, meet, seam }
 import ./meter { Meter }
+import ./narrowing { can_narrow, narrowed, with_reading }
 import ./proofs/lists { filter_is_slice }
 import ./reading { Problem, Reading, Unexplained }
 import ./record { Record }

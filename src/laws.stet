@@ -36,3 +36,54 @@ internal proof fn joining_is_as_across(counter: Counter, earlier: [Reading], lat
   prove joined(before, after) == counter.records(all)
   prove counter.records(all)[shared - first] == seam(before, after)
 }
+
+// An extra reading from within the period is accepted just when it would have been among the
+// others, and gives the same records.
+internal proof fn narrowing_is_as_across(
+  counter: Counter,
+  before: [Reading],
+  extra: Reading,
+  after: [Reading],
+) {
+  spec others = before + after
+  spec all = before + [extra] + after
+
+  require counter.can_explain(others) and others[0].at <= extra.at <= others[others.size - 1].at
+  require (every reading in before { reading.at <= extra.at })
+    and every reading in after { extra.at < reading.at }
+
+  claim narrowed(counter.records(others), extra) == counter.records(all)
+  claim can_narrow(counter.records(others), extra) == counter.can_explain(all)
+
+  keeps_period(before, extra, after)
+  first = counter.serving_at(others[0].at)
+  serving = counter.serving_at(extra.at)
+  last = counter.serving_at(others[others.size - 1].at)
+  lists_records(counter, others)
+  lists_records(counter, all)
+
+  meters = counter.installations
+  prove meters[serving].serves(extra.at) and first <= serving <= last
+  prove every i in first..=last {
+    meters[i].record(others).has_begun_by(extra.at) == (i <= serving)
+  } by {
+    spans_period(meters[i], others)
+  }
+
+  prove every i in first..=last {
+    meters[i].record(all)
+      == if i == serving {
+        with_reading(meters[i].record(others), extra)
+      } else {
+        meters[i].record(others)
+      }
+  } by {
+    takes_extra(meters[i], before, extra, after)
+  }
+
+  records = counter.records(others)
+  spans_period(meters[last], others)
+  prove every i, record in records { record.has_begun_by(extra.at) == (i <= serving - first) }
+  prove records.find_last_where(record => record.has_begun_by(extra.at)) == serving - first
+  prove narrowed(records, extra) == counter.records(all)
+}

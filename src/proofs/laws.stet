@@ -92,3 +92,72 @@ proof fn serves_both(meter: Installation, earlier: [Reading], later: [Reading]) 
   claim as_marks(meter.served(earlier + later))
     == as_marks(meter.served(earlier)) + as_marks(meter.served(later))
 }
+
+// Whether this is where the extra reading goes, within the period of the others.
+spec fn goes_between(before: [Reading], extra: Reading, after: [Reading]) -> Bool {
+  others = before + after
+  before.size > 0
+    and are_in_order(others)
+    and extra.at <= others[others.size - 1].at
+    and (every reading in before { reading.at <= extra.at })
+    and every reading in after { extra.at < reading.at }
+}
+
+proof fn keeps_period(before: [Reading], extra: Reading, after: [Reading]) {
+  require goes_between(before, extra, after)
+
+  spec others = before + after
+  spec all = before + [extra] + after
+
+  claim are_in_order(all)
+    and all[0] == others[0]
+    and all[all.size - 1].at == others[others.size - 1].at
+
+  prove every i, reading in all {
+    if i < before.size { reading == others[i] } else if i > before.size { reading == others[i - 1] }
+  }
+}
+
+// A meter's marks start when both it and the period have, and the last meter's end with the period.
+proof fn spans_period(meter: Installation, readings: [Reading]) {
+  require are_in_order(readings) and meter.overlaps(readings)
+
+  spec marks = meter.record(readings).marks
+  spec start = readings[0]
+  spec end = readings[readings.size - 1]
+
+  claim marks.size > 0
+    and marks[0].at == if meter.is_open_by(start.at) { start.at } else { meter.opening?.at }
+  claim meter.is_closed_by(end.at) or marks.last()?.at == end.at
+
+  has_marks(meter, readings)
+  prove readings == [start] + readings[1..] and readings == readings[..readings.size - 1] + [end]
+  serves_both(meter, [start], readings[1..])
+  serves_both(meter, readings[..readings.size - 1], [end])
+}
+
+proof fn takes_extra(meter: Installation, before: [Reading], extra: Reading, after: [Reading]) {
+  require goes_between(before, extra, after)
+
+  spec record = meter.record(before + after)
+
+  claim meter.record(before + [extra] + after)
+    == if meter.serves(extra.at) { with_reading(record, extra) } else { record }
+
+  keeps_period(before, extra, after)
+  serves_both(meter, before, after)
+  serves_both(meter, before, [extra])
+  serves_both(meter, before + [extra], after)
+  if meter.serves(extra.at) {
+    left = listed(if record.opening is none { meter.opening } else { none })
+      + as_marks(meter.served(before))
+    right = as_marks(meter.served(after))
+      + listed(if record.closing is none { meter.closing } else { none })
+    prove record.marks == left + right
+    prove every mark in left { mark.at <= extra.at }
+    prove every mark in right { mark.at > extra.at }
+    filter_is_slice(record.marks, mark => mark.at <= extra.at, 0, left.size)
+    filter_is_slice(record.marks, mark => mark.at > extra.at, left.size, record.marks.size)
+    prove with_reading(record, extra).marks == left + as_marks(meter.served([extra])) + right
+  }
+}
