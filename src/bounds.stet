@@ -22,3 +22,4 @@ pub Bounds is Shown {
 
 expect "{Bounds { least: 3, most: 3 }}" == "exactly 3"
 expect "{Bounds { least: 0, most: 3 }}" == "0 to 3"
+expect [1, 2, 3, 4].filter(amount => Bounds { least: 2, most: 3 }.has(amount)) == [2, 3]

@@ -13,11 +13,9 @@ test "usages join end to end" {
 }
 
 test "a gap, an overlap or another value at the seam is refused" {
-  later = gas.between(each(at(3, 50), at(1, 50), at(2, 51)), at(4, 90))
-  expect gas.between(at(0, 0), at(2, 50)).join(later) fails Mismatch {
-    counter: "gas",
-    reason: :not_end_to_end(_, _),
-  }
+  start = each(at(3, 50), at(1, 50), at(2, 51))
+  expect gas.between(at(0, 0), at(2, 50)).join(gas.between(start, at(4, 90))) fails Mismatch(e)
+    and e == Mismatch { counter: "gas", reason: :not_end_to_end(at(2, 50), start) }
 }
 
 test "only the same counters with the same meters join" {

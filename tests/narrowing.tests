@@ -43,7 +43,8 @@ test "halves that could each hold a rollover don't widen the bounds" {
 test "an extra reading that doesn't belong or doesn't fit is reported" {
   usage = gas.between(at(0, 100), at(2, 150))
   expect usage.narrow("water", at(1, 120)) fails Mismatch { counter: "water", reason: :missing }
-  expect usage.narrow("gas", at(each(-1, 3), 120)) fails Mismatch { reason: :outside_period(_), .. }
+  outside = at(each(-1, 3), 120)
+  expect usage.narrow("gas", outside) fails Mismatch(e) and e.reason == :outside_period(outside)
   expect usage.narrow("gas", at(1, 1000)) fails Unexplained {
     problem: :out_of_range(Reading { value: 1000, .. }),
     ..,
