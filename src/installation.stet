@@ -28,12 +28,7 @@ internal fn Installation.problems(self, readings: [Reading]) -> List<Problem> {
   }
 
   proof has_marks(self, readings)
-  spec before = problems.size
-  for i, conflict in conflicts(@meter, @marks(readings)) {
-    invariant problems.size == before + i
-
-    problems.push(:too_fast(conflict))
-  }
+  for conflict in conflicts(@meter, @marks(readings)) { problems.push(:too_fast(conflict)) }
 
   problems
 }

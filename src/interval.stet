@@ -76,9 +76,4 @@ internal proof fn describe_both(
   require describe(intervals, records) and describe(more, others)
 
   claim describe(intervals + more, records + others)
-
-  prove every i, interval in more { (intervals + more)[intervals.size + i] == interval }
-  prove every i, interval in intervals { (intervals + more)[i] == interval }
-  prove every i, record in others { (records + others)[records.size + i] == record }
-  prove every i, record in records { (records + others)[i] == record }
 }

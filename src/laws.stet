@@ -14,7 +14,6 @@ internal proof fn joining_is_as_across(counter: Counter, earlier: [Reading], lat
   claim joined(counter.records(earlier), counter.records(later)) == counter.records(all)
   claim can_join(counter.records(earlier), counter.records(later)) == counter.can_explain(all)
 
-  prove are_in_order(all) and all[0] == earlier[0] and all[all.size - 1] == later[later.size - 1]
   first = counter.serving_at(earlier[0].at)
   shared = counter.serving_at(later[0].at)
   last = counter.serving_at(later[later.size - 1].at)
@@ -23,6 +22,8 @@ internal proof fn joining_is_as_across(counter: Counter, earlier: [Reading], lat
   lists_records(counter, all)
 
   meters = counter.installations
+
+  // Only the meter at the seam has readings on both sides of it.
   prove every i in first..shared { meters[i].record(earlier) == meters[i].record(all) } by {
     ignores_later(meters[i], earlier, later)
   }
@@ -33,8 +34,6 @@ internal proof fn joining_is_as_across(counter: Counter, earlier: [Reading], lat
 
   (before, after) = (counter.records(earlier), counter.records(later))
   shares_seam(meters[shared], earlier, later, before, after)
-  prove joined(before, after) == counter.records(all)
-  prove counter.records(all)[shared - first] == seam(before, after)
 }
 
 // An extra reading from within the period is accepted just when it would have been among the
@@ -84,6 +83,4 @@ internal proof fn narrowing_is_as_across(
   records = counter.records(others)
   spans_period(meters[last], others)
   prove every i, record in records { record.has_begun_by(extra.at) == (i <= serving - first) }
-  prove records.find_last_where(record => record.has_begun_by(extra.at)) == serving - first
-  prove narrowed(records, extra) == counter.records(all)
 }

@@ -122,6 +122,20 @@ fn Run.push(edit self, mark: Mark) fails Conflict {
     }
   }
 
+  // Every history of the longer run is one of the shorter run and one more event, which a leader
+  // keeps up with.
+  prove every history: [Event] {
+    if explains(history, @meter, @marks + [mark]) {
+      reaches(@leaders, used(history[@start..]), hidden(history, @meter))
+    }
+  } by {
+    (earlier, event) = (history[..history.size - 1], history[history.size - 1])
+    prove explains(earlier, @meter, @marks)
+    prove any leader in old @leaders {
+      leader.total >= used(earlier[@start..]) and leader.allows(step, event)
+    }
+  }
+
   @marks.push(mark)
 }
 

@@ -61,8 +61,5 @@ internal fn Stint.bounds(self) -> Bounds {
 internal fn Stint.intervals(self, counter: Str) -> List<Interval> {
   claim describe(result, [@record()])
 
-  intervals = @run.intervals(counter, @closing)
-  prove every i in 0..@record().marks.size - 1 { intervals[i].covers(@record(), i) }
-  prove [@record()][0] == @record()
-  intervals
+  @run.intervals(counter, @closing)
 }

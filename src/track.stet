@@ -58,8 +58,8 @@ internal fn Track.intervals(self) -> List<Interval> {
   claim describe(result, @records())
 
   var intervals = @stints[0].intervals(@counter)
-  prove @records()[..1] == [@stints[0].record()]
   for i in 1..@stints.size {
+    // The intervals so far are those of the earlier meters.
     invariant describe(intervals, @records()[..i])
 
     (from, to) = (@stints[i - 1].run.last(), @stints[i].run.first())
@@ -69,7 +69,6 @@ internal fn Track.intervals(self) -> List<Interval> {
 
     own = @stints[i].intervals(@counter)
     proof describe_both(intervals, @records()[..i], own, [@stints[i].record()])
-    prove @records()[..i] + [@stints[i].record()] == @records()[..=i]
     intervals.append(own)
   }
 

@@ -3,7 +3,6 @@
 part proofs/usage
 
 import ./bounds { Bounds }
-import ./history { Event }
 import ./interval { Interval, Verdict, describe, describe_both, rollover_verdict }
 import ./joining { can_join, joined }
 import ./mismatch { Mismatch, TooLarge }
@@ -91,8 +90,6 @@ pub fn Usage.intervals(self) -> List<Interval> {
 
     own = track.intervals()
     proof describe_both(intervals, records_in(@tracks.values()[..done]), own, track.records())
-    prove records_in(@tracks.values()[..=done])
-      == records_in(@tracks.values()[..done]) + track.records()
     intervals.append(own)
     spec done += 1
   }
@@ -142,7 +139,6 @@ pub fn Usage.add(take self, other: Usage) -> Usage fails Mismatch | TooLarge {
     invariant tracks.entry_list() + _rest.entry_list()
       == (old @tracks).entry_list() + other.tracks.entry_list()
     invariant every name, _ in _rest { not tracks.has(name) }
-    invariant every name, kept in tracks { kept.counter == name }
 
     tracks[counter] = track
   }
@@ -181,7 +177,7 @@ pub fn Usage.join(take self, later: Usage) -> Usage fails Mismatch | Unexplained
 
   var tracks = take @tracks
   for counter, edit track in tracks {
-    invariant tracks.keys() == earlier.tracks.keys()
+    // Each counter's track is either joined or still as it was.
     invariant every name, now in tracks {
       earlier.tracks.get(name) is some(was)
         and now.counter == name

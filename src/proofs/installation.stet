@@ -15,13 +15,7 @@ internal proof fn has_marks(installation: Installation, readings: [Reading]) {
     every reading in served { installation.meter.can_show(reading.value) }
   }
 
-  prove record.all_marks()
-    == listed(installation.opening) + as_marks(served) + listed(installation.closing)
   prove if record.is_explained() {
     every mark in record.all_marks() { mark.suits(record.meter) }
-  }
-
-  prove every i, reading in served {
-    record.all_marks()[listed(installation.opening).size + i].value == reading.value
   }
 }

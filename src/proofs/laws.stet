@@ -23,7 +23,6 @@ proof fn lists_records(counter: Counter, readings: [Reading]) {
     record == counter.installations[first + i].record(readings)
   }
 
-  prove counter.installations[first].is_open_by(readings[readings.size - 1].at)
   filter_is_slice(counter.installations, one => one.overlaps(readings), first, last + 1)
 }
 
@@ -40,10 +39,6 @@ proof fn ignores_later(meter: Installation, earlier: [Reading], later: [Reading]
   require adjoin(earlier, later) and meter.is_closed_by(later[0].at)
 
   claim meter.record(earlier + later[1..]) == meter.record(earlier)
-
-  prove every reading in later[1..] { not meter.serves(reading.at) }
-  prove meter.served(later[1..]).size == 0
-  prove meter.served(earlier + later[1..]) == meter.served(earlier)
 }
 
 proof fn ignores_earlier(meter: Installation, earlier: [Reading], later: [Reading]) {
@@ -54,8 +49,6 @@ proof fn ignores_earlier(meter: Installation, earlier: [Reading], later: [Readin
   others = earlier[..earlier.size - 1]
   prove earlier + later[1..] == others + later
   prove every reading in others { not meter.serves(reading.at) }
-  prove meter.served(others).size == 0
-  prove meter.served(others + later) == meter.served(later)
 }
 
 proof fn shares_seam(
@@ -84,8 +77,6 @@ proof fn shares_seam(
   prove (earlier + rest)[0] == earlier[0]
     and (earlier + rest)[earlier.size + rest.size - 1] == later[later.size - 1]
   prove meet(before, after)
-  prove agree(before, after)
-  prove seam(before, after).marks == meter.record(earlier + rest).marks
 }
 
 proof fn serves_both(meter: Installation, earlier: [Reading], later: [Reading]) {
@@ -112,10 +103,6 @@ proof fn keeps_period(before: [Reading], extra: Reading, after: [Reading]) {
   claim are_in_order(all)
     and all[0] == others[0]
     and all[all.size - 1].at == others[others.size - 1].at
-
-  prove every i, reading in all {
-    if i < before.size { reading == others[i] } else if i > before.size { reading == others[i - 1] }
-  }
 }
 
 // A meter's marks start when both it and the period have, and the last meter's end with the period.
@@ -129,11 +116,6 @@ proof fn spans_period(meter: Installation, readings: [Reading]) {
   claim marks.size > 0
     and marks[0].at == if meter.is_open_by(start.at) { start.at } else { meter.opening?.at }
   claim meter.is_closed_by(end.at) or marks.last()?.at == end.at
-
-  has_marks(meter, readings)
-  prove readings == [start] + readings[1..] and readings == readings[..readings.size - 1] + [end]
-  serves_both(meter, [start], readings[1..])
-  serves_both(meter, readings[..readings.size - 1], [end])
 }
 
 proof fn takes_extra(meter: Installation, before: [Reading], extra: Reading, after: [Reading]) {

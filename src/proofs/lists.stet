@@ -8,10 +8,7 @@ pub proof fn filter_is_slice<T: Exact>(items: [T], keep: fn(T) -> Bool, start: I
 
   filter_none(items[..start], keep)
   filter_all(items[start..end], keep)
-  filter_none(items[end..], keep)
-  filter_join(items[..start], items[start..end], keep)
   filter_join(items[..start] + items[start..end], items[end..], keep)
-  prove identical(items, items[..start] + items[start..end] + items[end..])
 }
 
 pub proof fn keeps_rising<T: Exact>(items: [T], key: fn(T) -> Int) {

@@ -19,11 +19,11 @@ internal proof fn never_widens(record: Record, reading: Reading, index: Int) {
     if more.allows(history) { record.can_use(more.used(history)) }
   } by {
     (all, at) = (record.all_marks(), record.start() + index)
-    prove more.all_marks() == all[..at] + [mark] + all[at..]
     skip_mark(history, record.meter, all, at, mark)
     keeps_amount(history, at, record.start(), record.start() + record.marks.size - 1)
+
+    // Whatever explains the marks with the reading also explains them without it.
     prove record.allows(merged(history, at))
-    prove record.used(merged(history, at)) == more.used(history)
   }
 }
 
@@ -83,10 +83,7 @@ proof fn keeps_amount(history: [Event], at: Int, start: Int, end: Int) {
 
   if at <= end {
     (before, after) = (history[start..at - 1], history[at + 1..end + 1])
-    prove history[start..end + 1] == before + [history[at - 1]] + [history[at]] + after
     prove merged(history, at)[start..end]
       == before + [in_sequence(history[at - 1], history[at])] + after
-  } else {
-    prove merged(history, at)[start..end] == history[start..end]
   }
 }

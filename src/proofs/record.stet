@@ -27,7 +27,6 @@ internal proof fn add_extremes(
     }
   } by {
     prove Shares { amounts: shares.amounts[..records.size] }.fit(records)
-    prove next.can_use(shares.amounts[records.size])
   }
 }
 
@@ -53,7 +52,6 @@ internal proof fn explains_start(record: Record, count: Int) {
   claim if record.is_explained() { start.is_explained() }
 
   rest = record.marks[count..] + listed(record.closing)
-  prove record.all_marks() == start.all_marks() + rest
   stays_unexplained(record.meter, start.all_marks(), rest)
 }
 
@@ -65,7 +63,6 @@ internal proof fn marks_rise(record: Record) {
   }
 
   all = record.all_marks()
-  prove every i in 1..all.size { all[i - 1].at <= all[i].at }
   prove every i, mark in record.marks { mark == all[record.start() + i] }
   keeps_rising(record.marks, mark => mark.at.micros())
 }

@@ -30,7 +30,6 @@ proof fn can_close(run: Run, tally: Tally, closing: Mark?) {
       }
 
       timed = Event { ..event, start_fraction: tally.fraction, end_fraction }
-      prove timed.fits(run.meter, run.last(), mark)
       prove every history: [Event] {
         if explains(history, run.meter, run.marks)
             and hidden(history, run.meter) == tally.fraction {

@@ -24,7 +24,6 @@ internal proof fn add_stints(records: [Record], least: Int, most: Int, stints: [
       last.bounds().least,
       last.bounds().most,
     )
-    prove earlier + [last.record()] == records + stints.map(stint => stint.record())
   }
 }
 
@@ -45,8 +44,6 @@ proof fn is_serving(track: Track, reading: Reading, index: Int) {
 
   keeps_rising(track.stints, stint => stint.run.first().at.micros())
   prove every i, record in records { record.has_begun_by(reading.at) == (i <= index) }
-  prove narrowed(records, reading) == records.with_item_at(index, more)
-  prove narrowed(records, reading)[index] == more
 }
 
 proof fn bounds_stay_within(before: Stint, after: Stint) {

@@ -7,6 +7,5 @@ proof fn add_tracks(tracks: [Track]) {
     others = tracks[..tracks.size - 1]
     add_tracks(others)
     add_stints(records_in(others), least_in(others), most_in(others), last.stints)
-    prove records_in(tracks) == records_in(others) + last.records()
   }
 }
