@@ -46,10 +46,14 @@ internal fn Track.end(self) -> Reading {
 internal fn Track.bounds(self) -> Bounds {
   claim result.least == least_of(@stints) and result.most == most_of(@stints)
 
-  Bounds {
-    least: @stints.sum(stint => stint.bounds().least),
-    most: @stints.sum(stint => stint.bounds().most),
+  var least: i128 = 0, most: i128 = 0
+  for stint in @stints {
+    bounds = stint.bounds()
+    least += bounds.least
+    most += bounds.most
   }
+
+  Bounds { least, most }
 }
 
 const replaced = Explanation { cause: :replaced, amount: Bounds { least: 0, most: 0 } }
