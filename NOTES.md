@@ -4,6 +4,7 @@
 - **Does the fastest rate round up or down?** Up. A counter shows only whole units, and may be just about to tick when it's read, so one that counts 1 an hour can go up by 1 within a second. It can't do so twice in that hour: the limit holds between any two readings of a meter, and not only between neighbors.
 - **Can every counter reset?** The user has to say, for each meter. A reset puts it back to zero, and what it counted before then is still usage.
 - **Which meter does a reading belong to, at the very moment of a replacement?** The new one.
+- **What if two usages were made with different knowledge of a replacement?** A join keeps what either knew of the meter at the seam. It's refused as `:different_meters` if they record its opening or closing differently, or if one counts that meter from before an opening, or up to a closing, that only the other knew of. Make that usage again from the up-to-date counter.
 - **Must usages cover the same period to be added?** No, since two counters are seldom read at the same moment.
 
 ## Rules that always hold
@@ -13,6 +14,7 @@
 4. Readings that nothing can explain are reported as I gave them, and never adjusted. Readings that something can explain are accepted.
 5. Joining and adding never count anything twice, and joining never skips a gap.
 6. An extra reading never widens the bounds.
+7. A counter's readings get the same bounds, or are refused, whether they're given at once, joined or added by `narrow`.
 
 ## Other rules
 - Counters are told apart by name alone. Two periods of one counter can be joined but never added, even if they don't overlap. To total such periods, use `checked_add` on their bounds.
@@ -20,9 +22,7 @@
 - A repeated reading is accepted. Two different values at one moment are reported as too fast.
 - One reading gives a usage of exactly 0. No readings is a problem.
 - A report of too fast counting names the shortest stretch that shows it. The search starts afresh at its end, so one stray reading may appear in two reports.
-- A meter's opening and closing values from outside the period add nothing to a usage, but they're evidence like any reading. They can narrow its bounds and explanations, and every call refuses readings that they rule out.
 - A usage keeps what was known when it was made. A replacement that's recorded later doesn't change it.
-- A join keeps what either usage knew of the meter at the seam. It's refused as `:different_meters` if they record its opening or closing differently, or if one counts that meter from before an opening, or up to a closing, that only the other knew of.
 - Each new meter may be about to tick, so the rate rounds up once for each meter. A reset isn't assumed to clear the hidden fraction.
 - Any number of rollovers in one interval is one explanation, and so is any number of resets. Not every amount between the bounds need be possible.
 - A capacity is at most 2^120.

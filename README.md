@@ -52,17 +52,26 @@ A call fails with `Unexplained` for readings that are out of range, out of order
 
 **The rate rounds up.** A meter may be about to tick when it's read, so at 1 an hour it can go up by 1 within a second, but not twice in that hour. The limit holds between any two readings of a meter. So a join can be narrower than the sum of its parts, or be reported as too fast.
 
+**A replacement outside the period is evidence too.** It adds nothing to a usage, but the meter had to get from its opening to the first reading, and from the last reading to its closing. That can narrow the bounds, or rule a reading out.
+
 **Speed.** A year of readings at one a minute takes about 0.1 s, or 0.25 s if they're joined one at a time. `narrow`, `intervals` and `usage.rollover()` go through the readings again, and a usage is copied if you still need it after `join` or `add`. The worst case is quadratic: 10,000 readings that are each timed to barely allow a reset take 3 s.
 
 ## What's proved
-src/history.stet defines what a meter can do. For any number of readings of **one meter**, it's proved that:
-- The bounds include every amount that the meter's limits allow, and each bound is an amount that it really could have counted. So the amount is exact just when only one fits.
-- Readings that are in range and in order are refused just when nothing explains them, and are otherwise kept as given.
-- Whatever really happened in an interval is among its explanations.
-- If an interval's rollover is called certain, the meter rolled over in everything that could have happened.
+src/history.stet defines what a meter can do, and src/record.stet the amounts that fit all that's known of it. For any number of readings, replacements and counters, it's proved that:
+- **Readings.** `between` and `across` accept readings just when there's at least one, they're in order, and something explains them for each meter that was in service. `problems` is empty in just those cases. The usage keeps each reading as given, with the meter that it's of.
+- **Replacements.** `replace` records just what it's given. It refuses only a replacement that isn't the latest or has a value out of range, and then changes nothing.
+- **Bounds.** However a usage was made, its bounds include every amount that fits, and each bound is such an amount. So `exact` gives an amount just when only one fits.
+- **Explanations.** A usage has an interval between each two neighboring readings or replacements, and whatever really happened there is among its explanations. If a rollover is called certain, there's one in everything that could have happened.
+- **Adding.** `add` keeps every counter of both usages and sums their bounds. It fails just when a counter is on both sides or the total doesn't fit.
+- **Joining.** `join` accepts just the usages that have the same counters, meet end to end, agree on the meters there and can be explained together, unless the total doesn't fit. It keeps every reading of both, and the shared ones once.
+- **Narrowing.** `narrow` accepts a reading just when it's within its counter's period and can be explained with the others. It keeps them all, leaves other counters alone, and never widens the bounds.
+- **They agree.** For usages made by the same `Counter`, joining and narrowing accept just what `across` would of all the readings, and give the same bounds (src/laws.stet).
 
-It's also proved that `add` sums the bounds, and fails just when a counter is on both sides or the total doesn't fit, and that `join` never accepts usages that don't meet end to end in every counter.
+**Where the proofs stop.** They're about calls that don't panic. They say whether a call fails, but not what it reports. They take the definitions above as right, and the tests check those against a model that tries every history of a tiny meter (tests/model.tests).
 
-**Checked at run time:** no bounds are ever negative.
+**Checked at run time:** no `Bounds` are ever negative.
 
-**Only tested:** checking the order and range of readings, dividing them among replaced meters and totaling those, what `join` and `narrow` return (including that an extra reading never widens the bounds), that no impossible explanation is listed, what a report says, and that no call panics. Most of this is compared with a model that tries every history of a tiny meter (tests/model.tests).
+**Only tested:**
+- Against that model: that no impossible explanation is listed, that intervals are in order, and which verdict a usage gets when that doesn't follow from the above.
+- What a report names and says (tests/reports.tests), and which counter an interval names.
+- That no call panics, with meters, times and values of any size (tests/extremes.tests).

@@ -37,7 +37,11 @@ internal spec fn Usage.is_only_of(self, counter: Str) -> Bool {
 const nothing = Bounds { least: 0, most: 0 }
 
 // The usage of no counters, to start a sum with.
-pub fn Usage.zero() -> Usage { Usage { tracks: Map(), total: nothing } }
+pub fn Usage.zero() -> Usage {
+  claim result.records().size == 0
+
+  Usage { tracks: Map(), total: nothing }
+}
 
 internal fn Usage.of_track(take track: Track) -> Usage {
   claim result.is_only_of(old track.counter) and result.records() == (old track).records()
