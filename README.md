@@ -73,5 +73,5 @@ src/history.stet defines what a meter can do, and src/record.stet the amounts th
 
 **Only tested:**
 - Against that model: that no impossible explanation is listed, that intervals are in order, and which verdict a usage gets when that doesn't follow from the above.
-- What a report names and says (tests/reports.tests), and which counter an interval names.
+- What a report names and says (tests/reports.tests), which counter an interval names, and that a replacement is listed as an interval of its own.
 - That no call panics, with meters, times and values of any size (tests/extremes.tests).
