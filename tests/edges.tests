@@ -55,6 +55,13 @@ test "usages that disagree on an opening don't join" {
   expect earlier.join(later) fails Mismatch { counter: "digit", reason: :different_meters }
 }
 
+test "a later replacement doesn't hide a disagreement on an opening" {
+  later = opened(0, 0).between(at(50, 1), at(60, 1))
+  counter = opened(20, 1, each(unreplaced, opened(-500, 7), opened(0, 1)))
+  earlier = counter.between(at(each(-1, 1), 1), at(50, 1))
+  expect earlier.join(later) fails Mismatch { counter: "digit", reason: :different_meters }
+}
+
 fn closed(n: Int, value: i128) -> Counter {
   var counter = unreplaced
   counter.replace(Replacement { at: micro(n), closing: value })
