@@ -2,6 +2,7 @@
 // record for each of its meters, oldest first. None of this is compiled.
 
 import ./record { Record }
+import ./step { Mark }
 
 internal spec fn can_join(earlier: [Record], later: [Record]) -> Bool {
   meet(earlier, later) and agree(earlier, later) and seam(earlier, later).is_explained()
@@ -57,5 +58,32 @@ internal spec fn seam(earlier: [Record], later: [Record]) -> Record {
     opening: if earlier.size > 1 { none } else if is_news { after.opening } else { before.opening },
     marks: before.marks + after.marks[1..],
     closing: if later.size > 1 { none } else { after.closing else before.closing },
+  }
+}
+
+// This checks the definitions above against the harm that they're to prevent. A join keeps each
+// opening and closing that either period knew of, except that of a meter which was gone before
+// both.
+internal proof fn forgets_no_replacement(earlier: [Record], later: [Record], mark: Mark) {
+  require can_join(earlier, later)
+
+  spec both = joined(earlier, later)
+
+  claim if has_opening(earlier, mark) or has_opening(later, mark) {
+    has_opening(both, mark) or (both.first()?.opening is some(newer) and mark.at < newer.at)
+  }
+
+  claim if has_closing(earlier, mark) or has_closing(later, mark) { has_closing(both, mark) }
+}
+
+spec fn has_opening(records: [Record], mark: Mark) -> Bool {
+  any i, record in records {
+    mark == if i == 0 { record.opening } else { record.marks.first() }
+  }
+}
+
+spec fn has_closing(records: [Record], mark: Mark) -> Bool {
+  any i, record in records {
+    mark == if i == records.size - 1 { record.closing } else { record.marks.last() }
   }
 }
