@@ -4,7 +4,7 @@
 - **Does the fastest rate round up or down?** Up. A counter shows only whole units, and may be just about to tick when it's read, so one that counts 1 an hour can go up by 1 within a second. It can't do so twice in that hour: the limit holds between any two readings of a meter, and not only between neighbors.
 - **Can every counter reset?** The user has to say, for each meter. A reset puts it back to zero, and what it counted before then is still usage.
 - **Which meter does a reading belong to, at the very moment of a replacement?** The new one.
-- **What if two usages were made with different knowledge of a replacement?** A join keeps what either knew of the meter at the seam. It's refused as `:different_meters` if they record its opening or closing differently, or if one counts that meter from before an opening, or up to a closing, that only the other knew of. Make that usage again from the up-to-date counter.
+- **What if two usages were made with different knowledge of a replacement?** A usage knows those in its period, and the nearest on each side. A join keeps what either knew, and fails with `:different_meters` if they record a replacement differently, if one counts straight through a replacement that the other knows of, or if the earlier one lacks such a replacement but has a newer one in its period. Make that usage again from the up-to-date counter. A correction that neither usage knows of goes unnoticed. The alternative is for every usage to carry its counter's whole history.
 - **Must usages cover the same period to be added?** No, since two counters are seldom read at the same moment.
 
 ## Rules that always hold
@@ -12,7 +12,7 @@
 2. The bounds include every whole amount that the counter's limits allow, and I get an exact amount just when only one fits.
 3. A rollover is called certain only when no other explanation fits.
 4. Readings that nothing can explain are reported as I gave them, and never adjusted. Readings that something can explain are accepted.
-5. Joining and adding never count anything twice, and joining never skips a gap.
+5. Joining and adding never count anything twice, and joining never skips a gap or a replacement that either usage knew of.
 6. An extra reading never widens the bounds.
 7. A counter's readings get the same bounds, or are refused, whether they're given at once, joined or added by `narrow`.
 

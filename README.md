@@ -63,7 +63,7 @@ src/history.stet defines what a meter can do, and src/record.stet the amounts th
 - **Bounds.** However a usage was made, its bounds include every amount that fits, and each bound is such an amount. So `exact` gives an amount just when only one fits.
 - **Explanations.** A usage has an interval between each two neighboring readings or replacements, and whatever really happened there is among its explanations. If a rollover is called certain, there's one in everything that could have happened.
 - **Adding.** `add` keeps every counter of both usages and sums their bounds. It fails just when a counter is on both sides or the total doesn't fit.
-- **Joining.** `join` accepts just the usages that have the same counters, meet end to end, agree on the meters there and can be explained together, unless the total doesn't fit. It keeps every reading of both, and the shared ones once.
+- **Joining.** `join` accepts just the usages that have the same counters, meet end to end, agree on the meters there and can be explained together, unless the total doesn't fit. It keeps every reading of both, and the shared ones once. It also keeps each opening and closing that either knew of, except the opening of a meter that was gone before the first reading.
 - **Narrowing.** `narrow` accepts a reading just when it's within its counter's period and can be explained with the others. It keeps them all, leaves other counters alone, and never widens the bounds.
 - **They agree.** For usages made by the same `Counter`, joining and narrowing accept just what `across` would of all the readings, and give the same bounds (src/laws.stet).
 

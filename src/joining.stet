@@ -23,19 +23,18 @@ internal spec fn meet(earlier: [Record], later: [Record]) -> Bool {
 }
 
 // Whether they give the meter at the seam the same limits, the same values where both know of a
-// replacement, and no mark from when the other knows that it wasn't in service.
+// replacement, and no mark from when the other knows that it wasn't in service. Replacements are
+// recorded oldest first, so an opening that the earlier period lacks has to be older or newer than
+// all of its own.
 internal spec fn agree(earlier: [Record], later: [Record]) -> Bool {
   require meet(earlier, later)
 
   (before, after) = (earlier[earlier.size - 1], later[0])
   (first, last) = (before.marks[0], after.marks[after.marks.size - 1])
-  if after.opening is some(opening) {
-    own = if earlier.size > 1 { first } else { before.opening }
-    if own?.at == opening.at {
-      if own != opening { return false }
-    } else if first.at < opening.at {
-      return false
-    }
+  if after.opening is some(opening) and not has_opening(earlier, opening) {
+    is_older = earlier[0].opening is some(own) and opening.at < own.at
+    is_newer = earlier.size == 1 and not (before.opening is some(own) and opening.at <= own.at)
+    if not (is_older or (is_newer and opening.at <= first.at)) { return false }
   }
 
   if before.closing is some(closing) {

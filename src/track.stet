@@ -132,9 +132,13 @@ internal fn Track.join(edit self, later: Track) fails Mismatch | Unexplained {
 // replacement was recorded, which only matters if it has readings from both sides of that.
 fn Track.admits_opening(self, opening: Mark?) -> Bool {
   mark = opening else return true
-  run = @last().run
-  own = if @stints.size > 1 { run.first() } else { run.opening() }
-  if own is some(known) and known.at == mark.at { known == mark } else { mark.at <= run.first().at }
+  if @stints[1..].last_where(stint => stint.run.first() == mark) is not none { return true }
+
+  run = @stints[0].run
+  if run.opening() is some(own) and mark.at <= own.at { return mark == own or mark.at < own.at }
+
+  // Replacements are recorded oldest first, so a track with a newer one would know of this one.
+  @stints.size == 1 and mark.at <= run.first().at
 }
 
 // Whether an earlier track's closing agrees with this one.
