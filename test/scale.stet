@@ -1,12 +1,16 @@
 // Runs long logs and large sums, which would take far too long if each join or addition went
 // through all that came before it.
 
-import rolling { Bounds, Counter, Meter, Rate, Reading, Usage }
+import rolling { Bounds, Counter, Meter, Rate, Reading, Replacement, Usage }
 
 // A year of readings, one each minute.
 const minutes = 525_600
 const bytes_per_minute = 700_000_000
 const ports = 100_000
+const restarts = 100_000
+
+// Each job takes about a second at most, which leaves room for a much slower machine.
+const time_limit = 20s
 
 fn port_counter(name: Str, can_reset: Bool) -> Counter {
   Counter(name, Meter {
@@ -19,7 +23,9 @@ fn port_counter(name: Str, can_reset: Bool) -> Counter {
 fn confirm<E>(what: Str, holds: fn() -> Bool fails E) fails E {
   start = Clock.monotonic()
   if not holds() { panic("{what} gave the wrong answer") }
-  Console.print("{what}: {Clock.monotonic() - start}")
+  elapsed = Clock.monotonic() - start
+  if elapsed > time_limit { panic("{what} took {elapsed}") }
+  Console.print("{what}: {elapsed}")
 }
 
 // Each reading is a microsecond too soon for a reset that doesn't use the hidden fraction, so each
@@ -34,6 +40,22 @@ fn bounds_contrived_log(last: Int) -> Bool {
 
   Counter("contrived", meter).across(log).bounds()
     == Bounds { least: last, most: last * (last + 1) / 2 }
+}
+
+// A port that restarts at each of these readings, with its count saved.
+fn restarted_port(log: [Reading]) -> Counter {
+  var port = port_counter("restarted", can_reset: false)
+  for reading in log {
+    port.replace(Replacement { at: reading.at, closing: reading.value, opening: reading.value })
+  }
+
+  port
+}
+
+fn join_one_by_one(counter: Counter, log: [Reading]) -> Usage {
+  var usage = counter.across(log[..1])
+  for i in 1..log.size { usage = usage.join(counter.between(log[i - 1], log[i])) }
+  usage
 }
 
 fn main() {
@@ -54,10 +76,10 @@ fn main() {
     steady.problems(falling).size == minutes
   })
 
-  confirm("join", () => {
-    var year = steady.across(log[..1])
-    for i in 1..log.size { year = year.join(steady.between(log[i - 1], log[i])) }
-    year.exact() == total
+  confirm("join", () => join_one_by_one(steady, log).exact() == total)
+  confirm("join with restarts", () => {
+    join_one_by_one(restarted_port(log[..restarts]), log[..=restarts]).exact()
+      == restarts * bytes_per_minute
   })
 
   confirm("add", () => {
