@@ -1,5 +1,5 @@
-// Runs long logs and large sums, which would take far too long if each join or addition went
-// through all that came before it.
+// A usage grows by readings, replacements and counters. This runs many of each, which would take
+// far too long if every call went through all that came before it.
 
 import rolling { Bounds, Counter, Meter, Rate, Reading, Replacement, Usage }
 
@@ -42,28 +42,14 @@ fn bounds_contrived_log(last: Int) -> Bool {
     == Bounds { least: last, most: last * (last + 1) / 2 }
 }
 
-// A port that restarts at each of these readings, with its count saved.
-fn restarted_port(log: [Reading]) -> Counter {
-  var port = port_counter("restarted", can_reset: false)
-  for reading in log {
-    port.replace(Replacement { at: reading.at, closing: reading.value, opening: reading.value })
-  }
-
-  port
-}
-
 fn join_one_by_one(counter: Counter, log: [Reading]) -> Usage {
   var usage = counter.across(log[..1])
   for i in 1..log.size { usage = usage.join(counter.between(log[i - 1], log[i])) }
   usage
 }
 
-fn main() {
-  total = i128(minutes) * bytes_per_minute
-  log = List.filled_by(minutes + 1, i => {
-    Reading { at: Moment.epoch() + 1m * i, value: (i * bytes_per_minute) % (1 << 32) }
-  })
-
+fn confirm_many_readings(log: [Reading]) {
+  total = minutes * bytes_per_minute
   steady = port_counter("steady", can_reset: false)
   resetting = port_counter("resetting", can_reset: true)
   confirm("across", () => steady.across(log).exact() == total)
@@ -77,17 +63,56 @@ fn main() {
   })
 
   confirm("join", () => join_one_by_one(steady, log).exact() == total)
-  confirm("join with restarts", () => {
-    join_one_by_one(restarted_port(log[..restarts]), log[..=restarts]).exact()
-      == restarts * bytes_per_minute
+}
+
+// The port restarts at every reading, with its count saved.
+fn confirm_many_restarts(log: [Reading]) {
+  total = (log.size - 1) * bytes_per_minute
+  var port = port_counter("port", can_reset: false)
+  for reading in log {
+    port.replace(Replacement { at: reading.at, closing: reading.value, opening: reading.value })
+  }
+
+  confirm("rollover with restarts", () => port.across(log).rollover() == :certain)
+  confirm("join with restarts", () => join_one_by_one(port, log).exact() == total)
+  confirm("narrow with restarts", () => {
+    var usage = port.between(log[0], log[log.size - 1])
+    for reading in log { usage = usage.narrow("port", reading) }
+    usage.exact() == total
+  })
+}
+
+// Each port may have rolled over unseen, until it's read halfway.
+fn confirm_many_ports(log: [Reading]) {
+  (first, halfway, last) = (log[0], log[4], log[8])
+  total = ports * 8 * bytes_per_minute
+  confirm("add", () => add_ports(first, log[1]).exact() == ports * bytes_per_minute)
+  confirm("join sums", () => {
+    add_ports(first, halfway).join(add_ports(halfway, last)).exact() == total
   })
 
-  confirm("add", () => {
-    var sum = Usage.zero()
-    for n in 0..ports {
-      sum = sum.add(port_counter("port {n}", false).between(log[0], log[1]))
-    }
-
-    sum.exact() == i128(ports) * bytes_per_minute
+  confirm("narrow a sum", () => {
+    var sum = add_ports(first, last)
+    for n in 0..ports { sum = sum.narrow("port {n}", halfway) }
+    sum.exact() == total
   })
+}
+
+fn add_ports(first: Reading, last: Reading) -> Usage {
+  var sum = Usage.zero()
+  for n in 0..ports {
+    sum = sum.add(port_counter("port {n}", false).between(first, last))
+  }
+
+  sum
+}
+
+fn main() {
+  log = List.filled_by(minutes + 1, i => {
+    Reading { at: Moment.epoch() + 1m * i, value: (i * bytes_per_minute) % (1 << 32) }
+  })
+
+  confirm_many_readings(log)
+  confirm_many_restarts(log[..restarts])
+  confirm_many_ports(log)
 }
