@@ -14,6 +14,13 @@ pub fn Bounds.checked_add(self, other: Bounds) -> Bounds? {
   Bounds { least: @least + other.least, most }
 }
 
+internal const nothing = Bounds { least: 0, most: 0 }
+
+// A sum, after one of its terms has changed.
+internal fn Bounds.revised(self, was: Bounds, now: Bounds) -> Bounds {
+  Bounds { least: @least - was.least + now.least, most: @most - was.most + now.most }
+}
+
 pub Bounds is Shown {
   fn text(self) -> Text {
     if @exact() is some(amount) { "exactly {amount}" } else { "{@least} to {@most}" }

@@ -2,7 +2,7 @@
 
 part proofs/track
 
-import ./bounds { Bounds }
+import ./bounds { Bounds, nothing }
 import ./history { Event }
 import ./interval { Interval, describe, describe_both }
 import ./joining { agree, can_join, joined, meet, seam }
@@ -14,9 +14,15 @@ import ./record { Record, add_extremes, are_extremes, explains_start, marks_rise
 import ./step { Explanation, Mark }
 import ./stint { Stint }
 
-internal type Track { internal readonly counter: Text, internal readonly stints: List<Stint> }
-  where stints.size > 0
+internal type Track {
+  internal readonly counter: Text,
+  internal readonly stints: List<Stint>,
+  // What the meters before the last one counted, so that no change has to go through them all.
+  past: Bounds,
+} where stints.size > 0
   claim are_back_to_back(@stints)
+  claim @past.least == least_of(@stints[..@stints.size - 1])
+  claim @past.most == most_of(@stints[..@stints.size - 1])
 
 internal spec fn are_back_to_back(stints: [Stint]) -> Bool {
   every i in 1..stints.size { stints[i - 1].run.last().at == stints[i].run.first().at }
@@ -27,7 +33,8 @@ pub Track is Equal
 internal fn Track.new(counter: Str, take stints: List<Stint>) -> Track {
   proved require are_back_to_back(stints)
 
-  Track { counter, stints }
+  past = total_of(stints[..stints.size - 1])
+  Track { counter, stints, past }
 }
 
 internal spec fn Track.records(self) -> [Record] { @stints.map(stint => stint.record()) }
@@ -42,18 +49,23 @@ internal fn Track.end(self) -> Reading {
   @last().run.last().reading() else panic("a track ends with an unknown value")
 }
 
-// The stints don't overlap, so even at the fastest rate over all of time, their sum fits.
 internal fn Track.bounds(self) -> Bounds {
   claim result.least == least_of(@stints) and result.most == most_of(@stints)
 
-  var least: i128 = 0, most: i128 = 0
-  for stint in @stints {
-    bounds = stint.bounds()
-    least += bounds.least
-    most += bounds.most
-  }
+  plus(@past, @last().bounds())
+}
 
-  Bounds { least, most }
+fn total_of(stints: [Stint]) -> Bounds {
+  claim result.least == least_of(stints) and result.most == most_of(stints)
+
+  var total = nothing
+  for stint in stints { total = plus(total, stint.bounds()) }
+  total
+}
+
+// The stints don't overlap, so even at the fastest rate over all of time, their sum fits.
+fn plus(one: Bounds, other: Bounds) -> Bounds {
+  Bounds { least: one.least + other.least, most: one.most + other.most }
 }
 
 const replaced = Explanation { cause: :replaced, amount: Bounds { least: 0, most: 0 } }
@@ -125,7 +137,9 @@ internal fn Track.join(edit self, later: Track) fails Mismatch | Unexplained {
     fail Unexplained { counter: @counter, problem: :too_fast(conflict) }
   }
 
+  shared = @stints.size - 1
   @stints.extend(later.stints[1..])
+  @past = plus(@past, total_of(@stints[shared..@stints.size - 1]))
 }
 
 // Whether a later track's opening agrees with this one. Either track may have been made before a
@@ -189,10 +203,13 @@ internal fn Track.narrow(edit self, reading: Reading) fails Mismatch | Unexplain
   marks.insert(index, Mark.of_reading(reading))
   spec was = stint
   prove marks == more.marks
+  wider = stint.bounds()
   stint = Stint(run.meter, run.opening(), marks, stint.closing) catch conflict {
     fail Unexplained { counter: @counter, problem: :too_fast(conflict) }
   }
 
   prove stint.record() == more
   proof bounds_stay_within(was, stint)
+  narrower = stint.bounds()
+  if serving < @stints.size - 1 { @past = @past.revised(wider, narrower) }
 }

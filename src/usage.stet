@@ -2,7 +2,7 @@
 
 part proofs/usage
 
-import ./bounds { Bounds }
+import ./bounds { Bounds, nothing }
 import ./interval { Interval, Verdict, describe, describe_both, rollover_verdict }
 import ./joining { can_join, joined }
 import ./mismatch { Mismatch, TooLarge }
@@ -33,8 +33,6 @@ internal spec fn Usage.records_of(self, counter: Str) -> [Record] {
 internal spec fn Usage.is_only_of(self, counter: Str) -> Bool {
   @tracks.size == 1 and @tracks.has(counter)
 }
-
-const nothing = Bounds { least: 0, most: 0 }
 
 // The usage of no counters, to start a sum with.
 pub fn Usage.zero() -> Usage {
@@ -227,12 +225,12 @@ pub fn Usage.narrow(take self, counter: Str, reading: Reading) -> Usage
     before.bounds().least <= result.bounds().least and result.bounds().most <= before.bounds().most
   }
 
-  claim Usage.of_tracks never failed
-
   var tracks = take @tracks
   edit track = tracks.get(counter) else fail Mismatch { counter, reason: :missing }
+  wider = track.bounds()
   track.narrow(reading)
-  Usage.of_tracks(tracks) catch _ { panic("an extra reading widened the bounds") }
+  total = @total.revised(wider, track.bounds())
+  Usage { tracks, total }
 }
 
 pub Usage is Shown {
