@@ -61,7 +61,7 @@ src/history.stet defines what a meter can do, and src/record.stet the amounts th
 - **Readings.** `between` and `across` accept readings just when there's at least one, they're in order, and something explains them for each meter that was in service. `problems` is empty in just those cases. The usage keeps each reading as given, with the meter that it's of.
 - **Replacements.** `replace` records just what it's given. It refuses only a replacement that isn't the latest or has a value out of range, and then changes nothing.
 - **Bounds.** However a usage was made, its bounds include every amount that fits, and each bound is such an amount. So `exact` gives an amount just when only one fits.
-- **Explanations.** A usage has an interval between each two neighboring readings or replacements, and whatever really happened there is among its explanations. If a rollover is called certain, there's one in everything that could have happened.
+- **Explanations.** A usage has an interval between each two neighboring readings or replacements, and whatever really happened there is among its explanations. If a rollover is called certain, there's one in everything that could have happened. If it's ruled out, there was none in any interval without a reset.
 - **Adding.** `add` keeps every counter of both usages and sums their bounds. It fails just when a counter is on both sides or the total doesn't fit.
 - **Joining.** `join` accepts just the usages that have the same counters, meet end to end, agree on the meters there and can be explained together, unless the total doesn't fit. It keeps every reading of both, and the shared ones once. It also keeps each opening and closing that either knew of, except the opening of a meter that was gone before the first reading.
 - **Narrowing.** `narrow` accepts a reading just when it's within its counter's period and can be explained with the others. It keeps them all, leaves other counters alone, and never widens the bounds.
@@ -72,6 +72,6 @@ src/history.stet defines what a meter can do, and src/record.stet the amounts th
 **Checked at run time:** no `Bounds` are ever negative.
 
 **Only tested:**
-- Against that model: that no impossible explanation is listed, that intervals are in order, and which verdict a usage gets when that doesn't follow from the above.
+- Against that model: that no impossible explanation is listed, that intervals are in order, that no reset hides a rollover that was ruled out, and that a rollover is only called possible if neither other verdict applies.
 - What a report names and says (tests/reports.tests), which counter an interval names, and that a replacement is listed as an interval of its own.
 - That no call panics, with meters, times and values of any size (tests/extremes.tests).

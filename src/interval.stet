@@ -27,6 +27,7 @@ fn is_rollover(explanation: Explanation) -> Bool { explanation.cause is :rolled_
 // without one, they all can at once.
 internal fn rollover_verdict(intervals: [Interval]) -> Verdict {
   claim (result is :certain) == any interval in intervals { interval.rollover() is :certain }
+  claim (result is :ruled_out) == every interval in intervals { interval.rollover() is :ruled_out }
 
   if intervals.any(interval => interval.rollover() is :certain) { return :certain }
   if intervals.any(interval => interval.rollover() is :possible) { :possible } else { :ruled_out }

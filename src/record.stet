@@ -51,6 +51,17 @@ internal spec fn Record.must_roll_over(self) -> Bool {
   }
 }
 
+// Whether there's an interval of the period that a rollover can explain, without a reset.
+internal spec fn Record.may_roll_over(self) -> Bool {
+  any i in 0..@marks.size - 1 {
+    any history: [Event] {
+      @allows(history)
+        and history[@start() + i].rollovers > 0
+        and not history[@start() + i].was_reset
+    }
+  }
+}
+
 // How much each of several meters used.
 internal spec data Shares { amounts: List<Int> }
 

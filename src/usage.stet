@@ -105,6 +105,10 @@ pub fn Usage.rollover(self) -> Verdict {
     any record in @records() { record.must_roll_over() }
   }
 
+  claim if result is :ruled_out {
+    every record in @records() { not record.may_roll_over() }
+  }
+
   intervals = @intervals()
   prove every interval in intervals {
     every record in @records() {

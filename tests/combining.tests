@@ -57,6 +57,12 @@ test "usages add across counters, and keep their explanations" {
   expect sum.intervals().map(interval => interval.counter) == ["gas", "water"]
 }
 
+test "a rollover that's possible in any counter is possible in their sum" {
+  (brief, long) = (gas.between(at(0, 10), at(1, 40)), water.between(at(0, 10), at(24, 40)))
+  expect brief.rollover() == :ruled_out
+  expect brief.add(long).rollover() == :possible and long.add(brief).rollover() == :possible
+}
+
 test "a counter isn't added twice" {
   usage = gas.between(at(0, 0), at(1, 50))
   sum = usage.add(water.between(at(0, 0), at(1, 50)))
