@@ -65,7 +65,7 @@ internal spec fn describe(intervals: [Interval], records: [Record]) -> Bool {
 }
 
 spec fn Interval.is_replacement(self) -> Bool {
-  @explanations is [only] and only.cause is :replaced
+  @explanations is [only] and only.cause is :replaced and only.amount.most == 0
 }
 
 internal proof fn describe_both(

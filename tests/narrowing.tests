@@ -44,11 +44,10 @@ test "an extra reading that doesn't belong or doesn't fit is reported" {
   usage = gas.between(at(0, 100), at(2, 150))
   expect usage.narrow("water", at(1, 120)) fails Mismatch { counter: "water", reason: :missing }
   outside = at(each(-1, 3), 120)
-  expect usage.narrow("gas", outside) fails Mismatch(e) and e.reason == :outside_period(outside)
-  expect usage.narrow("gas", at(1, 1000)) fails Unexplained {
-    problem: :out_of_range(Reading { value: 1000, .. }),
-    ..,
-  }
+  expect usage.narrow("gas", outside) fails Mismatch(e)
+    and e == Mismatch { counter: "gas", reason: :outside_period(outside) }
+  expect usage.narrow("gas", at(1, 1000)) fails Unexplained(e)
+    and e == Unexplained { counter: "gas", problem: :out_of_range(at(1, 1000)) }
 
   expect usage.narrow("gas", each(at(1, 90), at(0, 101), at(2, 151))) fails Unexplained {
     problem: :too_fast(_),

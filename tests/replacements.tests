@@ -1,4 +1,4 @@
-import rolling { Counter, Meter, Rate, Replacement }
+import rolling { Counter, Explanation, Interval, Mark, Meter, Rate, Replacement }
 import ./helpers { at, dial, explained, hour, range, too_fast }
 
 fn gas_with(replacements: [Replacement]) -> Counter {
@@ -14,6 +14,15 @@ test "a replacement with both of its values keeps the amount exact" {
   expect usage.exact() == 100
   expect usage.rollover() == :ruled_out
   expect explained(usage) == ["counted up (exactly 60)", "replaced", "counted up (exactly 40)"]
+}
+
+test "a replacement's interval goes from its closing to its opening, and counts nothing" {
+  expect gas_with([recorded]).between(at(1, 500), at(3, 43)).intervals()[1] == Interval {
+    counter: "gas",
+    from: Mark { at: hour(2), value: 560 },
+    to: Mark { at: hour(2), value: 3 },
+    explanations: [Explanation { cause: :replaced, amount: range(0, 0) }],
+  }
 }
 
 test "a value that wasn't written down leaves bounds" {
@@ -50,6 +59,15 @@ test "a replacement outside the period adds nothing, but the readings have to ag
   expect gas.between(at(3, 43), at(4, 50)).exact() == 7
   expect gas.problems([at(0, 90), at(1, 100)]) == [too_fast(at(1, 100), at(2, 560), 460, 100)]
   expect gas.problems([at(3, 600), at(4, 610)]) == [too_fast(at(2, 3), at(3, 600), 597, 100)]
+}
+
+test "the problems of every meter are listed, oldest meter first" {
+  expect gas_with([recorded]).problems([at(0, 100), at(1, -1), at(3, 600), at(4, 1000)]) == [
+    :out_of_range(at(1, -1)),
+    too_fast(at(0, 100), at(2, 560), 460, 200),
+    :out_of_range(at(4, 1000)),
+    too_fast(at(2, 3), at(3, 600), 597, 100),
+  ]
 }
 
 test "a bad replacement is refused, and changes nothing" {
