@@ -60,7 +60,7 @@ internal fn Tally.after(self, step: Step, amount: i128) -> Tally {
 
   claim result.total == @total + amount
   claim every event: Event {
-    if @allows(step, event) and (amount <= event.amount or amount < @limit(step)) {
+    if @allows(step, event) and (amount <= event.amount or @has_unit_to_spare(step, amount)) {
       event.end_fraction <= result.fraction
     }
   }
@@ -147,7 +147,7 @@ internal fn advance(leaders: [Tally], step: Step) -> List<Tally> {
 fn Tally.under_limit(self, step: Step) -> Tally? {
   claim if result is some(after) { @leads_to(after, step) }
   claim every event: Event {
-    if @allows(step, event) and @has_unit_to_spare(step, event) {
+    if @allows(step, event) and @has_unit_to_spare(step, event.amount) {
       result is some(after)
         and after.total >= @total + event.amount
         and after.fraction >= event.end_fraction
@@ -160,7 +160,7 @@ fn Tally.under_limit(self, step: Step) -> Tally? {
 fn Tally.at_limit(self, step: Step) -> Tally? {
   claim if result is some(after) { @leads_to(after, step) }
   claim every event: Event {
-    if @allows(step, event) and not @has_unit_to_spare(step, event) {
+    if @allows(step, event) and not @has_unit_to_spare(step, event.amount) {
       result is some(after)
         and after.total >= @total + event.amount
         and after.fraction >= event.end_fraction
@@ -261,16 +261,16 @@ spec fn are_left(fractions: [i128], steps: [Step], first: Int) -> Bool {
 
 spec fn follows_under_limit(next: [Tally], tally: Tally, step: Step) -> Bool {
   every event: Event {
-    if tally.allows(step, event) and tally.has_unit_to_spare(step, event) {
+    if tally.allows(step, event) and tally.has_unit_to_spare(step, event.amount) {
       reaches(next, tally.total + event.amount, event.end_fraction)
     }
   }
 }
 
-spec fn Tally.has_unit_to_spare(self, step: Step, event: Event) -> Bool {
+spec fn Tally.has_unit_to_spare(self, step: Step, amount: Int) -> Bool {
   rate = step.meter.max_rate
   elapsed = step.to.at.micros() - step.from.at.micros()
-  (event.amount + 1) * rate.per.micros() <= @fraction + rate.amount * elapsed
+  (amount + 1) * rate.per.micros() <= @fraction + rate.amount * elapsed
 }
 
 internal spec fn come_from(next: [Tally], leaders: [Tally], step: Step) -> Bool {
