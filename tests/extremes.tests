@@ -1,7 +1,7 @@
 // The proofs say nothing of a call that panics, and the model's meters are too small to overflow.
 // So these make every call with limits, times and values of any size.
 
-import rolling { Counter, Meter, Reading, Replacement, Unexplained, Usage }
+import rolling { Counter, Meter, Rate, Reading, Replacement, Unexplained, Usage }
 
 // A meter that was put in, and when. Its values aren't known, so they can't be too fast.
 data Change { at: Moment, meter: Meter }
@@ -70,4 +70,30 @@ test "across, join and narrow agree on meters and times of any size" (
   var narrowed = counter.between(log[0], log[log.size - 1])
   for reading in reverse log[1..log.size - 1] { narrowed = narrowed.narrow("any", reading) }
   expect narrowed == whole
+}
+
+// The longest Duration, which reaches from the first Moment to the last.
+const all_time = 1us * (1 << 60)
+
+test "every call works where all the limits are extreme at once" {
+  max_rate = Rate { amount: each(0, 1, Int.max_value()), per: each(1us, all_time) }
+  capacity: i128 = each(1, 2, 1 << 120)
+  meter = Meter { capacity, max_rate, can_reset: each(false, true) }
+  first = Reading { at: Moment.epoch() - all_time / 2, value: each(0, capacity - 1) }
+  last = Reading { at: first.at + all_time, value: each(0, capacity - 1) }
+  counter = counter_with(meter, [Change { at: each(first.at, first.at + 1us, last.at), meter }])
+  if counter.problems([first, last]) is [problem] {
+    expect counter.between(first, last) fails e and "{e}" == "any: {problem}"
+    return
+  }
+
+  usage = counter.between(first, last)
+  expect_consistent(usage)
+  expect usage.join(counter.across([last])) == usage
+  expect usage.narrow("any", first).bounds() == usage.bounds()
+
+  still = Counter("still", meter).between(first, Reading { ..first, at: last.at })
+  sum = usage.add(still)
+  expect sum.bounds() == usage.bounds().checked_add(still.bounds())
+  expect (sum.rollover() is :certain) == (usage.rollover() is :certain)
 }
