@@ -6,6 +6,7 @@
 - **Which meter does a reading belong to, at the very moment of a replacement?** The new one.
 - **What if two usages were made with different knowledge of a replacement?** A usage knows those in its period, and the nearest on each side. A join keeps what either knew, and fails with `:different_meters` if they record a replacement differently, if one counts straight through a replacement that the other knows of, or if the earlier one lacks such a replacement but has a newer one in its period. Make that usage again from the up-to-date counter. A correction that neither usage knows of goes unnoticed. The alternative is for every usage to carry its counter's whole history.
 - **Must usages cover the same period to be added?** No, since two counters are seldom read at the same moment.
+- **Do any of the slow cases in README.md have to be fast?** The spec gives no sizes, so they're left. The likeliest is a collector that joins each new reading and carries on after a refusal. It would need a new call, which extends a usage in place and changes nothing if it fails.
 
 ## Rules that always hold
 1. Usage is never negative.

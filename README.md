@@ -54,7 +54,11 @@ A call fails with `Unexplained` for readings that are out of range, out of order
 
 **A replacement outside the period is evidence too.** It adds nothing to a usage, but the meter had to get from its opening to the first reading, and from the last reading to its closing. That can narrow the bounds, or rule a reading out.
 
-**Speed.** A year of readings at one a minute takes about 0.1 s, or 0.25 s if they're joined one at a time. `narrow`, `intervals` and `usage.rollover()` go through the readings again, and a usage is copied if you still need it after `join` or `add`. The worst case is quadratic: 10,000 readings that are each timed to barely allow a reset take 3 s.
+**Speed.** A year of readings at one a minute takes about 0.1 s, or 0.25 s if they're joined one at a time. `intervals` and `usage.rollover()` go through all the readings again. These take quadratic time:
+- Joining newest first, since `join` goes through the later usage's readings. 10,000 such joins take 2 s.
+- Joining or adding in a loop that still needs the old usage, as it does if it catches a failure and goes on. Each call copies the usage, which `stet check` warns of.
+- Narrowing one meter many times, since `narrow` goes through that meter's readings. Use `across`.
+- Readings that are each timed to barely allow a reset. 10,000 of them take 3 s.
 
 ## What's proved
 src/history.stet defines what a meter can do, and src/record.stet the amounts that fit all that's known of it. For any number of readings, replacements and counters, it's proved that:
@@ -65,7 +69,7 @@ src/history.stet defines what a meter can do, and src/record.stet the amounts th
 - **Adding.** `add` keeps every counter of both usages and sums their bounds. It fails just when a counter is on both sides or the total doesn't fit.
 - **Joining.** `join` accepts just the usages that have the same counters, meet end to end, agree on the meters there and can be explained together, unless the total doesn't fit. It keeps every reading of both, and the shared ones once. It also keeps each opening and closing that either knew of, except the opening of a meter that was gone before the first reading.
 - **Narrowing.** `narrow` accepts a reading just when it's within its counter's period and can be explained with the others. It keeps them all, leaves other counters alone, and never widens the bounds.
-- **They agree.** For usages made by the same `Counter`, joining and narrowing accept just what `across` would of all the readings, and give the same bounds (src/laws.stet).
+- **They agree.** For usages made by the same `Counter`, with no replacement recorded in between, joining end to end and narrowing within the period accept just what `across` would of all the readings, and give the same bounds (src/laws.stet).
 
 **Where the proofs stop.** They're about calls that don't panic. They say whether a call fails, but not what it reports. They take the definitions above as right, and the tests check those against a model that tries every history of a tiny meter (tests/model.tests).
 
@@ -73,5 +77,6 @@ src/history.stet defines what a meter can do, and src/record.stet the amounts th
 
 **Only tested:**
 - Against that model: that no impossible explanation is listed, that intervals are in order, that no reset hides a rollover that was ruled out, and that a rollover is only called possible if neither other verdict applies.
-- What a report names and says (tests/reports.tests), which counter an interval names, and that a replacement is listed as an interval of its own.
+- What a report names and says (tests/reports.tests), which counter an interval names, and that a replacement is listed as an interval from its closing to its opening.
+- That usages made before and after a replacement was recorded still join, unless it's within the older one's period (tests/knowledge.tests).
 - That no call panics, with meters, times and values of any size (tests/extremes.tests).
