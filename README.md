@@ -78,5 +78,5 @@ src/history.stet defines what a meter can do, and src/record.stet the amounts th
 **Only tested:**
 - Against that model: that no impossible explanation is listed, that intervals are in order, that no reset hides a rollover that was ruled out, and that a rollover is only called possible if neither other verdict applies.
 - What a report names and says (tests/reports.tests), which counter an interval names, and that a replacement is listed as an interval from its closing to its opening.
-- That usages made before and after a replacement was recorded still join, unless it's within the older one's period (tests/knowledge.tests).
+- That usages made before and after a replacement was recorded still join, if it keeps the meter's limits and is outside the older usage's period (tests/knowledge.tests).
 - That no call panics, with meters, times and values of any size (tests/extremes.tests).
