@@ -1,23 +1,28 @@
 # Notes
 
 ## Open questions
-- **Does the fastest rate round up or down?** Up. A counter shows only whole units, and may be just about to tick when it's read, so one that counts 1 an hour can go up by 1 within a second. It can't do so twice in that hour: the limit holds between any two readings of a meter, and not only between neighbors.
-- **Can every counter reset?** The user has to say, for each meter. A reset puts it back to zero, and what it counted before then is still usage.
-- **Which meter does a reading belong to, at the very moment of a replacement?** The new one.
-- **What if two usages were made with different knowledge of a replacement?** A usage knows those in its period, and the nearest on each side. A join keeps what either knew, and fails with `:different_meters` if they record a replacement differently, if one counts straight through a replacement that the other knows of, or if the earlier one lacks such a replacement but has a newer one in its period. Make that usage again from the up-to-date counter. A correction that neither usage knows of goes unnoticed. The alternative is for every usage to carry its counter's whole history.
-- **Must usages cover the same period to be added?** No, since two counters are seldom read at the same moment.
-- **Do any of the slow cases in README.md have to be fast?** The spec gives no sizes, so they're left. The likeliest is a collector that joins each new reading and carries on after a refusal. It would need a new call, which extends a usage in place and changes nothing if it fails.
+None. The owner settled the earlier ones, and their answers are among the rules below.
 
 ## Rules that always hold
 1. Usage is never negative.
 2. The bounds include every whole amount that the counter's limits allow, and I get an exact amount just when only one fits.
 3. A rollover is called certain only when no other explanation fits.
 4. Readings that nothing can explain are reported as I gave them, and never adjusted. Readings that something can explain are accepted.
-5. Joining and adding never count anything twice, and joining never skips a gap or a replacement that either usage knew of.
+5. Joining and adding never count anything twice, and joining never skips a gap or a replacement that either usage knew of, except an opening that a later one before the period supersedes.
 6. An extra reading never widens the bounds.
 7. A counter's readings get the same bounds, or are refused, whether they're given at once, joined or added by `narrow`.
+8. A period's bounds include every amount that fits, each bound is such an amount, and an extra reading never widens them.
+9. However I divide a usage's time, nothing is billed twice or lost: the parts' estimates add up to the whole's, which from a counter's first reading to its last is its least amount.
+10. An estimate is always within its period's bounds.
 
 ## Other rules
+- The fastest rate rounds up. A counter shows only whole units, and may be just about to tick when it's read, so one that counts 1 an hour can go up by 1 within a second. It can't do so twice in that hour: the limit holds between any two moments of a meter, whether or not it was read then.
+- The user says of each meter whether it can reset. A reset puts it back to zero, and what it counted before then is still usage.
+- A reading at the very moment of a replacement is of the new meter.
+- A usage knows the replacements in its period, and the nearest on each side. A join keeps what either knew, and fails with `:different_meters` if they record a replacement differently, if one counts straight through a replacement that the other knows of, or if the earlier one lacks such a replacement but has a newer one in its period. Make that usage again from the up-to-date counter. A correction that neither usage knows of goes unnoticed.
+- Where two joined usages know of openings at different times before their period, the later opening stands.
+- Usages needn't cover the same period to be added, since two counters are seldom read at the same moment.
+- The slow cases that README.md lists may stay slow.
 - Counters are told apart by name alone. Two periods of one counter can be joined but never added, even if they don't overlap. To total such periods, use `checked_add` on their bounds.
 - Readings that are out of order are reported and not sorted, and then no other problem is listed.
 - A repeated reading is accepted. Two different values at one moment are reported as too fast.
@@ -27,3 +32,13 @@
 - Each new meter may be about to tick, so the rate rounds up once for each meter. A reset isn't assumed to clear the hidden fraction.
 - Any number of rollovers in one interval is one explanation, and so is any number of resets. Not every amount between the bounds need be possible.
 - A capacity is at most 2^120.
+
+### Periods
+- Any usage can be asked what was used from one moment to another, for each counter and in total. Asking leaves it as it was.
+- A unit belongs to a period if a reading at its end would have counted it and one at its start wouldn't. So a period of no length has exactly 0. Readings, openings and closings outside the period are evidence too.
+- A period's estimate is a counter's estimated running total at its end, less that at its start. From each reading, opening or closing to the next, that total rises by the least amount that fits there, spread evenly over the time and rounded down. Wherever the meter couldn't get from it to the totals at its later readings and closing within its rate, it's raised to the least from which it could.
+- A list of moments gives each period from one to the next, the same as if it were asked for alone. Splitting a year of readings, one a minute, into hours or into minutes takes about a second at most.
+- Fewer than two moments, or a moment earlier than the one before it, is refused first, and the first such pair is named. A moment may repeat.
+- Then moments that reach before a counter's first reading or after its last are refused, even if the period has no length or an opening or a closing is known out there. The refusal names the first such counter in the order they were added, with the times of its first and last readings.
+- A usage of no counters has exactly 0 in any period, but covers no moments. Counters that share just one moment cover that moment.
+- A period prints as its bounds and, unless those are exact, its estimate, marked as one.
