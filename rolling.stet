@@ -9,6 +9,7 @@ import ./src/interval
 import ./src/meter
 import ./src/mismatch
 import ./src/reading
+import ./src/span
 import ./src/step
 import ./src/usage
 
@@ -34,6 +35,9 @@ pub type Mark = step.Mark
 pub type Explanation = step.Explanation
 pub type Cause = step.Cause
 pub type Verdict = interval.Verdict
+
+// What was used from one moment to another.
+pub type Span = span.Span
 
 // Why usages can't be combined.
 pub type Mismatch = mismatch.Mismatch

@@ -11,6 +11,7 @@ import ./narrowing { can_narrow, narrowed, never_widens, with_reading }
 import ./proofs/lists { keeps_rising }
 import ./reading { Reading, Unexplained }
 import ./record { Record, add_extremes, are_extremes, explains_start, marks_rise }
+import ./span { Span }
 import ./step { Explanation, Mark }
 import ./stint { Stint }
 
@@ -48,6 +49,8 @@ internal fn Track.start(self) -> Reading {
 internal fn Track.end(self) -> Reading {
   @last().run.last().reading() else panic("a track ends with an unknown value")
 }
+
+internal fn Track.span(self) -> Span { Span { start: @start().at, end: @end().at } }
 
 internal fn Track.bounds(self) -> Bounds {
   claim result.least == least_of(@stints) and result.most == most_of(@stints)

@@ -9,6 +9,7 @@ import ./mismatch { Mismatch, TooLarge }
 import ./narrowing { can_narrow, narrowed }
 import ./reading { Reading, Unexplained }
 import ./record { Record, are_extremes, can_exceed }
+import ./span { Span }
 import ./track { Track, add_stints, least_of, most_of }
 
 // What some counters counted, each from one of its readings to a later one.
@@ -117,6 +118,17 @@ pub fn Usage.rollover(self) -> Verdict {
   }
 
   rollover_verdict(intervals)
+}
+
+// The first and last moments that all the counters cover. It's none if there are no counters, or if
+// they share no moment.
+pub fn Usage.coverage(self) -> Span? {
+  var shared: Span? = none
+  for _, track in @tracks {
+    shared = if shared is some(span) { try span.overlap(track.span()) } else { track.span() }
+  }
+
+  shared
 }
 
 // Adds the usage of other counters.

@@ -1,0 +1,8 @@
+// The time from one moment to another, which may be the same one.
+pub data Span { start: Moment, end: Moment } where start <= end
+
+// Returns the moments that are in both, if there are any.
+internal fn Span.overlap(self, other: Span) -> Span? {
+  (start, end) = (max(@start, other.start), min(@end, other.end))
+  if start <= end { Span { start, end } } else { none }
+}

@@ -1,0 +1,31 @@
+import rolling { Counter, Replacement, Usage }
+import ./helpers { at, dial, hour, hours }
+
+fn idle(name: Str, start: Int, end: Int) -> Usage {
+  Counter(name, dial).between(at(start, 0), at(end, 0))
+}
+
+test "a usage covers its first reading to its last, whatever replacements it knows of" {
+  var kiln = Counter("kiln", dial)
+  for n in [-1, 2, 9] {
+    kiln.replace(Replacement { at: hour(n), closing: 0, opening: 0 })
+  }
+
+  expect kiln.between(at(0, 0), at(4, 0)).coverage() == hours(0, 4)
+  expect kiln.across([at(3, 0)]).coverage() == hours(3, 3)
+}
+
+test "a sum covers the moments that its counters share" {
+  kiln = idle("kiln", 0, 4)
+  expect kiln.add(idle("oven", 1, 7)).coverage() == hours(1, 4)
+  expect kiln.add(idle("oven", 1, 2)).coverage() == hours(1, 2)
+  expect kiln.add(idle("oven", 4, 7)).coverage() == hours(4, 4)
+}
+
+test "nothing is covered without a counter, or without a shared moment" {
+  expect Usage.zero().coverage() is none
+
+  apart = idle("kiln", 0, 4).add(idle("oven", 5, 7))
+  expect apart.coverage() is none
+  expect apart.add(idle("lamp", 0, 7)).coverage() is none
+}
