@@ -3,11 +3,13 @@
 
 pub module
 
+import ./src/amount
 import ./src/bounds
 import ./src/counter
 import ./src/interval
 import ./src/meter
 import ./src/mismatch
+import ./src/period
 import ./src/reading
 import ./src/span
 import ./src/step
@@ -38,6 +40,9 @@ pub type Verdict = interval.Verdict
 
 // What was used from one moment to another.
 pub type Span = span.Span
+pub type Period = period.Period
+pub type Amount = amount.Amount
+pub type BadPeriod = period.BadPeriod
 
 // Why usages can't be combined.
 pub type Mismatch = mismatch.Mismatch

@@ -7,6 +7,7 @@ import ./interval { Interval, Verdict, describe, describe_both, rollover_verdict
 import ./joining { can_join, joined }
 import ./mismatch { Mismatch, TooLarge }
 import ./narrowing { can_narrow, narrowed }
+import ./period { BadPeriod, Ledger, Period }
 import ./reading { Reading, Unexplained }
 import ./record { Record, are_extremes, can_exceed }
 import ./span { Span }
@@ -129,6 +130,17 @@ pub fn Usage.coverage(self) -> Span? {
   }
 
   shared
+}
+
+// What was used from one moment to another. Every counter's readings have to cover that time.
+pub fn Usage.during(self, start: Moment, end: Moment) -> Period fails BadPeriod {
+  if end < start { fail :out_of_order(start, end) }
+  for counter, track in @tracks {
+    covered = track.span()
+    if start < covered.start or covered.end < end { fail :not_covered(counter, covered) }
+  }
+
+  Period.of(@tracks.map((_, track) => Ledger(track)), Span { start, end })
 }
 
 // Adds the usage of other counters.

@@ -1,0 +1,121 @@
+// What was used from one moment to another.
+
+import rolling { Amount, BadPeriod, Counter, Meter, Period, Rate, Reading, Replacement, Usage }
+import ./helpers { at, dial, hour, hours, range }
+
+fn kiln() -> Usage { Counter("kiln", dial).between(at(0, 900), at(4, 250)) }
+fn oven() -> Usage { Counter("oven", dial).between(at(1, 10), at(7, 70)) }
+
+fn used(usage: Usage, start: Int, end: Int) -> Amount { usage.during(hour(start), hour(end)).total }
+fn amount(least: i128, most: i128) -> Amount { Amount { bounds: range(least, most) } }
+fn minute(n: Int) -> Moment { Moment.epoch() + 1m * n }
+
+test "a period needs no readings at its ends" {
+  usage = Counter("main", Meter { ..dial, capacity: 100_000 })
+    .across([at(0, 0), at(24, 240), at(48, 600), at(72, 840)])
+  expect used(usage, 12, 60) == amount(360, 840)
+  expect used(usage, 12, 60).exact() is none
+  expect used(usage, 24, 48).exact() == 360
+  expect used(usage, 30, 30).exact() == 0
+}
+
+test "the rate bounds a period from both sides" {
+  expect used(kiln(), 0, 1) == amount(50, 100)
+  expect used(kiln(), 1, 3) == amount(150, 200)
+  expect used(kiln(), 3, 4) == amount(50, 100)
+  expect used(kiln(), 0, 3) == amount(250, 300)
+}
+
+test "a period may hold part of a possible rollover, until a reading settles it" {
+  usage = Counter("kiln", dial).between(at(0, 100), at(12, 150))
+  expect used(usage, 0, 6) == amount(0, 600)
+  expect used(usage, 3, 9) == amount(0, 600)
+
+  settled = usage.narrow("kiln", at(6, 650))
+  expect used(settled, 0, 6).exact() == 550
+  expect used(settled, 3, 9) == amount(450, 600)
+}
+
+fn replaced(closing: i128?) -> Usage {
+  var gas = Counter("gas", dial)
+  gas.replace(Replacement { at: hour(2), closing, opening: 0 })
+  gas.between(at(0, 100), at(5, 60))
+}
+
+test "a period adds up the meters on both sides of a replacement" {
+  expect used(replaced(250), 1, 3) == amount(50, 160)
+  expect used(replaced(none), 1, 3) == amount(0, 160)
+}
+
+test "a period may hold a reset" {
+  usage = Counter("port", Meter { ..dial, can_reset: true }).between(at(0, 500), at(2, 30))
+  expect used(usage, 0, 1) == amount(0, 100)
+  expect used(usage, 0, 2) == amount(30, 200)
+}
+
+fn slow_ticks() -> Usage {
+  log = [(0, 0), (600, 1), (601, 2)].map(((n, value)) => Reading { at: minute(n), value })
+  Counter("slow", Meter { ..dial, max_rate: Rate { amount: 1, per: 1h } }).across(log)
+}
+
+test "a later reading says when an earlier unit came" {
+  expect slow_ticks().during(minute(0), minute(570)).total.exact() == 1
+  expect slow_ticks().during(minute(570), minute(600)).total.exact() == 0
+  expect slow_ticks().during(minute(600), minute(601)).total.exact() == 1
+}
+
+test "a sum gives each counter's amount, in the order that they were added" {
+  sum = kiln().add(oven())
+  period = sum.during(hour(1), hour(3))
+  expect sum.coverage() == hours(1, 4)
+  expect period.span == hours(1, 3)
+  expect period.total == amount(150, 260)
+  expect period.counters.get("kiln") == amount(150, 200)
+  expect period.counters.get("oven") == amount(0, 60)
+  expect period.counters.keys() == ["kiln", "oven"]
+  expect oven().add(kiln()).during(hour(1), hour(3)).counters.keys() == ["oven", "kiln"]
+}
+
+test "a period outside a counter's readings is refused, naming the first such counter" {
+  sum = kiln().add(oven())
+  expect used(sum, 0, 3) fails e and e == :not_covered("oven", hours(1, 7))
+  expect used(sum, 1, 5) fails e and e == :not_covered("kiln", hours(0, 4))
+  expect used(sum, 0, 5) fails e and e == :not_covered("kiln", hours(0, 4))
+  expect used(sum, 5, 5) fails e and e == :not_covered("kiln", hours(0, 4))
+  expect used(oven().add(kiln()), 0, 5) fails e and e == :not_covered("oven", hours(1, 7))
+}
+
+test "an opening or a closing doesn't extend what's covered" {
+  var gas = Counter("gas", dial)
+  for n in [0, 9] {
+    gas.replace(Replacement { at: hour(n), closing: 0, opening: 0 })
+  }
+
+  usage = gas.between(at(2, 0), at(4, 0))
+  expect used(usage, 1, 4) fails e and e == :not_covered("gas", hours(2, 4))
+  expect used(usage, 2, 5) fails e and e == :not_covered("gas", hours(2, 4))
+}
+
+test "moments that are out of order are refused first" {
+  expect used(kiln().add(oven()), 9, 1) fails e and e == :out_of_order(hour(9), hour(1))
+  expect used(Usage.zero(), 9, 1) fails :out_of_order(_, _)
+}
+
+test "each refusal prints as a message" {
+  expect "{BadPeriod.out_of_order(hour(9), hour(1))}"
+    == "1970-01-01T01:00:00.000Z was given after 1970-01-01T09:00:00.000Z, but is earlier"
+  expect "{BadPeriod.not_covered("oven", hours(1, 7))}"
+    == "oven: its readings only cover 1970-01-01T01:00:00.000Z to 1970-01-01T07:00:00.000Z"
+}
+
+test "a usage of no counters has nothing in any period" {
+  expect Usage.zero().during(hour(-5), hour(5))
+    == Period { span: hours(-5, 5), total: amount(0, 0), counters: Map() }
+}
+
+test "a period of the largest meter doesn't overflow" {
+  max_rate = Rate { amount: 1 << 62, per: 1us }
+  end = Reading { at: hour(0) + 1us * (1 << 40), value: 1 << 100 }
+  usage = Counter("vast", Meter { ..dial, capacity: 1 << 120, max_rate }).between(at(0, 0), end)
+  expect usage.during(hour(0), hour(0) + 1us * (1 << 39)).total == amount(0, 1 << 100)
+}
