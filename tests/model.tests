@@ -2,7 +2,8 @@
 // that its limits allow, and keeps the ways that show what was seen.
 
 import rolling {
-  Bounds, Counter, Explanation, Meter, Rate, Reading, Replacement, Unexplained, Usage, Verdict,
+  Amount, Bounds, Counter, Explanation, Meter, Rate, Reading, Replacement, Unexplained, Usage,
+  Verdict,
 }
 
 type Small = Int where 0 <= it <= 3
@@ -27,10 +28,10 @@ data Story {
   closing: Edge? = none,
 } where middle.size <= 4
 
-// What happened in one interval.
+// What happened in one interval, or in one period.
 data Outcome { amount: Int = 0, rollovers: Int = 0, was_reset: Bool = false }
 
-// One way that things may have gone. Only one interval is watched at a time, to keep these few.
+// One way that things may have gone. Only one stretch is watched at a time, to keep these few.
 data World {
   value: Int,
   notch: Int,
@@ -63,10 +64,19 @@ fn Story.events(self) -> List<Event> {
 }
 
 fn Story.worlds(self, watched_event: Int? = none) -> List<World> {
-  var machine = @machine
+  @worlds_watching((event, _) => event == watched_event)
+}
+
+// `is_watched` is asked about each second, and is also told which event that second leads up to.
+fn Story.worlds_watching(self, is_watched: fn(Int, Int) -> Bool) -> List<World> {
+  var machine = @machine, second = 0
   var worlds = showing(@worlds_at_start(), @first % machine.capacity)
   for i, event in @events() {
-    worlds = waited(worlds, machine, event.wait, watched_event == i)
+    for _ in 0..event.wait {
+      worlds = waited(worlds, machine, 1, is_watched(i, second))
+      second += 1
+    }
+
     match event.sight {
       :reading(value) => worlds = showing(worlds, value)
       :replacement(closing, opening, next) => {
@@ -263,6 +273,31 @@ fn expect_narrows_as_modeled(story: Story) {
   }
 }
 
+fn Story.seconds(self) -> Int { @events().sum(event => event.wait) }
+
+// The periods that start and end on a whole second.
+fn Story.periods(self) -> List<(Int, Int)> {
+  var periods = List<(Int, Int)>()
+  for end in 0..=@seconds() {
+    for start in 0..=end { periods.push((start, end)) }
+  }
+
+  periods
+}
+
+fn used(usage: Usage, start: Int, end: Int) -> Amount {
+  usage.during(Moment.from_seconds(start), Moment.from_seconds(end)).total
+}
+
+fn expect_periods_as_modeled(story: Story) {
+  (counter, readings) = story.told()
+  usage = counter.across(readings) catch _ { return }
+  for (start, end) in story.periods() {
+    worlds = story.worlds_watching((_, second) => start <= second < end)
+    expect used(usage, start, end).bounds == span(worlds.map(world => world.watched.amount))
+  }
+}
+
 test "bounds, explanations, verdicts and refusals are just what the model finds" (story: Story) {
   expect_as_modeled(story)
 }
@@ -339,4 +374,56 @@ test "extra readings never widen the bounds, and end at those of all the reading
   }
 
   expect usage == counter.across(readings)
+}
+
+test "a period's bounds are just what the model finds" (story: Story) {
+  expect_periods_as_modeled(story)
+}
+
+test "the model agrees on every period of three readings" {
+  machine = Machine {
+    capacity: each(2, 3),
+    speed: 3,
+    notches: each(2, 4),
+    can_reset: each(false, true),
+  }
+
+  middle = Event { wait: each(0..4), sight: :reading(each(0..3)) }
+  expect_periods_as_modeled(Story {
+    machine,
+    first: 0,
+    middle: [middle],
+    wait: each(0..4),
+    last: each(0..3),
+  })
+}
+
+test "the model agrees on every period between an opening and a closing" {
+  machine = Machine { capacity: 3, speed: each(1, 3), notches: 4, can_reset: each(false, true) }
+  (opening, closing) = (Edge { wait: 1, value: each(0..3) }, Edge { wait: 1, value: each(0..3) })
+  expect_periods_as_modeled(Story {
+    machine,
+    opening,
+    first: each(0..3),
+    middle: [],
+    wait: 3,
+    last: each(0..3),
+    closing,
+  })
+}
+
+test "an extra reading never widens a period's bounds" (story: Story) {
+  (counter, readings) = story.told()
+  if story.worlds().is_empty() { return }
+
+  var usage = counter.between(readings[0], readings[readings.size - 1])
+  for reading in readings[1..readings.size - 1] {
+    narrowed = usage.narrow("tiny", reading)
+    for (start, end) in story.periods() {
+      (before, after) = (used(usage, start, end).bounds, used(narrowed, start, end).bounds)
+      expect before.least <= after.least and after.most <= before.most
+    }
+
+    usage = narrowed
+  }
 }
