@@ -1,15 +1,21 @@
 import ./bounds { Bounds, nothing }
 
-// How much was used in a period.
-pub data Amount { bounds: Bounds }
+// How much was used in a period. The estimate is the one whole number that a bill needs.
+pub data Amount { bounds: Bounds, estimate: i128 } where bounds.least <= estimate <= bounds.most
 
 // Returns the amount, if only one fits.
 pub fn Amount.exact(self) -> i128? { @bounds.exact() }
 
-internal const zero = Amount { bounds: nothing }
+internal const zero = Amount { bounds: nothing, estimate: 0 }
 
 // No period has more than its whole usage, whose total fits.
 internal fn Amount.plus(self, other: Amount) -> Amount {
   (least, most) = (@bounds.least + other.bounds.least, @bounds.most + other.bounds.most)
-  Amount { bounds: Bounds { least, most } }
+  Amount { bounds: Bounds { least, most }, estimate: @estimate + other.estimate }
+}
+
+pub Amount is Shown {
+  fn text(self) -> Text {
+    if @exact() is none { "{@bounds}, estimate {@estimate}" } else { "{@bounds}" }
+  }
 }

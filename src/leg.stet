@@ -16,6 +16,20 @@ internal fn Leg.least(self, span: Span) -> i128 {
   max(@step.least() - @limit_until(span.start) - @limit_since(span.end), 0)
 }
 
+internal fn Leg.estimate(self, span: Span) -> i128 {
+  @estimate_by(span.end) - @estimate_by(span.start)
+}
+
+// The step's least amount is spread evenly, unless that would leave too much for the time to come.
+fn Leg.estimate_by(self, at: Moment) -> i128 {
+  amount = @step.least()
+  if at == @step.to.at { return amount }
+
+  (elapsed, whole) = ((at - @step.from.at).micros(), (@step.to.at - @step.from.at).micros())
+  even = amount.mul_div(elapsed, whole, :floor) else panic("a moment is outside its leg")
+  max(even, amount - @limit_since(at))
+}
+
 // The most that the meter counts in a span within the leg. It's none if the saved fraction is too
 // small for the step.
 internal fn Leg.most(self, span: Span) -> i128? {

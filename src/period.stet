@@ -8,6 +8,10 @@ import ./track { Track }
 // The counters are in the order that they were added to the usage.
 pub data Period { span: Span, total: Amount, counters: Map<Text, Amount> }
 
+pub Period is Shown {
+  fn text(self) -> Text { "{@total}" }
+}
+
 pub type BadPeriod =
   // The second moment was given after the first, but is earlier.
   | out_of_order(Moment, Moment)
@@ -35,7 +39,7 @@ fn Ledger.amount(self, span: Span) -> Amount {
   var total = zero
   for timeline in @timelines[first..] {
     if timeline.span.start >= span.end { break }
-    total = total.plus(Amount { bounds: timeline.bounds(span) })
+    total = total.plus(timeline.amount(span))
   }
 
   total

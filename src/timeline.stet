@@ -1,6 +1,7 @@
 // One meter's marks, prepared so that the work for a period is only that of the steps within it.
 
-import ./bounds { Bounds, nothing }
+import ./amount { Amount, zero }
+import ./bounds { Bounds }
 import ./leg { Leg }
 import ./meter { Meter }
 import ./span { Span }
@@ -55,26 +56,24 @@ fn slack(meter: Meter, from: Mark, to: Mark) -> i128 {
 }
 
 // What the meter counted in the part of a period when it was in service.
-internal fn Timeline.bounds(self, period: Span) -> Bounds {
+internal fn Timeline.amount(self, period: Span) -> Amount {
   span = period.clipped_to(@span)
-  if span.start == span.end { return nothing }
+  if span.start == span.end { return zero }
 
   first = @marks.partition_point(mark => mark.at <= span.start) - 1
   last = @marks.partition_point(mark => mark.at < span.end) - 1
-  Bounds { least: @least(span, first, last), most: @most(span, first, last) }
+  var least: i128 = 0, estimate: i128 = 0
+  for i in first..last + 1 {
+    leg = @leg(i)
+    own = span.clipped_to(leg.span())
+    least += leg.least(own)
+    estimate += leg.estimate(own)
+  }
+
+  Amount { bounds: Bounds { least, most: @most(span, first, last) }, estimate }
 }
 
 // The span starts in leg `first`, and ends in leg `last`.
-fn Timeline.least(self, span: Span, first: Int, last: Int) -> i128 {
-  var least: i128 = 0
-  for i in first..last + 1 {
-    leg = @leg(i)
-    least += leg.least(span.clipped_to(leg.span()))
-  }
-
-  least
-}
-
 // The legs can't all count their most at once, since they compete for the hidden fraction.
 fn Timeline.most(self, span: Span, first: Int, last: Int) -> i128 {
   var leaders: List<Tally> = if first < last {

@@ -289,12 +289,58 @@ fn used(usage: Usage, start: Int, end: Int) -> Amount {
   usage.during(Moment.from_seconds(start), Moment.from_seconds(end)).total
 }
 
+// The estimated running total at each second of the story, straight from its definition.
+fn Story.running_totals(self) -> List<Int> {
+  var totals: List<Int> = [0], machine = @machine, marks = List<Int>(), start = 0
+  for i, event in @events() {
+    rise = @worlds(i).map(world => world.watched.amount).min() else panic("nothing fits")
+    spread(edit totals, rise, event.wait)
+    marks.push(totals.size - 1)
+    if event.sight is :replacement(_, _, next) {
+      raise(edit totals, start, marks, machine)
+      (machine, marks, start) = (next, [], totals.size - 1)
+    }
+  }
+
+  if @closing is some(edge) {
+    spread(edit totals, @least_to_close(edge, machine), max(edge.wait, 1))
+    marks.push(totals.size - 1)
+  }
+
+  raise(edit totals, start, marks, machine)
+  totals
+}
+
+fn Story.least_to_close(self, edge: Edge, machine: Machine) -> Int {
+  after = waited(@worlds(), machine, max(edge.wait, 1), is_watched: true)
+  amounts = showing(after, edge.shown_by(machine)).map(world => world.watched.amount)
+  amounts.min() else panic("nothing fits")
+}
+
+fn spread(edit totals: List<Int>, rise: Int, seconds: Int) {
+  before = totals[totals.size - 1]
+  for second in 1..=seconds { totals.push(before + rise * second / seconds) }
+}
+
+// Raises one meter's totals until it can get from each to those at its later marks.
+fn raise(edit totals: List<Int>, start: Int, marks: [Int], machine: Machine) {
+  for mark in marks {
+    for second in start..mark {
+      allowed = ((mark - second) * machine.speed).ceil_div(machine.notches)
+      while totals[mark] - totals[second] > allowed { totals[second] += 1 }
+    }
+  }
+}
+
 fn expect_periods_as_modeled(story: Story) {
   (counter, readings) = story.told()
   usage = counter.across(readings) catch _ { return }
+  totals = story.running_totals()
+  expect used(usage, 0, story.seconds()).estimate == usage.bounds().least
   for (start, end) in story.periods() {
     worlds = story.worlds_watching((_, second) => start <= second < end)
     expect used(usage, start, end).bounds == span(worlds.map(world => world.watched.amount))
+    expect used(usage, start, end).estimate == totals[end] - totals[start]
   }
 }
 
@@ -376,7 +422,7 @@ test "extra readings never widen the bounds, and end at those of all the reading
   expect usage == counter.across(readings)
 }
 
-test "a period's bounds are just what the model finds" (story: Story) {
+test "a period's bounds and estimate are just what the model finds" (story: Story) {
   expect_periods_as_modeled(story)
 }
 

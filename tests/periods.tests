@@ -7,33 +7,36 @@ fn kiln() -> Usage { Counter("kiln", dial).between(at(0, 900), at(4, 250)) }
 fn oven() -> Usage { Counter("oven", dial).between(at(1, 10), at(7, 70)) }
 
 fn used(usage: Usage, start: Int, end: Int) -> Amount { usage.during(hour(start), hour(end)).total }
-fn amount(least: i128, most: i128) -> Amount { Amount { bounds: range(least, most) } }
 fn minute(n: Int) -> Moment { Moment.epoch() + 1m * n }
+
+fn amount(least: i128, most: i128, estimate: i128) -> Amount {
+  Amount { bounds: range(least, most), estimate }
+}
 
 test "a period needs no readings at its ends" {
   usage = Counter("main", Meter { ..dial, capacity: 100_000 })
     .across([at(0, 0), at(24, 240), at(48, 600), at(72, 840)])
-  expect used(usage, 12, 60) == amount(360, 840)
+  expect used(usage, 12, 60) == amount(360, 840, estimate: 600)
   expect used(usage, 12, 60).exact() is none
   expect used(usage, 24, 48).exact() == 360
   expect used(usage, 30, 30).exact() == 0
 }
 
 test "the rate bounds a period from both sides" {
-  expect used(kiln(), 0, 1) == amount(50, 100)
-  expect used(kiln(), 1, 3) == amount(150, 200)
-  expect used(kiln(), 3, 4) == amount(50, 100)
-  expect used(kiln(), 0, 3) == amount(250, 300)
+  expect used(kiln(), 0, 1) == amount(50, 100, estimate: 87)
+  expect used(kiln(), 1, 3) == amount(150, 200, estimate: 175)
+  expect used(kiln(), 3, 4) == amount(50, 100, estimate: 88)
+  expect used(kiln(), 0, 3) == amount(250, 300, estimate: 262)
 }
 
 test "a period may hold part of a possible rollover, until a reading settles it" {
   usage = Counter("kiln", dial).between(at(0, 100), at(12, 150))
-  expect used(usage, 0, 6) == amount(0, 600)
-  expect used(usage, 3, 9) == amount(0, 600)
+  expect used(usage, 0, 6) == amount(0, 600, estimate: 25)
+  expect used(usage, 3, 9) == amount(0, 600, estimate: 25)
 
   settled = usage.narrow("kiln", at(6, 650))
   expect used(settled, 0, 6).exact() == 550
-  expect used(settled, 3, 9) == amount(450, 600)
+  expect used(settled, 3, 9) == amount(450, 600, estimate: 525)
 }
 
 fn replaced(closing: i128?) -> Usage {
@@ -43,14 +46,14 @@ fn replaced(closing: i128?) -> Usage {
 }
 
 test "a period adds up the meters on both sides of a replacement" {
-  expect used(replaced(250), 1, 3) == amount(50, 160)
-  expect used(replaced(none), 1, 3) == amount(0, 160)
+  expect used(replaced(250), 1, 3) == amount(50, 160, estimate: 95)
+  expect used(replaced(none), 1, 3) == amount(0, 160, estimate: 20)
 }
 
 test "a period may hold a reset" {
   usage = Counter("port", Meter { ..dial, can_reset: true }).between(at(0, 500), at(2, 30))
-  expect used(usage, 0, 1) == amount(0, 100)
-  expect used(usage, 0, 2) == amount(30, 200)
+  expect used(usage, 0, 1) == amount(0, 100, estimate: 15)
+  expect used(usage, 0, 2) == amount(30, 200, estimate: 30)
 }
 
 fn slow_ticks() -> Usage {
@@ -59,9 +62,22 @@ fn slow_ticks() -> Usage {
 }
 
 test "a later reading says when an earlier unit came" {
-  expect slow_ticks().during(minute(0), minute(570)).total.exact() == 1
-  expect slow_ticks().during(minute(570), minute(600)).total.exact() == 0
-  expect slow_ticks().during(minute(600), minute(601)).total.exact() == 1
+  expect slow_ticks().during(minute(0), minute(570)).total == amount(1, 1, estimate: 1)
+  expect slow_ticks().during(minute(570), minute(600)).total == amount(0, 0, estimate: 0)
+  expect slow_ticks().during(minute(600), minute(601)).total == amount(1, 1, estimate: 1)
+}
+
+test "a closing after the last reading raises the estimate too" {
+  var slow = Counter("slow", Meter { ..dial, max_rate: Rate { amount: 1, per: 1h } })
+  log = [at(0, 0), at(10, 1)]
+  expect slow.across(log).during(minute(0), minute(570)).total == amount(0, 1, estimate: 0)
+  slow.replace(Replacement { at: minute(601), closing: 2 })
+  expect slow.across(log).during(minute(0), minute(570)).total == amount(1, 1, estimate: 1)
+}
+
+test "a period prints its estimate, unless its bounds are exact" {
+  expect "{kiln().during(hour(0), hour(1))}" == "50 to 100, estimate 87"
+  expect "{kiln().during(hour(0), hour(4))}" == "exactly 350"
 }
 
 test "a sum gives each counter's amount, in the order that they were added" {
@@ -69,9 +85,9 @@ test "a sum gives each counter's amount, in the order that they were added" {
   period = sum.during(hour(1), hour(3))
   expect sum.coverage() == hours(1, 4)
   expect period.span == hours(1, 3)
-  expect period.total == amount(150, 260)
-  expect period.counters.get("kiln") == amount(150, 200)
-  expect period.counters.get("oven") == amount(0, 60)
+  expect period.total == amount(150, 260, estimate: 195)
+  expect period.counters.get("kiln") == amount(150, 200, estimate: 175)
+  expect period.counters.get("oven") == amount(0, 60, estimate: 20)
   expect period.counters.keys() == ["kiln", "oven"]
   expect oven().add(kiln()).during(hour(1), hour(3)).counters.keys() == ["oven", "kiln"]
 }
@@ -110,12 +126,13 @@ test "each refusal prints as a message" {
 
 test "a usage of no counters has nothing in any period" {
   expect Usage.zero().during(hour(-5), hour(5))
-    == Period { span: hours(-5, 5), total: amount(0, 0), counters: Map() }
+    == Period { span: hours(-5, 5), total: amount(0, 0, estimate: 0), counters: Map() }
 }
 
 test "a period of the largest meter doesn't overflow" {
   max_rate = Rate { amount: 1 << 62, per: 1us }
   end = Reading { at: hour(0) + 1us * (1 << 40), value: 1 << 100 }
   usage = Counter("vast", Meter { ..dial, capacity: 1 << 120, max_rate }).between(at(0, 0), end)
-  expect usage.during(hour(0), hour(0) + 1us * (1 << 39)).total == amount(0, 1 << 100)
+  expect usage.during(hour(0), hour(0) + 1us * (1 << 39)).total
+    == amount(0, 1 << 100, estimate: 1 << 99)
 }
