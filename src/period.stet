@@ -13,6 +13,7 @@ pub Period is Shown {
 }
 
 pub type BadPeriod =
+  | too_few_moments
   // The second moment was given after the first, but is earlier.
   | out_of_order(Moment, Moment)
   // The moments reach outside this counter's readings, which have this span.
@@ -21,6 +22,7 @@ pub type BadPeriod =
 pub BadPeriod is Shown {
   fn text(self) -> Text {
     match self {
+      :too_few_moments => "a period needs two moments, for its start and its end"
       :out_of_order(first, second) => "{second} was given after {first}, but is earlier"
       :not_covered(counter, span) => "{counter}: its readings only cover {span.start} to {span.end}"
     }

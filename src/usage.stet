@@ -134,13 +134,28 @@ pub fn Usage.coverage(self) -> Span? {
 
 // What was used from one moment to another. Every counter's readings have to cover that time.
 pub fn Usage.during(self, start: Moment, end: Moment) -> Period fails BadPeriod {
-  if end < start { fail :out_of_order(start, end) }
-  for counter, track in @tracks {
-    covered = track.span()
-    if start < covered.start or covered.end < end { fail :not_covered(counter, covered) }
+  @split([start, end])[0]
+}
+
+// What was used from each moment to the next. Unlike a loop of `during`, this goes through the
+// readings just once.
+pub fn Usage.split(self, moments: [Moment]) -> List<Period> fails BadPeriod {
+  if moments.size < 2 { fail :too_few_moments }
+  for i in 1..moments.size {
+    if moments[i] < moments[i - 1] { fail :out_of_order(moments[i - 1], moments[i]) }
   }
 
-  Period.of(@tracks.map((_, track) => Ledger(track)), Span { start, end })
+  for counter, track in @tracks {
+    covered = track.span()
+    if moments[0] < covered.start or covered.end < moments[moments.size - 1] {
+      fail :not_covered(counter, covered)
+    }
+  }
+
+  ledgers = @tracks.map((_, track) => Ledger(track))
+  List.filled_by(moments.size - 1, i => {
+    Period.of(ledgers, Span { start: moments[i], end: moments[i + 1] })
+  })
 }
 
 // Adds the usage of other counters.

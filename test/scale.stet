@@ -38,14 +38,40 @@ fn bounds_contrived_log(last: Int) -> Bool {
     log.push(Reading { at, value })
   }
 
-  Counter("contrived", meter).across(log).bounds()
-    == Bounds { least: last, most: last * (last + 1) / 2 }
+  usage = Counter("contrived", meter).across(log)
+  bounds = Bounds { least: last, most: last * (last + 1) / 2 }
+  usage.bounds() == bounds and usage.during(log[0].at, at).total.bounds == bounds
 }
 
 fn join_one_by_one(counter: Counter, log: [Reading]) -> Usage {
   var usage = counter.across(log[..1])
   for i in 1..log.size { usage = usage.join(counter.between(log[i - 1], log[i])) }
   usage
+}
+
+// Splits a usage into equal periods, the first of which starts after `offset`.
+fn splits_evenly(usage: Usage, length: Duration, offset: Duration = 0s) -> Bool {
+  span = usage.coverage() else return false
+  count = (span.end - span.start - offset).micros() / length.micros()
+  periods = usage.split(List.filled_by(count + 1, i => span.start + offset + length * i))
+  expected = bytes_per_minute * length.seconds() / 60
+  periods.size == count and periods.all(period => period.total.estimate == expected)
+}
+
+fn confirm_many_periods(log: [Reading]) {
+  steady = port_counter("steady", can_reset: false).across(log)
+  confirm("split into hours", () => splits_evenly(steady, 1h))
+  confirm("split into minutes", () => splits_evenly(steady, 1m))
+  confirm("split between readings", () => splits_evenly(steady, 1m, offset: 30s))
+
+  // It never falls, so that the least amounts are the same, but a reset fits every interval.
+  rising =
+    log.map(reading => Reading { ..reading, value: reading.at.seconds() / 60 * bytes_per_minute })
+  meter = Meter { capacity: 1 << 64, max_rate: Rate { amount: 1 << 50, per: 1s }, can_reset: true }
+  resetting = Counter("resetting", meter).across(rising)
+  confirm("split into hours with resets", () => splits_evenly(resetting, 1h))
+  confirm("split between readings with resets", () => splits_evenly(resetting, 1m, offset: 30s))
+  confirm("one long period", () => splits_evenly(resetting, 1m * minutes))
 }
 
 fn confirm_many_readings(log: [Reading]) {
@@ -75,6 +101,7 @@ fn confirm_many_restarts(log: [Reading]) {
 
   confirm("rollover with restarts", () => port.across(log).rollover() == :certain)
   confirm("join with restarts", () => join_one_by_one(port, log).exact() == total)
+  confirm("split with restarts", () => splits_evenly(port.across(log), 1m, offset: 30s))
   confirm("narrow with restarts", () => {
     var usage = port.between(log[0], log[log.size - 1])
     for reading in log { usage = usage.narrow("port", reading) }
@@ -89,6 +116,11 @@ fn confirm_many_ports(log: [Reading]) {
   confirm("add", () => add_ports(first, log[1]).exact() == ports * bytes_per_minute)
   confirm("join sums", () => {
     add_ports(first, halfway).join(add_ports(halfway, last)).exact() == total
+  })
+
+  confirm("split a sum", () => {
+    periods = add_ports(first, halfway).split(log[..=4].map(reading => reading.at))
+    periods.all(period => period.total.estimate == ports * bytes_per_minute)
   })
 
   confirm("narrow a sum", () => {
@@ -113,6 +145,7 @@ fn main() {
   })
 
   confirm_many_readings(log)
+  confirm_many_periods(log)
   confirm_many_restarts(log[..restarts])
   confirm_many_ports(log)
 }

@@ -25,6 +25,23 @@ fn expect_consistent(usage: Usage) {
   expect usage.bounds().most <= amounts.filter_map(all => all.map(one => one.most).max()).sum()
 }
 
+// Splits one counter's usage at whichever of these moments it covers.
+fn expect_divisible(usage: Usage, cuts: [Moment]) {
+  span = usage.coverage() else panic("a counter covers nothing")
+  whole = usage.during(span.start, span.end).total
+  expect whole.bounds == usage.bounds() and whole.estimate == usage.bounds().least
+
+  length = span.end - span.start
+  inner = [span.start + 1us, span.start + length / 3, span.end - length / 3, span.end - 1us] + cuts
+  moments = ([span.start, span.end] + inner).filter(at => span.start <= at <= span.end).sorted()
+  periods = usage.split(moments)
+  expect periods.sum(period => period.total.estimate) == whole.estimate
+  expect periods.all(period => period.total.bounds.has(period.total.estimate))
+  expect periods.all(period => period.total.bounds.most <= whole.bounds.most)
+  expect periods.sum(period => period.total.bounds.least) <= whole.bounds.least
+  for i, period in periods { expect period == usage.during(moments[i], moments[i + 1]) }
+}
+
 test "any readings at all are explained, or refused with their first problem" (
   meter: Meter,
   replacements: List<Replacement>,
@@ -65,6 +82,7 @@ test "across, join and narrow agree on meters and times of any size" (
 
   whole = counter.across(log)
   expect_consistent(whole)
+  expect_divisible(whole, sights.map(sight => sight.at) + changes.map(change => change.at))
   expect counter.across(log[..2]).join(counter.across(log[1..])) == whole
 
   var narrowed = counter.between(log[0], log[log.size - 1])
@@ -89,11 +107,13 @@ test "every call works where all the limits are extreme at once" {
 
   usage = counter.between(first, last)
   expect_consistent(usage)
+  expect_divisible(usage, [])
   expect usage.join(counter.across([last])) == usage
   expect usage.narrow("any", first).bounds() == usage.bounds()
 
   still = Counter("still", meter).between(first, Reading { ..first, at: last.at })
   sum = usage.add(still)
   expect sum.bounds() == usage.bounds().checked_add(still.bounds())
+  expect sum.during(first.at, last.at).total.bounds == sum.bounds()
   expect (sum.rollover() is :certain) == (usage.rollover() is :certain)
 }

@@ -29,6 +29,13 @@ test "the rate bounds a period from both sides" {
   expect used(kiln(), 0, 3) == amount(250, 300, estimate: 262)
 }
 
+test "a split gives each period from one moment to the next" {
+  periods = kiln().split([0, 1, 3, 3, 4].map(hour))
+  expect periods.map(period => period.span) == [hours(0, 1), hours(1, 3), hours(3, 3), hours(3, 4)]
+  expect periods.map(period => "{period}")
+    == ["50 to 100, estimate 87", "150 to 200, estimate 175", "exactly 0", "50 to 100, estimate 88"]
+}
+
 test "a period may hold part of a possible rollover, until a reading settles it" {
   usage = Counter("kiln", dial).between(at(0, 100), at(12, 150))
   expect used(usage, 0, 6) == amount(0, 600, estimate: 25)
@@ -62,9 +69,8 @@ fn slow_ticks() -> Usage {
 }
 
 test "a later reading says when an earlier unit came" {
-  expect slow_ticks().during(minute(0), minute(570)).total == amount(1, 1, estimate: 1)
-  expect slow_ticks().during(minute(570), minute(600)).total == amount(0, 0, estimate: 0)
-  expect slow_ticks().during(minute(600), minute(601)).total == amount(1, 1, estimate: 1)
+  expect slow_ticks().split([0, 570, 600, 601].map(minute)).map(period => period.total)
+    == [amount(1, 1, estimate: 1), amount(0, 0, estimate: 0), amount(1, 1, estimate: 1)]
 }
 
 test "a closing after the last reading raises the estimate too" {
@@ -117,7 +123,20 @@ test "moments that are out of order are refused first" {
   expect used(Usage.zero(), 9, 1) fails :out_of_order(_, _)
 }
 
+test "a split is refused as a whole, for its list before its counters" {
+  sum = kiln().add(oven())
+  expect sum.split([]) fails :too_few_moments
+  expect sum.split([hour(2)]) fails :too_few_moments
+  expect sum.split([hour(9)]) fails :too_few_moments
+  expect Usage.zero().split([hour(2)]) fails :too_few_moments
+  expect sum.split([0, 3, 2, 1, 9].map(hour)) fails e and e == :out_of_order(hour(3), hour(2))
+
+  // Only "oven" lacks the first period, but "kiln" is the first counter that lacks any.
+  expect sum.split([0, 2, 5].map(hour)) fails e and e == :not_covered("kiln", hours(0, 4))
+}
+
 test "each refusal prints as a message" {
+  expect "{BadPeriod.too_few_moments}" == "a period needs two moments, for its start and its end"
   expect "{BadPeriod.out_of_order(hour(9), hour(1))}"
     == "1970-01-01T01:00:00.000Z was given after 1970-01-01T09:00:00.000Z, but is earlier"
   expect "{BadPeriod.not_covered("oven", hours(1, 7))}"
