@@ -32,7 +32,42 @@ fn main() {
 }
 ```
 
-demo/main.stet is a longer program, with resets and a reading that can't be explained.
+demo/main.stet is a longer program, with resets, a reading that can't be explained and a bill for two meters.
+
+## A monthly bill
+Meters are seldom read at midnight on the first. `during` says what was used between any two moments, and `split` does that for a list of them.
+
+```stet
+import local/rolling { Counter, Meter, Rate, Reading }
+import time { Date }
+
+// This is midnight UTC. For local months, get the moments from a time zone.
+fn midnight(date: Str) -> Moment { (Date.parse(date) else panic("not a date")).start_of_day() }
+
+fn main() {
+  meter = Meter { capacity: 100_000, max_rate: Rate { amount: 2, per: 1h }, can_reset: false }
+  usage = Counter("flat", meter).across([
+    Reading { at: midnight("2026-12-28"), value: 99_900 },
+    Reading { at: midnight("2027-01-27"), value: 200 },
+    Reading { at: midnight("2027-03-04"), value: 632 },
+  ])
+
+  cents_each = [30, 32]
+  for i, month in usage.split(["2027-01-01", "2027-02-01", "2027-03-01"].map(midnight)) {
+    // 108 to 540, estimate 320: 9600 cents
+    // 48 to 432, estimate 336: 10752 cents
+    Console.print("{month}: {month.total.estimate * cents_each[i]} cents")
+  }
+}
+```
+
+**The bounds** are the least and the most that can have been counted in the period, given all that the usage knows, inside the period or outside it. A unit belongs to the period if a reading at its end would have counted it, and one at its start wouldn't.
+
+**The estimate assumes** two things about the time from each reading, opening or closing to the next:
+- The meter counted the least that fits. So a rollover or a reset that's only possible adds nothing, and nor does the time between a reading and an unknown opening or closing.
+- It counted at a steady pace, rounded down to whole units. Where that would leave more than the rate allows before a later reading or closing, units are moved earlier, by just enough.
+
+That makes a running total, and an estimate is the total at the period's end less that at its start. So the estimates for the parts of a period add up to the one for the whole, though their bounds needn't. This holds within one usage. A new reading can change the estimate for a month that you've already billed, so to correct for that, bill the estimate for all the time so far, less what you've billed before.
 
 ## Calls
 | Call | What it does |
@@ -47,18 +82,22 @@ demo/main.stet is a longer program, with resets and a reading that can't be expl
 | `usage.join(later)` | Joins usages of the same counters, if `later` starts with the readings that `usage` ends with. |
 | `usage.add(other)`, `Usage.zero()` | Adds usages of different counters. Sums can be joined and narrowed too. |
 | `usage.narrow(name, reading)` | Takes in an extra reading from within the period. |
+| `usage.coverage()` | The `Span` from the first to the last moment that all its counters cover. It's none if there are no counters, or they share no moment. |
+| `usage.during(start, end)` | The `Period` from one moment to another. Nothing is projected, so every counter's readings have to cover it. |
+| `usage.split(moments)` | The `Period` from each moment to the next. |
+| `period.total`, `period.counters` | An `Amount` for all the counters, and a Map with one for each, in the order they were added. An amount has `bounds`, `exact()` and `estimate`. |
 
-A call fails with `Unexplained` for readings that are out of range, out of order or too fast, and with `Mismatch` for usages that don't go together. `replace` fails with `BadReplacement`, and a total that outgrows an `i128` with `TooLarge`. Each prints as a message.
+A call fails with `Unexplained` for readings that are out of range, out of order or too fast, and with `Mismatch` for usages that don't go together. `replace` fails with `BadReplacement`, and a total that outgrows an `i128` with `TooLarge`. `during` and `split` fail with `BadPeriod`, which is `:too_few_moments`, `:out_of_order(first, second)` or `:not_covered(counter, span)`. Each prints as a message.
 
 **The rate rounds up.** A meter may be about to tick when it's read, so at 1 an hour it can go up by 1 within a second, but not twice in that hour. The limit holds between any two readings of a meter. So a join can be narrower than the sum of its parts, or be reported as too fast.
 
 **A replacement outside the period is evidence too.** It adds nothing to a usage, but the meter had to get from its opening to the first reading, and from the last reading to its closing. That can narrow the bounds, or rule a reading out.
 
-**Speed.** A year of readings at one a minute takes about 0.1 s, or 0.25 s if they're joined one at a time. `intervals` and `usage.rollover()` go through all the readings again. These take quadratic time:
+**Speed.** A year of readings at one a minute takes about 0.1 s, or 0.25 s if they're joined one at a time. Splitting that year into hours takes 0.1 s, and into minutes 0.4 s. `intervals`, `usage.rollover()`, `during` and `split` go through all the readings again, so ask for many periods with one `split`. These take quadratic time:
 - Joining newest first, since `join` goes through the later usage's readings. 10,000 such joins take 2 s.
 - Joining or adding in a loop that still needs the old usage, as it does if it catches a failure and goes on. Each call copies the usage, which `stet check` warns of.
 - Narrowing one meter many times, since `narrow` goes through that meter's readings. Use `across`.
-- Readings that are each timed to barely allow a reset. 10,000 of them take 3 s.
+- Readings that are each timed to barely allow a reset. 10,000 of them take 3 s, and so does a period that holds them all.
 
 ## What's proved
 src/history.stet defines what a meter can do, and src/record.stet the amounts that fit all that's known of it. For any number of readings, replacements and counters, it's proved that:

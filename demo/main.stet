@@ -1,4 +1,5 @@
-// A program that uses the package, on an odometer, a router's byte counter and two water meters.
+// A program that uses the package, on an odometer, a router's byte counter, two water meters and a
+// monthly bill.
 
 import rolling { Counter, Meter, Rate, Reading, Replacement, Usage }
 
@@ -45,8 +46,24 @@ fn show_water() {
   show("Cubic meters", january.join(february).add(outside))
 }
 
+// The meters are read on no particular day, and the price changes as February starts.
+fn show_bills() {
+  meter = Meter { capacity: 100_000, max_rate: Rate { amount: 2, per: 1h }, can_reset: false }
+  flat = Counter("flat", meter)
+    .across([reading(day * -4, 99_900), reading(day * 26, 200), reading(day * 62, 632)])
+  shed = Counter("shed", meter).between(reading(0s, 40), reading(day * 59, 99))
+
+  months = [("January", 30), ("February", 32)]
+  for i, period in flat.add(shed).split([new_year, new_year + day * 31, new_year + day * 59]) {
+    (month, cents_each) = months[i]
+    Console.print("{month}: {period}, billed at {period.total.estimate * cents_each} cents")
+    for name, amount in period.counters { Console.print("  {name}: {amount}") }
+  }
+}
+
 fn main() {
   show_odometer()
   show_router()
   show_water()
+  show_bills()
 }

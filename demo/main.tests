@@ -19,5 +19,11 @@ test "the demo explains each of its counters" {
       house: replaced
       house: counted up (exactly 7)
       garden: counted up (exactly 2)
+    January: 108 to 599, estimate 351, billed at 10530 cents
+      flat: 108 to 540, estimate 320
+      shed: 0 to 59, estimate 31
+    February: 48 to 491, estimate 364, billed at 11648 cents
+      flat: 48 to 432, estimate 336
+      shed: 0 to 59, estimate 28
     """
 }
