@@ -1,13 +1,22 @@
 // One meter's marks, prepared so that the work for a period is only that of the steps within it.
 
+part proofs/timeline
+
 import ./amount { Amount, zero }
 import ./bounds { Bounds }
-import ./leg { Leg }
+import ./history { Event, explains, is_unexplained }
+import ./leg { Leg, can_idle }
 import ./meter { Meter }
+import ./passage {
+  Course, Move, Passage, Progress, Split, arrives_at_first, arrives_at_last, arrives_with_less,
+  can_pass, counted, least_amount, parts, step_back, step_forward,
+}
+import ./proofs/lists { keeps_rising }
+import ./record { Record, marks_rise }
 import ./span { Span }
 import ./step { Mark, Step }
 import ./stint { Stint }
-import ./tally { Tally, advance }
+import ./tally { Tally, advance, come_from, follows, reaches }
 
 internal type Timeline {
   meter: Meter,
@@ -19,6 +28,10 @@ internal type Timeline {
   saved: List<i128>,
   reserved: List<i128>,
 }
+  claim are_saved(@saved, @meter, @marks, @marks.size - 1)
+  claim are_reserved(@reserved, @meter, @marks, 0)
+  claim leave_room(@saved, @reserved, @meter) and are_in_order(@meter, @marks)
+  claim @marks.size > 0 and @marks[0].at <= @span.start and @span.end <= @marks[@marks.size - 1].at
 
 internal fn Timeline.new(stint: Stint) -> Timeline {
   run = stint.run
@@ -26,13 +39,21 @@ internal fn Timeline.new(stint: Stint) -> Timeline {
   if stint.closing is some(mark) { marks.push(mark) }
   span = Span { start: run.first().at, end: run.last().at }
   (saved, reserved) = (saved_at_each(run.meter, marks), reserved_at_each(run.meter, marks))
+  prove marks == stint.record().all_marks()
+  proof has_room(run.meter, marks, saved, reserved)
   Timeline { meter: run.meter, marks, span, saved, reserved }
 }
 
 fn saved_at_each(meter: Meter, marks: [Mark]) -> List<i128> {
+  proved require marks.size > 0
+
+  claim are_saved(result, meter, marks, marks.size - 1)
+
   largest = meter.max_rate.parts_per_unit() - 1
   var saved = List.filled(marks.size, largest)
   for i in 0..marks.size - 1 {
+    invariant are_saved(saved, meter, marks, i)
+
     saved[i + 1] = min(saved[i] + slack(meter, marks[i], marks[i + 1]), largest)
   }
 
@@ -40,8 +61,14 @@ fn saved_at_each(meter: Meter, marks: [Mark]) -> List<i128> {
 }
 
 fn reserved_at_each(meter: Meter, marks: [Mark]) -> List<i128> {
+  proved require marks.size > 0
+
+  claim are_reserved(result, meter, marks, 0)
+
   var reserved = List.filled(marks.size, i128(0))
   for i in reverse 0..marks.size - 1 {
+    invariant are_reserved(reserved, meter, marks, i)
+
     reserved[i] = max(reserved[i + 1] - slack(meter, marks[i], marks[i + 1]), 0)
   }
 
@@ -51,51 +78,136 @@ fn reserved_at_each(meter: Meter, marks: [Mark]) -> List<i128> {
 // The parts of a unit that the rate allows in a step, beyond its least amount. It's negative if the
 // step has to draw on the hidden fraction.
 fn slack(meter: Meter, from: Mark, to: Mark) -> i128 {
+  claim result == spare_parts(meter, from, to)
+
   rate = meter.max_rate
   rate.parts_between(from.at, to.at) - Step { meter, from, to }.least() * rate.parts_per_unit()
 }
 
 // What the meter counted in the part of a period when it was in service.
 internal fn Timeline.amount(self, period: Span) -> Amount {
+  spec course = @course(period.clipped_to(@span))
+
+  claim course.has_extremes(result.bounds.least, result.bounds.most)
+  claim course.can_use(result.estimate)
+
   span = period.clipped_to(@span)
-  if span.start == span.end { return zero }
+  if span.start == span.end {
+    proof has_nothing(self, span)
+    return zero
+  }
 
   first = @marks.partition_point(mark => mark.at <= span.start) - 1
   last = @marks.partition_point(mark => mark.at < span.end) - 1
-  var least: i128 = 0, estimate: i128 = 0
-  for i in first..last + 1 {
-    leg = @leg(i)
-    own = span.clipped_to(leg.span())
-    least += leg.least(own)
-    estimate += leg.estimate(own)
-  }
-
-  Amount { bounds: Bounds { least, most: @most(span, first, last) }, estimate }
+  prove @locates(span, first, last)
+  least = @least(span, first, last)
+  bounds = Bounds { least, most: @most(span, first, last, least) }
+  Amount { bounds, estimate: @estimate(span, first, last) }
 }
 
 // The span starts in leg `first`, and ends in leg `last`.
+fn Timeline.least(self, span: Span, first: Int, last: Int) -> i128 {
+  proved require @locates(span, first, last)
+
+  claim @course(span).can_use(result)
+  claim every passages: [Passage] {
+    if @course(span).allows(passages) { result <= counted(passages) }
+  }
+
+  proof starts_at_zero(self, span, first)
+  var least: i128 = 0
+  for i in first..last + 1 {
+    invariant @is_least(span, i, least)
+
+    leg = @leg(i)
+    more = leg.least(span.clipped_to(leg.span()))
+    proof stays_least(self, span, i, least, more)
+    least += more
+  }
+
+  proof ends_least(self, span, last + 1, least)
+  least
+}
+
+fn Timeline.estimate(self, span: Span, first: Int, last: Int) -> i128 {
+  proved require @locates(span, first, last)
+
+  claim @course(span).can_use(result)
+
+  proof starts_at_zero(self, span, first)
+  var estimate: i128 = 0
+  for i in first..last + 1 {
+    invariant @can_reach(span, i, estimate)
+
+    leg = @leg(i)
+    more = leg.estimate(span.clipped_to(leg.span()))
+    proof step_forward(@course(span), i, estimate, @reserved[i], more, leg.reserved)
+    estimate += more
+  }
+
+  proof can_finish(self, span, last + 1, estimate)
+  estimate
+}
+
 // The legs can't all count their most at once, since they compete for the hidden fraction.
-fn Timeline.most(self, span: Span, first: Int, last: Int) -> i128 {
-  var leaders: List<Tally> = if first < last {
-    @leg(first).leaders_from(span.start)
-  } else {
-    [Tally { total: 0, fraction: @saved[first] }]
+fn Timeline.most(self, span: Span, first: Int, last: Int, least: i128) -> i128 {
+  proved require @locates(span, first, last) and @course(span).can_use(least)
+
+  claim @course(span).can_use(result)
+  claim every passages: [Passage] {
+    if @course(span).allows(passages) { counted(passages) <= result }
   }
 
-  for i in first + 1..last { leaders = advance(leaders, @leg(i).step) }
-
+  leaders = @leaders(span, first, last)
   leg = @leg(last)
-  var most: i128 = 0
-  for leader in leaders {
-    if Leg { ..leg, saved: leader.fraction }.most(span.clipped_to(leg.span())) is some(rest) {
-      most = max(most, leader.total + rest)
-    }
+  own = span.clipped_to(leg.span())
+  prove own == @course(span).span(last) and leg.step == @course(span).step(last)
+  var most = least
+  for i, leader in leaders {
+    invariant @course(span).can_use(most)
+    invariant every done in leaders[..i] { @keeps_under(span, last, done, most) }
+
+    prove @course(span).arrives(last, leader.total, leader.fraction)
+    rest = Leg { ..leg, saved: leader.fraction }.most(own) else continue
+    proof can_end(self, span, last, leader, rest)
+    most = max(most, leader.total + rest)
   }
 
+  proof ends_most(self, span, last, leaders, most)
   most
 }
 
+// The tallies that could still end up highest, as the last leg starts.
+fn Timeline.leaders(self, span: Span, first: Int, last: Int) -> List<Tally> {
+  proved require @locates(span, first, last)
+
+  claim are_leaders(result, @course(span), last)
+
+  if first == last {
+    proof leads_alone(self, span, first)
+    return [Tally { total: 0, fraction: @saved[first] }]
+  }
+
+  var leaders = @leg(first).leaders_from(span.start)
+  proof lead_from_start(self, span, first, leaders)
+  for i in first + 1..last {
+    invariant are_leaders(leaders, @course(span), i)
+
+    spec before = leaders
+    leaders = advance(leaders, @leg(i).step)
+    proof keep_leading(@course(span), i, before, leaders)
+  }
+
+  leaders
+}
+
 fn Timeline.leg(self, i: Int) -> Leg {
+  proved require 0 <= i < @marks.size - 1
+
+  claim result == @leg_with(i, @saved[i], @reserved[i + 1])
+  claim result.is_passable() and result.needed() == @reserved[i]
+
+  proof links_fractions(self, i)
   step = Step { meter: @meter, from: @marks[i], to: @marks[i + 1] }
   Leg { step, saved: @saved[i], reserved: @reserved[i + 1] }
 }

@@ -1,0 +1,222 @@
+part of leg
+
+internal spec fn Leg.holds(self, span: Span) -> Bool {
+  @step.from.at <= span.start and span.end <= @step.to.at
+}
+
+internal spec fn Leg.has_fractions(self) -> Bool {
+  0 <= @saved < @step.meter.max_rate.per.micros()
+    and 0 <= @reserved < @step.meter.max_rate.per.micros()
+}
+
+// The smallest fraction that the meter can start with.
+internal spec fn Leg.needed(self) -> Int {
+  rate = @step.meter.max_rate
+  max(@step.least() * rate.per.micros() + @reserved - parts(rate, @step.from.at, @step.to.at), 0)
+}
+
+internal spec fn Leg.is_passable(self) -> Bool { @has_fractions() and @needed() <= @saved }
+
+// Whether this is the least that can fall within the span. If that starts with the leg, it doesn't
+// depend on the saved fraction.
+internal spec fn Leg.is_least(self, least: Int, span: Span) -> Bool {
+  can_pass(@step, span, @saved, least, @reserved)
+    and (span.start > @step.from.at or can_pass(@step, span, @needed(), least, @reserved))
+    and every split: Split {
+      if split.fits(@step, span, @saved, @reserved) { least <= split.within }
+    }
+}
+
+// Whether the meter can end the leg with this tally, if that counts from `start`.
+internal spec fn Leg.leads_to(self, tally: Tally, start: Moment) -> Bool {
+  require start <= @step.to.at
+
+  can_pass(@step, Span { start, end: @step.to.at }, @saved, tally.total, tally.fraction)
+}
+
+// Whether one of the tallies keeps up with anything that it could do.
+internal spec fn Leg.is_led_by(self, leaders: [Tally], start: Moment) -> Bool {
+  require start <= @step.to.at
+
+  every split: Split {
+    every left: Int {
+      if split.fits(@step, Span { start, end: @step.to.at }, @saved, left) {
+        reaches(leaders, split.within, left)
+      }
+    }
+  }
+}
+
+// Restates a split's limits in whole units.
+proof fn is_within_limits(leg: Leg, span: Span, split: Split) {
+  require leg.has_fractions() and leg.holds(span)
+
+  spec is_within = can_count(leg.step.meter, leg.step.from, leg.step.to, split.amount())
+    and split.before >= 0
+    and split.within >= 0
+    and split.after >= 0
+    and split.before <= leg.limit_until(span.start)
+    and split.before + split.within <= leg.limit_until(span.end)
+    and split.amount() <= leg.limit(leg.span(), leg.saved - leg.reserved)
+    and split.within <= leg.limit(span, leg.unit() - 1)
+    and split.within + split.after <= leg.limit_since(span.start)
+    and split.after <= leg.limit_since(span.end)
+
+  claim split.fits(leg.step, span, leg.saved, leg.reserved) == is_within
+
+  (rate, unit) = (leg.step.meter.max_rate, leg.step.meter.max_rate.per.micros())
+  (from, to, spare) = (leg.step.from.at, leg.step.to.at, unit - 1 - leg.reserved)
+  divides(split.before, leg.saved + parts(rate, from, span.start), unit)
+  divides(split.before + split.within, leg.saved + parts(rate, from, span.end), unit)
+  divides(split.amount(), leg.saved - leg.reserved + parts(rate, from, to), unit)
+  divides(split.within, unit - 1 + parts(rate, span.start, span.end), unit)
+  divides(split.within + split.after, spare + parts(rate, span.start, to), unit)
+  divides(split.after, spare + parts(rate, span.end, to), unit)
+}
+
+proof fn divides(count: Int, total: Int, unit: Int) {
+  require unit > 0
+
+  claim (count <= total.floor_div(unit)) == (count * unit <= total)
+}
+
+proof fn rounds(whole: Int, one: Int, other: Int, unit: Int) {
+  require unit > 0
+
+  claim if whole + unit - 1 <= one + other {
+    whole.floor_div(unit) <= one.floor_div(unit) + other.floor_div(unit)
+  }
+}
+
+proof fn rounds_twice(whole: Int, own: Int, one: Int, other: Int, unit: Int) {
+  require unit > 0 and whole + own == one + other
+
+  claim whole.floor_div(unit) + own.floor_div(unit) - 1
+    <= one.floor_div(unit) + other.floor_div(unit)
+
+  (a, b) = (whole.floor_div(unit), own.floor_div(unit))
+  (c, d) = (one.floor_div(unit), other.floor_div(unit))
+  prove a * unit <= whole and b * unit <= own
+  prove one < (c + 1) * unit and other < (d + 1) * unit
+  prove (a + b) * unit < (c + d + 2) * unit
+}
+
+// The limits on overlapping stretches differ from their sums only by rounding.
+proof fn limits_agree(leg: Leg, span: Span) {
+  require leg.has_fractions() and leg.holds(span)
+
+  spec whole = leg.limit(leg.span(), leg.saved - leg.reserved)
+  spec own = leg.limit(span, leg.unit() - 1)
+
+  claim own >= 0
+  claim 0 <= leg.limit_until(span.start) <= leg.limit_until(span.end)
+  claim 0 <= leg.limit_since(span.end) <= leg.limit_since(span.start)
+  claim whole <= leg.limit_until(span.start) + leg.limit_since(span.start)
+  claim whole <= leg.limit_until(span.end) + leg.limit_since(span.end)
+  claim leg.limit_since(span.start) <= own + leg.limit_since(span.end)
+  claim whole + own - 1 <= leg.limit_until(span.end) + leg.limit_since(span.start)
+
+  (rate, unit) = (leg.step.meter.max_rate, leg.step.meter.max_rate.per.micros())
+  (from, to, spare) = (leg.step.from.at, leg.step.to.at, unit - 1 - leg.reserved)
+  all = leg.saved - leg.reserved + parts(rate, from, to)
+  inner = unit - 1 + parts(rate, span.start, span.end)
+  until_start = leg.saved + parts(rate, from, span.start)
+  until_end = leg.saved + parts(rate, from, span.end)
+  since_start = spare + parts(rate, span.start, to)
+  since_end = spare + parts(rate, span.end, to)
+  rounds(all, until_start, since_start, unit)
+  rounds(all, until_end, since_end, unit)
+  rounds(since_start, inner, since_end, unit)
+  rounds_twice(all, inner, until_end, since_start, unit)
+}
+
+// What the estimate has reached, of the step's least amount.
+internal spec fn Leg.estimated(self, at: Moment) -> Int {
+  if at >= @step.to.at { return @step.least() }
+  if at < @step.from.at { return 0 }
+
+  (rate, start) = (@step.meter.max_rate, @step.from.at.micros())
+  even = @step.least() * (at.micros() - start) / (@step.to.at.micros() - start)
+  max(
+    even,
+    @step.least() - (rate.per.micros() - 1 - @reserved + parts(rate, at, @step.to.at)).floor_div(
+      rate.per.micros()
+    ),
+  )
+}
+
+proof fn estimate_passes(leg: Leg, span: Span) {
+  require leg.is_passable() and leg.holds(span)
+
+  spec by_start = leg.estimated(span.start)
+  spec by_end = leg.estimated(span.end)
+
+  claim can_pass(leg.step, span, leg.needed(), by_end - by_start, leg.reserved)
+
+  (rate, amount) = (leg.step.meter.max_rate, leg.step.least())
+  (unit, from, to) = (rate.per.micros(), leg.step.from.at, leg.step.to.at)
+  (first, second, whole) = (
+    span.start.micros() - from.micros(),
+    span.end.micros() - from.micros(),
+    to.micros() - from.micros(),
+  )
+  split = Split { before: by_start, within: by_end - by_start, after: amount - by_end }
+  if whole > 0 {
+    (even_start, even_end) = (amount * first / whole, amount * second / whole)
+    (late_start, late_end) = (
+      amount - (unit - 1 - leg.reserved + parts(rate, span.start, to)).floor_div(unit),
+      amount - (unit - 1 - leg.reserved + parts(rate, span.end, to)).floor_div(unit),
+    )
+    spreads_evenly(amount, rate.amount, unit, first, second, whole)
+    spreads_evenly(amount, rate.amount, unit, second, whole, whole)
+    spreads_evenly(amount, rate.amount, unit, 0, first, whole)
+    spreads_evenly(amount, rate.amount, unit, 0, second, whole)
+    spreads_evenly(amount, rate.amount, unit, first, whole, whole)
+    prove by_start == max(even_start, late_start) and by_end == max(even_end, late_end)
+    prove late_start <= late_end <= amount
+    if amount * unit > rate.amount * whole {
+      prove even_start <= late_start and even_end <= late_end
+      prove by_start == late_start and by_end == late_end
+      prove split.fits(leg.step, span, leg.needed(), leg.reserved)
+    } else {
+      prove split.fits(leg.step, span, leg.needed(), leg.reserved)
+    }
+  } else {
+    prove amount == 0
+    prove split.fits(leg.step, span, leg.needed(), leg.reserved)
+  }
+}
+
+// An even pace keeps to the rate if the whole amount does without the hidden fraction. Otherwise
+// it's never ahead of a meter that finishes at full speed.
+proof fn spreads_evenly(amount: Int, speed: Int, unit: Int, first: Int, second: Int, whole: Int) {
+  require amount >= 0 and speed >= 0 and unit > 0 and whole > 0 and 0 <= first <= second <= whole
+
+  spec early = amount * first / whole
+  spec late = amount * second / whole
+
+  claim 0 <= early <= late <= amount
+  claim if amount * unit <= speed * whole { late * unit <= speed * second }
+  claim if amount * unit <= speed * whole {
+    (late - early) * unit < unit + speed * (second - first)
+  }
+
+  claim if amount * unit > speed * whole { (amount - early) * unit >= speed * (whole - first) }
+}
+
+// A leg can be passed with nothing in a span of no length, and in no other way.
+internal proof fn can_idle(leg: Leg, span: Span) {
+  require leg.is_passable() and leg.holds(span) and span.start == span.end
+
+  claim can_pass(leg.step, span, leg.saved, 0, leg.reserved)
+
+  amount = leg.step.least()
+  before = min(amount, leg.limit_until(span.start))
+  limits_agree(leg, span)
+  divides(
+    amount,
+    leg.saved - leg.reserved + parts(leg.step.meter.max_rate, leg.step.from.at, leg.step.to.at),
+    leg.unit(),
+  )
+  is_within_limits(leg, span, Split { before, within: 0, after: amount - before })
+}
