@@ -2,8 +2,9 @@
 
 part proofs/leg
 
+import ./estimate { rise }
 import ./history { Event, can_count }
-import ./passage { Split, can_pass, parts }
+import ./passage { Split, can_pass, least_amount, parts }
 import ./span { Span }
 import ./step { Step }
 import ./tally { Tally, reaches }
@@ -33,6 +34,7 @@ internal fn Leg.least(self, span: Span) -> i128 {
 internal fn Leg.estimate(self, span: Span) -> i128 {
   proved require @is_passable() and @holds(span)
 
+  claim result == @estimated(span.end) - @estimated(span.start)
   claim can_pass(@step, span, @needed(), result, @reserved)
 
   (by_start, by_end) = (@estimate_by(span.start), @estimate_by(span.end))
@@ -47,6 +49,7 @@ fn Leg.estimate_by(self, at: Moment) -> i128 {
   claim result == @estimated(at)
 
   amount = @step.least()
+  prove amount == least_amount(@step.meter, @step.from, @step.to)
   if at == @step.to.at { return amount }
 
   (elapsed, whole) = ((at - @step.from.at).micros(), (@step.to.at - @step.from.at).micros())

@@ -4,6 +4,10 @@ part proofs/timeline
 
 import ./amount { Amount, zero }
 import ./bounds { Bounds }
+import ./estimate {
+  estimate_of, head_start, hidden_at, hides_no_less, running_total, spare_parts, spends_slack,
+  starts_flat,
+}
 import ./history { Event, explains, is_unexplained }
 import ./leg { Leg, can_idle }
 import ./meter { Meter }
@@ -89,7 +93,7 @@ internal fn Timeline.amount(self, period: Span) -> Amount {
   spec course = @course(period.clipped_to(@span))
 
   claim course.has_extremes(result.bounds.least, result.bounds.most)
-  claim course.can_use(result.estimate)
+  claim result.estimate == estimate_of(course) and course.can_use(result.estimate)
 
   span = period.clipped_to(@span)
   if span.start == span.end {
@@ -132,20 +136,23 @@ fn Timeline.least(self, span: Span, first: Int, last: Int) -> i128 {
 fn Timeline.estimate(self, span: Span, first: Int, last: Int) -> i128 {
   proved require @locates(span, first, last)
 
-  claim @course(span).can_use(result)
+  claim result == estimate_of(@course(span)) and @course(span).can_use(result)
 
   proof starts_at_zero(self, span, first)
+  proof adds_no_estimate(self, span, 0, first)
   var estimate: i128 = 0
   for i in first..last + 1 {
-    invariant @can_reach(span, i, estimate)
+    invariant estimate == @estimate_before(span, i) and @can_reach(span, i, estimate)
 
     leg = @leg(i)
     more = leg.estimate(span.clipped_to(leg.span()))
     proof step_forward(@course(span), i, estimate, @reserved[i], more, leg.reserved)
+    proof adds_estimate(self, span, i)
     estimate += more
   }
 
   proof can_finish(self, span, last + 1, estimate)
+  proof adds_no_estimate(self, span, last + 1, @marks.size - 1)
   estimate
 }
 

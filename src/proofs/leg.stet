@@ -132,17 +132,7 @@ proof fn limits_agree(leg: Leg, span: Span) {
 
 // What the estimate has reached, of the step's least amount.
 internal spec fn Leg.estimated(self, at: Moment) -> Int {
-  if at >= @step.to.at { return @step.least() }
-  if at < @step.from.at { return 0 }
-
-  (rate, start) = (@step.meter.max_rate, @step.from.at.micros())
-  even = @step.least() * (at.micros() - start) / (@step.to.at.micros() - start)
-  max(
-    even,
-    @step.least() - (rate.per.micros() - 1 - @reserved + parts(rate, at, @step.to.at)).floor_div(
-      rate.per.micros()
-    ),
-  )
+  rise(@step.meter, @step.from, @step.to, @reserved, at)
 }
 
 proof fn estimate_passes(leg: Leg, span: Span) {
@@ -161,6 +151,7 @@ proof fn estimate_passes(leg: Leg, span: Span) {
     to.micros() - from.micros(),
   )
   split = Split { before: by_start, within: by_end - by_start, after: amount - by_end }
+  prove amount == least_amount(leg.step.meter, leg.step.from, leg.step.to)
   if whole > 0 {
     (even_start, even_end) = (amount * first / whole, amount * second / whole)
     (late_start, late_end) = (

@@ -1,11 +1,5 @@
 part of timeline
 
-// What `slack` works out.
-spec fn spare_parts(meter: Meter, from: Mark, to: Mark) -> Int {
-  parts(meter.max_rate, from.at, to.at)
-    - least_amount(meter, from, to) * meter.max_rate.per.micros()
-}
-
 spec fn are_saved(saved: [i128], meter: Meter, marks: [Mark], count: Int) -> Bool {
   largest = meter.max_rate.per.micros() - 1
   saved.size == marks.size
@@ -19,10 +13,7 @@ spec fn are_saved(saved: [i128], meter: Meter, marks: [Mark], count: Int) -> Boo
 spec fn are_reserved(reserved: [i128], meter: Meter, marks: [Mark], first: Int) -> Bool {
   reserved.size == marks.size
     and 0 <= first < marks.size
-    and reserved[marks.size - 1] == 0
-    and every i in first..marks.size - 1 {
-      reserved[i] == max(reserved[i + 1] - spare_parts(meter, marks[i], marks[i + 1]), 0)
-    }
+    and every i in first..marks.size { reserved[i] == head_start(meter, marks, i) }
 }
 
 spec fn are_in_order(meter: Meter, marks: [Mark]) -> Bool {
@@ -51,29 +42,9 @@ proof fn has_room(meter: Meter, marks: [Mark], saved: [i128], reserved: [i128]) 
       0 <= reserved[i] <= saved[i] < meter.max_rate.per.micros()
     } by {
       hides_no_more(history, meter, marks, saved, i)
-      hides_no_less(history, meter, marks, reserved, i)
+      hides_no_less(history, meter, marks, i)
     }
   }
-}
-
-spec fn hidden_at(history: [Event], i: Int) -> Int {
-  require 0 <= i <= history.size
-
-  if i > 0 {
-    history[i - 1].end_fraction
-  } else if history.size > 0 {
-    history[0].start_fraction
-  } else {
-    0
-  }
-}
-
-proof fn spends_slack(event: Event, meter: Meter, from: Mark, to: Mark) {
-  require event.fits(meter, from, to)
-
-  claim event.end_fraction <= event.start_fraction + spare_parts(meter, from, to)
-
-  prove least_amount(meter, from, to) <= event.amount
 }
 
 proof fn hides_no_more(history: [Event], meter: Meter, marks: [Mark], saved: [i128], i: Int) {
@@ -85,19 +56,6 @@ proof fn hides_no_more(history: [Event], meter: Meter, marks: [Mark], saved: [i1
   if i > 0 {
     hides_no_more(history, meter, marks, saved, i - 1)
     spends_slack(history[i - 1], meter, marks[i - 1], marks[i])
-  }
-}
-
-proof fn hides_no_less(history: [Event], meter: Meter, marks: [Mark], reserved: [i128], i: Int) {
-  require explains(history, meter, marks) and are_reserved(reserved, meter, marks, 0)
-  require 0 <= i < marks.size
-  decreases marks.size - i
-
-  claim 0 <= reserved[i] <= hidden_at(history, i)
-
-  if i < marks.size - 1 {
-    hides_no_less(history, meter, marks, reserved, i + 1)
-    spends_slack(history[i], meter, marks[i], marks[i + 1])
   }
 }
 
@@ -510,5 +468,36 @@ proof fn ends_most(timeline: Timeline, span: Span, i: Int, leaders: [Tally], mos
         prove move.split.fits(course.step(i), course.span(i), leader.fraction, left)
       }
     }
+  }
+}
+
+// The estimate for the span, from the legs before a mark.
+spec fn Timeline.estimate_before(self, span: Span, i: Int) -> Int {
+  running_total(@meter, @marks, i, span.end) - running_total(@meter, @marks, i, span.start)
+}
+
+// Only the part of the span that's in a leg adds to the estimate there.
+proof fn adds_estimate(timeline: Timeline, span: Span, i: Int) {
+  require 0 <= i < timeline.marks.size - 1
+
+  spec leg = timeline.leg_with(i, timeline.saved[i], timeline.reserved[i + 1])
+  spec own = timeline.course(span).span(i)
+
+  claim timeline.estimate_before(span, i + 1)
+    == timeline.estimate_before(span, i) + leg.estimated(own.end) - leg.estimated(own.start)
+
+  links_fractions(timeline, i)
+  starts_flat(timeline.meter, leg.step.from, leg.step.to, leg.reserved)
+}
+
+proof fn adds_no_estimate(timeline: Timeline, span: Span, first: Int, end: Int) {
+  require 0 <= first <= end < timeline.marks.size
+  require timeline.is_ahead(span, end) or span.end <= timeline.marks[first].at
+
+  claim timeline.estimate_before(span, end) == timeline.estimate_before(span, first)
+
+  if first < end {
+    adds_no_estimate(timeline, span, first, end - 1)
+    adds_estimate(timeline, span, end - 1)
   }
 }
