@@ -1,9 +1,10 @@
 // What was used from one moment to another, whether or not there are readings at those moments.
 
 import ./amount { Amount, zero }
+import ./billing { add_amounts, is_amount_of, of_no_meters }
+import ./ledger { Ledger }
+import ./record { Record }
 import ./span { Span }
-import ./timeline { Timeline }
-import ./track { Track }
 
 // The counters are in the order that they were added to the usage.
 pub data Period { span: Span, total: Amount, counters: Map<Text, Amount> }
@@ -29,31 +30,44 @@ pub BadPeriod is Shown {
   }
 }
 
-// A timeline for each of one counter's meters, oldest first.
-internal data Ledger { counter: Text, timelines: List<Timeline> }
-
-internal fn Ledger.new(track: Track) -> Ledger {
-  Ledger { counter: track.counter, timelines: track.stints.map(stint => Timeline(stint)) }
-}
-
-fn Ledger.amount(self, span: Span) -> Amount {
-  first = @timelines.partition_point(timeline => timeline.span.end <= span.start)
-  var total = zero
-  for timeline in @timelines[first..] {
-    if timeline.span.start >= span.end { break }
-    total = total.plus(timeline.amount(span))
+internal fn Period.of(ledgers: [Ledger], span: Span) -> Period {
+  proved require every j in 0..ledgers.size {
+    every i in 0..j { ledgers[i].counter != ledgers[j].counter }
   }
 
-  total
-}
+  claim result.span == span and result.is_of(ledgers)
 
-internal fn Period.of(ledgers: [Ledger], span: Span) -> Period {
+  proof of_no_meters(span)
   var total = zero, counters = Map<Text, Amount>()
-  for ledger in ledgers {
+  for i, ledger in ledgers {
+    invariant is_amount_of(total, records_in(ledgers[..i]), span)
+    invariant counters.keys() == ledgers[..i].map(done => done.counter)
+    invariant every j in 0..i {
+      is_amount_of(counters.values()[j], ledgers[j].records(), span)
+    }
+
     amount = ledger.amount(span)
+    prove not counters.has(ledger.counter)
     counters[ledger.counter] = amount
+    proof add_amounts(
+      total.plus(amount),
+      total,
+      records_in(ledgers[..i]),
+      amount,
+      ledger.records(),
+      span,
+    )
+    prove records_in(ledgers[..i + 1]) == records_in(ledgers[..i]) + ledger.records()
     total = total.plus(amount)
   }
 
   Period { span, total, counters }
 }
+
+internal spec fn Period.is_of(self, ledgers: [Ledger]) -> Bool {
+  is_amount_of(@total, records_in(ledgers), @span)
+    and @counters.keys() == ledgers.map(ledger => ledger.counter)
+    and every i, ledger in ledgers { is_amount_of(@counters.values()[i], ledger.records(), @span) }
+}
+
+spec fn records_in(ledgers: [Ledger]) -> [Record] { ledgers.flat_map(ledger => ledger.records()) }

@@ -3,6 +3,7 @@
 part proofs/timeline
 
 import ./amount { Amount, zero }
+import ./billing { course_of, is_amount_of_one }
 import ./bounds { Bounds }
 import ./estimate {
   estimate_of, head_start, hidden_at, hides_no_less, running_total, spare_parts, spends_slack,
@@ -31,13 +32,18 @@ internal type Timeline {
   // counting as little as possible, in the earlier steps or in the later ones.
   saved: List<i128>,
   reserved: List<i128>,
+  internal readonly record: ProofOnly<Record>,
 }
+  claim @meter == @record.meter and @marks == @record.all_marks()
+  claim @record.marks.first()?.at == @span.start and @record.marks.last()?.at == @span.end
   claim are_saved(@saved, @meter, @marks, @marks.size - 1)
   claim are_reserved(@reserved, @meter, @marks, 0)
   claim leave_room(@saved, @reserved, @meter) and are_in_order(@meter, @marks)
   claim @marks.size > 0 and @marks[0].at <= @span.start and @span.end <= @marks[@marks.size - 1].at
 
 internal fn Timeline.new(stint: Stint) -> Timeline {
+  claim result.record == stint.record()
+
   run = stint.run
   var marks = copy run.marks
   if stint.closing is some(mark) { marks.push(mark) }
@@ -45,7 +51,7 @@ internal fn Timeline.new(stint: Stint) -> Timeline {
   (saved, reserved) = (saved_at_each(run.meter, marks), reserved_at_each(run.meter, marks))
   prove marks == stint.record().all_marks()
   proof has_room(run.meter, marks, saved, reserved)
-  Timeline { meter: run.meter, marks, span, saved, reserved }
+  Timeline { meter: run.meter, marks, span, saved, reserved, record: proof_only(stint.record()) }
 }
 
 fn saved_at_each(meter: Meter, marks: [Mark]) -> List<i128> {
@@ -90,12 +96,10 @@ fn slack(meter: Meter, from: Mark, to: Mark) -> i128 {
 
 // What the meter counted in the part of a period when it was in service.
 internal fn Timeline.amount(self, period: Span) -> Amount {
-  spec course = @course(period.clipped_to(@span))
-
-  claim course.has_extremes(result.bounds.least, result.bounds.most)
-  claim result.estimate == estimate_of(course) and course.can_use(result.estimate)
+  claim is_amount_of_one(result, @record, period)
 
   span = period.clipped_to(@span)
+  prove course_of(@record, period) == @course(span)
   if span.start == span.end {
     proof has_nothing(self, span)
     return zero

@@ -50,7 +50,12 @@ internal fn Track.end(self) -> Reading {
   @last().run.last().reading() else panic("a track ends with an unknown value")
 }
 
-internal fn Track.span(self) -> Span { Span { start: @start().at, end: @end().at } }
+internal fn Track.span(self) -> Span {
+  claim @records().first()?.marks.first()?.at == result.start
+  claim @records().last()?.marks.last()?.at == result.end
+
+  Span { start: @start().at, end: @end().at }
+}
 
 internal fn Track.bounds(self) -> Bounds {
   claim result.least == least_of(@stints) and result.most == most_of(@stints)

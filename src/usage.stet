@@ -2,12 +2,14 @@
 
 part proofs/usage
 
+import ./billing { covers, is_amount_of }
 import ./bounds { Bounds, nothing }
 import ./interval { Interval, Verdict, describe, describe_both, rollover_verdict }
 import ./joining { can_join, joined }
+import ./ledger { Ledger }
 import ./mismatch { Mismatch, TooLarge }
 import ./narrowing { can_narrow, narrowed }
-import ./period { BadPeriod, Ledger, Period }
+import ./period { BadPeriod, Period }
 import ./reading { Reading, Unexplained }
 import ./record { Record, are_extremes, can_exceed }
 import ./span { Span }
@@ -34,6 +36,21 @@ internal spec fn Usage.records_of(self, counter: Str) -> [Record] {
 
 internal spec fn Usage.is_only_of(self, counter: Str) -> Bool {
   @tracks.size == 1 and @tracks.has(counter)
+}
+
+spec fn Usage.covers(self, start: Moment, end: Moment) -> Bool {
+  every _, track in @tracks { covers(track.records(), start, end) }
+}
+
+// Whether this is what was used from one moment to the other, by each counter and in total.
+spec fn Usage.has_period(self, period: Period, start: Moment, end: Moment) -> Bool {
+  period.span.start == start
+    and period.span.end == end
+    and is_amount_of(period.total, @records(), period.span)
+    and period.counters.keys() == @tracks.keys()
+    and every i, track in @tracks.values() {
+      is_amount_of(period.counters.values()[i], track.records(), period.span)
+    }
 }
 
 // The usage of no counters, to start a sum with.
@@ -124,8 +141,19 @@ pub fn Usage.rollover(self) -> Verdict {
 // The first and last moments that all the counters cover. It's none if there are no counters, or if
 // they share no moment.
 pub fn Usage.coverage(self) -> Span? {
+  claim every at: Moment {
+    (result is some(span) and span.start <= at <= span.end)
+      == (@tracks.size > 0 and @covers(at, at))
+  }
+
   var shared: Span? = none
   for _, track in @tracks {
+    invariant (shared is none) == (_rest.size() == @tracks.size)
+    invariant every at: Moment {
+      (shared is none or (shared is some(span) and span.start <= at <= span.end))
+        == every name, done in @tracks { _rest.has(name) or covers(done.records(), at, at) }
+    }
+
     shared = if shared is some(span) { try span.overlap(track.span()) } else { track.span() }
   }
 
@@ -134,12 +162,24 @@ pub fn Usage.coverage(self) -> Span? {
 
 // What was used from one moment to another. Every counter's readings have to cover that time.
 pub fn Usage.during(self, start: Moment, end: Moment) -> Period fails BadPeriod {
+  claim succeeds == (start <= end and @covers(start, end))
+  claim if succeeds { @has_period(result, start, end) }
+
   @split([start, end])[0]
 }
 
 // What was used from each moment to the next. Unlike a loop of `during`, this goes through the
 // readings just once.
 pub fn Usage.split(self, moments: [Moment]) -> List<Period> fails BadPeriod {
+  spec are_in_order = every i in 1..moments.size { moments[i - 1] <= moments[i] }
+
+  claim succeeds
+    == (moments.size >= 2 and are_in_order and @covers(moments[0], moments[moments.size - 1]))
+  claim if succeeds {
+    result.size == moments.size - 1
+      and every i, period in result { @has_period(period, moments[i], moments[i + 1]) }
+  }
+
   if moments.size < 2 { fail :too_few_moments }
   for i in 1..moments.size {
     if moments[i] < moments[i - 1] { fail :out_of_order(moments[i - 1], moments[i]) }
@@ -153,6 +193,12 @@ pub fn Usage.split(self, moments: [Moment]) -> List<Period> fails BadPeriod {
   }
 
   ledgers = @tracks.map((_, track) => Ledger(track))
+  prove ledgers.size == @tracks.size and every i, track in @tracks.values() {
+    ledgers[i].counter == @tracks.keys()[i] and ledgers[i].records() == track.records()
+  }
+
+  prove ledgers.flat_map(ledger => ledger.records()) == @records()
+  prove ledgers.map(ledger => ledger.counter) == @tracks.keys()
   List.filled_by(moments.size - 1, i => {
     Period.of(ledgers, Span { start: moments[i], end: moments[i + 1] })
   })

@@ -501,3 +501,13 @@ proof fn adds_no_estimate(timeline: Timeline, span: Span, first: Int, end: Int) 
     adds_estimate(timeline, span, end - 1)
   }
 }
+
+internal proof fn is_idle(timeline: Timeline, period: Span) {
+  require timeline.span.end < period.start or period.end < timeline.span.start
+
+  claim is_amount_of_one(zero, timeline.record, period)
+
+  span = period.clipped_to(timeline.span)
+  prove course_of(timeline.record, period) == timeline.course(span)
+  has_nothing(timeline, span)
+}

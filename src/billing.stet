@@ -1,0 +1,59 @@
+// What several meters can use in a period, and their estimate, in terms that the claims use. None
+// of this is compiled.
+
+part proofs/billing
+
+import ./amount { Amount, zero }
+import ./estimate { estimate_of }
+import ./passage { Course, Passage, clip, counted }
+import ./record { Record, Shares }
+import ./span { Span }
+
+// A meter's marks, with the part of a period in which it was in service.
+internal spec fn course_of(record: Record, period: Span) -> Course {
+  own = if record.marks.size > 0 {
+    clip(period, record.marks[0].at, record.marks[record.marks.size - 1].at)
+  } else {
+    period
+  }
+
+  Course { meter: record.meter, marks: record.all_marks(), period: own }
+}
+
+spec fn fit_during(shares: Shares, records: [Record], period: Span) -> Bool {
+  shares.amounts.size == records.size
+    and every i, record in records { course_of(record, period).can_use(shares.amounts[i]) }
+}
+
+// Whether the meters can use just this total between them.
+internal spec fn can_total_during(records: [Record], period: Span, total: Int) -> Bool {
+  any shares: Shares {
+    fit_during(shares, records, period) and shares.amounts.sum() == total
+  }
+}
+
+internal spec fn estimate_during(records: [Record], period: Span) -> Int {
+  records.sum(record => estimate_of(course_of(record, period)))
+}
+
+// Whether the bounds are the least and the most that the meters can use, and the estimate is theirs
+// and is an amount that they can use too.
+internal spec fn is_amount_of(amount: Amount, records: [Record], period: Span) -> Bool {
+  (least, most) = (amount.bounds.least, amount.bounds.most)
+  can_total_during(records, period, least)
+    and can_total_during(records, period, most)
+    and can_total_during(records, period, amount.estimate)
+    and amount.estimate == estimate_during(records, period)
+    and every shares: Shares {
+      if fit_during(shares, records, period) { least <= shares.amounts.sum() <= most }
+    }
+}
+
+// Whether a counter's first reading is no later than one moment, and its last no earlier than
+// another.
+internal spec fn covers(records: [Record], start: Moment, end: Moment) -> Bool {
+  records.first()?.marks.first() is some(first)
+    and records.last()?.marks.last() is some(last)
+    and first.at <= start
+    and end <= last.at
+}
