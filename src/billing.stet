@@ -4,10 +4,17 @@
 part proofs/billing
 
 import ./amount { Amount, zero }
-import ./estimate { estimate_of }
-import ./passage { Course, Passage, clip, counted }
-import ./record { Record, Shares }
+import ./estimate {
+  counts_no_less, estimate_of, least_total, slowest_counts_least, slowest_explains, slowest_history,
+  totals_least_at,
+}
+import ./history { Event }
+import ./passage { Course, clip }
+import ./proofs/lists { keeps_rising }
+import ./record { Record, Shares, marks_rise }
 import ./span { Span }
+import ./stint { Stint }
+import ./track { Track, least_of }
 
 // A meter's marks, with the part of a period in which it was in service.
 internal spec fn course_of(record: Record, period: Span) -> Course {

@@ -6,7 +6,6 @@ import ./history { Event, explains, used }
 import ./meter { Meter }
 import ./passage { Course, least_amount, parts }
 import ./proofs/lists { keeps_rising }
-import ./record { Record }
 import ./step { Mark }
 
 internal spec fn estimate_of(course: Course) -> Int {

@@ -1,8 +1,8 @@
 // The difference between readings, as a value.
 
-part proofs/usage
+part period_laws, proofs/usage
 
-import ./billing { covers, is_amount_of }
+import ./billing { add_estimates, covers, estimate_during, is_amount_of, track_estimate_is_least }
 import ./bounds { Bounds, nothing }
 import ./interval { Interval, Verdict, describe, describe_both, rollover_verdict }
 import ./joining { can_join, joined }

@@ -83,3 +83,73 @@ internal proof fn of_idle_meters(records: [Record], period: Span) {
     of_no_meters(period)
   }
 }
+
+internal proof fn add_estimates(records: [Record], start: Moment, cut: Moment, end: Moment) {
+  require start <= cut <= end
+
+  claim estimate_during(records, Span { start, end: cut })
+      + estimate_during(records, Span { start: cut, end })
+    == estimate_during(records, Span { start, end })
+
+  if records.size > 0 { add_estimates(records[..records.size - 1], start, cut, end) }
+}
+
+// Over all of a meter's time in a usage, the estimate is the least that it can have used.
+proof fn meter_estimate_is_least(record: Record, period: Span, least: Int, most: Int) {
+  require record.has_extremes(least, most)
+  require period.start <= record.marks[0].at
+    and record.marks[record.marks.size - 1].at <= period.end
+
+  claim estimate_of(course_of(record, period)) == least
+
+  (meter, marks) = (record.meter, record.all_marks())
+  (first, last) = (record.start(), record.start() + record.marks.size - 1)
+  marks_rise(record)
+  prove course_of(record, period).period == Span { start: marks[first].at, end: marks[last].at }
+  prove every history: [Event] {
+    if record.allows(history) and record.used(history) == least {
+      estimate_of(course_of(record, period)) == least
+    }
+  } by {
+    totals_least_at(history, meter, marks, marks.size - 1, first)
+    totals_least_at(history, meter, marks, marks.size - 1, last)
+    counts_no_less(history, meter, marks, first, last)
+    slow = slowest_history(meter, marks)
+    slowest_explains(history, meter, marks)
+    slowest_counts_least(meter, marks, first, last)
+    prove record.allows(slow)
+      and record.used(slow) == least_total(meter, marks, last) - least_total(meter, marks, first)
+  }
+}
+
+proof fn stints_estimate_is_least(stints: [Stint], period: Span) {
+  require every stint in stints {
+    period.start <= stint.run.first().at and stint.run.last().at <= period.end
+  }
+
+  claim estimate_during(stints.map(stint => stint.record()), period) == least_of(stints)
+
+  if stints.last() is some(last) {
+    others = stints[..stints.size - 1]
+    stints_estimate_is_least(others, period)
+    meter_estimate_is_least(last.record(), period, last.bounds().least, last.bounds().most)
+    prove stints.map(stint => stint.record())
+      == others.map(stint => stint.record()) + [last.record()]
+  }
+}
+
+internal proof fn track_estimate_is_least(track: Track) {
+  spec start = track.stints[0].run.first().at
+  spec end = track.stints[track.stints.size - 1].run.last().at
+
+  claim start <= end
+    and estimate_during(track.records(), Span { start, end }) == least_of(track.stints)
+
+  prove every stint in track.stints { stint.run.first().at <= stint.run.last().at } by {
+    marks_rise(stint.record())
+  }
+
+  keeps_rising(track.stints, stint => stint.run.first().at.micros())
+  keeps_rising(track.stints, stint => stint.run.last().at.micros())
+  stints_estimate_is_least(track.stints, Span { start, end })
+}

@@ -39,3 +39,100 @@ internal proof fn starts_flat(meter: Meter, from: Mark, to: Mark, needed: Int) {
 
   claim rise(meter, from, to, needed, from.at) == 0
 }
+
+// The least amounts of the first steps, added up.
+internal spec fn least_total(meter: Meter, marks: [Mark], steps: Int) -> Int {
+  if steps <= 0 or steps >= marks.size { return 0 }
+  least_total(meter, marks, steps - 1) + least_amount(meter, marks[steps - 1], marks[steps])
+}
+
+// At a mark, the running total has the least amounts of the steps before it, and nothing else.
+internal proof fn totals_least_at(
+  history: [Event],
+  meter: Meter,
+  marks: [Mark],
+  steps: Int,
+  i: Int,
+) {
+  require explains(history, meter, marks) and 0 <= steps < marks.size and 0 <= i < marks.size
+
+  claim running_total(meter, marks, steps, marks[i].at) == least_total(meter, marks, min(steps, i))
+
+  if steps > 0 {
+    (from, to) = (marks[steps - 1], marks[steps])
+    totals_least_at(history, meter, marks, steps - 1, i)
+    prove history[steps - 1].fits(meter, from, to)
+    keeps_rising(marks, mark => mark.at.micros())
+    hides_no_less(history, meter, marks, steps - 1)
+    starts_flat(meter, from, to, head_start(meter, marks, steps))
+    prove if steps <= i { to.at <= marks[i].at } else { marks[i].at <= from.at }
+  }
+}
+
+internal proof fn counts_no_less(
+  history: [Event],
+  meter: Meter,
+  marks: [Mark],
+  first: Int,
+  last: Int,
+) {
+  require explains(history, meter, marks) and 0 <= first <= last < marks.size
+
+  claim least_total(meter, marks, last) - least_total(meter, marks, first)
+    <= used(history[first..last])
+
+  if first < last {
+    counts_no_less(history, meter, marks, first, last - 1)
+    prove history[last - 1].fits(meter, marks[last - 1], marks[last])
+    prove least_amount(meter, marks[last - 1], marks[last]) <= history[last - 1].amount
+  }
+}
+
+// Counts the least in each step, and hides no more than it needs to.
+internal spec fn slowest_history(meter: Meter, marks: [Mark]) -> [Event] {
+  require marks.size > 0
+
+  range_list(0, marks.size - 1).map(i => slowest_event(meter, marks, i))
+}
+
+spec fn slowest_event(meter: Meter, marks: [Mark], i: Int) -> Event {
+  (from, to) = (
+    marks.get(i) else Mark { at: Moment.epoch(), value: none },
+    marks.get(i + 1) else Mark { at: Moment.epoch(), value: none },
+  )
+  start = from.value else (to.value else 0)
+  end = to.value else start
+  Event {
+    start,
+    end,
+    start_fraction: head_start(meter, marks, i),
+    end_fraction: head_start(meter, marks, i + 1),
+    amount: least_amount(meter, from, to),
+    rollovers: if end < start { 1 } else { 0 },
+    was_reset: end < start and meter.can_reset and from.at < to.at,
+  }
+}
+
+internal proof fn slowest_explains(history: [Event], meter: Meter, marks: [Mark]) {
+  require explains(history, meter, marks)
+
+  claim explains(slowest_history(meter, marks), meter, marks)
+
+  prove every i in 0..marks.size - 1 {
+    slowest_event(meter, marks, i).fits(meter, marks[i], marks[i + 1])
+  } by {
+    prove history[i].fits(meter, marks[i], marks[i + 1])
+    hides_no_less(history, meter, marks, i)
+    hides_no_less(history, meter, marks, i + 1)
+    prove slowest_event(meter, marks, i).links(meter, marks[i], marks[i + 1])
+  }
+}
+
+internal proof fn slowest_counts_least(meter: Meter, marks: [Mark], first: Int, last: Int) {
+  require 0 <= first <= last < marks.size
+
+  claim used(slowest_history(meter, marks)[first..last])
+    == least_total(meter, marks, last) - least_total(meter, marks, first)
+
+  if first < last { slowest_counts_least(meter, marks, first, last - 1) }
+}

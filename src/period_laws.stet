@@ -1,0 +1,47 @@
+// How the answers for different periods and usages compare.
+
+part of usage
+
+// Nothing is billed twice or lost where a period is cut, for any counter or in total.
+pub proof fn estimates_add_up(usage: Usage, start: Moment, cut: Moment, end: Moment) {
+  claim if usage.during(start, cut) returns first
+      and usage.during(cut, end) returns second
+      and usage.during(start, end) returns whole {
+    first.total.estimate + second.total.estimate == whole.total.estimate
+      and every i, amount in whole.counters.values() {
+        first.counters.values()[i].estimate + second.counters.values()[i].estimate
+          == amount.estimate
+      }
+  }
+
+  if start <= cut <= end {
+    add_estimates(usage.records(), start, cut, end)
+    prove every track in usage.tracks.values() {
+      estimate_during(track.records(), Span { start, end: cut })
+          + estimate_during(track.records(), Span { start: cut, end })
+        == estimate_during(track.records(), Span { start, end })
+    } by {
+      add_estimates(track.records(), start, cut, end)
+    }
+  }
+}
+
+// From a counter's first reading to its last, its estimate is the least that it can have used.
+pub proof fn whole_estimate_is_least(usage: Usage, i: Int) {
+  require 0 <= i < usage.tracks.size
+
+  spec track = usage.tracks.values()[i]
+  spec start = track.stints[0].run.first().at
+  spec end = track.stints[track.stints.size - 1].run.last().at
+
+  claim if usage.during(start, end) returns whole {
+    whole.counters.values()[i].estimate == least_of(track.stints)
+      and (usage.tracks.size > 1 or whole.total.estimate == usage.bounds().least)
+  }
+
+  track_estimate_is_least(track)
+  if usage.tracks.size == 1 {
+    prove usage.tracks.values() == [track]
+    prove usage.records() == track.records() and usage.total.least == least_of(track.stints)
+  }
+}
