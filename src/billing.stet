@@ -1,7 +1,7 @@
 // What several meters can use in a period, and their estimate, in terms that the claims use. None
 // of this is compiled.
 
-part proofs/billing
+part proofs/billing, proofs/refining
 
 import ./amount { Amount, zero }
 import ./estimate {
@@ -9,10 +9,14 @@ import ./estimate {
   totals_least_at,
 }
 import ./history { Event }
-import ./passage { Course, clip }
+import ./meter { Meter }
+import ./narrowing { can_narrow, in_sequence, narrowed, never_widens, sequence_fits, with_reading }
+import ./passage { Course, Passage, clip, counted }
 import ./proofs/lists { keeps_rising }
+import ./reading { Reading }
 import ./record { Record, Shares, marks_rise }
 import ./span { Span }
+import ./step { Mark }
 import ./stint { Stint }
 import ./track { Track, least_of }
 

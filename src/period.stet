@@ -41,6 +41,7 @@ internal fn Period.of(ledgers: [Ledger], span: Span) -> Period {
   var total = zero, counters = Map<Text, Amount>()
   for i, ledger in ledgers {
     invariant is_amount_of(total, records_in(ledgers[..i]), span)
+    invariant is_sum(total, counters.values())
     invariant counters.keys() == ledgers[..i].map(done => done.counter)
     invariant every j in 0..i {
       is_amount_of(counters.values()[j], ledgers[j].records(), span)
@@ -66,8 +67,17 @@ internal fn Period.of(ledgers: [Ledger], span: Span) -> Period {
 
 internal spec fn Period.is_of(self, ledgers: [Ledger]) -> Bool {
   is_amount_of(@total, records_in(ledgers), @span)
+    and @is_sum_of_counters()
     and @counters.keys() == ledgers.map(ledger => ledger.counter)
     and every i, ledger in ledgers { is_amount_of(@counters.values()[i], ledger.records(), @span) }
+}
+
+internal spec fn Period.is_sum_of_counters(self) -> Bool { is_sum(@total, @counters.values()) }
+
+spec fn is_sum(total: Amount, amounts: [Amount]) -> Bool {
+  total.bounds.least == amounts.sum(amount => amount.bounds.least)
+    and total.bounds.most == amounts.sum(amount => amount.bounds.most)
+    and total.estimate == amounts.sum(amount => amount.estimate)
 }
 
 spec fn records_in(ledgers: [Ledger]) -> [Record] { ledgers.flat_map(ledger => ledger.records()) }

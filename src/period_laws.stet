@@ -45,3 +45,24 @@ pub proof fn whole_estimate_is_least(usage: Usage, i: Int) {
     prove usage.records() == track.records() and usage.total.least == least_of(track.stints)
   }
 }
+
+// An extra reading never widens a period's bounds, for any counter or in total.
+pub proof fn narrowing_never_widens(usage: Usage, counter: Str, reading: Reading, span: Span) {
+  claim if usage.narrow(counter, reading) returns settled
+      and usage.during(span.start, span.end) returns before
+      and settled.during(span.start, span.end) returns after {
+    is_within(after.total, before.total) and every i, amount in after.counters.values() {
+      is_within(amount, before.counters.values()[i])
+    }
+  }
+
+  if usage.narrow(counter, reading) returns settled
+      and usage.during(span.start, span.end) returns before
+      and settled.during(span.start, span.end) returns after {
+    stays_within(usage, settled, counter, reading, before, after, span)
+  }
+}
+
+spec fn is_within(inner: Amount, outer: Amount) -> Bool {
+  outer.bounds.least <= inner.bounds.least and inner.bounds.most <= outer.bounds.most
+}

@@ -2,7 +2,11 @@
 
 part period_laws, proofs/usage
 
-import ./billing { add_estimates, covers, estimate_during, is_amount_of, track_estimate_is_least }
+import ./amount { Amount }
+import ./billing {
+  add_estimates, allows_no_more, can_total_during, covers, estimate_during, is_amount_of,
+  track_estimate_is_least,
+}
 import ./bounds { Bounds, nothing }
 import ./interval { Interval, Verdict, describe, describe_both, rollover_verdict }
 import ./joining { can_join, joined }
@@ -47,6 +51,7 @@ spec fn Usage.has_period(self, period: Period, start: Moment, end: Moment) -> Bo
   period.span.start == start
     and period.span.end == end
     and is_amount_of(period.total, @records(), period.span)
+    and period.is_sum_of_counters()
     and period.counters.keys() == @tracks.keys()
     and every i, track in @tracks.values() {
       is_amount_of(period.counters.values()[i], track.records(), period.span)
@@ -197,7 +202,7 @@ pub fn Usage.split(self, moments: [Moment]) -> List<Period> fails BadPeriod {
     ledgers[i].counter == @tracks.keys()[i] and ledgers[i].records() == track.records()
   }
 
-  prove ledgers.flat_map(ledger => ledger.records()) == @records()
+  proof keeps_records(@tracks.values(), ledgers)
   prove ledgers.map(ledger => ledger.counter) == @tracks.keys()
   List.filled_by(moments.size - 1, i => {
     Period.of(ledgers, Span { start: moments[i], end: moments[i + 1] })
@@ -303,6 +308,7 @@ pub fn Usage.narrow(take self, counter: Str, reading: Reading) -> Usage
     result.records_of(counter) == narrowed(before.records_of(counter), reading)
   }
 
+  claim if succeeds { result.tracks.keys() == before.tracks.keys() }
   claim if succeeds {
     every other: Text {
       other == counter or result.tracks.get(other) == before.tracks.get(other)

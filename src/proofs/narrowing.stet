@@ -35,7 +35,7 @@ spec fn merged(history: [Event], at: Int) -> [Event] {
   history[..at - 1] + [in_sequence(history[at - 1], history[at])] + history[at + 1..]
 }
 
-spec fn in_sequence(first: Event, second: Event) -> Event {
+internal spec fn in_sequence(first: Event, second: Event) -> Event {
   Event {
     start: first.start,
     end: second.end,
@@ -47,7 +47,14 @@ spec fn in_sequence(first: Event, second: Event) -> Event {
   }
 }
 
-proof fn sequence_fits(first: Event, second: Event, meter: Meter, from: Mark, via: Mark, to: Mark) {
+internal proof fn sequence_fits(
+  first: Event,
+  second: Event,
+  meter: Meter,
+  from: Mark,
+  via: Mark,
+  to: Mark,
+) {
   require first.fits(meter, from, via) and second.fits(meter, via, to)
   require via.value is not none and first.end_fraction == second.start_fraction
 
