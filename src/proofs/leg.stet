@@ -143,39 +143,105 @@ proof fn estimate_passes(leg: Leg, span: Span) {
 
   claim can_pass(leg.step, span, leg.needed(), by_end - by_start, leg.reserved)
 
-  (rate, amount) = (leg.step.meter.max_rate, leg.step.least())
-  (unit, from, to) = (rate.per.micros(), leg.step.from.at, leg.step.to.at)
-  (first, second, whole) = (
-    span.start.micros() - from.micros(),
-    span.end.micros() - from.micros(),
-    to.micros() - from.micros(),
-  )
-  split = Split { before: by_start, within: by_end - by_start, after: amount - by_end }
+  // This names the split that `can_pass` asks for.
+  split = Split { before: by_start, within: by_end - by_start, after: leg.step.least() - by_end }
+  estimate_keeps_up(leg, span.start)
+  estimate_keeps_up(leg, span.end)
+  estimate_keeps_to_rate(leg, span)
+  prove split.fits(leg.step, span, leg.needed(), leg.reserved)
+}
+
+// What the even pace has reached.
+spec fn Leg.even(self, at: Moment) -> Int {
+  (from, to) = (@step.from.at.micros(), @step.to.at.micros())
+  if from == to { @step.least() } else { @step.least() * (at.micros() - from) / (to - from) }
+}
+
+// The least from which the meter can still finish.
+spec fn Leg.late(self, at: Moment) -> Int {
+  rate = @step.meter.max_rate
+  spare = rate.per.micros() - 1 - @reserved
+  @step.least() - (spare + parts(rate, at, @step.to.at)).floor_div(rate.per.micros())
+}
+
+spec fn Leg.needs_fraction(self) -> Bool {
+  rate = @step.meter.max_rate
+  @step.least() * rate.per.micros() > parts(rate, @step.from.at, @step.to.at)
+}
+
+// The estimate is the larger of the two. The even pace only leads if it keeps to the rate.
+proof fn is_even_or_late(leg: Leg, at: Moment) {
+  require leg.is_passable() and leg.step.from.at <= at <= leg.step.to.at
+
+  spec rate = leg.step.meter.max_rate
+  spec unit = rate.per.micros()
+  spec amount = leg.step.least()
+  spec position = amount * unit + leg.reserved - parts(rate, at, leg.step.to.at)
+
+  claim leg.estimated(at) == max(leg.even(at), leg.late(at))
+  claim leg.late(at) * unit <= position < leg.late(at) * unit + unit
+  claim 0 <= leg.even(at) <= amount and leg.late(at) <= amount
+  claim leg.needs_fraction() or leg.even(at) * unit <= parts(rate, leg.step.from.at, at)
+  claim if leg.needs_fraction() { leg.even(at) <= leg.late(at) }
+
+  (from, to) = (leg.step.from.at.micros(), leg.step.to.at.micros())
   prove amount == least_amount(leg.step.meter, leg.step.from, leg.step.to)
-  if whole > 0 {
-    (even_start, even_end) = (amount * first / whole, amount * second / whole)
-    (late_start, late_end) = (
-      amount - (unit - 1 - leg.reserved + parts(rate, span.start, to)).floor_div(unit),
-      amount - (unit - 1 - leg.reserved + parts(rate, span.end, to)).floor_div(unit),
-    )
-    spreads_evenly(amount, rate.amount, unit, first, second, whole)
-    spreads_evenly(amount, rate.amount, unit, second, whole, whole)
-    spreads_evenly(amount, rate.amount, unit, 0, first, whole)
-    spreads_evenly(amount, rate.amount, unit, 0, second, whole)
-    spreads_evenly(amount, rate.amount, unit, first, whole, whole)
-    prove by_start == max(even_start, late_start) and by_end == max(even_end, late_end)
-    prove late_start <= late_end <= amount
-    if amount * unit > rate.amount * whole {
-      prove even_start <= late_start and even_end <= late_end
-      prove by_start == late_start and by_end == late_end
-      prove split.fits(leg.step, span, leg.needed(), leg.reserved)
-    } else {
-      prove split.fits(leg.step, span, leg.needed(), leg.reserved)
-    }
+  if from < to {
+    spreads_evenly(amount, rate.amount, unit, at.micros() - from, at.micros() - from, to - from)
   } else {
     prove amount == 0
-    prove split.fits(leg.step, span, leg.needed(), leg.reserved)
   }
+}
+
+proof fn estimate_keeps_up(leg: Leg, at: Moment) {
+  require leg.is_passable() and leg.step.from.at <= at <= leg.step.to.at
+
+  spec rate = leg.step.meter.max_rate
+  spec unit = rate.per.micros()
+  spec rest = leg.step.least() - leg.estimated(at)
+
+  claim leg.estimated(at) >= 0 and rest >= 0
+  claim leg.estimated(at) * unit <= leg.needed() + parts(rate, leg.step.from.at, at)
+  claim rest * unit + leg.reserved < unit + parts(rate, at, leg.step.to.at)
+
+  is_even_or_late(leg, at)
+}
+
+proof fn estimate_keeps_to_rate(leg: Leg, span: Span) {
+  require leg.is_passable() and leg.holds(span)
+
+  spec rate = leg.step.meter.max_rate
+  spec unit = rate.per.micros()
+  spec within = leg.estimated(span.end) - leg.estimated(span.start)
+
+  claim within >= 0 and within * unit < unit + parts(rate, span.start, span.end)
+
+  (from, to) = (leg.step.from.at.micros(), leg.step.to.at.micros())
+  (first, second) = (span.start.micros() - from, span.end.micros() - from)
+  is_even_or_late(leg, span.start)
+  is_even_or_late(leg, span.end)
+  if from < to {
+    spreads_evenly(leg.step.least(), rate.amount, unit, first, second, to - from)
+    takes_larger(
+      leg.even(span.start),
+      leg.even(span.end),
+      leg.late(span.start),
+      leg.late(span.end),
+      unit,
+      parts(rate, span.start, span.end),
+    )
+  }
+}
+
+// If two totals keep to a limit, so does whichever is larger.
+proof fn takes_larger(one: Int, one_later: Int, two: Int, two_later: Int, unit: Int, limit: Int) {
+  require unit > 0 and one <= one_later and two <= two_later
+  require one_later <= two_later or (one_later - one) * unit < unit + limit
+  require (two_later - two) * unit < unit + limit
+
+  spec within = max(one_later, two_later) - max(one, two)
+
+  claim within >= 0 and within * unit < unit + limit
 }
 
 // An even pace keeps to the rate if the whole amount does without the hidden fraction. Otherwise
@@ -192,7 +258,11 @@ proof fn spreads_evenly(amount: Int, speed: Int, unit: Int, first: Int, second: 
     (late - early) * unit < unit + speed * (second - first)
   }
 
-  claim if amount * unit > speed * whole { (amount - early) * unit >= speed * (whole - first) }
+  claim if amount * unit > speed * whole { (amount - early) * unit >= speed * (whole - first) } by {
+    prove (amount - early) * whole >= amount * (whole - first)
+    prove (amount - early) * whole * unit >= amount * (whole - first) * unit
+    prove amount * unit * (whole - first) >= speed * whole * (whole - first)
+  }
 }
 
 // A leg can be passed with nothing in a span of no length, and in no other way.
