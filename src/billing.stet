@@ -5,8 +5,7 @@ part proofs/billing, proofs/refining
 
 import ./amount { Amount, zero }
 import ./estimate {
-  counts_no_less, estimate_of, least_total, slowest_counts_least, slowest_explains, slowest_history,
-  totals_least_at,
+  counts_no_less, estimate_of, slowest_counts_least, slowest_explains, totals_least_at,
 }
 import ./history { Event }
 import ./meter { Meter }

@@ -4,7 +4,6 @@ part proofs/ledger
 
 import ./amount { Amount, zero }
 import ./billing { add_amounts, is_amount_of, is_amount_of_one, of_idle_meters, of_one_meter }
-import ./proofs/lists { keeps_rising }
 import ./record { Record }
 import ./span { Span }
 import ./timeline { Timeline, is_idle }
@@ -32,17 +31,16 @@ internal fn Ledger.amount(self, span: Span) -> Amount {
   proof are_idle(self, span, 0, first)
   var total = zero
   for i in first..end {
+    // The total so far is that of all the earlier meters, including those that were skipped.
     invariant is_amount_of(total, @records()[..i], span)
 
     amount = @timelines[i].amount(span)
     proof of_one_meter(amount, @records()[i], span)
     proof add_amounts(total.plus(amount), total, @records()[..i], amount, [@records()[i]], span)
-    prove @records()[..i] + [@records()[i]] == @records()[..i + 1]
     total = total.plus(amount)
   }
 
   proof are_idle(self, span, end, @timelines.size)
   proof add_amounts(total, total, @records()[..end], zero, @records()[end..], span)
-  prove @records()[..end] + @records()[end..] == @records()
   total
 }

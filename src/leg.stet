@@ -3,7 +3,7 @@
 part proofs/leg
 
 import ./estimate { rise }
-import ./history { Event, can_count }
+import ./history { can_count }
 import ./passage { Split, can_pass, least_amount, parts }
 import ./span { Span }
 import ./step { Step }
@@ -22,12 +22,7 @@ internal fn Leg.least(self, span: Span) -> i128 {
 
   claim @is_least(result, span)
 
-  spec amount = @step.least()
-  spec before = min(amount, @limit_until(span.start))
-  spec after = min(amount - before, @limit_since(span.end))
-  spec split = Split { before, within: amount - before - after, after }
-  prove split.fits(@step, span, @saved, @reserved)
-  prove if span.start == @step.from.at { split.fits(@step, span, @needed(), @reserved) }
+  proof least_passes(self, span)
   max(@step.least() - @limit_until(span.start) - @limit_since(span.end), 0)
 }
 
@@ -118,18 +113,7 @@ internal fn Leg.leaders_from(self, start: Moment) -> List<Tally> {
   ]
 
   leaders = candidates.filter_map(tally => tally)
-  prove @is_led_by(leaders, start) by {
-    prove every split: Split {
-      every left: Int {
-        if split.fits(@step, Span { start, end: @step.to.at }, @saved, left) {
-          reaches(leaders, split.within, left)
-        }
-      }
-    } by {
-      cases split.amount() < limit
-    }
-  }
-
+  prove @is_led_by(leaders, start)
   leaders.sorted_by(tally => (tally.total, tally.fraction))
 }
 
@@ -137,28 +121,27 @@ internal fn Leg.leaders_from(self, start: Moment) -> List<Tally> {
 // another from `start` on. It's none if the rest doesn't fit before `start`.
 fn Leg.tally_from(self, start: Moment, step_cap: i128, rest_cap: i128) -> Tally? {
   spec rest = Span { start, end: @step.to.at }
+  spec unit = @step.meter.max_rate.per.micros()
+  spec step_parts = @saved + parts(@step.meter.max_rate, @step.from.at, @step.to.at)
+  spec rest_parts = unit - 1 + parts(@step.meter.max_rate, start, @step.to.at)
 
   proved require @has_fractions() and @step.from.at <= start <= @step.to.at
-  proved require step_cap <= @limit(@span(), @saved) and rest_cap <= @limit(rest, @unit() - 1)
+  proved require step_cap <= step_parts / unit and rest_cap <= rest_parts / unit
 
   claim if result is some(tally) { @leads_to(tally, start) }
   claim every split: Split {
     every left: Int {
       if split.fits(@step, rest, @saved, left)
-          and step_cap == max(split.amount(), @limit(@span(), @saved) - 1)
-          and rest_cap == max(split.within, @limit(rest, @unit() - 1) - 1) {
+          and step_cap == max(split.amount(), step_parts / unit - 1)
+          and rest_cap == max(split.within, rest_parts / unit - 1) {
         result is some(tally) and tally.total >= split.within and tally.fraction >= left
       }
     }
   } by {
     is_within_limits(Leg { ..self, reserved: 0 }, rest, split)
     prove split.fits(@step, rest, @saved, 0)
-    prove @step.most(step_cap) is some(most) and most >= split.amount()
-    prove (step_cap + 1) * @unit()
-        <= @saved + parts(@step.meter.max_rate, @step.from.at, @step.to.at)
-      or step_cap == split.amount()
-    prove (rest_cap + 1) * @unit() < @unit() + parts(@step.meter.max_rate, start, @step.to.at)
-      or rest_cap == split.within
+    prove (step_cap + 1) * unit <= step_parts or step_cap == split.amount()
+    prove (rest_cap + 1) * unit <= rest_parts or rest_cap == split.within
     prove result is not none
   }
 

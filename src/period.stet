@@ -1,7 +1,7 @@
 // What was used from one moment to another, whether or not there are readings at those moments.
 
 import ./amount { Amount, zero }
-import ./billing { add_amounts, is_amount_of, of_no_meters }
+import ./billing { add_amounts, is_amount_of }
 import ./ledger { Ledger }
 import ./record { Record }
 import ./span { Span }
@@ -37,7 +37,6 @@ internal fn Period.of(ledgers: [Ledger], span: Span) -> Period {
 
   claim result.span == span and result.is_of(ledgers)
 
-  proof of_no_meters(span)
   var total = zero, counters = Map<Text, Amount>()
   for i, ledger in ledgers {
     invariant is_amount_of(total, records_in(ledgers[..i]), span)

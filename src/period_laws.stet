@@ -41,7 +41,6 @@ pub proof fn whole_estimate_is_least(usage: Usage, i: Int) {
 
   track_estimate_is_least(track)
   if usage.tracks.size == 1 {
-    prove usage.tracks.values() == [track]
     prove usage.records() == track.records() and usage.total.least == least_of(track.stints)
   }
 }

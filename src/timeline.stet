@@ -3,7 +3,7 @@
 part proofs/timeline
 
 import ./amount { Amount, zero }
-import ./billing { course_of, is_amount_of_one }
+import ./billing { is_amount_of_one }
 import ./bounds { Bounds }
 import ./estimate {
   estimate_of, head_start, hidden_at, hides_no_less, running_total, spare_parts, spends_slack,
@@ -13,11 +13,10 @@ import ./history { Event, explains, is_unexplained }
 import ./leg { Leg, can_idle }
 import ./meter { Meter }
 import ./passage {
-  Course, Move, Passage, Progress, Split, arrives_at_first, arrives_at_last, arrives_with_less,
-  can_pass, counted, least_amount, parts, step_back, step_forward,
+  Course, Move, Passage, Progress, Split, arrives_at_first, arrives_with_less, can_pass, counted,
+  least_amount, parts, step_back, step_forward,
 }
-import ./proofs/lists { keeps_rising }
-import ./record { Record, marks_rise }
+import ./record { Record }
 import ./span { Span }
 import ./step { Mark, Step }
 import ./stint { Stint }
@@ -49,7 +48,6 @@ internal fn Timeline.new(stint: Stint) -> Timeline {
   if stint.closing is some(mark) { marks.push(mark) }
   span = Span { start: run.first().at, end: run.last().at }
   (saved, reserved) = (saved_at_each(run.meter, marks), reserved_at_each(run.meter, marks))
-  prove marks == stint.record().all_marks()
   proof has_room(run.meter, marks, saved, reserved)
   Timeline { meter: run.meter, marks, span, saved, reserved, record: proof_only(stint.record()) }
 }
@@ -62,8 +60,6 @@ fn saved_at_each(meter: Meter, marks: [Mark]) -> List<i128> {
   largest = meter.max_rate.parts_per_unit() - 1
   var saved = List.filled(marks.size, largest)
   for i in 0..marks.size - 1 {
-    invariant are_saved(saved, meter, marks, i)
-
     saved[i + 1] = min(saved[i] + slack(meter, marks[i], marks[i + 1]), largest)
   }
 
@@ -77,8 +73,6 @@ fn reserved_at_each(meter: Meter, marks: [Mark]) -> List<i128> {
 
   var reserved = List.filled(marks.size, i128(0))
   for i in reverse 0..marks.size - 1 {
-    invariant are_reserved(reserved, meter, marks, i)
-
     reserved[i] = max(reserved[i + 1] - slack(meter, marks[i], marks[i + 1]), 0)
   }
 
@@ -99,7 +93,6 @@ internal fn Timeline.amount(self, period: Span) -> Amount {
   claim is_amount_of_one(result, @record, period)
 
   span = period.clipped_to(@span)
-  prove course_of(@record, period) == @course(span)
   if span.start == span.end {
     proof has_nothing(self, span)
     return zero
@@ -107,7 +100,6 @@ internal fn Timeline.amount(self, period: Span) -> Amount {
 
   first = @marks.partition_point(mark => mark.at <= span.start) - 1
   last = @marks.partition_point(mark => mark.at < span.end) - 1
-  prove @locates(span, first, last)
   least = @least(span, first, last)
   bounds = Bounds { least, most: @most(span, first, last, least) }
   Amount { bounds, estimate: @estimate(span, first, last) }
@@ -125,6 +117,7 @@ fn Timeline.least(self, span: Span, first: Int, last: Int) -> i128 {
   proof starts_at_zero(self, span, first)
   var least: i128 = 0
   for i in first..last + 1 {
+    // Unlike their most, the legs can all count their least at once.
     invariant @is_least(span, i, least)
 
     leg = @leg(i)
@@ -172,13 +165,8 @@ fn Timeline.most(self, span: Span, first: Int, last: Int, least: i128) -> i128 {
   leaders = @leaders(span, first, last)
   leg = @leg(last)
   own = span.clipped_to(leg.span())
-  prove own == @course(span).span(last) and leg.step == @course(span).step(last)
   var most = least
-  for i, leader in leaders {
-    invariant @course(span).can_use(most)
-    invariant every done in leaders[..i] { @keeps_under(span, last, done, most) }
-
-    prove @course(span).arrives(last, leader.total, leader.fraction)
+  for leader in leaders {
     rest = Leg { ..leg, saved: leader.fraction }.most(own) else continue
     proof can_end(self, span, last, leader, rest)
     most = max(most, leader.total + rest)

@@ -4,8 +4,7 @@ part period_laws, proofs/usage
 
 import ./amount { Amount }
 import ./billing {
-  add_estimates, allows_no_more, can_total_during, covers, estimate_during, is_amount_of,
-  track_estimate_is_least,
+  add_estimates, allows_no_more, covers, estimate_during, is_amount_of, track_estimate_is_least,
 }
 import ./bounds { Bounds, nothing }
 import ./interval { Interval, Verdict, describe, describe_both, rollover_verdict }

@@ -8,12 +8,6 @@ internal spec fn is_amount_of_one(amount: Amount, record: Record, period: Span) 
     and course.can_use(amount.estimate)
 }
 
-internal proof fn of_no_meters(period: Span) {
-  claim is_amount_of(zero, [], period)
-
-  prove fit_during(Shares { amounts: [] }, [], period)
-}
-
 internal proof fn of_one_meter(amount: Amount, record: Record, period: Span) {
   require is_amount_of_one(amount, record, period)
 
@@ -48,7 +42,6 @@ internal proof fn add_amounts(
     }
   } by {
     prove fit_during(Shares { amounts: shares.amounts[..records.size] }, records, period)
-    prove fit_during(Shares { amounts: shares.amounts[records.size..] }, others, period)
   }
 }
 
@@ -78,9 +71,6 @@ internal proof fn of_idle_meters(records: [Record], period: Span) {
     of_idle_meters(others, period)
     of_one_meter(zero, last, period)
     add_amounts(zero, zero, others, zero, [last], period)
-    prove others + [last] == records
-  } else {
-    of_no_meters(period)
   }
 }
 
@@ -105,7 +95,6 @@ proof fn meter_estimate_is_least(record: Record, period: Span, least: Int, most:
   (meter, marks) = (record.meter, record.all_marks())
   (first, last) = (record.start(), record.start() + record.marks.size - 1)
   marks_rise(record)
-  prove course_of(record, period).period == Span { start: marks[first].at, end: marks[last].at }
   prove every history: [Event] {
     if record.allows(history) and record.used(history) == least {
       estimate_of(course_of(record, period)) == least
@@ -114,11 +103,8 @@ proof fn meter_estimate_is_least(record: Record, period: Span, least: Int, most:
     totals_least_at(history, meter, marks, marks.size - 1, first)
     totals_least_at(history, meter, marks, marks.size - 1, last)
     counts_no_less(history, meter, marks, first, last)
-    slow = slowest_history(meter, marks)
     slowest_explains(history, meter, marks)
     slowest_counts_least(meter, marks, first, last)
-    prove record.allows(slow)
-      and record.used(slow) == least_total(meter, marks, last) - least_total(meter, marks, first)
   }
 }
 
@@ -133,8 +119,6 @@ proof fn stints_estimate_is_least(stints: [Stint], period: Span) {
     others = stints[..stints.size - 1]
     stints_estimate_is_least(others, period)
     meter_estimate_is_least(last.record(), period, last.bounds().least, last.bounds().most)
-    prove stints.map(stint => stint.record())
-      == others.map(stint => stint.record()) + [last.record()]
   }
 }
 
@@ -150,6 +134,5 @@ internal proof fn track_estimate_is_least(track: Track) {
   }
 
   keeps_rising(track.stints, stint => stint.run.first().at.micros())
-  keeps_rising(track.stints, stint => stint.run.last().at.micros())
   stints_estimate_is_least(track.stints, Span { start, end })
 }

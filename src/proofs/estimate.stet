@@ -16,8 +16,6 @@ internal proof fn spends_slack(event: Event, meter: Meter, from: Mark, to: Mark)
   require event.fits(meter, from, to)
 
   claim event.end_fraction <= event.start_fraction + spare_parts(meter, from, to)
-
-  prove least_amount(meter, from, to) <= event.amount
 }
 
 internal proof fn hides_no_less(history: [Event], meter: Meter, marks: [Mark], i: Int) {
@@ -26,10 +24,7 @@ internal proof fn hides_no_less(history: [Event], meter: Meter, marks: [Mark], i
 
   claim head_start(meter, marks, i) <= hidden_at(history, i) < meter.max_rate.per.micros()
 
-  if i < marks.size - 1 {
-    hides_no_less(history, meter, marks, i + 1)
-    spends_slack(history[i], meter, marks[i], marks[i + 1])
-  }
+  if i < marks.size - 1 { hides_no_less(history, meter, marks, i + 1) }
 }
 
 // The total isn't raised at a mark, since the meter can get on from there.
@@ -61,11 +56,9 @@ internal proof fn totals_least_at(
   if steps > 0 {
     (from, to) = (marks[steps - 1], marks[steps])
     totals_least_at(history, meter, marks, steps - 1, i)
-    prove history[steps - 1].fits(meter, from, to)
     keeps_rising(marks, mark => mark.at.micros())
     hides_no_less(history, meter, marks, steps - 1)
     starts_flat(meter, from, to, head_start(meter, marks, steps))
-    prove if steps <= i { to.at <= marks[i].at } else { marks[i].at <= from.at }
   }
 }
 
@@ -81,11 +74,7 @@ internal proof fn counts_no_less(
   claim least_total(meter, marks, last) - least_total(meter, marks, first)
     <= used(history[first..last])
 
-  if first < last {
-    counts_no_less(history, meter, marks, first, last - 1)
-    prove history[last - 1].fits(meter, marks[last - 1], marks[last])
-    prove least_amount(meter, marks[last - 1], marks[last]) <= history[last - 1].amount
-  }
+  if first < last { counts_no_less(history, meter, marks, first, last - 1) }
 }
 
 // Counts the least in each step, and hides no more than it needs to.
@@ -121,10 +110,7 @@ internal proof fn slowest_explains(history: [Event], meter: Meter, marks: [Mark]
   prove every i in 0..marks.size - 1 {
     slowest_event(meter, marks, i).fits(meter, marks[i], marks[i + 1])
   } by {
-    prove history[i].fits(meter, marks[i], marks[i + 1])
     hides_no_less(history, meter, marks, i)
-    hides_no_less(history, meter, marks, i + 1)
-    prove slowest_event(meter, marks, i).links(meter, marks[i], marks[i + 1])
   }
 }
 

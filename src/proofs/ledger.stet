@@ -13,9 +13,6 @@ proof fn take_turns(timelines: [Timeline]) {
   require every i in 1..timelines.size { timelines[i - 1].span.end == timelines[i].span.start }
 
   claim are_in_turn(timelines)
-
-  keeps_rising(timelines, timeline => timeline.span.start.micros())
-  keeps_rising(timelines, timeline => timeline.span.end.micros())
 }
 
 // Meters that weren't in service add nothing.

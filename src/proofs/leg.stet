@@ -95,10 +95,7 @@ proof fn rounds_twice(whole: Int, own: Int, one: Int, other: Int, unit: Int) {
     <= one.floor_div(unit) + other.floor_div(unit)
 
   (a, b) = (whole.floor_div(unit), own.floor_div(unit))
-  (c, d) = (one.floor_div(unit), other.floor_div(unit))
   prove a * unit <= whole and b * unit <= own
-  prove one < (c + 1) * unit and other < (d + 1) * unit
-  prove (a + b) * unit < (c + d + 2) * unit
 }
 
 // The limits on overlapping stretches differ from their sums only by rounding.
@@ -133,6 +130,18 @@ proof fn limits_agree(leg: Leg, span: Span) {
 // What the estimate has reached, of the step's least amount.
 internal spec fn Leg.estimated(self, at: Moment) -> Int {
   rise(@step.meter, @step.from, @step.to, @reserved, at)
+}
+
+proof fn least_passes(leg: Leg, span: Span) {
+  require leg.is_passable() and leg.holds(span)
+
+  spec amount = leg.step.least()
+  spec before = min(amount, leg.limit_until(span.start))
+  spec after = min(amount - before, leg.limit_since(span.end))
+  spec split = Split { before, within: amount - before - after, after }
+
+  claim split.fits(leg.step, span, leg.saved, leg.reserved)
+  claim if span.start == leg.step.from.at { split.fits(leg.step, span, leg.needed(), leg.reserved) }
 }
 
 proof fn estimate_passes(leg: Leg, span: Span) {
@@ -185,11 +194,8 @@ proof fn is_even_or_late(leg: Leg, at: Moment) {
   claim if leg.needs_fraction() { leg.even(at) <= leg.late(at) }
 
   (from, to) = (leg.step.from.at.micros(), leg.step.to.at.micros())
-  prove amount == least_amount(leg.step.meter, leg.step.from, leg.step.to)
   if from < to {
     spreads_evenly(amount, rate.amount, unit, at.micros() - from, at.micros() - from, to - from)
-  } else {
-    prove amount == 0
   }
 }
 
@@ -260,8 +266,6 @@ proof fn spreads_evenly(amount: Int, speed: Int, unit: Int, first: Int, second: 
 
   claim if amount * unit > speed * whole { (amount - early) * unit >= speed * (whole - first) } by {
     prove (amount - early) * whole >= amount * (whole - first)
-    prove (amount - early) * whole * unit >= amount * (whole - first) * unit
-    prove amount * unit * (whole - first) >= speed * whole * (whole - first)
   }
 }
 
@@ -273,11 +277,5 @@ internal proof fn can_idle(leg: Leg, span: Span) {
 
   amount = leg.step.least()
   before = min(amount, leg.limit_until(span.start))
-  limits_agree(leg, span)
-  divides(
-    amount,
-    leg.saved - leg.reserved + parts(leg.step.meter.max_rate, leg.step.from.at, leg.step.to.at),
-    leg.unit(),
-  )
   is_within_limits(leg, span, Split { before, within: 0, after: amount - before })
 }

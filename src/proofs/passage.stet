@@ -77,28 +77,11 @@ internal proof fn arrives_at_first(course: Course, total: Int, fraction: Int) {
 
   claim course.arrives(0, total, fraction)
     == (total == 0 and 0 <= fraction < course.meter.max_rate.per.micros())
-
-  prove course.ends_with([], 0, 0, fraction)
-}
-
-internal proof fn arrives_at_last(course: Course, total: Int) {
-  claim course.arrives(course.marks.size - 1, total, 0) == course.can_use(total)
-
-  prove every passages: [Passage] {
-    course.ends_with(passages, course.marks.size - 1, total, 0)
-      == (course.allows(passages) and counted(passages) == total)
-  }
 }
 
 internal proof fn arrives_with_less(course: Course, i: Int, total: Int, fraction: Int, less: Int) {
   claim if course.arrives(i, total, fraction) and 0 <= less <= fraction {
     course.arrives(i, total, less)
-  }
-
-  prove every passages: [Passage] {
-    if course.ends_with(passages, i, total, fraction) and less <= fraction {
-      course.ends_with(passages, i, total, less)
-    }
   }
 }
 
@@ -115,39 +98,6 @@ spec fn Split.eager(self, event: Event, step: Step, span: Span, saved: Int) -> P
     start_fraction,
     end_fraction,
   }
-}
-
-proof fn eager_fits(split: Split, event: Event, step: Step, period: Span, saved: Int, left: Int) {
-  spec span = clip(period, step.from.at, step.to.at)
-  spec passage = split.eager(event, step, span, saved)
-
-  require split.fits(step, span, saved, left)
-  require event.links(step.meter, step.from, step.to) and event.amount == split.amount()
-
-  claim passage.fits(step.meter, step.from, step.to, period) and left <= passage.event.end_fraction
-
-  (rate, from, to) = (step.meter.max_rate, step.from.at, step.to.at)
-  parts_add_up(rate, from, span, to)
-  prove can_move(rate, from, span.start, saved, split.before, passage.start_fraction)
-  prove can_move(
-    rate, span.start, span.end, passage.start_fraction, split.within, passage.end_fraction,
-  )
-  prove left <= passage.event.end_fraction
-  prove can_move(rate, span.end, to, passage.end_fraction, split.after, passage.event.end_fraction)
-  prove passage.event.keeps_to_rate(step.meter, step.from, step.to)
-}
-
-internal proof fn parts_add_up(rate: Rate, from: Moment, span: Span, to: Moment) {
-  require from <= span.start and span.end <= to
-
-  spec before = parts(rate, from, span.start)
-  spec within = parts(rate, span.start, span.end)
-  spec after = parts(rate, span.end, to)
-
-  claim before >= 0 and within >= 0 and after >= 0
-  claim parts(rate, from, span.end) == before + within
-  claim parts(rate, span.start, to) == within + after
-  claim parts(rate, from, to) == before + within + after
 }
 
 internal proof fn step_forward(
@@ -180,7 +130,6 @@ internal proof fn step_forward(
         }
       } by {
         actual = if i == 0 { saved } else { passages[i - 1].event.end_fraction }
-        eager_fits(split, event, step, course.period, actual, left)
         add_passage(course, passages, split.eager(event, step, span, actual), left)
       }
     }
@@ -220,7 +169,6 @@ internal proof fn step_back(course: Course, i: Int, total: Int, left: Int) {
   } by {
     last = passages[i]
     saved = last.event.start_fraction
-    split_of(last, course.step(i), course.period, left)
     prove course.ends_with(passages[..i], i, total - last.within, saved)
     prove course.goes_on(i, Move { saved, split: last.split() }, total, left)
   }
@@ -228,15 +176,4 @@ internal proof fn step_back(course: Course, i: Int, total: Int, left: Int) {
 
 spec fn Passage.split(self) -> Split {
   Split { before: @before, within: @within, after: @event.amount - @before - @within }
-}
-
-proof fn split_of(passage: Passage, step: Step, period: Span, left: Int) {
-  spec span = clip(period, step.from.at, step.to.at)
-
-  require passage.fits(step.meter, step.from, step.to, period)
-  require 0 <= left <= passage.event.end_fraction
-
-  claim passage.split().fits(step, span, passage.event.start_fraction, left)
-
-  parts_add_up(step.meter.max_rate, step.from.at, span, step.to.at)
 }

@@ -11,26 +11,6 @@ spec fn merge(first: Passage, second: Passage, at: Moment, period: Span) -> Pass
   }
 }
 
-// Nothing happens in no time.
-proof fn stands_still(passage: Passage, meter: Meter, from: Mark, to: Mark, period: Span) {
-  require passage.fits(meter, from, to, period)
-
-  spec span = clip(period, from.at, to.at)
-
-  claim if from.at == span.start {
-    passage.before == 0 and passage.start_fraction == passage.event.start_fraction
-  }
-
-  claim if span.start == span.end {
-    passage.within == 0 and passage.end_fraction == passage.start_fraction
-  }
-
-  claim if span.end == to.at {
-    passage.event.amount == passage.before + passage.within
-      and passage.event.end_fraction == passage.end_fraction
-  }
-}
-
 proof fn merge_fits(
   first: Passage,
   second: Passage,
@@ -43,13 +23,9 @@ proof fn merge_fits(
   require first.fits(meter, from, via, period) and second.fits(meter, via, to, period)
   require via.value is not none and first.event.end_fraction == second.event.start_fraction
 
-  claim merge(first, second, via.at, period).fits(meter, from, to, period) by {
-    cases (period.start <= via.at, period.end <= via.at)
-  }
+  claim merge(first, second, via.at, period).fits(meter, from, to, period)
 
   sequence_fits(first.event, second.event, meter, from, via, to)
-  stands_still(first, meter, from, via, period)
-  stands_still(second, meter, via, to, period)
 }
 
 spec fn merged(passages: [Passage], i: Int, at: Moment, period: Span) -> [Passage] {
@@ -71,20 +47,9 @@ proof fn skip_mark(course: Course, i: Int, mark: Mark, passages: [Passage]) {
   claim course.allows(shorter) and counted(shorter) == counted(passages)
 
   (meter, period) = (course.meter, course.period)
-  prove passages[i - 1].fits(meter, marks[i - 1], mark, period)
-  prove every j in 0..i - 1 {
-    shorter[j] == passages[j] and passages[j].fits(meter, marks[j], marks[j + 1], period)
-  }
 
   if i < marks.size {
     merge_fits(passages[i - 1], passages[i], meter, marks[i - 1], mark, marks[i], period)
-    prove every j in i..shorter.size {
-      shorter[j] == passages[j + 1] and passages[j + 1].fits(meter, marks[j], marks[j + 1], period)
-    }
-
-    prove passages == passages[..i - 1] + [passages[i - 1], passages[i]] + passages[i + 1..]
-  } else {
-    stands_still(passages[i - 1], meter, marks[i - 1], mark, period)
   }
 }
 
@@ -102,7 +67,6 @@ proof fn meter_allows_no_more(record: Record, reading: Reading, period: Span, am
   never_widens(record, reading, index)
   more = Course { ..course, marks: course.marks[..i] + [mark] + course.marks[i..] }
   prove with_reading(record, reading).all_marks() == more.marks
-  prove course_of(with_reading(record, reading), period) == more
   prove every passages: [Passage] {
     if more.allows(passages) { course.can_use(counted(passages)) }
   } by {

@@ -34,7 +34,6 @@ proof fn has_room(meter: Meter, marks: [Mark], saved: [i128], reserved: [i128]) 
 
   claim are_in_order(meter, marks) and leave_room(saved, reserved, meter)
 
-  keeps_rising(marks, mark => mark.at.micros())
   prove every history: [Event] {
     if explains(history, meter, marks) { leave_room(saved, reserved, meter) }
   } by {
@@ -100,7 +99,6 @@ proof fn steps_back(timeline: Timeline, span: Span, i: Int, total: Int, left: In
   } by {
     step = course.step(i)
     prove step.least() == least_amount(step.meter, step.from, step.to)
-    prove step.least() <= move.split.amount()
   }
 
   step_back(course, i, total, left)
@@ -136,9 +134,7 @@ proof fn saves_no_more(timeline: Timeline, span: Span, i: Int, total: Int, fract
 
   claim fraction <= timeline.saved[i] and (total == 0 or not timeline.is_ahead(span, i))
 
-  if i == 0 {
-    arrives_at_first(course, total, fraction)
-  } else {
+  if i > 0 {
     steps_back(timeline, span, i - 1, total, fraction)
     prove every move: Move {
       if course.goes_on(i - 1, move, total, fraction) {
@@ -160,9 +156,7 @@ proof fn can_finish(timeline: Timeline, span: Span, i: Int, total: Int) {
 
   claim course.arrives(i, total, needed) == course.can_use(total)
 
-  if i == timeline.marks.size - 1 {
-    arrives_at_last(course, total)
-  } else {
+  if i < timeline.marks.size - 1 {
     left = timeline.reserved[i + 1]
     can_finish(timeline, span, i + 1, total)
     if course.arrives(i, total, needed) {
@@ -171,11 +165,6 @@ proof fn can_finish(timeline: Timeline, span: Span, i: Int, total: Int) {
       step_forward(course, i, total, needed, 0, left)
     } else if course.arrives(i + 1, total, left) {
       steps_back(timeline, span, i, total, left)
-      prove every move: Move {
-        if course.goes_on(i, move, total, left) { course.arrives(i, total, needed) }
-      } by {
-        arrives_with_less(course, i, total, move.saved, needed)
-      }
     }
   }
 }
@@ -189,12 +178,9 @@ proof fn has_nothing(timeline: Timeline, span: Span) {
 
   last = timeline.marks.size - 1
   can_start(timeline, span, last)
-  arrives_with_less(course, last, 0, timeline.saved[last], 0)
-  arrives_at_last(course, 0)
   prove every passages: [Passage] {
     if course.allows(passages) { counted(passages) == 0 }
   } by {
-    arrives_at_last(course, counted(passages))
     saves_no_more(timeline, span, last, counted(passages), 0)
   }
 }
@@ -224,7 +210,6 @@ proof fn starts_at_zero(timeline: Timeline, span: Span, i: Int) {
   claim timeline.is_least(span, i, 0)
 
   can_start(timeline, span, i)
-  arrives_with_less(timeline.course(span), i, 0, timeline.saved[i], timeline.reserved[i])
   prove every other: Progress {
     if timeline.can_reach(span, i, other.total) { other.total == 0 }
   } by {
@@ -263,7 +248,6 @@ proof fn stays_least(timeline: Timeline, span: Span, i: Int, least: Int, more: I
       saves_no_more(timeline, span, i, before.total, move.saved)
       arrives_with_less(course, i, before.total, move.saved, needed)
       prove timeline.can_reach(span, i, before.total)
-      prove move.split.fits(course.step(i), course.span(i), saved, left)
     }
   }
 }
@@ -279,10 +263,7 @@ proof fn ends_least(timeline: Timeline, span: Span, i: Int, least: Int) {
   } by {
     other = Progress { total: counted(passages), fraction: 0 }
     can_finish(timeline, span, i, other.total)
-    prove timeline.can_reach(span, i, other.total)
   }
-
-  can_finish(timeline, span, i, least)
 }
 
 // Whether the meter can get to a mark with each of the tallies, and with nothing better.
@@ -325,7 +306,6 @@ proof fn lead_from_start(timeline: Timeline, span: Span, i: Int, leaders: [Tally
   claim are_leaders(leaders, course, i + 1)
 
   can_start(timeline, span, i)
-  prove course.span(i) == Span { start: span.start, end: leg.step.to.at }
   prove every leader in leaders { course.arrives(i + 1, leader.total, leader.fraction) } by {
     step_forward(course, i, 0, leg.saved, leader.total, leader.fraction)
   }
@@ -342,7 +322,6 @@ proof fn lead_from_start(timeline: Timeline, span: Span, i: Int, leaders: [Tally
       }
     } by {
       saves_no_more(timeline, span, i, other.total - move.split.within, move.saved)
-      prove move.split.fits(leg.step, course.span(i), leg.saved, other.fraction)
     }
   }
 }
@@ -358,12 +337,9 @@ proof fn keep_leading(course: Course, i: Int, leaders: [Tally], next: [Tally]) {
 
   claim are_leaders(next, course, i + 1)
 
-  span = course.span(i)
-  prove span == Span { start: step.from.at, end: step.to.at }
   prove every after in next { course.arrives(i + 1, after.total, after.fraction) } by {
     if leaders.first_where(tally => tally.leads_to(after, step)) is some(before) {
       within = after.total - before.total
-      prove course.arrives(i, before.total, before.fraction)
       passes_whole(step, before, after)
       step_forward(course, i, before.total, before.fraction, within, after.fraction)
     }
@@ -381,7 +357,6 @@ proof fn keep_leading(course: Course, i: Int, leaders: [Tally], next: [Tally]) {
       }
     } by {
       before = Progress { total: other.total - move.split.within, fraction: move.saved }
-      prove reaches(leaders, before.total, before.fraction)
       if leaders.first_where(
         tally => tally.total >= before.total and tally.fraction >= before.fraction
       ) is some(leader) {
@@ -458,15 +433,6 @@ proof fn ends_most(timeline: Timeline, span: Span, i: Int, leaders: [Tally], mos
     step_back(course, i, total, left)
     prove every move: Move {
       if course.goes_on(i, move, total, left) { total <= most }
-    } by {
-      before = Progress { total: total - move.split.within, fraction: move.saved }
-      prove reaches(leaders, before.total, before.fraction)
-      if leaders.first_where(
-        tally => tally.total >= before.total and tally.fraction >= before.fraction
-      ) is some(leader) {
-        prove course.arrives(i, leader.total, leader.fraction)
-        prove move.split.fits(course.step(i), course.span(i), leader.fraction, left)
-      }
     }
   }
 }
@@ -486,7 +452,6 @@ proof fn adds_estimate(timeline: Timeline, span: Span, i: Int) {
   claim timeline.estimate_before(span, i + 1)
     == timeline.estimate_before(span, i) + leg.estimated(own.end) - leg.estimated(own.start)
 
-  links_fractions(timeline, i)
   starts_flat(timeline.meter, leg.step.from, leg.step.to, leg.reserved)
 }
 
@@ -508,6 +473,5 @@ internal proof fn is_idle(timeline: Timeline, period: Span) {
   claim is_amount_of_one(zero, timeline.record, period)
 
   span = period.clipped_to(timeline.span)
-  prove course_of(timeline.record, period) == timeline.course(span)
   has_nothing(timeline, span)
 }

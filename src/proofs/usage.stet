@@ -35,8 +35,6 @@ proof fn stays_within(
   claim is_within(after.total, before.total)
   claim narrow.size == wide.size and every i, amount in narrow { is_within(amount, wide[i]) }
 
-  prove before.span == span and after.span == span
-  prove narrow.size == wide.size == usage.tracks.size
   prove every i in 0..narrow.size { is_within(narrow[i], wide[i]) } by {
     (name, track) = (usage.tracks.keys()[i], usage.tracks.values()[i])
     prove usage.tracks.get(name) == track and settled.tracks.get(name) == settled.tracks.values()[i]
@@ -46,9 +44,6 @@ proof fn stays_within(
       allows_no_more(track, reading, span, narrow[i].bounds.least)
       allows_no_more(track, reading, span, narrow[i].bounds.most)
     }
-
-    prove can_total_during(track.records(), span, narrow[i].bounds.least)
-    prove can_total_during(track.records(), span, narrow[i].bounds.most)
   }
 
   sums_stay_within(narrow, wide)
