@@ -100,7 +100,7 @@ A call fails with `Unexplained` for readings that are out of range, out of order
 - Readings that are each timed to barely allow a reset. 10,000 of them take 3 s, and so does a period that holds them all.
 
 ## What's proved
-src/history.stet defines what a meter can do, and src/record.stet the amounts that fit all that's known of it. For any number of readings, replacements and counters, it's proved that:
+src/history.stet defines what a meter can do, src/record.stet the amounts that fit all that's known of it, and src/passage.stet and src/billing.stet those that fit a period. For any number of readings, replacements and counters, it's proved that:
 - **Readings.** `between` and `across` accept readings just when there's at least one, they're in order, and something explains them for each meter that was in service. `problems` is empty in just those cases. The usage keeps each reading as given, with the meter that it's of.
 - **Replacements.** `replace` records just what it's given. It refuses only a replacement that isn't the latest or has a value out of range, and then changes nothing.
 - **Bounds.** However a usage was made, its bounds include every amount that fits, and each bound is such an amount. So `exact` gives an amount just when only one fits.
@@ -109,13 +109,16 @@ src/history.stet defines what a meter can do, and src/record.stet the amounts th
 - **Joining.** `join` accepts just the usages that have the same counters, meet end to end, agree on the meters there and can be explained together, unless the total doesn't fit. It keeps every reading of both, and the shared ones once. It also keeps each opening and closing that either knew of, except the opening of a meter that was gone before the first reading.
 - **Narrowing.** `narrow` accepts a reading just when it's within its counter's period and can be explained with the others. It keeps them all, leaves other counters alone, and never widens the bounds.
 - **They agree.** For usages made by the same `Counter`, with no replacement recorded in between, joining end to end and narrowing within the period accept just what `across` would of all the readings, and give the same bounds (src/laws.stet).
+- **Periods.** `during` and `split` accept just two or more moments that are in order and that every counter covers, and `coverage` gives just those that they all do, if there's a counter. Each period has every counter in order, and their sum. For each counter and in total, its bounds include every amount that fits, and each bound is such an amount. So it makes no difference which call asks, and an extra reading never widens them.
+- **Estimates.** An estimate is an amount that fits, so it's within its bounds. It's the rise in the running total of src/estimate.stet. Wherever a period is cut, the two parts' estimates add up to the whole's, which from a counter's first reading to its last is its least amount (src/period_laws.stet).
 
 **Where the proofs stop.** They're about calls that don't panic. They say whether a call fails, but not what it reports. They take the definitions above as right, and the tests check those against a model that tries every history of a tiny meter (tests/model.tests).
 
-**Checked at run time:** no `Bounds` are ever negative.
+**Checked at run time:** no `Bounds` are ever negative, and no `Amount` has an estimate outside its bounds.
 
 **Only tested:**
 - Against that model: that no impossible explanation is listed, that intervals are in order, that no reset hides a rollover that was ruled out, and that a rollover is only called possible if neither other verdict applies.
-- What a report names and says (tests/reports.tests), which counter an interval names, and that a replacement is listed as an interval from its closing to its opening.
+- Against that model too: that src/estimate.stet's running total is raised by just enough, as described above.
+- What a report names and says (tests/reports.tests), which `BadPeriod` is reported and how a period prints (tests/periods.tests), which counter an interval names, and that a replacement is listed as an interval from its closing to its opening.
 - That usages made before and after a replacement was recorded still join, if it keeps the meter's limits and is outside the older usage's period (tests/knowledge.tests).
 - That no call panics, with meters, times and values of any size (tests/extremes.tests).
