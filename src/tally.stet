@@ -121,7 +121,9 @@ fn reserved_fractions(rate: Rate, steps: [Step]) -> List<i128> {
 // Takes the tallies that could still end up highest through one more step. There may be several,
 // since one that's behind may have saved the fraction that a later rollover needs. They're kept in
 // order of rising total and falling fraction.
-internal fn advance(leaders: [Tally], step: Step) -> List<Tally> {
+//
+// This and its two helpers are inline, since `across` is slower if it calls them for each reading.
+internal inline fn advance(leaders: [Tally], step: Step) -> List<Tally> {
   claim every tally in leaders { follows(result, tally, step) }
   claim come_from(result, leaders, step)
 
@@ -144,7 +146,7 @@ internal fn advance(leaders: [Tally], step: Step) -> List<Tally> {
   next
 }
 
-fn Tally.under_limit(self, step: Step) -> Tally? {
+inline fn Tally.under_limit(self, step: Step) -> Tally? {
   claim if result is some(after) { @leads_to(after, step) }
   claim every event: Event {
     if @allows(step, event) and @has_unit_to_spare(step, event.amount) {
@@ -157,7 +159,7 @@ fn Tally.under_limit(self, step: Step) -> Tally? {
   @after(step, try step.most(@limit(step) - 1))
 }
 
-fn Tally.at_limit(self, step: Step) -> Tally? {
+inline fn Tally.at_limit(self, step: Step) -> Tally? {
   claim if result is some(after) { @leads_to(after, step) }
   claim every event: Event {
     if @allows(step, event) and not @has_unit_to_spare(step, event.amount) {
