@@ -1,7 +1,8 @@
 # Notes
 
 ## Open questions
-None. The owner settled the earlier ones, and their answers are among the rules below.
+1. **What should a remainder be where the subtraction goes below zero?** The ticket doesn't say, and rule 1 forbids a negative amount. For now, a least below 0 is 0, and submeters whose least is more than the main meter's most are refused.
+2. **Is a refusal right where only the estimates clash?** Say the main meter has 50 to 1,050, estimate 50, and its submeter exactly 100. An estimate of -50 would break rules 1 and 10, and one of 0 would bill 50 units too many, against rule 11. So for now it's refused, and the refusal gives the bounds, 0 to 950. Rounding alone can cause this where the landlord uses next to nothing. Billing such a period would need a rule for whose estimate gives way.
 
 ## Rules that always hold
 1. Usage is never negative.
@@ -14,6 +15,7 @@ None. The owner settled the earlier ones, and their answers are among the rules 
 8. A period's bounds include every amount that fits, each bound is such an amount, and an extra reading never widens them.
 9. However I divide a usage's time, nothing is billed twice or lost: the parts' estimates add up to the whole's, which from a counter's first reading to its last is its least amount.
 10. An estimate is always within its period's bounds.
+11. Whenever I'm given a remainder, its estimate and the submeters' add up to the main meter's, so the building's bill is shared out in full.
 
 ## Other rules
 - The fastest rate rounds up. A counter shows only whole units, and may be just about to tick when it's read, so one that counts 1 an hour can go up by 1 within a second. It can't do so twice in that hour: the limit holds between any two moments of a meter, whether or not it was read then.
@@ -42,3 +44,12 @@ None. The owner settled the earlier ones, and their answers are among the rules 
 - Then moments that reach before a counter's first reading or after its last are refused, even if the period has no length or an opening or a closing is known out there. The refusal names the first such counter in the order they were added, with the times of its first and last readings.
 - A usage of no counters has exactly 0 in any period, but covers no moments. Counters that share just one moment cover that moment.
 - A period prints as its bounds and, unless those are exact, its estimate, marked as one.
+
+### Remainders
+- Any period can be asked for what one of its counters, the main meter, counted beyond a list of others, its submeters. The answer is an amount, and prints as one. Asking leaves the period as it was.
+- Its bounds run from the main meter's least less the submeters' most, or from 0 if that's negative, to the main meter's most less the submeters' least. Its estimate is the main meter's less the submeters'.
+- It goes by that period's amounts alone. So its bounds include every amount that fits, but unlike a counter's (rules 2 and 8), they may be wider than the readings allow.
+- The order of the submeters makes no difference, and counters that aren't named play no part. With no submeters, it's the main meter's amount.
+- A name that the period doesn't have, or that was already given, is refused first. The refusal names the first such, looking at the main meter and then along the list, and says which is wrong with it.
+- Then it's refused if the submeters' least is more than the main meter's most, and otherwise if their estimate is more than the main meter's. These two refusals name the main meter, and the second gives the remainder's bounds.
+- Each refusal prints as a message.
