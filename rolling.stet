@@ -43,6 +43,7 @@ pub type Span = span.Span
 pub type Period = period.Period
 pub type Amount = amount.Amount
 pub type BadPeriod = period.BadPeriod
+pub type BadRemainder = period.BadRemainder
 
 // Why usages can't be combined.
 pub type Mismatch = mismatch.Mismatch

@@ -21,6 +21,13 @@ internal fn Bounds.revised(self, was: Bounds, now: Bounds) -> Bounds {
   Bounds { least: @least - was.least + now.least, most: @most - was.most + now.most }
 }
 
+// What's left of an amount without a part of it, which can't be less than 0. It's none if the part
+// is certainly larger.
+internal fn Bounds.less(self, part: Bounds) -> Bounds? {
+  if part.least > @most { return none }
+  Bounds { least: max(@least - part.most, 0), most: @most - part.least }
+}
+
 pub Bounds is Shown {
   fn text(self) -> Text {
     if @exact() is some(amount) { "exactly {amount}" } else { "{@least} to {@most}" }

@@ -1,7 +1,10 @@
 // What was used from one moment to another, whether or not there are readings at those moments.
 
+part remainder
+
 import ./amount { Amount, zero }
 import ./billing { add_amounts, is_amount_of }
+import ./bounds { Bounds }
 import ./ledger { Ledger }
 import ./record { Record }
 import ./span { Span }

@@ -1,17 +1,13 @@
 // What was used from one moment to another.
 
 import rolling { Amount, BadPeriod, Counter, Meter, Period, Rate, Reading, Replacement, Usage }
-import ./helpers { at, dial, hour, hours, range }
+import ./helpers { amount, at, dial, hour, hours }
 
 fn kiln() -> Usage { Counter("kiln", dial).between(at(0, 900), at(4, 250)) }
 fn oven() -> Usage { Counter("oven", dial).between(at(1, 10), at(7, 70)) }
 
 fn used(usage: Usage, start: Int, end: Int) -> Amount { usage.during(hour(start), hour(end)).total }
 fn minute(n: Int) -> Moment { Moment.epoch() + 1m * n }
-
-fn amount(least: i128, most: i128, estimate: i128) -> Amount {
-  Amount { bounds: range(least, most), estimate }
-}
 
 test "a period needs no readings at its ends" {
   usage = Counter("main", Meter { ..dial, capacity: 100_000 })
