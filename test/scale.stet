@@ -130,6 +130,21 @@ fn confirm_many_ports(log: [Reading]) {
   })
 }
 
+// Every port is a submeter of one trunk, which counts one port's worth more than they all do.
+fn confirm_many_submeters(first: Reading, last: Reading) {
+  meter = Meter { capacity: 1 << 64, max_rate: Rate { amount: 1 << 50, per: 1s }, can_reset: false }
+  trunk = Counter("trunk", meter).between(
+    Reading { ..first, value: 0 },
+    Reading { ..last, value: (ports + 1) * bytes_per_minute },
+  )
+  period = add_ports(first, last).add(trunk).during(first.at, last.at)
+  names = List.filled_by(ports, n => "port {n}")
+  confirm("take off submeters", () => period.remainder("trunk", names).exact() == bytes_per_minute)
+  confirm("take off one submeter at a time", () => {
+    names.all(name => period.remainder("trunk", [name]).exact() == ports * bytes_per_minute)
+  })
+}
+
 fn add_ports(first: Reading, last: Reading) -> Usage {
   var sum = Usage.zero()
   for n in 0..ports {
@@ -148,4 +163,5 @@ fn main() {
   confirm_many_periods(log)
   confirm_many_restarts(log[..restarts])
   confirm_many_ports(log)
+  confirm_many_submeters(log[0], log[1])
 }
