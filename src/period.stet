@@ -1,6 +1,6 @@
 // What was used from one moment to another, whether or not there are readings at those moments.
 
-part remainder
+part remainder, remainder_laws
 
 import ./amount { Amount, zero }
 import ./billing { add_amounts, is_amount_of }
