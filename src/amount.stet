@@ -19,3 +19,7 @@ pub Amount is Shown {
     if @exact() is none { "{@bounds}, estimate {@estimate}" } else { "{@bounds}" }
   }
 }
+
+internal spec fn is_within(inner: Amount, outer: Amount) -> Bool {
+  outer.bounds.least <= inner.bounds.least and inner.bounds.most <= outer.bounds.most
+}

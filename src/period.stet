@@ -1,8 +1,8 @@
 // What was used from one moment to another, whether or not there are readings at those moments.
 
-part remainder, remainder_laws
+part proofs/remainder, remainder, remainder_laws
 
-import ./amount { Amount, zero }
+import ./amount { Amount, is_within, zero }
 import ./billing { add_amounts, is_amount_of }
 import ./bounds { Bounds }
 import ./ledger { Ledger }

@@ -62,6 +62,53 @@ pub proof fn narrowing_never_widens(usage: Usage, counter: Str, reading: Reading
   }
 }
 
-spec fn is_within(inner: Amount, outer: Amount) -> Bool {
-  outer.bounds.least <= inner.bounds.least and inner.bounds.most <= outer.bounds.most
+// Wherever a period is cut, the two parts' remainders add up to the whole's, if both are given.
+pub proof fn remainders_add_up(
+  usage: Usage,
+  start: Moment,
+  cut: Moment,
+  end: Moment,
+  main: Str,
+  submeters: [Str],
+) {
+  claim if usage.during(start, cut) returns first
+      and usage.during(cut, end) returns second
+      and usage.during(start, end) returns whole
+      and first.remainder(main, submeters) returns earlier
+      and second.remainder(main, submeters) returns later {
+    whole.remainder(main, submeters) returns left
+      and earlier.estimate + later.estimate == left.estimate
+  }
+
+  estimates_add_up(usage, start, cut, end)
+  if usage.during(start, cut) returns first
+      and usage.during(cut, end) returns second
+      and usage.during(start, end) returns whole {
+    add_remainders(first, second, whole, main, submeters)
+  }
+}
+
+// An extra reading never widens a remainder's bounds.
+pub proof fn narrowing_never_widens_remainder(
+  usage: Usage,
+  counter: Str,
+  reading: Reading,
+  span: Span,
+  main: Str,
+  submeters: [Str],
+) {
+  claim if usage.narrow(counter, reading) returns settled
+      and usage.during(span.start, span.end) returns before
+      and settled.during(span.start, span.end) returns after
+      and before.remainder(main, submeters) returns wide
+      and after.remainder(main, submeters) returns narrow {
+    is_within(narrow, wide)
+  }
+
+  narrowing_never_widens(usage, counter, reading, span)
+  if usage.narrow(counter, reading) returns settled
+      and usage.during(span.start, span.end) returns before
+      and settled.during(span.start, span.end) returns after {
+    remainder_stays_within(after, before, main, submeters)
+  }
 }

@@ -43,13 +43,3 @@ pub proof fn order_of_submeters_is_ignored(period: Period, main: Str, one: [Str]
 
   permutation_map(one, other, name => period.amount_of(name))
 }
-
-proof fn sum_is_within(used: [i128], amounts: [Amount]) {
-  require used.size == amounts.size and every i, amount in amounts { amount.bounds.has(used[i]) }
-
-  claim least_in(amounts) <= used.sum() <= most_in(amounts)
-
-  if used.size > 0 {
-    sum_is_within(used[..used.size - 1], amounts[..amounts.size - 1])
-  }
-}

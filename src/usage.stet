@@ -2,7 +2,7 @@
 
 part period_laws, proofs/usage
 
-import ./amount { Amount }
+import ./amount { Amount, is_within }
 import ./billing {
   add_estimates, allows_no_more, covers, estimate_during, is_amount_of, track_estimate_is_least,
 }
@@ -12,7 +12,7 @@ import ./joining { can_join, joined }
 import ./ledger { Ledger }
 import ./mismatch { Mismatch, TooLarge }
 import ./narrowing { can_narrow, narrowed }
-import ./period { BadPeriod, Period }
+import ./period { BadPeriod, Period, add_remainders, remainder_stays_within }
 import ./reading { Reading, Unexplained }
 import ./record { Record, are_extremes, can_exceed }
 import ./span { Span }
