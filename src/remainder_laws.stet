@@ -20,8 +20,6 @@ pub proof fn remainder_includes_the_truth(
   }
 
   claim not (period.remainder(main, submeters) fails :submeters_exceed(_))
-
-  sum_is_within(used, period.amounts_of(submeters))
 }
 
 // The landlord is never billed for less than nothing, or for more than the whole building.

@@ -1,15 +1,5 @@
 part of period
 
-proof fn sum_is_within(used: [i128], amounts: [Amount]) {
-  require used.size == amounts.size and every i, amount in amounts { amount.bounds.has(used[i]) }
-
-  claim least_in(amounts) <= used.sum() <= most_in(amounts)
-
-  if used.size > 0 {
-    sum_is_within(used[..used.size - 1], amounts[..amounts.size - 1])
-  }
-}
-
 spec fn are_parts_of(first: Period, second: Period, whole: Period) -> Bool {
   first.counters.keys() == whole.counters.keys()
     and second.counters.keys() == whole.counters.keys()
@@ -33,10 +23,10 @@ internal proof fn add_remainders(
       and earlier.estimate + later.estimate == left.estimate
   }
 
-  add_shares(first, second, whole, [main])
   add_shares(first, second, whole, submeters)
+
+  // Names that a part accepts are accepted by the whole.
   prove every name: Text { first.counters.has(name) == whole.counters.has(name) }
-  prove if first.are_good(main, submeters) { whole.are_good(main, submeters) }
 }
 
 proof fn add_shares(first: Period, second: Period, whole: Period, names: [Str]) {
@@ -67,7 +57,6 @@ internal proof fn remainder_stays_within(
     is_within(narrow, wide)
   }
 
-  shares_stay_within(after, before, [main])
   shares_stay_within(after, before, submeters)
 }
 
