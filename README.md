@@ -32,7 +32,7 @@ fn main() {
 }
 ```
 
-demo/main.stet is a longer program, with resets, a reading that can't be explained and a bill for two meters.
+demo/main.stet is a longer program, with resets, a reading that can't be explained, a bill for two meters and a landlord's share.
 
 ## A monthly bill
 Meters are seldom read at midnight on the first. `during` says what was used between any two moments, and `split` does that for a list of them.
@@ -69,6 +69,37 @@ fn main() {
 
 That makes a running total, and an estimate is the total at the period's end less that at its start. So the estimates for the parts of a period add up to the one for the whole, though their bounds needn't. This holds within one usage. A new reading can change the estimate for a month that you've already billed, so to correct for that, bill the estimate for all the time so far, less what you've billed before.
 
+## A landlord's share
+A building's main meter also counts what goes through its tenants' submeters. `remainder` takes them off, which leaves the stairs and the boiler.
+
+```stet
+import local/rolling { Counter, Meter, Rate, Reading }
+
+fn hour(n: Int) -> Moment { Moment.epoch() + 1h * n }
+fn reading(n: Int, value: Int) -> Reading { Reading { at: hour(n), value } }
+
+fn main() {
+  meter = Meter { capacity: 1000, max_rate: Rate { amount: 100, per: 1h }, can_reset: false }
+  submeter = Meter { ..meter, max_rate: Rate { amount: 10, per: 1h } }
+  house = Counter("house", meter).between(reading(0, 50), reading(10, 950))
+  flat = Counter("flat", submeter).between(reading(0, 200), reading(10, 290))
+  shop = Counter("shop", submeter).between(reading(0, 40), reading(10, 90))
+
+  // The estimates are 720 for the house, 72 for the flat and 40 for the shop.
+  period = house.add(flat).add(shop).during(hour(0), hour(8))
+  landlord = period.remainder("house", ["flat", "shop"])
+  Console.print("{landlord}")  // 570 to 700, estimate 608
+}
+```
+
+Its bounds run from the main meter's least less the submeters' most, to the main meter's most less the submeters' least. Its estimate is the main meter's less the submeters', so the building's bill is shared out in full. Don't bill `period.total` here, since it has the tenants' units twice.
+
+**It goes by that period's amounts alone.** It doesn't look at the readings again or at other periods, and a submeter is never taken as evidence that its main meter rolled over. So its bounds may be wider than the readings allow.
+
+**It's never negative.** A least that would be below 0 is 0, and two cases are refused:
+- `:submeters_exceed(main)`: the submeters' least is more than the main meter's most. A reading is wrong, or one of them isn't behind that meter.
+- `:estimates_exceed(main, bounds)`: the submeters may fit, and would leave an amount within those bounds, but their estimate is more than the main meter's. No share of 0 or more would add up. This can come from a rollover that's only possible, from meters that were read at different times, or from rounding where the landlord uses next to nothing. Extra readings or a longer period may settle it.
+
 ## Calls
 | Call | What it does |
 |-|-|
@@ -86,14 +117,15 @@ That makes a running total, and an estimate is the total at the period's end les
 | `usage.during(start, end)` | The `Period` from one moment to another. Nothing is projected, so every counter's readings have to cover it. |
 | `usage.split(moments)` | The `Period` from each moment to the next. |
 | `period.total`, `period.counters` | An `Amount` for all the counters, and a Map with one for each, in the order they were added. An amount has `bounds`, `exact()` and `estimate`. |
+| `period.remainder(main, submeters)` | The `Amount` that the counter named `main` counted beyond those named in the list. |
 
-A call fails with `Unexplained` for readings that are out of range, out of order or too fast, and with `Mismatch` for usages that don't go together. `replace` fails with `BadReplacement`, and a total that outgrows an `i128` with `TooLarge`. `during` and `split` fail with `BadPeriod`, which is `:too_few_moments`, `:out_of_order(first, second)` or `:not_covered(counter, span)`. Each prints as a message.
+A call fails with `Unexplained` for readings that are out of range, out of order or too fast, and with `Mismatch` for usages that don't go together. `replace` fails with `BadReplacement`, and a total that outgrows an `i128` with `TooLarge`. `during` and `split` fail with `BadPeriod`, which is `:too_few_moments`, `:out_of_order(first, second)` or `:not_covered(counter, span)`. `remainder` fails with `BadRemainder`. That's `:missing(name)` or `:given_twice(name)` for the first bad name, starting with the main meter, or else one of the two refusals above. Each prints as a message.
 
 **The rate rounds up.** A meter may be about to tick when it's read, so at 1 an hour it can go up by 1 within a second, but not twice in that hour. The limit holds between any two readings of a meter. So a join can be narrower than the sum of its parts, or be reported as too fast.
 
 **A replacement outside the period is evidence too.** It adds nothing to a usage, but the meter had to get from its opening to the first reading, and from the last reading to its closing. That can narrow the bounds, or rule a reading out.
 
-**Speed.** A year of readings at one a minute takes about 0.1 s, or 0.25 s if they're joined one at a time. Splitting that year into hours takes 0.1 s, and into minutes 0.4 s. `intervals`, `usage.rollover()`, `during` and `split` go through all the readings again, so ask for many periods with one `split`. These take quadratic time:
+**Speed.** A year of readings at one a minute takes about 0.1 s, or 0.25 s if they're joined one at a time. Splitting that year into hours takes 0.1 s, and into minutes 0.4 s. `intervals`, `usage.rollover()`, `during` and `split` go through all the readings again, so ask for many periods with one `split`. `remainder` only looks at the counters that it's given, and takes about 0.01 s for 100,000. These take quadratic time:
 - Joining newest first, since `join` goes through the later usage's readings. 10,000 such joins take 2 s.
 - Joining or adding in a loop that still needs the old usage, as it does if it catches a failure and goes on. Each call copies the usage, which `stet check` warns of.
 - Narrowing one meter many times, since `narrow` goes through that meter's readings. Use `across`.
@@ -111,14 +143,16 @@ src/history.stet defines what a meter can do, src/record.stet the amounts that f
 - **They agree.** For usages made by the same `Counter`, with no replacement recorded in between, joining end to end and narrowing within the period accept just what `across` would of all the readings, and give the same bounds (src/laws.stet).
 - **Periods.** `during` and `split` accept just two or more moments that are in order and that every counter covers, and `coverage` gives just those that they all do, if there's a counter. Each period has every counter in order, and their sum. For each counter and in total, its bounds include every amount that fits, and each bound is such an amount. So it makes no difference which call asks, and an extra reading never widens them.
 - **Estimates.** An estimate is an amount that fits, so it's within its bounds. It's the rise in the running total of src/estimate.stet. Wherever a period is cut, the two parts' estimates add up to the whole's, which from a counter's first reading to its last is its least amount (src/period_laws.stet).
+- **Remainders.** `remainder` answers just when the period has every name, none is given twice, and the submeters' estimate is no more than the main meter's. Its bounds and estimate are then as described above, so its estimate and the submeters' add up to the main meter's. Otherwise it gives the refusal described above. It never panics.
+- **Remainders are fair.** Whatever the counters used within their bounds, if the submeters used no more than the main meter, the difference is within the remainder's bounds, and `:submeters_exceed` isn't reported. The order of the submeters doesn't change a remainder, and with none it's the main meter's amount (src/remainder_laws.stet). Wherever a period is cut, if both parts have a remainder then so does the whole, and their estimates add up to its estimate. An extra reading never widens a remainder's bounds, though it can lead to a refusal (src/period_laws.stet).
 
-**Where the proofs stop.** They're about calls that don't panic. They say whether a call fails, but not what it reports. They take the definitions above as right, and the tests check those against a model that tries every history of a tiny meter (tests/model.tests).
+**Where the proofs stop.** They're about calls that don't panic. They say whether a call fails, but except for `remainder`, not what it reports. They take the definitions above as right, and the tests check those against a model that tries every history of a tiny meter (tests/model.tests).
 
 **Checked at run time:** no `Bounds` are ever negative, and no `Amount` has an estimate outside its bounds.
 
 **Only tested:**
 - Against that model: that no impossible explanation is listed, that intervals are in order, that no reset hides a rollover that was ruled out, and that a rollover is only called possible if neither other verdict applies.
 - Against that model too: that src/estimate.stet's running total is raised by just enough, as described above.
-- What a report names and says (tests/reports.tests), which `BadPeriod` is reported and how a period prints (tests/periods.tests), which counter an interval names, and that a replacement is listed as an interval from its closing to its opening.
+- What a report names and says (tests/reports.tests), which `BadPeriod` is reported and how a period prints (tests/periods.tests), how a `BadRemainder` prints (tests/remainders.tests), which counter an interval names, and that a replacement is listed as an interval from its closing to its opening.
 - That usages made before and after a replacement was recorded still join, if it keeps the meter's limits and is outside the older usage's period (tests/knowledge.tests).
-- That no call panics, with meters, times and values of any size (tests/extremes.tests).
+- That the calls other than `remainder` never panic, with meters, times and values of any size (tests/extremes.tests).

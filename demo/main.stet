@@ -1,5 +1,5 @@
-// A program that uses the package, on an odometer, a router's byte counter, two water meters and a
-// monthly bill.
+// A program that uses the package, on an odometer, a router's byte counter, two water meters, a
+// monthly bill and a landlord's share.
 
 import rolling { Counter, Meter, Rate, Reading, Replacement, Usage }
 
@@ -61,9 +61,22 @@ fn show_bills() {
   }
 }
 
+// The house's meter also counts what goes through the tenants' meters.
+fn show_landlords_share() {
+  meter = Meter { capacity: 100_000, max_rate: Rate { amount: 2, per: 1h }, can_reset: false }
+  house = Counter("house", meter).between(reading(0s, 5000), reading(day * 32, 6280))
+  flat = Counter("flat", meter).between(reading(0s, 200), reading(day * 31, 620))
+  shop = Counter("shop", meter).between(reading(0s, 40), reading(day * 31, 640))
+
+  january = house.add(flat).add(shop).during(new_year, new_year + day * 31)
+  Console.print("The landlord's share: {january.remainder("house", ["flat", "shop"])}")
+  for name, amount in january.counters { Console.print("  {name}: {amount}") }
+}
+
 fn main() {
   show_odometer()
   show_router()
   show_water()
   show_bills()
+  show_landlords_share()
 }

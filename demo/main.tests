@@ -25,5 +25,9 @@ test "the demo explains each of its counters" {
     February: 48 to 491, estimate 364, billed at 11648 cents
       flat: 48 to 432, estimate 336
       shed: 0 to 59, estimate 28
+    The landlord's share: 212 to 260, estimate 220
+      house: 1232 to 1280, estimate 1240
+      flat: exactly 420
+      shop: exactly 600
     """
 }
