@@ -97,8 +97,8 @@ Its bounds run from the main meter's least less the submeters' most, to the main
 **It goes by that period's amounts alone.** It doesn't look at the readings again or at other periods, and a submeter is never taken as evidence that its main meter rolled over. So its bounds may be wider than the readings allow.
 
 **It's never negative.** A least that would be below 0 is 0, and two cases are refused:
-- `:submeters_exceed(main)`: the submeters' least is more than the main meter's most. A reading is wrong, or one of them isn't behind that meter.
-- `:estimates_exceed(main, bounds)`: the submeters may fit, and would leave an amount within those bounds, but their estimate is more than the main meter's. No share of 0 or more would add up. This can come from a rollover that's only possible, from meters that were read at different times, or from rounding where the landlord uses next to nothing. Extra readings or a longer period may settle it.
+- `:submeters_exceed(main)`: the submeters' least is more than the main meter's most. A reading may be wrong, or one of them may not be behind that meter. But it can also happen when little is used, since a submeter may tick before its main meter does.
+- `:estimates_exceed(main, bounds)`: the submeters may fit, and would leave an amount within those bounds, but their estimate is more than the main meter's. No share of 0 or more would add up. This can come from a rollover that's only possible, from meters that were read at different times, or from rounding, where the landlord's share of the period is less than one unit for each submeter. Extra readings or a longer period may settle it.
 
 ## Calls
 | Call | What it does |
@@ -132,21 +132,26 @@ A call fails with `Unexplained` for readings that are out of range, out of order
 - Readings that are each timed to barely allow a reset. 10,000 of them take 3 s, and so does a period that holds them all.
 
 ## What's proved
-src/history.stet defines what a meter can do, src/record.stet the amounts that fit all that's known of it, and src/passage.stet and src/billing.stet those that fit a period. For any number of readings, replacements and counters, it's proved that:
+An amount *fits* if a meter could have counted it, given its limits and the readings, openings and closings that the usage knows. For any number of readings, replacements and counters, it's proved that:
 - **Readings.** `between` and `across` accept readings just when there's at least one, they're in order, and something explains them for each meter that was in service. `problems` is empty in just those cases. The usage keeps each reading as given, with the meter that it's of.
 - **Replacements.** `replace` records just what it's given. It refuses only a replacement that isn't the latest or has a value out of range, and then changes nothing.
 - **Bounds.** However a usage was made, its bounds include every amount that fits, and each bound is such an amount. So `exact` gives an amount just when only one fits.
 - **Explanations.** A usage has an interval between each two neighboring readings or replacements, and whatever really happened there is among its explanations. If a rollover is called certain, there's one in everything that could have happened. If it's ruled out, there was none in any interval without a reset.
-- **Adding.** `add` keeps every counter of both usages and sums their bounds. It fails just when a counter is on both sides or the total doesn't fit.
-- **Joining.** `join` accepts just the usages that have the same counters, meet end to end, agree on the meters there and can be explained together, unless the total doesn't fit. It keeps every reading of both, and the shared ones once. It also keeps each opening and closing that either knew of, except the opening of a meter that was gone before the first reading.
+- **Adding.** `add` keeps every counter of both usages and sums their bounds. It fails just when a counter is on both sides or the total is too large.
+- **Joining.** `join` accepts just the usages that have the same counters, meet end to end, can be explained together, and don't disagree on the shared meter's limits or on an opening or a closing that they know, unless the total is too large. It keeps every reading of both, and the shared ones once. It also keeps each opening and closing that either knew of, except the opening of a meter that was gone before the first reading.
 - **Narrowing.** `narrow` accepts a reading just when it's within its counter's period and can be explained with the others. It keeps them all, leaves other counters alone, and never widens the bounds.
-- **They agree.** For usages made by the same `Counter`, with no replacement recorded in between, joining end to end and narrowing within the period accept just what `across` would of all the readings, and give the same bounds (src/laws.stet).
-- **Periods.** `during` and `split` accept just two or more moments that are in order and that every counter covers, and `coverage` gives just those that they all do, if there's a counter. Each period has every counter in order, and their sum. For each counter and in total, its bounds include every amount that fits, and each bound is such an amount. So it makes no difference which call asks, and an extra reading never widens them.
-- **Estimates.** An estimate is an amount that fits, so it's within its bounds. It's the rise in the running total of src/estimate.stet. Wherever a period is cut, the two parts' estimates add up to the whole's, which from a counter's first reading to its last is its least amount (src/period_laws.stet).
-- **Remainders.** `remainder` answers just when the period has every name, none is given twice, and the submeters' estimate is no more than the main meter's. Its bounds and estimate are then as described above, so its estimate and the submeters' add up to the main meter's. Otherwise it gives the refusal described above. It never panics.
-- **Remainders are fair.** Whatever the counters used within their bounds, if the submeters used no more than the main meter, the difference is within the remainder's bounds, and `:submeters_exceed` isn't reported. The order of the submeters doesn't change a remainder, and with none it's the main meter's amount (src/remainder_laws.stet). Wherever a period is cut, if both parts have a remainder then so does the whole, and their estimates add up to its estimate. An extra reading never widens a remainder's bounds, though it can lead to a refusal (src/period_laws.stet).
+- **Joining and narrowing agree with `across`.** For usages made by the same `Counter`, with no replacement recorded in between, joining end to end and narrowing within the period accept just what `across` would of all the readings, and give the same bounds (src/laws.stet).
+- **Periods.** `during` and `split` answer just when there are two or more moments, they're in order, and every counter covers them. If there's a counter, `coverage` gives just the moments that they all cover. Each period has every counter in order, and their sum. For each counter and in total, its bounds include every amount that fits, and each bound is such an amount. Both calls give the same answer, and an extra reading never widens its bounds.
+- **Estimates.** A counter's estimate, or a period's total estimate, is an amount that fits, so it's within its bounds. It's the rise in the running total of src/estimate.stet. Wherever a period is cut, the two parts' estimates add up to the whole's, which from a counter's first reading to its last is its least amount (src/period_laws.stet).
+- **Remainders.** `remainder` answers just when the period has every name, none is given twice, and the submeters' estimate is no more than the main meter's. Its bounds and estimate are then as described above, so its estimate and the submeters' add up to the main meter's. Otherwise it gives the refusal described above. The order of the submeters doesn't change a remainder, and with none it's the main meter's amount. It never panics.
+- **A remainder's bounds.** Whatever the counters used within their bounds, if the submeters used no more than the main meter, the difference is within the remainder's bounds, and `:submeters_exceed` isn't reported (src/remainder_laws.stet). An extra reading never widens those bounds, though it can lead to a refusal.
+- **Remainders add up, unless a part is refused.** Wherever a period is cut, if both parts have a remainder then so does the whole, and their estimates add up to its estimate (src/period_laws.stet). A part can be refused though the whole isn't, and then the other part's estimate is more than the whole's.
 
-**Where the proofs stop.** They're about calls that don't panic. They say whether a call fails, but except for `remainder`, not what it reports. They take the definitions above as right, and the tests check those against a model that tries every history of a tiny meter (tests/model.tests).
+**Where the proofs stop:**
+- Except for `remainder`, they're about calls that don't panic, and they say whether a call fails but not what it reports.
+- They go by what a usage knows. Of the last replacement before its period, that's the opening but not the closing, and of the first one after, the closing but not the opening. So `join` can miss a corrected replacement, and give an amount that's out of date. After a correction, make the usages again.
+- A remainder's bounds and estimate needn't be amounts that the readings allow.
+- They take the definitions of "fits" as right (src/history.stet, record.stet, passage.stet and billing.stet). The tests check those against a model that tries every history of a tiny meter (tests/model.tests).
 
 **Checked at run time:** no `Bounds` are ever negative, and no `Amount` has an estimate outside its bounds.
 
