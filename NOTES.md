@@ -1,8 +1,7 @@
 # Notes
 
 ## Open questions
-1. **What should a remainder be where the subtraction goes below zero?** The ticket doesn't say, and rule 1 forbids a negative amount. For now, a least below 0 is 0, and submeters whose least is more than the main meter's most are refused.
-2. **Is a refusal right where only the estimates clash?** Say the main meter has 50 to 1,050, estimate 50, and its submeter exactly 100. An estimate of -50 would break rules 1 and 10, and one of 0 would bill 50 units too many, against rule 11. So for now it's refused, and the refusal gives the bounds, 0 to 950. Rounding alone can cause this where the landlord uses next to nothing. Billing such a period would need a rule for whose estimate gives way.
+There are none.
 
 ## Rules that always hold
 1. Usage is never negative.
@@ -51,5 +50,5 @@
 - It goes by that period's amounts alone. So its bounds include every amount that fits, but unlike a counter's (rules 2 and 8), they may be wider than the readings allow.
 - The order of the submeters makes no difference, and counters that aren't named play no part. With no submeters, it's the main meter's amount.
 - A name that the period doesn't have, or that was already given, is refused first. The refusal names the first such, looking at the main meter and then along the list, and says which is wrong with it.
-- Then it's refused if the submeters' least is more than the main meter's most, and otherwise if their estimate is more than the main meter's. These two refusals name the main meter, and the second gives the remainder's bounds.
+- Then it's refused if the submeters' least is more than the main meter's most, and otherwise if their estimate is more than the main meter's. These two refusals name the main meter, and the second gives the remainder's bounds. No estimate gives way, since no tenant's bill should be changed silently.
 - Each refusal prints as a message.
