@@ -15,13 +15,16 @@ There are none.
 9. However I divide a usage's time, nothing is billed twice or lost: the parts' estimates add up to the whole's, which from a counter's first reading to its last is its least amount.
 10. An estimate is always within its period's bounds.
 11. Whenever I'm given a remainder, its estimate and the submeters' add up to the main meter's, so the building's bill is shared out in full.
+12. A join never gives me an amount from two usages that contradict each other about a replacement.
 
 ## Other rules
 - The fastest rate rounds up. A counter shows only whole units, and may be just about to tick when it's read, so one that counts 1 an hour can go up by 1 within a second. It can't do so twice in that hour: the limit holds between any two moments of a meter, whether or not it was read then.
 - The user says of each meter whether it can reset. A reset puts it back to zero, and what it counted before then is still usage.
 - A reading at the very moment of a replacement is of the new meter.
-- A usage knows the replacements in its period, and the nearest on each side. A join keeps what either knew, and fails with `:different_meters` if they record a replacement differently, if one counts straight through a replacement that the other knows of, or if the earlier one lacks such a replacement but has a newer one in its period. Make that usage again from the up-to-date counter. A correction that neither usage knows of goes unnoticed.
-- Where two joined usages know of openings at different times before their period, the later opening stands.
+- A usage knows the replacements in its period and the nearest on each side, each in full: its time, closing, opening and both meters' limits. An unknown value differs from a known one. Usages that know different things aren't `==`.
+- A join keeps what either usage knew. It fails with `:different_meters` if that can't have come from one counter whose replacements were recorded oldest first and never changed, if they give the shared meter different limits, or if one counts straight through a replacement that the other knows of.
+- A usage that knows of no replacement up to its start has the counter's first meter. So two such usages have to agree on that meter's limits, even if one goes on to replace it.
+- Where two usages that may be joined know of replacements at different times before their period, the later one stands.
 - Usages needn't cover the same period to be added, since two counters are seldom read at the same moment.
 - The slow cases that README.md lists may stay slow.
 - Counters are told apart by name alone. Two periods of one counter can be joined but never added, even if they don't overlap. To total such periods, use `checked_add` on their bounds.

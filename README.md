@@ -125,6 +125,12 @@ A call fails with `Unexplained` for readings that are out of range, out of order
 
 **A replacement outside the period is evidence too.** It adds nothing to a usage, but the meter had to get from its opening to the first reading, and from the last reading to its closing. That can narrow the bounds, or rule a reading out.
 
+**Make a usage again after you change its counter's past.** A usage keeps what was known when it was made: the replacements in its period and the nearest on each side, each with its time, closing, opening and both meters' limits. `join` refuses two usages as `:different_meters` if that can't have come from one counter whose replacements were recorded oldest first and never changed. So it notices a correction that they differ on, including an unknown value that was filled in. A usage that was only made before a replacement was recorded still joins, unless it counts straight through that replacement or gives the shared meter other limits. There are two limits:
+- **A withdrawn replacement can look like one that wasn't recorded yet.** If the old usage has it, and the new one knows of none after it, the join keeps it and counts it.
+- **`narrow` can't know of a replacement that was recorded after the usage was made.** It takes the extra reading to be of the old meter, and may give a wrong amount as exact.
+
+So when you correct or withdraw a replacement, make each usage that knew of it again, from its readings and the up-to-date counter. When you record one, do the same for each usage that ends at or after it.
+
 **Speed.** A year of readings at one a minute takes about 0.1 s, or 0.25 s if they're joined one at a time. Splitting that year into hours takes 0.1 s, and into minutes 0.4 s. `intervals`, `usage.rollover()`, `during` and `split` go through all the readings again, so ask for many periods with one `split`. `remainder` only looks at the counters that it's given, and takes about 0.01 s for 100,000. These take quadratic time:
 - Joining newest first, since `join` goes through the later usage's readings. 10,000 such joins take 2 s.
 - Joining or adding in a loop that still needs the old usage, as it does if it catches a failure and goes on. Each call copies the usage, which `stet check` warns of.
@@ -149,7 +155,7 @@ An amount *fits* if a meter could have counted it, given its limits and the read
 
 **Where the proofs stop:**
 - Except for `remainder`, they're about calls that don't panic, and they say whether a call fails but not what it reports.
-- They go by what a usage knows. Of the last replacement before its period, that's the opening but not the closing, and of the first one after, the closing but not the opening. So `join` can miss a corrected replacement, and give an amount that's out of date. After a correction, make the usages again.
+- They go by what a usage knows, which may be out of date, as described above.
 - A remainder's bounds and estimate needn't be amounts that the readings allow.
 - They take the definitions of "fits" as right (src/history.stet, record.stet, passage.stet and billing.stet). The tests check those against a model that tries every history of a tiny meter (tests/model.tests).
 

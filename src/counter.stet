@@ -2,9 +2,11 @@
 
 part laws, proofs/laws
 
+import ./change { Change }
 import ./history { listed }
 import ./installation { Installation, are_in_order, as_marks, has_marks }
-import ./joining { agree, can_join, joined, meet, seam }
+import ./joining { can_join, joined, meet, seam }
+import ./knowledge { Knowledge, agree }
 import ./meter { Meter }
 import ./narrowing { can_narrow, narrowed, with_reading }
 import ./proofs/lists { filter_is_slice }
@@ -85,7 +87,9 @@ pub fn Counter.replace(edit self, replacement: Replacement) fails BadReplacement
 pub fn Counter.between(self, earlier: Reading, later: Reading) -> Usage fails Unexplained {
   claim succeeds == @can_explain([earlier, later])
   claim if succeeds {
-    result.is_only_of(@name) and result.records() == @records([earlier, later])
+    result.is_only_of(@name)
+      and result.knowledge_of(@name) == @knowledge([earlier, later])
+      and result.records() == @records([earlier, later])
   }
 
   @across([earlier, later])
@@ -95,7 +99,9 @@ pub fn Counter.between(self, earlier: Reading, later: Reading) -> Usage fails Un
 pub fn Counter.across(self, readings: [Reading]) -> Usage fails Unexplained {
   claim succeeds == @can_explain(readings)
   claim if succeeds {
-    result.is_only_of(@name) and result.records() == @records(readings)
+    result.is_only_of(@name)
+      and result.knowledge_of(@name) == @knowledge(readings)
+      and result.records() == @records(readings)
   }
 
   if @problems(readings).first() is some(problem) { fail Unexplained { counter: @name, problem } }
@@ -121,7 +127,21 @@ pub fn Counter.across(self, readings: [Reading]) -> Usage fails Unexplained {
       and stints[i].run.first() == involved[i].opening
   }
 
-  Usage.of_track(Track(@name, stints))
+  first = @index_at(readings[0].at)
+  Usage.of_track(Track(@name, @change_before(first), stints, @change_before(first + stints.size)))
+}
+
+// The replacement that put a meter in. There's none before the first meter, or after the last.
+fn Counter.change_before(self, index: Int) -> Change? {
+  (before, after) = (try @installations.get(index - 1), try @installations.get(index))
+  (closing, opening) = (try before.closing, try after.opening)
+  Change {
+    at: opening.at,
+    closing: closing.value,
+    opening: opening.value,
+    old_meter: before.meter,
+    new_meter: after.meter,
+  }
 }
 
 // Lists what can't be explained, meter by meter. Rates mean nothing if the readings are out of
@@ -194,6 +214,17 @@ spec fn Counter.records(self, readings: [Reading]) -> [Record] {
   require readings.size > 0
 
   @installations.filter(one => one.overlaps(readings)).map(one => one.record(readings))
+}
+
+// That, and the nearest replacement on each side.
+spec fn Counter.knowledge(self, readings: [Reading]) -> Knowledge {
+  require readings.size > 0
+
+  Knowledge {
+    previous: @change_before(@serving_at(readings[0].at)),
+    records: @records(readings),
+    next: @change_before(@serving_at(readings[readings.size - 1].at) + 1),
+  }
 }
 
 // Whether just one of the meters is in service at every moment.

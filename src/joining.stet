@@ -1,17 +1,31 @@
-// What it means to join two periods of one counter, in terms that the claims use. Each period has a
-// record for each of its meters, oldest first. None of this is compiled.
+// What it means to join two periods of one counter, in terms that the claims use. None of this is
+// compiled.
 
+import ./knowledge { Knowledge, agree }
 import ./record { Record }
 import ./step { Mark }
 
-internal spec fn can_join(earlier: [Record], later: [Record]) -> Bool {
-  meet(earlier, later) and agree(earlier, later) and seam(earlier, later).is_explained()
+internal spec fn can_join(earlier: Knowledge, later: Knowledge) -> Bool {
+  meet(earlier.records, later.records)
+    and earlier.records.last()?.meter == later.records.first()?.meter
+    and agree(earlier, later)
+    and seam(earlier.records, later.records).is_explained()
 }
 
-// Every meter of both periods, with the one that they share just once.
-internal spec fn joined(earlier: [Record], later: [Record]) -> [Record] {
-  if not meet(earlier, later) { return [] }
-  earlier[..earlier.size - 1] + [seam(earlier, later)] + later[1..]
+// Every meter of both periods, with the one that they share just once, and the nearest replacement
+// on each side that either knew of.
+internal spec fn joined(earlier: Knowledge, later: Knowledge) -> Knowledge {
+  (before, after) = (earlier.records, later.records)
+  if not meet(before, after) { return Knowledge { previous: none, records: [], next: none } }
+
+  is_news = before.size == 1
+    and later.previous is some(new)
+    and not (earlier.previous is some(known) and new.at <= known.at)
+  Knowledge {
+    previous: if is_news { later.previous } else { earlier.previous },
+    records: before[..before.size - 1] + [seam(before, after)] + after[1..],
+    next: if after.size > 1 { later.next } else { later.next else earlier.next },
+  }
 }
 
 // Whether there's no gap and no overlap.
@@ -20,29 +34,6 @@ internal spec fn meet(earlier: [Record], later: [Record]) -> Bool {
     and later.first() is some(after)
     and before.marks.last() is some(mark)
     and after.marks.first() == mark
-}
-
-// Whether they give the meter at the seam the same limits, the same values where both know of a
-// replacement, and no mark from when the other knows that it wasn't in service. Replacements are
-// recorded oldest first, so an opening that the earlier period lacks has to be older or newer than
-// all of its own.
-internal spec fn agree(earlier: [Record], later: [Record]) -> Bool {
-  require meet(earlier, later)
-
-  (before, after) = (earlier[earlier.size - 1], later[0])
-  (first, last) = (before.marks[0], after.marks[after.marks.size - 1])
-  if after.opening is some(opening) and not has_opening(earlier, opening) {
-    is_older = earlier[0].opening is some(own) and opening.at < own.at
-    is_newer = earlier.size == 1 and not (before.opening is some(own) and opening.at <= own.at)
-    if not (is_older or (is_newer and opening.at <= first.at)) { return false }
-  }
-
-  if before.closing is some(closing) {
-    own = if later.size > 1 { last } else { after.closing }
-    if own != closing and (own is not none or closing.at <= last.at) { return false }
-  }
-
-  before.meter == after.meter
 }
 
 // The shared meter has the marks of both periods, with the one at which they meet just once.
@@ -63,16 +54,18 @@ internal spec fn seam(earlier: [Record], later: [Record]) -> Record {
 // This checks the definitions above against the harm that they're to prevent. A join keeps each
 // opening and closing that either period knew of, except that of a meter which was gone before
 // both.
-internal proof fn forgets_no_replacement(earlier: [Record], later: [Record], mark: Mark) {
+internal proof fn forgets_no_replacement(earlier: Knowledge, later: Knowledge, mark: Mark) {
   require can_join(earlier, later)
 
-  spec both = joined(earlier, later)
+  spec both = joined(earlier, later).records
 
-  claim if has_opening(earlier, mark) or has_opening(later, mark) {
+  claim if has_opening(earlier.records, mark) or has_opening(later.records, mark) {
     has_opening(both, mark) or (both.first()?.opening is some(newer) and mark.at < newer.at)
   }
 
-  claim if has_closing(earlier, mark) or has_closing(later, mark) { has_closing(both, mark) }
+  claim if has_closing(earlier.records, mark) or has_closing(later.records, mark) {
+    has_closing(both, mark)
+  }
 }
 
 spec fn has_opening(records: [Record], mark: Mark) -> Bool {

@@ -3,16 +3,16 @@
 
 part of counter
 
-// Joining two usages of a counter is accepted just when all their readings are, and gives the same
-// records.
+// Joining two usages of a counter is accepted just when all their readings are, and knows the
+// same.
 internal proof fn joining_is_as_across(counter: Counter, earlier: [Reading], later: [Reading]) {
   require counter.can_explain(earlier) and counter.can_explain(later)
   require earlier[earlier.size - 1] == later[0]
 
   spec all = earlier + later[1..]
 
-  claim joined(counter.records(earlier), counter.records(later)) == counter.records(all)
-  claim can_join(counter.records(earlier), counter.records(later)) == counter.can_explain(all)
+  claim joined(counter.knowledge(earlier), counter.knowledge(later)) == counter.knowledge(all)
+  claim can_join(counter.knowledge(earlier), counter.knowledge(later)) == counter.can_explain(all)
 
   first = counter.serving_at(earlier[0].at)
   shared = counter.serving_at(later[0].at)

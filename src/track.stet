@@ -3,9 +3,12 @@
 part proofs/track
 
 import ./bounds { Bounds, nothing }
+import ./change { Change }
 import ./history { Event }
 import ./interval { Interval, describe, describe_both }
-import ./joining { agree, can_join, joined, meet, seam }
+import ./joining { can_join, joined, meet, seam }
+import ./knowledge { Knowledge }
+import ./meter { Meter }
 import ./mismatch { Mismatch }
 import ./narrowing { can_narrow, narrowed, never_widens, with_reading }
 import ./proofs/lists { keeps_rising }
@@ -20,6 +23,10 @@ internal type Track {
   internal readonly stints: List<Stint>,
   // What the meters before the last one counted, so that no change has to go through them all.
   past: Bounds,
+  // The nearest replacement on each side of the period. They're boxed, since they're large and most
+  // counters have none.
+  previous: Box<Change>?,
+  next: Box<Change>?,
 } where stints.size > 0
   claim are_back_to_back(@stints)
   claim @past.least == least_of(@stints[..@stints.size - 1])
@@ -31,14 +38,25 @@ internal spec fn are_back_to_back(stints: [Stint]) -> Bool {
 
 pub Track is Equal
 
-internal fn Track.new(counter: Str, take stints: List<Stint>) -> Track {
+internal fn Track.new(
+  counter: Str,
+  previous: Change?,
+  take stints: List<Stint>,
+  next: Change?,
+) -> Track {
   proved require are_back_to_back(stints)
 
   past = total_of(stints[..stints.size - 1])
-  Track { counter, stints, past }
+  Track { counter, stints, past, previous: boxed(previous), next: boxed(next) }
 }
 
+fn boxed(change: Change?) -> Box<Change>? { Box.of(try change) }
+
 internal spec fn Track.records(self) -> [Record] { @stints.map(stint => stint.record()) }
+
+internal spec fn Track.knowledge(self) -> Knowledge {
+  Knowledge { previous: @previous?.value, records: @records(), next: @next?.value }
+}
 
 fn Track.last(self) -> read Stint { @stints[@stints.size - 1] }
 
@@ -104,8 +122,10 @@ internal fn Track.join(edit self, later: Track) fails Mismatch | Unexplained {
   spec earlier = (old self).records()
 
   claim @counter == old @counter
-  claim succeeds == can_join(earlier, later.records())
-  claim if succeeds { @records() == joined(earlier, later.records()) }
+  claim succeeds == can_join((old self).knowledge(), later.knowledge())
+  claim if succeeds {
+    @knowledge() == joined((old self).knowledge(), later.knowledge())
+  }
 
   spec before = @last().record()
   spec after = later.stints[0].record()
@@ -115,13 +135,11 @@ internal fn Track.join(edit self, later: Track) fails Mismatch | Unexplained {
     fail Mismatch { counter: @counter, reason: :not_end_to_end(@end(), later.start()) }
   }
 
-  next = later.stints[0]
-  if @last().run.meter != next.run.meter
-      or not @admits_opening(next.run.opening())
-      or not later.admits_closing(@last().closing) {
+  if not @agrees_with(later) {
     fail Mismatch { counter: @counter, reason: :different_meters }
   }
 
+  next = later.stints[0]
   opening = if @stints.size > 1 { none } else { latest(@last().run.opening(), next.run.opening()) }
   closing = if later.stints.size > 1 { none } else { next.closing else @last().closing }
   spec whole = Record {
@@ -131,12 +149,13 @@ internal fn Track.join(edit self, later: Track) fails Mismatch | Unexplained {
     closing,
   }
 
-  prove agree(earlier, later.records()) and seam(earlier, later.records()) == whole
+  prove seam(earlier, later.records()) == whole
   proof explains_start(whole, before.marks.size)
   prove whole.marks[..before.marks.size] == before.marks
   edit stint = @stints[@stints.size - 1]
+  is_news = opening != stint.run.opening()
   {
-    if opening != stint.run.opening() {
+    if is_news {
       stint = Stint(stint.run.meter, opening, stint.run.period(), none)
     }
 
@@ -145,30 +164,60 @@ internal fn Track.join(edit self, later: Track) fails Mismatch | Unexplained {
     fail Unexplained { counter: @counter, problem: :too_fast(conflict) }
   }
 
+  if is_news { @previous = later.previous }
+  if later.stints.size > 1 or later.next is not none { @next = later.next }
   shared = @stints.size - 1
   @stints.extend(later.stints[1..])
   @past = plus(@past, total_of(@stints[shared..@stints.size - 1]))
 }
 
-// Whether a later track's opening agrees with this one. Either track may have been made before a
-// replacement was recorded, which only matters if it has readings from both sides of that.
-fn Track.admits_opening(self, opening: Mark?) -> Bool {
-  mark = opening else return true
-  if @stints[1..].last_where(stint => stint.run.first() == mark) is not none { return true }
+// The replacement that put a stint's meter in, or just past the last stint, that took it out.
+fn Track.change_before(self, index: Int) -> Change? {
+  if index == 0 { return @previous?.value }
+  if index == @stints.size { return @next?.value }
 
-  run = @stints[0].run
-  if run.opening() is some(own) and mark.at <= own.at { return mark == own or mark.at < own.at }
-
-  // Replacements are recorded oldest first, so a track with a newer one would know of this one.
-  @stints.size == 1 and mark.at <= run.first().at
+  (before, after) = (@stints[index - 1].run, @stints[index].run)
+  Change {
+    at: after.first().at,
+    closing: before.last().value,
+    opening: after.first().value,
+    old_meter: before.meter,
+    new_meter: after.meter,
+  }
 }
 
-// Whether an earlier track's closing agrees with this one.
-fn Track.admits_closing(self, closing: Mark?) -> Bool {
-  mark = closing else return true
-  stint = @stints[0]
-  own = if @stints.size > 1 { stint.run.last() } else { stint.closing }
-  if own is some(known) { known == mark } else { stint.run.last().at < mark.at }
+// Whether one counter could have made both this track and the one that follows it. Either may have
+// been made before some replacements were recorded, but not have readings from both sides of one.
+fn Track.agrees_with(self, later: Track) -> Bool {
+  meter = @last().run.meter
+  if meter != later.stints[0].run.meter { return false }
+
+  // What each takes for the last replacement up to the seam, and for the first one after it.
+  (own_last, own_next) = (@change_before(@stints.size - 1), @change_before(@stints.size))
+  (later_last, later_next) = (later.change_before(0), later.change_before(1))
+  if own_next is some(change) and later_next != change {
+    if later_next is not none or change.at <= later.end().at { return false }
+  }
+
+  if own_last == later_last { return true }
+
+  // Replacements are recorded oldest first, so the track that lacks one can't know of a newer one.
+  if later_last is some(change)
+      and change.at <= @start().at
+      and change.can_follow(own_last, meter) {
+    return own_next is none
+  }
+
+  later_next is none and @may_have_had(meter, since: later_last)
+}
+
+// Whether this track's counter may once have had `meter`, since that replacement or from the start.
+fn Track.may_have_had(self, meter: Meter, since: Change?) -> Bool {
+  if @change_before(0) is some(previous) and previous.can_follow(since, meter) { return true }
+
+  change = since else return @previous is none and @stints[0].run.meter == meter
+  index = @stints.find_last_where(stint => stint.run.first().at <= change.at) else 0
+  @change_before(index) == change
 }
 
 // If two openings differ, the earlier is of a meter that turned out to have been replaced.

@@ -9,6 +9,7 @@ import ./billing {
 import ./bounds { Bounds, nothing }
 import ./interval { Interval, Verdict, describe, describe_both, rollover_verdict }
 import ./joining { can_join, joined }
+import ./knowledge { Knowledge }
 import ./ledger { Ledger }
 import ./mismatch { Mismatch, TooLarge }
 import ./narrowing { can_narrow, narrowed }
@@ -32,10 +33,13 @@ spec fn records_in(tracks: [Track]) -> [Record] { tracks.flat_map(track => track
 // A record for each meter of each counter.
 internal spec fn Usage.records(self) -> [Record] { records_in(@tracks.values()) }
 
-// The records of one counter's meters, oldest first.
-internal spec fn Usage.records_of(self, counter: Str) -> [Record] {
-  if @tracks.get(counter) is some(track) { track.records() } else { [] }
+internal spec fn Usage.knowledge_of(self, counter: Str) -> Knowledge {
+  track = @tracks.get(counter) else return Knowledge { previous: none, records: [], next: none }
+  track.knowledge()
 }
+
+// The records of one counter's meters, oldest first.
+internal spec fn Usage.records_of(self, counter: Str) -> [Record] { @knowledge_of(counter).records }
 
 internal spec fn Usage.is_only_of(self, counter: Str) -> Bool {
   @tracks.size == 1 and @tracks.has(counter)
@@ -66,6 +70,7 @@ pub fn Usage.zero() -> Usage {
 
 internal fn Usage.of_track(take track: Track) -> Usage {
   claim result.is_only_of(old track.counter) and result.records() == (old track).records()
+  claim result.knowledge_of(old track.counter) == (old track).knowledge()
 
   var usage = Usage { tracks: Map(), total: track.bounds() }
   usage.tracks[track.counter] = track
@@ -248,11 +253,11 @@ pub fn Usage.join(take self, later: Usage) -> Usage fails Mismatch | Unexplained
   spec earlier = old self
   spec fits_together = (every counter, _ in later.tracks { earlier.tracks.has(counter) })
     and every counter, track in earlier.tracks {
-      can_join(track.records(), later.records_of(counter))
+      can_join(track.knowledge(), later.knowledge_of(counter))
     }
 
   spec all = earlier.tracks.values()
-    .flat_map(track => joined(track.records(), later.records_of(track.counter)))
+    .flat_map(track => joined(track.knowledge(), later.knowledge_of(track.counter)).records)
 
   claim (succeeds or fails TooLarge) == fits_together
   claim if fails TooLarge(_) { can_exceed(all, i128.max_value()) }
@@ -262,7 +267,7 @@ pub fn Usage.join(take self, later: Usage) -> Usage fails Mismatch | Unexplained
 
   claim if succeeds {
     every counter, track in result.tracks {
-      track.records() == joined(earlier.records_of(counter), later.records_of(counter))
+      track.knowledge() == joined(earlier.knowledge_of(counter), later.knowledge_of(counter))
     }
   }
 
@@ -279,8 +284,8 @@ pub fn Usage.join(take self, later: Usage) -> Usage fails Mismatch | Unexplained
         and if _rest.has(name) {
           now == was
         } else {
-          can_join(was.records(), later.records_of(name))
-            and now.records() == joined(was.records(), later.records_of(name))
+          can_join(was.knowledge(), later.knowledge_of(name))
+            and now.knowledge() == joined(was.knowledge(), later.knowledge_of(name))
         }
     }
 
@@ -289,7 +294,7 @@ pub fn Usage.join(take self, later: Usage) -> Usage fails Mismatch | Unexplained
 
   proof add_tracks(tracks.values())
   prove every i, was in earlier.tracks.values() {
-    tracks.values()[i].records() == joined(was.records(), later.records_of(was.counter))
+    tracks.values()[i].knowledge() == joined(was.knowledge(), later.knowledge_of(was.counter))
   }
 
   prove records_in(tracks.values()) == all

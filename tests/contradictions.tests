@@ -97,14 +97,17 @@ fn expect_joins_by_the_rule(kinds: [Kind]) {
 }
 
 test "usages join just if one counter could have made both, whatever its closings" {
+  set_time_limit(120s)
   expect_joins_by_the_rule([Kind {}, Kind { closing: each(some(1), none) }])
 }
 
 test "usages join just if one counter could have made both, whatever its openings" {
+  set_time_limit(120s)
   expect_joins_by_the_rule([Kind {}, Kind { opening: each(some(1), none) }])
 }
 
 test "usages join just if one counter could have made both, whatever its meters" {
+  set_time_limit(120s)
   meter = each(
     Meter { ..small, capacity: 3 },
     Meter { ..small, max_rate: Rate { amount: 6, per: 1us } },

@@ -56,3 +56,14 @@ test "a replacement that was only recorded later is no correction" {
   unreplaced = Counter("gas", dial)
   expect join_halves(gas(2, 150), unreplaced, [at(0, 100), at(3, 10), at(5, 60)]).exact() == 110
 }
+
+test "a withdrawn replacement is kept, since it may just not have been recorded yet" {
+  readings = [at(0, 100), at(3, 100), at(5, 200)]
+  expect join_halves(gas(2, 150), Counter("gas", dial), readings).exact() == 250
+}
+
+test "narrowing goes by what was recorded when the usage was made" {
+  (first, extra, last) = (at(0, 100), at(10, 20), at(12, 150))
+  expect Counter("gas", dial).between(first, last).narrow("gas", extra).exact() == 1050
+  expect gas(9, 300).between(first, last).narrow("gas", extra).exact() == 350
+}

@@ -63,9 +63,7 @@ proof fn shares_seam(
   require (before.size == 1) == meter.is_open_by(earlier[0].at)
   require (after.size > 1) == meter.is_closed_by(later[later.size - 1].at)
 
-  claim meet(before, after)
-    and agree(before, after)
-    and seam(before, after) == meter.record(earlier + later[1..])
+  claim meet(before, after) and seam(before, after) == meter.record(earlier + later[1..])
 
   (others, rest) = (earlier[..earlier.size - 1], later[1..])
   mark = Mark { at: later[0].at, value: later[0].value }
