@@ -19,6 +19,7 @@ There are none.
 
 ## Other rules
 - The fastest rate rounds up. A counter shows only whole units, and may be just about to tick when it's read, so one that counts 1 an hour can go up by 1 within a second. It can't do so twice in that hour: the limit holds between any two moments of a meter, whether or not it was read then.
+- Rates that allow exactly the same, such as 60 an hour and 1 a minute or any two of 0, are the same limit, in a join and when usages are compared. A `Rate` or a `Meter` itself is plain data, so `==` on those goes by their fields.
 - The user says of each meter whether it can reset. A reset puts it back to zero, and what it counted before then is still usage.
 - A reading at the very moment of a replacement is of the new meter.
 - A usage knows the replacements in its period and the nearest on each side, each in full: its time, closing, opening and both meters' limits. An unknown value differs from a known one. Usages that know different things aren't `==`.

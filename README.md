@@ -121,7 +121,7 @@ Its bounds run from the main meter's least less the submeters' most, to the main
 
 A call fails with `Unexplained` for readings that are out of range, out of order or too fast, and with `Mismatch` for usages that don't go together. `replace` fails with `BadReplacement`, and a total that outgrows an `i128` with `TooLarge`. `during` and `split` fail with `BadPeriod`, which is `:too_few_moments`, `:out_of_order(first, second)` or `:not_covered(counter, span)`. `remainder` fails with `BadRemainder`. That's `:missing(name)` or `:given_twice(name)` for the first bad name, starting with the main meter, or else one of the two refusals above. Each prints as a message.
 
-**The rate rounds up.** A meter may be about to tick when it's read, so at 1 an hour it can go up by 1 within a second, but not twice in that hour. The limit holds between any two readings of a meter. So a join can be narrower than the sum of its parts, or be reported as too fast.
+**The rate rounds up.** A meter may be about to tick when it's read, so at 1 an hour it can go up by 1 within a second, but not twice in that hour. The limit holds between any two readings of a meter. So a join can be narrower than the sum of its parts, or be reported as too fast. It makes no difference how a rate is written, so a usage at 60 an hour joins one at 1 a minute.
 
 **A replacement outside the period is evidence too.** It adds nothing to a usage, but the meter had to get from its opening to the first reading, and from the last reading to its closing. That can narrow the bounds, or rule a reading out.
 

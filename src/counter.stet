@@ -44,9 +44,9 @@ pub type Counter { pub readonly name: Text, installations: List<Installation> }
 
 // `meter` is the one that was there before any of the replacements.
 pub fn Counter.new(name: Str, meter: Meter) -> Counter {
-  claim result.name == name and result.installations == [Installation { meter }]
+  claim result.name == name and result.installations == [Installation { meter: meter.reduced() }]
 
-  Counter { name, installations: [Installation { meter }] }
+  Counter { name, installations: [Installation { meter: meter.reduced() }] }
 }
 
 // Records a replacement, which has to be later than any before it.
@@ -59,7 +59,7 @@ pub fn Counter.replace(edit self, replacement: Replacement) fails BadReplacement
   }
 
   spec opened = Installation {
-    meter: replacement.meter else last.meter,
+    meter: replacement.meter?.reduced() else last.meter,
     opening: Mark { at: replacement.at, value: replacement.opening },
   }
 
@@ -74,7 +74,7 @@ pub fn Counter.replace(edit self, replacement: Replacement) fails BadReplacement
   edit current = @installations[@installations.size - 1]
   if current.opening is some(previous) and previous.at >= at { fail :not_after_previous(at) }
 
-  meter = replacement.meter else current.meter
+  meter = replacement.meter?.reduced() else current.meter
   closing = Mark { at, value: replacement.closing }
   opening = Mark { at, value: replacement.opening }
   if not closing.suits(current.meter) or not opening.suits(meter) { fail :out_of_range(at) }

@@ -18,4 +18,12 @@ internal fn Rate.parts_between(self, start: Moment, end: Moment) -> i128 {
 // to 0 at any time without notice, as a router's counters do when it restarts.
 pub data Meter { capacity: Capacity, max_rate: Rate, can_reset: Bool }
 
+// The same limits, with the rate in lowest terms. A counter keeps its meters like this, so that
+// those with the same limits are equal, and measure their hidden fractions in the same parts.
+internal fn Meter.reduced(self) -> Meter {
+  (amount, micros) = (@max_rate.amount, @max_rate.per.micros())
+  divisor = amount.gcd(micros)
+  Meter { ..self, max_rate: Rate { amount: amount / divisor, per: 1us * (micros / divisor) } }
+}
+
 pub fn Meter.can_show(self, value: i128) -> Bool { 0 <= value < @capacity }
