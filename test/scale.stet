@@ -91,6 +91,20 @@ fn confirm_many_readings(log: [Reading]) {
   confirm("join", () => join_one_by_one(steady, log).exact() == total)
 }
 
+// Each reading is joined onto a usage where it's stored, by a caller that catches refusals.
+fn confirm_stored_usages(log: [Reading]) {
+  port = port_counter("port", can_reset: false)
+  total = (log.size - 1) * bytes_per_minute
+  confirm("join in a table", () => {
+    var table = Map.of_pairs([("port", port.across(log[..1]))])
+    for i in 1..log.size {
+      table["port"] = table["port"].join(port.between(log[i - 1], log[i])) catch _ { continue }
+    }
+
+    table["port"].exact() == total
+  })
+}
+
 // The port restarts at every reading, with its count saved.
 fn confirm_many_restarts(log: [Reading]) {
   total = (log.size - 1) * bytes_per_minute
@@ -160,6 +174,7 @@ fn main() {
   })
 
   confirm_many_readings(log)
+  confirm_stored_usages(log[..minutes / 4])
   confirm_many_periods(log)
   confirm_many_restarts(log[..restarts])
   confirm_many_ports(log)
