@@ -301,6 +301,13 @@ pub fn Usage.join(take self, later: Usage) -> Usage fails Mismatch | Unexplained
   Usage.of_tracks(tracks)
 }
 
+// The same as `join`, for a usage that's stored in a table, a list or a field.
+pub fn Usage.extend(edit self, later: Usage) fails Mismatch | Unexplained | TooLarge {
+  claim if fails { identical(self, old self) }
+
+  self = @join(later)
+}
+
 // Takes in an extra reading of one counter, from within its period, and keeps only the explanations
 // that agree with it.
 pub fn Usage.narrow(take self, counter: Str, reading: Reading) -> Usage

@@ -91,17 +91,69 @@ fn confirm_many_readings(log: [Reading]) {
   confirm("join", () => join_one_by_one(steady, log).exact() == total)
 }
 
-// Each reading is joined onto a usage where it's stored, by a caller that catches refusals.
+data Account { usage: Usage }
+
+// Each reading is joined onto a usage where it's stored, by a caller that catches refusals. Every
+// other one is refused, since it has been joined already.
 fn confirm_stored_usages(log: [Reading]) {
   port = port_counter("port", can_reset: false)
-  total = (log.size - 1) * bytes_per_minute
-  confirm("join in a table", () => {
-    var table = Map.of_pairs([("port", port.across(log[..1]))])
-    for i in 1..log.size {
-      table["port"] = table["port"].join(port.between(log[i - 1], log[i])) catch _ { continue }
+  (first, total) = (port.across(log[..1]), minutes * bytes_per_minute)
+  steps = List.filled_by(minutes, i => port.between(log[i], log[i + 1]))
+  confirm("extend in a table", () => {
+    var table = Map.of_pairs([("port", first)])
+    for step in steps {
+      for _ in 0..2 {
+        table["port"].extend(step) catch _ { continue }
+      }
     }
 
     table["port"].exact() == total
+  })
+
+  confirm("extend in a list", () => {
+    var list: List<Usage> = [first]
+    for step in steps {
+      for _ in 0..2 {
+        list[0].extend(step) catch _ { continue }
+      }
+    }
+
+    list[0].exact() == total
+  })
+
+  confirm("extend in a field", () => {
+    var account = Account { usage: first }
+    for step in steps {
+      for _ in 0..2 {
+        account.usage.extend(step) catch _ { continue }
+      }
+    }
+
+    account.usage.exact() == total
+  })
+}
+
+// The door opens at most once a day, so once it has, each sum that has it open again is too fast.
+// That's only found after the port's part has been worked out.
+fn confirm_refused_sums(log: [Reading]) {
+  port = port_counter("port", can_reset: false)
+  door = Counter("door", Meter {
+    capacity: 10,
+    max_rate: Rate { amount: 1, per: 24h },
+    can_reset: false,
+  })
+
+  last = log[log.size - 1]
+  (shut, opened) = (Reading { at: last.at - 1s, value: 0 }, Reading { ..last, value: 1 })
+  refused = port.between(last, Reading { ..last, at: last.at + 1m })
+    .add(door.between(opened, Reading { at: last.at + 1m, value: 2 }))
+  confirm("refuse to extend a sum", () => {
+    var sum = port.across(log).add(door.between(shut, opened)), refusals = 0
+    for _ in 0..minutes {
+      sum.extend(refused) catch _ { refusals += 1 }
+    }
+
+    refusals == minutes and sum.exact() == minutes * bytes_per_minute + 1
   })
 }
 
@@ -174,7 +226,8 @@ fn main() {
   })
 
   confirm_many_readings(log)
-  confirm_stored_usages(log[..minutes / 4])
+  confirm_stored_usages(log)
+  confirm_refused_sums(log)
   confirm_many_periods(log)
   confirm_many_restarts(log[..restarts])
   confirm_many_ports(log)

@@ -5,6 +5,7 @@ import rolling {
   Amount, Bounds, Counter, Explanation, Meter, Rate, Reading, Replacement, Unexplained, Usage,
   Verdict,
 }
+import ./helpers { expect_extends_as_joined }
 
 type Small = Int where 0 <= it <= 3
 type Positive = Int where 1 <= it <= 4
@@ -250,6 +251,8 @@ fn expect_joins_as_modeled(story: Story) {
       expect earlier.join(later) fails Unexplained { counter: "tiny", problem }
         and problem == counter.problems(readings)[0]
     }
+
+    expect_extends_as_joined(earlier, later)
   }
 }
 

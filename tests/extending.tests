@@ -1,0 +1,61 @@
+// Joining onto a usage where it's stored.
+
+import rolling { Counter, Meter, Mismatch, Rate, Reading, Span, TooLarge, Unexplained, Usage }
+import ./helpers { at, dial, expect_extends_as_joined }
+
+const gas = Counter("gas", dial)
+const water = Counter("water", Meter { ..dial, max_rate: Rate { amount: 1, per: 1h } })
+
+fn second(n: Int, value: i128) -> Reading { Reading { at: Moment.from_seconds(n), value } }
+
+fn seconds(start: Int, end: Int) -> Span {
+  Span { start: Moment.from_seconds(start), end: Moment.from_seconds(end) }
+}
+
+// Both counters, over the second after `start`.
+fn both(start: Int, from: i128, gas_to: i128, water_to: i128) -> Usage {
+  gas.between(second(start, from), second(start + 1, gas_to))
+    .add(water.between(second(start, from), second(start + 1, water_to)))
+}
+
+test "a refusal by one counter leaves them all as they were, ready for the next join" {
+  var table = Map.of_pairs([("house", both(0, 0, 1, 1))])
+  expect table["house"].exact() == 2
+
+  expect table["house"].extend(both(1, 1, 1, 2)) fails Unexplained {
+    counter: "water",
+    problem: :too_fast(_),
+  }
+
+  expect table["house"] == both(0, 0, 1, 1) and table["house"].coverage() == seconds(0, 1)
+
+  table["house"].extend(both(1, 1, 1, 1))
+  expect table["house"].exact() == 2 and table["house"].coverage() == seconds(0, 2)
+}
+
+test "each kind of mismatch leaves a stored usage as it was" {
+  later = each(
+    Usage.zero(),
+    gas.between(at(1, 50), at(2, 60)).add(water.across([at(1, 0)])),
+    gas.between(at(1, 51), at(2, 60)),
+    Counter("gas", Meter { ..dial, can_reset: true }).between(at(1, 50), at(2, 60)),
+  )
+
+  earlier = gas.between(at(0, 0), at(1, 50))
+  expect earlier.join(later) fails Mismatch(_)
+  expect_extends_as_joined(earlier, later)
+}
+
+test "a total that doesn't fit leaves a stored usage as it was" {
+  fastest = Meter { ..dial, max_rate: Rate { amount: Int.max_value(), per: 1us } }
+  first = Reading { at: Moment.epoch() - 1us * (1 << 59), value: 0 }
+  last = Reading { at: Moment.epoch() + 1us * (1 << 59), value: 0 }
+  var early = Usage.zero(), late = Usage.zero()
+  for n in 0..32 {
+    early = early.add(Counter("{n}", fastest).between(first, at(0, 0)))
+    late = late.add(Counter("{n}", fastest).between(at(0, 0), last))
+  }
+
+  expect early.join(late) fails TooLarge {}
+  expect_extends_as_joined(early, late)
+}
