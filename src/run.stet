@@ -1,17 +1,14 @@
 // The marks of one meter in order of time, and what it counted from the start of a period.
 
-part proofs/run
-
 import ./bounds { Bounds }
-import ./history {
-  Event, explains, hidden, is_attained, is_unexplained, listed, split_last, stays_unexplained, used,
-}
+import ./history { explains, is_unexplained, listed, stays_unexplained }
 import ./interval { Interval }
 import ./meter { Meter }
 import ./reading { Conflict }
 import ./record { Record }
+import ./standing { Standing, Trail }
 import ./step { Mark, Step }
-import ./tally { Tally, advance, reaches, stays_attained, step_limits }
+import ./tally { Tally, step_limits }
 
 // Something always explains a run's marks, since `push` refuses any other.
 internal type Run {
@@ -20,32 +17,11 @@ internal type Run {
   // Where the period starts among the marks. An opening from before then counts for nothing, but it
   // may show that the meter wasn't about to tick.
   internal readonly start: Size,
-  // Counts as little as it can in every step, which also leaves the most room for the next.
-  slowest: Tally,
-  leaders: List<Tally>,
+  standing: Standing,
 } where start <= 1 and start < marks.size
-  claim encloses(@slowest, @leaders, @meter, @marks, @start)
-  claim is_attained(@meter, @marks, @start, @slowest.total, @slowest.fraction)
-  claim every leader in @leaders {
-    is_attained(@meter, @marks, @start, leader.total, leader.fraction)
-  }
+  claim @standing.is_after(Trail { meter: @meter, marks: @marks, start: @start })
 
-// Whether whatever could have left these marks is between the slowest tally and a leader.
-spec fn encloses(
-  slowest: Tally,
-  leaders: [Tally],
-  meter: Meter,
-  marks: [Mark],
-  start: Int,
-) -> Bool {
-  0 <= start < marks.size and every history: [Event] {
-    if explains(history, meter, marks) {
-      slowest.total <= used(history[start..])
-        and hidden(history, meter) <= slowest.fraction
-        and reaches(leaders, used(history[start..]), hidden(history, meter))
-    }
-  }
-}
+internal spec fn Run.trail(self) -> Trail { Trail { meter: @meter, marks: @marks, start: @start } }
 
 pub Run is Equal
 
@@ -53,8 +29,7 @@ internal fn Run.new(meter: Meter, first: Mark) -> Run {
   require first.suits(meter)
 
   prove explains([], meter, [first])
-  tally = Tally(meter.max_rate)
-  Run { meter, marks: [first], start: 0, slowest: tally, leaders: [tally] }
+  Run { meter, marks: [first], start: 0, standing: Standing(Tally(meter.max_rate)) }
 }
 
 // The period is that of `marks`, and `opening` is from before it.
@@ -73,8 +48,8 @@ internal fn Run.through(meter: Meter, opening: Mark?, marks: [Mark]) -> Run fail
   if opening is not none {
     proof stays_unexplained(meter, run.marks + [marks[0]], marks[1..])
     run.push(marks[0])
-    tally = Tally { ..run.slowest, total: 0 }
-    run = Run { meter, marks: run.marks, start: 1, slowest: tally, leaders: [tally] }
+    standing = Standing(Tally { ..run.standing.slowest, total: 0 })
+    run = Run { meter, marks: run.marks, start: 1, standing }
   }
 
   run.extend(marks[1..])
@@ -89,7 +64,7 @@ internal fn Run.period(self) -> [Mark] { @marks[@start..] }
 internal fn Run.first(self) -> Mark { @marks[@start] }
 internal fn Run.last(self) -> Mark { @marks[@marks.size - 1] }
 
-internal fn Run.extend(edit self, marks: [Mark]) fails Conflict {
+fn Run.extend(edit self, marks: [Mark]) fails Conflict {
   claim @meter == old @meter and @start == old @start
   claim if succeeds { @marks == old @marks + marks } else { (old @marks).is_prefix_of(@marks) }
   claim if fails { is_unexplained(@meter, old @marks + marks) }
@@ -108,45 +83,67 @@ fn Run.push(edit self, mark: Mark) fails Conflict {
   claim @marks == if succeeds { old @marks + [mark] } else { old @marks }
   claim if fails { is_unexplained(@meter, old @marks + [mark]) }
 
-  proof split_last(@meter, @marks, @start, mark)
   @check_next(mark)
-  step = @step_to(mark)
-  @slowest = @slowest.after(step, step.least())
-  @leaders = advance(@leaders, step)
-  proof stays_attained(old @slowest, @slowest, step, @marks, @start)
-  prove every leader in @leaders {
-    is_attained(@meter, @marks + [mark], @start, leader.total, leader.fraction)
-  } by {
-    if (old @leaders).first_where(tally => tally.leads_to(leader, step)) is some(before) {
-      stays_attained(before, leader, step, @marks, @start)
-    }
-  }
-
-  // Every history of the longer run is one of the shorter run and one more event, which a leader
-  // keeps up with.
-  prove every history: [Event] {
-    if explains(history, @meter, @marks + [mark]) {
-      reaches(@leaders, used(history[@start..]), hidden(history, @meter))
-    }
-  } by {
-    (earlier, event) = (history[..history.size - 1], history[history.size - 1])
-    prove explains(earlier, @meter, @marks)
-    prove any leader in old @leaders {
-      leader.total >= used(earlier[@start..]) and leader.allows(step, event)
-    }
-  }
-
+  @standing = @standing.after(@step_to(mark), proof_only(@trail()))
   @marks.push(mark)
+}
+
+// Where the run would stand after these marks, and what it would then have counted on its way to
+// the closing. It takes no longer for a long run.
+internal fn Run.preview(self, marks: [Mark], closing: Mark?) -> (Standing, Bounds) fails Conflict {
+  spec longer = @trail().plus(marks)
+
+  claim succeeds == longer.record(closing).is_explained()
+  claim if succeeds {
+    result.0.is_after(longer) and longer.record(closing).has_extremes(result.1.least, result.1.most)
+  }
+
+  var standing = @standing, last = @last()
+  for i, mark in marks {
+    invariant standing.is_after(@trail().plus(marks[..i])) and (@marks + marks[..i]).last() == last
+
+    proof stays_unexplained(@meter, @marks + marks[..i] + [mark], marks[i + 1..] + listed(closing))
+    step = Step { meter: @meter, from: last, to: mark }
+    @check_step(marks[..i], standing, step)
+    standing = standing.after(step, proof_only(@trail().plus(marks[..i])))
+    last = mark
+  }
+
+  if closing is some(mark) {
+    @check_step(marks, standing, Step { meter: @meter, from: last, to: mark })
+  }
+
+  bounds = standing.bounds(@meter, last, closing, proof_only(longer))
+  (standing, bounds)
+}
+
+// Adds marks whose preview gave this standing.
+internal fn Run.append(edit self, marks: [Mark], take standing: Standing) {
+  proved require standing.is_after(@trail().plus(marks))
+
+  claim @trail() == (old self).trail().plus(marks)
+
+  @marks.extend(marks)
+  @standing = standing
 }
 
 // Fails if the meter can't get to this mark in time.
 internal fn Run.check_next(self, mark: Mark) fails Conflict {
   claim succeeds == @record(mark).is_explained()
 
-  proof stays_enclosed(self, mark)
-  proof can_close(self, @slowest, mark)
-  if not @slowest.can_take(@step_to(mark)) {
-    fail @conflict_with(mark) else panic("a mark was refused without a conflict")
+  @check_step([], @standing, @step_to(mark))
+}
+
+// The same for a step that comes after more marks, which would leave the run with this standing.
+fn Run.check_step(self, more: [Mark], standing: Standing, step: Step) fails Conflict {
+  spec trail = @trail().plus(more)
+
+  proved require standing.is_after(trail) and trail.goes_on_by(step)
+
+  claim succeeds == trail.record(step.to).is_explained()
+
+  if not standing.can_take(step, proof_only(trail)) {
+    fail @conflict_with(more, step.to) else panic("a mark was refused without a conflict")
   }
 }
 
@@ -160,31 +157,11 @@ internal spec fn Run.record(self, closing: Mark?) -> Record {
 
 // What the meter counted in the period, if it then got to the closing.
 internal fn Run.bounds(self, closing: Mark? = none) -> Bounds {
-  spec record = @record(closing)
+  proved require @record(closing).is_explained()
 
-  proved require record.is_explained()
+  claim @record(closing).has_extremes(result.least, result.most)
 
-  claim every history: [Event] {
-    if record.allows(history) { result.least <= record.used(history) <= result.most }
-  }
-
-  claim record.can_use(result.least) and record.can_use(result.most)
-
-  proof stays_enclosed(self, closing)
-  proof can_close(self, @slowest, closing)
-  var most = @slowest.total
-  for i, leader in @leaders {
-    invariant most >= @slowest.total and record.can_use(most)
-    invariant every done in @leaders[..i] {
-      if @is_in_time(done, closing) { done.total <= most }
-    }
-
-    proof can_close(self, leader, closing)
-    if closing is some(mark) and not leader.can_take(@step_to(mark)) { continue }
-    most = max(most, leader.total)
-  }
-
-  Bounds { least: @slowest.total, most }
+  @standing.bounds(@meter, @last(), closing, proof_only(@trail()))
 }
 
 internal fn Run.intervals(self, counter: Str, closing: Mark?) -> List<Interval> {
@@ -224,11 +201,12 @@ internal fn conflicts(meter: Meter, marks: [Mark]) -> List<Conflict> {
   found
 }
 
-// Finds the shortest stretch that ends at `next` and is too fast. Both of its values are known,
-// since a step to or from an unknown value needs no counting.
-fn Run.conflict_with(self, next: Mark) -> Conflict? {
+// Finds the shortest stretch that's too fast, where the run goes on through `more` to end at
+// `next`. Both of its values are known, since a step to or from an unknown value needs no counting.
+fn Run.conflict_with(self, more: [Mark], next: Mark) -> Conflict? {
   var needed: i128 = 0, to = next
-  for from in reverse @marks {
+  for i in reverse 0..@marks.size + more.size {
+    from = if i < @marks.size { @marks[i] } else { more[i - @marks.size] }
     needed += Step { meter: @meter, from, to }.least()
     allowed = Tally(@meter.max_rate).limit(Step { meter: @meter, from, to: next })
     if needed > allowed {

@@ -41,8 +41,8 @@ test "only the tallies that could still end up highest are kept" (
   var run = Run(Meter { ..dial, can_reset }, mark(0, 0))
   for (wait, value) in waits {
     run.push(mark(run.last().at.seconds() + wait % 70, value % 10)) catch _ { continue }
-    for i in 1..run.leaders.size {
-      (behind, ahead) = (run.leaders[i - 1], run.leaders[i])
+    for i in 1..run.standing.leaders.size {
+      (behind, ahead) = (run.standing.leaders[i - 1], run.standing.leaders[i])
       expect behind.total < ahead.total and behind.fraction > ahead.fraction
     }
   }

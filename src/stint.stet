@@ -1,14 +1,14 @@
 // One meter's part of a usage.
 
 import ./bounds { Bounds }
-import ./history { Event, is_unexplained, listed, split_last, stays_unexplained }
+import ./history { listed, stays_unexplained }
 import ./interval { Interval, describe }
 import ./meter { Meter }
 import ./reading { Conflict }
-import ./record { Record }
+import ./record { Record, explains_start }
 import ./run { Run }
-import ./step { Mark, Step }
-import ./tally { step_limits }
+import ./standing { Standing, Trail }
+import ./step { Mark }
 
 // The closing is from after the period. It counts for nothing, but the meter has to get there in
 // time. It's kept out of the run so that more marks can go before it.
@@ -35,19 +35,60 @@ internal fn Stint.new(meter: Meter, opening: Mark?, marks: [Mark], closing: Mark
   Stint { run, closing }
 }
 
-// Adds marks at the end of the period, and takes a new closing. A failure may leave that half done.
-internal fn Stint.extend(edit self, marks: [Mark], closing: Mark?) fails Conflict {
-  spec before = (old self).record()
-  spec after = Record { ..before, marks: before.marks + marks, closing }
+// What a stint will be like with more marks at the end of its period.
+internal type Extension {
+  // A new opening bears on every step, so then the stint's own marks are gone through again.
+  reopened: Box<Run>?,
+  standing: Standing,
+  closing: Mark?,
+  internal readonly bounds: Bounds,
+}
 
-  claim succeeds == after.is_explained()
-  claim if succeeds { @record() == after }
-  claim @run.first() == (old @run).first()
+// Whether the extension, with these marks, takes the stint to that record.
+internal spec fn Extension.leads(self, stint: Stint, marks: [Mark], record: Record) -> Bool {
+  trail = (@reopened?.value else stint.run).trail().plus(marks)
+  @standing.is_after(trail)
+    and trail.record(@closing) == record
+    and record.has_extremes(@bounds.least, @bounds.most)
+}
 
-  proof stays_unexplained(@run.meter, @run.marks + marks, listed(closing))
-  @closing = none
-  @run.extend(marks)
-  if closing is some(mark) { @run.check_next(mark) }
+// Works out how the stint would take more marks, with this opening and closing.
+internal fn Stint.extension(self, opening: Mark?, marks: [Mark], closing: Mark?) -> Extension
+    fails Conflict {
+  spec record = Record { meter: @run.meter, opening, marks: @run.period() + marks, closing }
+
+  claim succeeds == record.is_explained()
+  claim if succeeds { result.leads(self, marks, record) }
+
+  proof explains_start(record, @run.period().size)
+  reopened = if opening == @run.opening() {
+    none
+  } else {
+    Box.of(Run.through(@run.meter, opening, @run.period()))
+  }
+
+  (standing, bounds) = if reopened is some(run) {
+    run.preview(marks, closing)
+  } else {
+    @run.preview(marks, closing)
+  }
+
+  Extension { reopened, standing, closing, bounds }
+}
+
+internal fn Stint.extend(
+  edit self,
+  marks: [Mark],
+  take extension: Extension,
+  record: ProofOnly<Record>,
+) {
+  proved require extension.leads(self, marks, record)
+
+  claim @record() == record and @bounds() == (old extension).bounds
+
+  Extension { reopened, standing, closing, .. } = take extension
+  if take reopened is some(run) { @run = run.value }
+  @run.append(marks, standing)
   @closing = closing
 }
 

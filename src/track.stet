@@ -16,7 +16,7 @@ import ./reading { Reading, Unexplained }
 import ./record { Record, add_extremes, are_extremes, explains_start, marks_rise }
 import ./span { Span }
 import ./step { Explanation, Mark }
-import ./stint { Stint }
+import ./stint { Extension, Stint }
 
 internal type Track {
   internal readonly counter: Text,
@@ -117,20 +117,33 @@ internal fn Track.intervals(self) -> List<Interval> {
   intervals
 }
 
-// A failure may leave the track partly joined.
-internal fn Track.join(edit self, later: Track) fails Mismatch | Unexplained {
-  spec earlier = (old self).records()
+// A join that's been checked and worked out, so that making it can't fail.
+internal type Splice {
+  later: read Track,
+  extension: Extension,
+  // What the joined track will have counted.
+  internal readonly bounds: Bounds,
+}
 
-  claim @counter == old @counter
-  claim succeeds == can_join((old self).knowledge(), later.knowledge())
-  claim if succeeds {
-    @knowledge() == joined((old self).knowledge(), later.knowledge())
-  }
+// Whether this is the splice for those two tracks.
+internal spec fn Splice.joins(self, track: Track, later: Track) -> Bool {
+  @later == later
+    and can_join(track.knowledge(), later.knowledge())
+    and @extension.leads(
+      track.last(),
+      later.stints[0].run.period()[1..],
+      seam(track.records(), later.records()),
+    )
+    and @bounds.least == track.past.least + @extension.bounds.least + least_of(later.stints[1..])
+    and @bounds.most == track.past.most + @extension.bounds.most + most_of(later.stints[1..])
+}
 
-  spec before = @last().record()
-  spec after = later.stints[0].record()
-  prove earlier[earlier.size - 1] == before and later.records()[0] == after
-  prove meet(earlier, later.records()) == (@last().run.last() == later.stints[0].run.first())
+internal fn Track.splice(self, later: Track) -> Splice fails Mismatch | Unexplained {
+  from later
+
+  claim succeeds == can_join(@knowledge(), later.knowledge())
+  claim if succeeds { result.joins(self, later) }
+
   if @end() != later.start() {
     fail Mismatch { counter: @counter, reason: :not_end_to_end(@end(), later.start()) }
   }
@@ -139,36 +152,44 @@ internal fn Track.join(edit self, later: Track) fails Mismatch | Unexplained {
     fail Mismatch { counter: @counter, reason: :different_meters }
   }
 
-  next = later.stints[0]
-  opening = if @stints.size > 1 { none } else { latest(@last().run.opening(), next.run.opening()) }
-  closing = if later.stints.size > 1 { none } else { next.closing else @last().closing }
-  spec whole = Record {
-    meter: before.meter,
-    opening,
-    marks: before.marks + after.marks[1..],
-    closing,
+  (last, next) = (@last(), later.stints[0])
+  opening = if @lacks_previous_of(later) {
+    next.run.opening()
+  } else if @stints.size > 1 {
+    none
+  } else {
+    last.run.opening()
   }
 
-  prove seam(earlier, later.records()) == whole
-  proof explains_start(whole, before.marks.size)
-  prove whole.marks[..before.marks.size] == before.marks
-  edit stint = @stints[@stints.size - 1]
-  is_news = opening != stint.run.opening()
-  {
-    if is_news {
-      stint = Stint(stint.run.meter, opening, stint.run.period(), none)
-    }
-
-    stint.extend(next.run.period()[1..], closing)
-  } catch conflict {
+  closing = if later.stints.size > 1 { none } else { next.closing else last.closing }
+  extension = last.extension(opening, next.run.period()[1..], closing) catch conflict {
     fail Unexplained { counter: @counter, problem: :too_fast(conflict) }
   }
 
-  if is_news { @previous = later.previous }
+  bounds = plus(plus(@past, extension.bounds), total_of(later.stints[1..]))
+  Splice { later, extension, bounds }
+}
+
+internal fn Track.join(edit self, take splice: Splice) {
+  proved require splice.joins(self, splice.later)
+
+  claim @counter == old @counter and @bounds() == (old splice).bounds
+  claim @knowledge() == joined((old self).knowledge(), (old splice).later.knowledge())
+
+  Splice { later, extension, .. } = take splice
+  spec whole = seam(@records(), later.records())
+  if @lacks_previous_of(later) { @previous = later.previous }
   if later.stints.size > 1 or later.next is not none { @next = later.next }
   shared = @stints.size - 1
+  @stints[shared].extend(later.stints[0].run.period()[1..], extension, proof_only(whole))
   @stints.extend(later.stints[1..])
   @past = plus(@past, total_of(@stints[shared..@stints.size - 1]))
+}
+
+// Whether this track's only meter turns out to have been put in later than it knew.
+fn Track.lacks_previous_of(self, later: Track) -> Bool {
+  change = later.previous else return false
+  @stints.size == 1 and not (@previous is some(own) and change.at <= own.at)
 }
 
 // The replacement that put a stint's meter in, or just past the last stint, that took it out.
@@ -218,15 +239,6 @@ fn Track.may_have_had(self, meter: Meter, since: Change?) -> Bool {
   change = since else return @previous is none and @stints[0].run.meter == meter
   index = @stints.find_last_where(stint => stint.run.first().at <= change.at) else 0
   @change_before(index) == change
-}
-
-// If two openings differ, the earlier is of a meter that turned out to have been replaced.
-fn latest(opening: Mark?, other: Mark?) -> Mark? {
-  if opening is some(one) and other is some(two) and one.at < two.at {
-    other
-  } else {
-    opening else other
-  }
 }
 
 internal fn Track.narrow(edit self, reading: Reading) fails Mismatch | Unexplained {

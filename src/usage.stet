@@ -17,7 +17,7 @@ import ./period { BadPeriod, Period, add_remainders, remainder_stays_within }
 import ./reading { Reading, Unexplained }
 import ./record { Record, are_extremes, can_exceed }
 import ./span { Span }
-import ./track { Track, add_stints, least_of, most_of }
+import ./track { Splice, Track, add_stints, least_of, most_of }
 
 // What some counters counted, each from one of its readings to a later one.
 pub type Usage { tracks: Map<Text, Track>, total: Bounds }
@@ -75,20 +75,6 @@ internal fn Usage.of_track(take track: Track) -> Usage {
   var usage = Usage { tracks: Map(), total: track.bounds() }
   usage.tracks[track.counter] = track
   usage
-}
-
-fn Usage.of_tracks(take tracks: Map<Text, Track>) -> Usage fails TooLarge {
-  proved require every counter, track in tracks { track.counter == counter }
-
-  claim fails == (most_in((old tracks).values()) > i128.max_value())
-  claim if succeeds { identical(result.tracks, old tracks) }
-
-  var total = nothing
-  for _, track in tracks {
-    total = total.checked_add(track.bounds()) else fail TooLarge {}
-  }
-
-  Usage { tracks, total }
 }
 
 // The least and the most that can have been used.
@@ -271,41 +257,33 @@ pub fn Usage.join(take self, later: Usage) -> Usage fails Mismatch | Unexplained
     }
   }
 
+  @extend(later)
+  self
+}
+
+// The same as `join`, for a usage that's stored in a table, a list or a field. It isn't copied, and
+// a refusal leaves it as it was.
+pub fn Usage.extend(edit self, later: Usage) fails Mismatch | Unexplained | TooLarge {
+  claim if fails { identical(self, old self) }
+
   for counter, _ in later.tracks {
     if not @tracks.has(counter) { fail Mismatch { counter, reason: :missing } }
   }
 
-  var tracks = take @tracks
-  for counter, edit track in tracks {
-    // Each counter's track is either joined or still as it was.
-    invariant every name, now in tracks {
-      earlier.tracks.get(name) is some(was)
-        and now.counter == name
-        and if _rest.has(name) {
-          now == was
-        } else {
-          can_join(was.knowledge(), later.knowledge_of(name))
-            and now.knowledge() == joined(was.knowledge(), later.knowledge_of(name))
-        }
-    }
-
-    track.join(later.tracks.get(counter) else fail Mismatch { counter, reason: :missing })
+  // Any counter may be refused, and so may their total, so nothing changes until all are checked.
+  var splices = List<Splice>()
+  for counter, track in @tracks {
+    splices.push(track.splice(later.tracks.get(counter)
+      else fail Mismatch { counter, reason: :missing }))
   }
 
-  proof add_tracks(tracks.values())
-  prove every i, was in earlier.tracks.values() {
-    tracks.values()[i].knowledge() == joined(was.knowledge(), later.knowledge_of(was.counter))
+  var total = nothing
+  for splice in splices {
+    total = total.checked_add(splice.bounds) else fail TooLarge {}
   }
 
-  prove records_in(tracks.values()) == all
-  Usage.of_tracks(tracks)
-}
-
-// The same as `join`, for a usage that's stored in a table, a list or a field.
-pub fn Usage.extend(edit self, later: Usage) fails Mismatch | Unexplained | TooLarge {
-  claim if fails { identical(self, old self) }
-
-  self = @join(later)
+  for i, splice in take splices { @tracks.value_at(i).join(splice) }
+  @total = total
 }
 
 // Takes in an extra reading of one counter, from within its period, and keeps only the explanations

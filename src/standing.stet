@@ -1,0 +1,140 @@
+// All that a meter's marks so far have to say about its next ones. It's small however many marks
+// there were, so a change can be tried on a copy of it.
+
+part proofs/standing
+
+import ./bounds { Bounds }
+import ./history { Event, explains, hidden, is_attained, listed, split_last, used }
+import ./meter { Meter }
+import ./record { Record }
+import ./step { Mark, Step }
+import ./tally { Tally, advance, reaches, stays_attained }
+
+internal data Standing {
+  // Counts as little as it can in every step, which also leaves the most room for the next.
+  slowest: Tally,
+  leaders: List<Tally>,
+}
+
+internal fn Standing.new(tally: Tally) -> Standing { Standing { slowest: tally, leaders: [tally] } }
+
+// Whether the meter can get to the end of the next step in time.
+internal fn Standing.can_take(self, step: Step, trail: ProofOnly<Trail>) -> Bool {
+  proved require @is_after(trail) and trail.goes_on_by(step)
+
+  claim result == trail.record(step.to).is_explained()
+
+  proof stays_enclosed(self, trail, step.to)
+  proof can_close(trail, @slowest, step.to)
+  @slowest.can_take(step)
+}
+
+// This is inline for the same reason as `advance`.
+internal inline fn Standing.after(self, step: Step, trail: ProofOnly<Trail>) -> Standing {
+  proved require @is_after(trail) and trail.goes_on_by(step)
+
+  claim result.is_after(trail.plus([step.to]))
+
+  spec (meter, marks, start) = (trail.meter, trail.marks, trail.start)
+  proof split_last(meter, marks, start, step.to)
+  slowest = @slowest.after(step, step.least())
+  leaders = advance(@leaders, step)
+  proof stays_attained(@slowest, slowest, step, marks, start)
+  prove every leader in leaders {
+    is_attained(meter, marks + [step.to], start, leader.total, leader.fraction)
+  } by {
+    if @leaders.first_where(tally => tally.leads_to(leader, step)) is some(before) {
+      stays_attained(before, leader, step, marks, start)
+    }
+  }
+
+  // Every history of the longer trail is one of the shorter trail and one more event, which a
+  // leader keeps up with.
+  prove every history: [Event] {
+    if explains(history, meter, marks + [step.to]) {
+      reaches(leaders, used(history[start..]), hidden(history, meter))
+    }
+  } by {
+    (earlier, event) = (history[..history.size - 1], history[history.size - 1])
+    prove explains(earlier, meter, marks)
+    prove any leader in @leaders {
+      leader.total >= used(earlier[start..]) and leader.allows(step, event)
+    }
+  }
+
+  Standing { slowest, leaders }
+}
+
+// What the meter counted in the period, if it then got from its last mark to the closing.
+internal fn Standing.bounds(
+  self,
+  meter: Meter,
+  last: Mark,
+  closing: Mark?,
+  trail: ProofOnly<Trail>,
+) -> Bounds {
+  spec record = trail.record(closing)
+
+  proved require @is_after(trail) and trail.meter == meter and trail.marks.last() == last
+  proved require record.is_explained()
+
+  claim never panics
+  claim record.has_extremes(result.least, result.most)
+
+  proof stays_enclosed(self, trail, closing)
+  proof can_close(trail, @slowest, closing)
+  var most = @slowest.total
+  for i, leader in @leaders {
+    invariant most >= @slowest.total and record.can_use(most)
+    invariant every done in @leaders[..i] {
+      if trail.is_in_time(done, closing) { done.total <= most }
+    }
+
+    proof can_close(trail, leader, closing)
+    if closing is some(mark) and not leader.can_take(Step { meter, from: last, to: mark }) {
+      continue
+    }
+
+    most = max(most, leader.total)
+  }
+
+  Bounds { least: @slowest.total, most }
+}
+
+// The rest of this file defines the terms of the claims above.
+
+// A meter's marks so far, and where the period starts among them.
+internal spec data Trail { meter: Meter, marks: List<Mark>, start: Int }
+  where 0 <= start <= 1 and start < marks.size
+
+internal spec fn Trail.plus(self, marks: [Mark]) -> Trail {
+  Trail { ..self, marks: @marks + marks }
+}
+
+internal spec fn Trail.goes_on_by(self, step: Step) -> Bool {
+  step.meter == @meter and @marks.last() == step.from
+}
+
+internal spec fn Trail.record(self, closing: Mark?) -> Record {
+  claim result.all_marks() == @marks + listed(closing) and result.start() == @start
+
+  opening = if @start > 0 { @marks[0] } else { none }
+  Record { meter: @meter, opening, marks: @marks[@start..], closing }
+}
+
+// Whether each tally is that of some history of the trail, and every history is between the slowest
+// tally and a leader.
+internal spec fn Standing.is_after(self, trail: Trail) -> Bool {
+  Trail { meter, marks, start } = trail
+  is_attained(meter, marks, start, @slowest.total, @slowest.fraction)
+    and (every leader in @leaders {
+      is_attained(meter, marks, start, leader.total, leader.fraction)
+    })
+    and every history: [Event] {
+      if explains(history, meter, marks) {
+        @slowest.total <= used(history[start..])
+          and hidden(history, meter) <= @slowest.fraction
+          and reaches(@leaders, used(history[start..]), hidden(history, meter))
+      }
+    }
+}
