@@ -16,6 +16,7 @@ There are none.
 10. An estimate is always within its period's bounds.
 11. Whenever I'm given a remainder, its estimate and the submeters' add up to the main meter's, so the building's bill is shared out in full.
 12. A join never gives me an amount from two usages that contradict each other about a replacement.
+13. A refused join leaves my stored usage as it was, for all its counters.
 
 ## Other rules
 - The fastest rate rounds up. A counter shows only whole units, and may be just about to tick when it's read, so one that counts 1 an hour can go up by 1 within a second. It can't do so twice in that hour: the limit holds between any two moments of a meter, whether or not it was read then.
@@ -27,6 +28,7 @@ There are none.
 - A usage that knows of no replacement up to its start has the counter's first meter. So two such usages have to agree on that meter's limits, even if one goes on to replace it.
 - Where two usages that may be joined know of replacements at different times before their period, the later one stands.
 - Usages needn't cover the same period to be added, since two counters are seldom read at the same moment.
+- A year of readings, one a minute, can be joined onto a stored usage in about a second, even by a caller that catches refusals.
 - The slow cases that README.md lists may stay slow.
 - Counters are told apart by name alone. Two periods of one counter can be joined but never added, even if they don't overlap. To total such periods, use `checked_add` on their bounds.
 - Readings that are out of order are reported and not sorted, and then no other problem is listed.

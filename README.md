@@ -34,6 +34,29 @@ fn main() {
 
 demo/main.stet is a longer program, with resets, a reading that can't be explained, a bill for two meters and a landlord's share.
 
+## Keeping a usage up to date
+`join` makes a new usage, so it copies one that's stored in a table, a list or a field. `extend` joins onto it where it is. It has the same answers and refusals, and a refusal leaves the usage just as it was, for all its counters.
+
+```stet
+import local/rolling { Counter, Meter, Rate, Reading }
+
+fn minute(n: Int, value: Int) -> Reading { Reading { at: Moment.epoch() + 1m * n, value } }
+
+fn main() {
+  meter = Meter { capacity: 1000, max_rate: Rate { amount: 100, per: 1h }, can_reset: false }
+  gas = Counter("gas", meter)
+  var usages = Map.of_pairs([("gas", gas.across([minute(0, 0)]))])
+
+  // The first is delivered twice.
+  for (start, end) in [(0, 1), (0, 1), (1, 2)] {
+    next = gas.between(minute(start, start), minute(end, end))
+    usages["gas"].extend(next) catch refusal { Log.line("skipped: {refusal}") }
+  }
+
+  Console.print("{usages["gas"]}")  // exactly 2
+}
+```
+
 ## A monthly bill
 Meters are seldom read at midnight on the first. `during` says what was used between any two moments, and `split` does that for a list of them.
 
@@ -111,6 +134,7 @@ Its bounds run from the main meter's least less the submeters' most, to the main
 | `usage.intervals()` | The explanations from each reading to the next: `:counted_up`, `:rolled_over(most_times)`, `:reset` or `:replaced`, each with its own bounds. |
 | `usage.rollover()`, `interval.rollover()` | `:ruled_out`, `:possible` or `:certain`. |
 | `usage.join(later)` | Joins usages of the same counters, if `later` starts with the readings that `usage` ends with. |
+| `usage.extend(later)` | The same join, made in place. A refusal changes nothing. |
 | `usage.add(other)`, `Usage.zero()` | Adds usages of different counters. Sums can be joined and narrowed too. |
 | `usage.narrow(name, reading)` | Takes in an extra reading from within the period. |
 | `usage.coverage()` | The `Span` from the first to the last moment that all its counters cover. It's none if there are no counters, or they share no moment. |
@@ -131,9 +155,9 @@ A call fails with `Unexplained` for readings that are out of range, out of order
 
 So when you correct or withdraw a replacement, make each usage that knew of it again, from its readings and the up-to-date counter. When you record one, do the same for each usage that ends at or after it.
 
-**Speed.** A year of readings at one a minute takes about 0.1 s, or 0.25 s if they're joined one at a time. Splitting that year into hours takes 0.1 s, and into minutes 0.4 s. `intervals`, `usage.rollover()`, `during` and `split` go through all the readings again, so ask for many periods with one `split`. `remainder` only looks at the counters that it's given, and takes about 0.01 s for 100,000. These take quadratic time:
+**Speed.** A year of readings at one a minute takes about 0.1 s, or 0.3 s if they're joined one at a time, by `join` in a variable or by `extend` anywhere. Splitting that year into hours takes 0.1 s, and into minutes 0.4 s. `intervals`, `usage.rollover()`, `during` and `split` go through all the readings again, so ask for many periods with one `split`. `remainder` only looks at the counters that it's given, and takes about 0.01 s for 100,000. These take quadratic time:
 - Joining newest first, since `join` goes through the later usage's readings. 10,000 such joins take 2 s.
-- Joining or adding in a loop that still needs the old usage, as it does if it catches a failure and goes on. Each call copies the usage, which `stet check` warns of.
+- Joining, adding or narrowing in a loop that still needs the old usage, as it does if that's stored or if it catches a failure and goes on. Each call copies the usage, which `stet check` warns of. To join, use `extend`.
 - Narrowing one meter many times, since `narrow` goes through that meter's readings. Use `across`.
 - Readings that are each timed to barely allow a reset. 10,000 of them take 3 s, and so does a period that holds them all.
 
