@@ -180,6 +180,15 @@ fn confirm_many_ports(log: [Reading]) {
   (first, halfway, last) = (log[0], log[4], log[8])
   total = ports * 8 * bytes_per_minute
   confirm("add", () => add_ports(first, log[1]).exact() == ports * bytes_per_minute)
+  confirm("add with the sum on the right", () => {
+    var sum = Usage.zero()
+    for n in 0..20_000 {
+      sum = port_counter("port {n}", false).between(first, log[1]).add(sum)
+    }
+
+    sum.exact() == 20_000 * bytes_per_minute
+  })
+
   confirm("join sums", () => {
     add_ports(first, halfway).join(add_ports(halfway, last)).exact() == total
   })
