@@ -1,7 +1,7 @@
 // A usage grows by readings, replacements and counters. This runs many of each, which would take
 // far too long if every call went through all that came before it.
 
-import rolling { Bounds, Counter, Meter, Rate, Reading, Replacement, Usage }
+import rolling { Bounds, Counter, Meter, Mismatch, Rate, Reading, Replacement, Usage }
 
 // A year of readings, one each minute.
 const minutes = 525_600
@@ -180,15 +180,11 @@ fn confirm_many_ports(log: [Reading]) {
   (first, halfway, last) = (log[0], log[4], log[8])
   total = ports * 8 * bytes_per_minute
   confirm("add", () => add_ports(first, log[1]).exact() == ports * bytes_per_minute)
-  confirm("add with the sum on the right", () => {
-    var sum = Usage.zero()
-    for n in 0..20_000 {
-      sum = port_counter("port {n}", false).between(first, log[1]).add(sum)
-    }
-
-    sum.exact() == 20_000 * bytes_per_minute
-  })
-
+  confirm("add with the sum on the right", () => adds_in_order(first, log[1], _ => false))
+  confirm(
+    "add with the sum on each side in turn",
+    () => adds_in_order(first, log[1], n => n % 2 == 0),
+  )
   confirm("join sums", () => {
     add_ports(first, halfway).join(add_ports(halfway, last)).exact() == total
   })
@@ -203,6 +199,31 @@ fn confirm_many_ports(log: [Reading]) {
     for n in 0..ports { sum = sum.narrow("port {n}", halfway) }
     sum.exact() == total
   })
+}
+
+// Totals the ports one by one, with the sum so far on the side that's given for each.
+fn adds_in_order(first: Reading, last: Reading, is_on_left: fn(Int) -> Bool) -> Bool {
+  var sum = Usage.zero(), names = Deque<Text>()
+  for n in 0..ports {
+    one = port_counter("port {n}", false).between(first, last)
+    if is_on_left(n) {
+      sum = sum.add(one)
+      names.push_back("port {n}")
+    } else {
+      sum = one.add(sum)
+      names.push_front("port {n}")
+    }
+  }
+
+  _ = port_counter("port 7", false).between(first, last).add(sum) catch Mismatch {
+    counter: "port 7",
+    reason: :counted_twice,
+  } {
+    return sum.exact() == ports * bytes_per_minute
+      and sum.during(first.at, last.at).counters.keys() == names.into_list()
+  }
+
+  false
 }
 
 // Every port is a submeter of one trunk, which counts one port's worth more than they all do.
