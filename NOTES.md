@@ -29,6 +29,7 @@ There are none.
 - Where two usages that may be joined know of replacements at different times before their period, the later one stands.
 - Usages needn't cover the same period to be added, since two counters are seldom read at the same moment.
 - A year of readings, one a minute, can be joined onto a stored usage in about a second, even by a caller that catches refusals.
+- 50,000 counters can be totaled in about a second at most, whichever side the sum so far is on. A sum has the left side's counters and then the right's, and a refusal names the right's first that's on both.
 - The slow cases that README.md lists may stay slow.
 - Counters are told apart by name alone. Two periods of one counter can be joined but never added, even if they don't overlap. To total such periods, use `checked_add` on their bounds.
 - Readings that are out of order are reported and not sorted, and then no other problem is listed.

@@ -155,7 +155,7 @@ A call fails with `Unexplained` for readings that are out of range, out of order
 
 So when you correct or withdraw a replacement, make each usage that knew of it again, from its readings and the up-to-date counter. When you record one, do the same for each usage that ends at or after it.
 
-**Speed.** A year of readings at one a minute takes about 0.1 s, or 0.3 s if they're joined one at a time, by `join` in a variable or by `extend` anywhere. Splitting that year into hours takes 0.1 s, and into minutes 0.4 s. `intervals`, `usage.rollover()`, `during` and `split` go through all the readings again, so ask for many periods with one `split`. `remainder` only looks at the counters that it's given, and takes about 0.01 s for 100,000. These take quadratic time:
+**Speed.** A year of readings at one a minute takes about 0.1 s, or 0.3 s if they're joined one at a time, by `join` in a variable or by `extend` anywhere. Totaling 100,000 counters takes 0.1 s, with the sum so far on either side of `add`. Splitting the year into hours takes 0.1 s, and into minutes 0.4 s. `intervals`, `usage.rollover()`, `during` and `split` go through all the readings again, so ask for many periods with one `split`. `remainder` only looks at the counters that it's given, and takes about 0.01 s for 100,000. These take quadratic time:
 - Joining newest first, since `join` goes through the later usage's readings. 10,000 such joins take 2 s.
 - Joining, adding or narrowing in a loop that still needs the old usage, as it does if that's stored or if it catches a failure and goes on. Each call copies the usage, which `stet check` warns of. To join, use `extend`.
 - Narrowing one meter many times, since `narrow` goes through that meter's readings. Use `across`.

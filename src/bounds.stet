@@ -14,6 +14,11 @@ pub fn Bounds.checked_add(self, other: Bounds) -> Bounds? {
   Bounds { least: @least + other.least, most }
 }
 
+// For a sum that's known to fit.
+internal fn Bounds.plus(self, other: Bounds) -> Bounds {
+  Bounds { least: @least + other.least, most: @most + other.most }
+}
+
 internal const nothing = Bounds { least: 0, most: 0 }
 
 // A sum, after one of its terms has changed.

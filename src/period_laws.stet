@@ -16,7 +16,7 @@ pub proof fn estimates_add_up(usage: Usage, start: Moment, cut: Moment, end: Mom
 
   if start <= cut <= end {
     add_estimates(usage.records(), start, cut, end)
-    prove every track in usage.tracks.values() {
+    prove every track in usage.tracks.items() {
       estimate_during(track.records(), Span { start, end: cut })
           + estimate_during(track.records(), Span { start: cut, end })
         == estimate_during(track.records(), Span { start, end })
@@ -30,7 +30,7 @@ pub proof fn estimates_add_up(usage: Usage, start: Moment, cut: Moment, end: Mom
 pub proof fn whole_estimate_is_least(usage: Usage, i: Int) {
   require 0 <= i < usage.tracks.size
 
-  spec track = usage.tracks.values()[i]
+  spec track = usage.tracks.items()[i]
   spec start = track.stints[0].run.first().at
   spec end = track.stints[track.stints.size - 1].run.last().at
 

@@ -78,20 +78,16 @@ internal fn Track.span(self) -> Span {
 internal fn Track.bounds(self) -> Bounds {
   claim result.least == least_of(@stints) and result.most == most_of(@stints)
 
-  plus(@past, @last().bounds())
+  @past.plus(@last().bounds())
 }
 
+// The stints don't overlap, so even at the fastest rate over all of time, their sum fits.
 fn total_of(stints: [Stint]) -> Bounds {
   claim result.least == least_of(stints) and result.most == most_of(stints)
 
   var total = nothing
-  for stint in stints { total = plus(total, stint.bounds()) }
+  for stint in stints { total = total.plus(stint.bounds()) }
   total
-}
-
-// The stints don't overlap, so even at the fastest rate over all of time, their sum fits.
-fn plus(one: Bounds, other: Bounds) -> Bounds {
-  Bounds { least: one.least + other.least, most: one.most + other.most }
 }
 
 const replaced = Explanation { cause: :replaced, amount: Bounds { least: 0, most: 0 } }
@@ -166,7 +162,7 @@ internal fn Track.splice(self, later: Track) -> Splice fails Mismatch | Unexplai
     fail Unexplained { counter: @counter, problem: :too_fast(conflict) }
   }
 
-  bounds = plus(plus(@past, extension.bounds), total_of(later.stints[1..]))
+  bounds = @past.plus(extension.bounds).plus(total_of(later.stints[1..]))
   Splice { later, extension, bounds }
 }
 
@@ -183,7 +179,7 @@ internal fn Track.join(edit self, take splice: Splice) {
   shared = @stints.size - 1
   @stints[shared].extend(later.stints[0].run.period()[1..], extension, proof_only(whole))
   @stints.extend(later.stints[1..])
-  @past = plus(@past, total_of(@stints[shared..@stints.size - 1]))
+  @past = @past.plus(total_of(@stints[shared..@stints.size - 1]))
 }
 
 // Whether this track's only meter turns out to have been put in later than it knew.

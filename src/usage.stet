@@ -20,21 +20,44 @@ import ./span { Span }
 import ./track { Splice, Track, add_stints, least_of, most_of }
 
 // What some counters counted, each from one of its readings to a later one.
-pub type Usage { tracks: Map<Text, Track>, total: Bounds }
-  claim @total.least == least_in(@tracks.values()) and @total.most == most_in(@tracks.values())
-  claim every counter, track in @tracks { track.counter == counter }
+pub type Usage {
+  // In the order that they were added, which may be at either end.
+  tracks: Deque<Track>,
+  // The tracks are numbered from `first_place` up, so that one can go in front with no renumbering.
+  places: Map<Text, Int>,
+  first_place: Int,
+  total: Bounds,
+}
+  claim @total.least == least_in(@tracks.items()) and @total.most == most_in(@tracks.items())
+  claim are_indexed(@tracks.items(), @places, @first_place)
 
-pub Usage is Equal
+// The order of the counters makes no difference.
+pub Usage is Equal {
+  fn equals(self, other: Usage) -> Bool {
+    @tracks.size == other.tracks.size and @tracks.all(track => other.track(track.counter) == track)
+  }
+}
 
+spec fn are_indexed(tracks: [Track], places: Map<Text, Int>, first: Int) -> Bool {
+  (every i, track in tracks { places.get(track.counter) == first + i })
+    and every counter, place in places {
+      0 <= place - first < tracks.size and tracks[place - first].counter == counter
+    }
+}
+
+fn Usage.position(self, counter: Str) -> Int? { (try @places.get(counter)) - @first_place }
+fn Usage.track(self, counter: Str) -> read Track? { @tracks[try @position(counter)] }
+
+spec fn Usage.counters(self) -> [Text] { @tracks.items().map(track => track.counter) }
 spec fn least_in(tracks: [Track]) -> Int { tracks.sum(track => least_of(track.stints)) }
 spec fn most_in(tracks: [Track]) -> Int { tracks.sum(track => most_of(track.stints)) }
 spec fn records_in(tracks: [Track]) -> [Record] { tracks.flat_map(track => track.records()) }
 
 // A record for each meter of each counter.
-internal spec fn Usage.records(self) -> [Record] { records_in(@tracks.values()) }
+internal spec fn Usage.records(self) -> [Record] { records_in(@tracks.items()) }
 
 internal spec fn Usage.knowledge_of(self, counter: Str) -> Knowledge {
-  track = @tracks.get(counter) else return Knowledge { previous: none, records: [], next: none }
+  track = @track(counter) else return Knowledge { previous: none, records: [], next: none }
   track.knowledge()
 }
 
@@ -42,11 +65,11 @@ internal spec fn Usage.knowledge_of(self, counter: Str) -> Knowledge {
 internal spec fn Usage.records_of(self, counter: Str) -> [Record] { @knowledge_of(counter).records }
 
 internal spec fn Usage.is_only_of(self, counter: Str) -> Bool {
-  @tracks.size == 1 and @tracks.has(counter)
+  @tracks.size == 1 and @places.has(counter)
 }
 
 spec fn Usage.covers(self, start: Moment, end: Moment) -> Bool {
-  every _, track in @tracks { covers(track.records(), start, end) }
+  every track in @tracks.items() { covers(track.records(), start, end) }
 }
 
 // Whether this is what was used from one moment to the other, by each counter and in total.
@@ -55,8 +78,8 @@ spec fn Usage.has_period(self, period: Period, start: Moment, end: Moment) -> Bo
     and period.span.end == end
     and is_amount_of(period.total, @records(), period.span)
     and period.is_sum_of_counters()
-    and period.counters.keys() == @tracks.keys()
-    and every i, track in @tracks.values() {
+    and period.counters.keys() == @counters()
+    and every i, track in @tracks.items() {
       is_amount_of(period.counters.values()[i], track.records(), period.span)
     }
 }
@@ -65,23 +88,44 @@ spec fn Usage.has_period(self, period: Period, start: Moment, end: Moment) -> Bo
 pub fn Usage.zero() -> Usage {
   claim result.records().size == 0
 
-  Usage { tracks: Map(), total: nothing }
+  Usage { tracks: Deque(), places: Map(), first_place: 0, total: nothing }
 }
 
 internal fn Usage.of_track(take track: Track) -> Usage {
   claim result.is_only_of(old track.counter) and result.records() == (old track).records()
   claim result.knowledge_of(old track.counter) == (old track).knowledge()
 
-  var usage = Usage { tracks: Map(), total: track.bounds() }
-  usage.tracks[track.counter] = track
+  var usage = Usage.zero()
+  usage.push_back(track)
   usage
+}
+
+fn Usage.push_back(edit self, take track: Track) {
+  proved require not @places.has(track.counter)
+
+  claim @tracks.items() == (old @tracks).items() + [old track]
+
+  @places[track.counter] = @first_place + @tracks.size
+  @total = @total.plus(track.bounds())
+  @tracks.push_back(track)
+}
+
+fn Usage.push_front(edit self, take track: Track) {
+  proved require not @places.has(track.counter)
+
+  claim @tracks.items() == [old track] + (old @tracks).items()
+
+  @first_place -= 1
+  @places[track.counter] = @first_place
+  @total = @total.plus(track.bounds())
+  @tracks.push_front(track)
 }
 
 // The least and the most that can have been used.
 pub fn Usage.bounds(self) -> Bounds {
   claim are_extremes(result.least, result.most, @records())
 
-  proof add_tracks(@tracks.values())
+  proof add_tracks(@tracks.items())
   @total
 }
 
@@ -99,15 +143,12 @@ pub fn Usage.intervals(self) -> List<Interval> {
   claim describe(result, @records())
 
   var intervals = List<Interval>()
-  spec var done = 0
-  for _, track in @tracks {
-    invariant done == @tracks.size - _rest.size()
-      and describe(intervals, records_in(@tracks.values()[..done]))
+  for i, track in @tracks {
+    invariant describe(intervals, records_in(@tracks.items()[..i]))
 
     own = track.intervals()
-    proof describe_both(intervals, records_in(@tracks.values()[..done]), own, track.records())
+    proof describe_both(intervals, records_in(@tracks.items()[..i]), own, track.records())
     intervals.append(own)
-    spec done += 1
   }
 
   intervals
@@ -142,11 +183,11 @@ pub fn Usage.coverage(self) -> Span? {
   }
 
   var shared: Span? = none
-  for _, track in @tracks {
-    invariant (shared is none) == (_rest.size() == @tracks.size)
+  for i, track in @tracks {
+    invariant (shared is none) == (i == 0)
     invariant every at: Moment {
       (shared is none or (shared is some(span) and span.start <= at <= span.end))
-        == every name, done in @tracks { _rest.has(name) or covers(done.records(), at, at) }
+        == every done in @tracks.items()[..i] { covers(done.records(), at, at) }
     }
 
     shared = if shared is some(span) { try span.overlap(track.span()) } else { track.span() }
@@ -180,82 +221,76 @@ pub fn Usage.split(self, moments: [Moment]) -> List<Period> fails BadPeriod {
     if moments[i] < moments[i - 1] { fail :out_of_order(moments[i - 1], moments[i]) }
   }
 
-  for counter, track in @tracks {
+  for track in @tracks {
     covered = track.span()
     if moments[0] < covered.start or covered.end < moments[moments.size - 1] {
-      fail :not_covered(counter, covered)
+      fail :not_covered(track.counter, covered)
     }
   }
 
-  ledgers = @tracks.map((_, track) => Ledger(track))
-  prove ledgers.size == @tracks.size and every i, track in @tracks.values() {
-    ledgers[i].counter == @tracks.keys()[i] and ledgers[i].records() == track.records()
+  ledgers = @tracks.map(track => Ledger(track))
+  prove ledgers.size == @tracks.size and every i, track in @tracks.items() {
+    ledgers[i].counter == track.counter and ledgers[i].records() == track.records()
   }
 
-  proof keeps_records(@tracks.values(), ledgers)
-  prove ledgers.map(ledger => ledger.counter) == @tracks.keys()
+  proof keeps_records(@tracks.items(), ledgers)
+  prove ledgers.map(ledger => ledger.counter) == @counters()
   List.filled_by(moments.size - 1, i => {
     Period.of(ledgers, Span { start: moments[i], end: moments[i + 1] })
   })
 }
 
 // Adds the usage of other counters.
-pub fn Usage.add(take self, other: Usage) -> Usage fails Mismatch | TooLarge {
-  spec overlaps = any counter, _ in other.tracks { (old @tracks).has(counter) }
+pub fn Usage.add(take self, take other: Usage) -> Usage fails Mismatch | TooLarge {
+  spec left = old self
+  spec right = old other
+  spec overlaps = any track in right.tracks.items() { left.places.has(track.counter) }
 
-  claim fails == (overlaps or old @total.most + other.total.most > i128.max_value())
+  claim fails == (overlaps or left.total.most + right.total.most > i128.max_value())
   claim if succeeds {
-    result.bounds().least == old @total.least + other.total.least
-      and result.bounds().most == old @total.most + other.total.most
+    result.bounds().least == left.total.least + right.total.least
+      and result.bounds().most == left.total.most + right.total.most
   }
 
   // Every counter of either usage is kept as it was, so none can be added again.
   claim if succeeds {
-    result.tracks.entry_list() == (old @tracks).entry_list() + other.tracks.entry_list()
+    result.tracks.items() == left.tracks.items() + right.tracks.items()
   }
 
-  claim if succeeds { result.records() == (old self).records() + other.records() }
+  claim if succeeds { result.records() == left.records() + right.records() }
 
-  for counter, _ in other.tracks {
-    if @tracks.has(counter) { fail Mismatch { counter, reason: :counted_twice } }
+  // Only the side with fewer counters is gone through, unless there's a repeat to name.
+  is_larger = @tracks.size >= other.tracks.size
+  if is_larger or @tracks.any(track => other.places.has(track.counter)) {
+    for track in other.tracks {
+      if @places.has(track.counter) {
+        fail Mismatch { counter: track.counter, reason: :counted_twice }
+      }
+    }
   }
 
-  var tracks = take @tracks
-  for counter, track in other.tracks {
-    invariant tracks.entry_list() + _rest.entry_list()
-      == (old @tracks).entry_list() + other.tracks.entry_list()
-    invariant every name, _ in _rest { not tracks.has(name) }
+  if @total.checked_add(other.total) is none { fail TooLarge {} }
+  if is_larger { @followed_by(take other.tracks) } else { other.preceded_by(take @tracks) }
+}
 
-    tracks[counter] = track
-  }
+fn Usage.followed_by(take self, take tracks: Deque<Track>) -> Usage {
+  while tracks.pop_front() is some(track) { @push_back(track) }
+  self
+}
 
-  prove tracks.values() == (old @tracks).values() + other.tracks.values()
-  Usage { tracks, total: @total.checked_add(other.total) else fail TooLarge {} }
+fn Usage.preceded_by(take self, take tracks: Deque<Track>) -> Usage {
+  while tracks.pop_back() is some(track) { @push_front(track) }
+  self
 }
 
 // Extends this usage by one of the same counters that starts with the readings that it ends with.
 // Together they may need more than the rate allows, though each is explained by itself.
 pub fn Usage.join(take self, later: Usage) -> Usage fails Mismatch | Unexplained | TooLarge {
   spec earlier = old self
-  spec fits_together = (every counter, _ in later.tracks { earlier.tracks.has(counter) })
-    and every counter, track in earlier.tracks {
-      can_join(track.knowledge(), later.knowledge_of(counter))
-    }
 
-  spec all = earlier.tracks.values()
-    .flat_map(track => joined(track.knowledge(), later.knowledge_of(track.counter)).records)
-
-  claim (succeeds or fails TooLarge) == fits_together
-  claim if fails TooLarge(_) { can_exceed(all, i128.max_value()) }
-  claim if succeeds {
-    result.records() == all and result.tracks.keys() == earlier.tracks.keys()
-  }
-
-  claim if succeeds {
-    every counter, track in result.tracks {
-      track.knowledge() == joined(earlier.knowledge_of(counter), later.knowledge_of(counter))
-    }
-  }
+  claim (succeeds or fails TooLarge) == earlier.can_join(later)
+  claim if fails TooLarge(_) { can_exceed(earlier.records_with(later), i128.max_value()) }
+  claim if succeeds { result.is_join_of(earlier, later) }
 
   @extend(later)
   self
@@ -264,17 +299,22 @@ pub fn Usage.join(take self, later: Usage) -> Usage fails Mismatch | Unexplained
 // The same as `join`, for a usage that's stored in a table, a list or a field. It isn't copied, and
 // a refusal leaves it as it was.
 pub fn Usage.extend(edit self, later: Usage) fails Mismatch | Unexplained | TooLarge {
-  claim if fails { identical(self, old self) }
+  spec earlier = old self
 
-  for counter, _ in later.tracks {
-    if not @tracks.has(counter) { fail Mismatch { counter, reason: :missing } }
+  claim (succeeds or fails TooLarge) == earlier.can_join(later)
+  claim if fails TooLarge(_) { can_exceed(earlier.records_with(later), i128.max_value()) }
+  claim if succeeds { @is_join_of(earlier, later) } else { identical(self, earlier) }
+
+  for track in later.tracks {
+    if not @places.has(track.counter) { fail Mismatch { counter: track.counter, reason: :missing } }
   }
 
   // Any counter may be refused, and so may their total, so nothing changes until all are checked.
   var splices = List<Splice>()
-  for counter, track in @tracks {
-    splices.push(track.splice(later.tracks.get(counter)
-      else fail Mismatch { counter, reason: :missing }))
+  for track in @tracks {
+    next = later.track(track.counter)
+      else fail Mismatch { counter: track.counter, reason: :missing }
+    splices.push(track.splice(next))
   }
 
   var total = nothing
@@ -282,8 +322,29 @@ pub fn Usage.extend(edit self, later: Usage) fails Mismatch | Unexplained | TooL
     total = total.checked_add(splice.bounds) else fail TooLarge {}
   }
 
-  for i, splice in take splices { @tracks.value_at(i).join(splice) }
+  for i, splice in take splices { @tracks[i].join(splice) }
   @total = total
+}
+
+spec fn Usage.can_join(self, later: Usage) -> Bool {
+  (every track in later.tracks.items() { @places.has(track.counter) })
+    and every track in @tracks.items() {
+      can_join(track.knowledge(), later.knowledge_of(track.counter))
+    }
+}
+
+spec fn Usage.records_with(self, later: Usage) -> [Record] {
+  @tracks.items()
+    .flat_map(track => joined(track.knowledge(), later.knowledge_of(track.counter)).records)
+}
+
+spec fn Usage.is_join_of(self, earlier: Usage, later: Usage) -> Bool {
+  @records() == earlier.records_with(later)
+    and @counters() == earlier.counters()
+    and every track in @tracks.items() {
+      track.knowledge()
+        == joined(earlier.knowledge_of(track.counter), later.knowledge_of(track.counter))
+    }
 }
 
 // Takes in an extra reading of one counter, from within its period, and keeps only the explanations
@@ -297,10 +358,10 @@ pub fn Usage.narrow(take self, counter: Str, reading: Reading) -> Usage
     result.records_of(counter) == narrowed(before.records_of(counter), reading)
   }
 
-  claim if succeeds { result.tracks.keys() == before.tracks.keys() }
+  claim if succeeds { result.counters() == before.counters() }
   claim if succeeds {
     every other: Text {
-      other == counter or result.tracks.get(other) == before.tracks.get(other)
+      other == counter or result.track(other) == before.track(other)
     }
   }
 
@@ -309,12 +370,18 @@ pub fn Usage.narrow(take self, counter: Str, reading: Reading) -> Usage
     before.bounds().least <= result.bounds().least and result.bounds().most <= before.bounds().most
   }
 
+  position = @position(counter) else fail Mismatch { counter, reason: :missing }
   var tracks = take @tracks
-  edit track = tracks.get(counter) else fail Mismatch { counter, reason: :missing }
+  edit track = tracks[position]
   wider = track.bounds()
   track.narrow(reading)
-  total = @total.revised(wider, track.bounds())
-  Usage { tracks, total }
+  narrower = track.bounds()
+  Usage {
+    tracks,
+    places: take @places,
+    first_place: @first_place,
+    total: @total.revised(wider, narrower),
+  }
 }
 
 pub Usage is Shown {

@@ -21,9 +21,9 @@ proof fn stays_within(
 ) {
   require can_narrow(usage.records_of(counter), reading)
   require settled.records_of(counter) == narrowed(usage.records_of(counter), reading)
-  require settled.tracks.keys() == usage.tracks.keys()
+  require settled.counters() == usage.counters()
   require every other: Text {
-    other == counter or settled.tracks.get(other) == usage.tracks.get(other)
+    other == counter or settled.track(other) == usage.track(other)
   }
 
   require usage.has_period(before, span.start, span.end)
@@ -36,10 +36,10 @@ proof fn stays_within(
   claim narrow.size == wide.size and every i, amount in narrow { is_within(amount, wide[i]) }
 
   prove every i in 0..narrow.size { is_within(narrow[i], wide[i]) } by {
-    (name, track) = (usage.tracks.keys()[i], usage.tracks.values()[i])
-    prove usage.tracks.get(name) == track and settled.tracks.get(name) == settled.tracks.values()[i]
+    (name, track) = (usage.counters()[i], usage.tracks.items()[i])
+    prove usage.track(name) == track and settled.track(name) == settled.tracks.items()[i]
     prove is_amount_of(wide[i], track.records(), span)
-    prove is_amount_of(narrow[i], settled.tracks.values()[i].records(), span)
+    prove is_amount_of(narrow[i], settled.tracks.items()[i].records(), span)
     if name == counter {
       allows_no_more(track, reading, span, narrow[i].bounds.least)
       allows_no_more(track, reading, span, narrow[i].bounds.most)
