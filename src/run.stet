@@ -83,8 +83,9 @@ fn Run.push(edit self, mark: Mark) fails Conflict {
   claim @marks == if succeeds { old @marks + [mark] } else { old @marks }
   claim if fails { is_unexplained(@meter, old @marks + [mark]) }
 
-  @check_next(mark)
-  @standing = @standing.after(@step_to(mark), proof_only(@trail()))
+  step = @step_to(mark)
+  @check_step([], @standing, step)
+  @standing = @standing.after(step, proof_only(@trail()))
   @marks.push(mark)
 }
 
@@ -135,7 +136,7 @@ internal fn Run.check_next(self, mark: Mark) fails Conflict {
 }
 
 // The same for a step that comes after more marks, which would leave the run with this standing.
-fn Run.check_step(self, more: [Mark], standing: Standing, step: Step) fails Conflict {
+inline fn Run.check_step(self, more: [Mark], standing: Standing, step: Step) fails Conflict {
   spec trail = @trail().plus(more)
 
   proved require standing.is_after(trail) and trail.goes_on_by(step)
@@ -143,7 +144,7 @@ fn Run.check_step(self, more: [Mark], standing: Standing, step: Step) fails Conf
   claim succeeds == trail.record(step.to).is_explained()
 
   if not standing.can_take(step, proof_only(trail)) {
-    fail @conflict_with(more, step.to) else panic("a mark was refused without a conflict")
+    fail shortest_conflict(@meter, @marks, more, step.to)
   }
 }
 
@@ -183,38 +184,40 @@ internal fn Run.intervals(self, counter: Str, closing: Mark?) -> List<Interval> 
 // Lists the stretches in which the meter would have had to count too fast. The search starts afresh
 // at the end of each, so they don't overlap.
 internal fn conflicts(meter: Meter, marks: [Mark]) -> List<Conflict> {
+  require marks.size == 0 or marks[0].suits(meter)
+
   claim if marks.size > 0 { result.is_empty() == not is_unexplained(meter, marks) }
 
-  first = marks.first() else return []
-  var run = Run(meter, first), found = List<Conflict>()
-  for i, mark in marks[1..] {
-    invariant run.meter == meter
-    invariant if found.is_empty() { run.marks == marks[..=i] } else { is_unexplained(meter, marks) }
-
-    proof stays_unexplained(meter, run.marks + [mark], marks[i + 2..])
-    run.push(mark) catch conflict {
-      found.push(conflict)
-      run = Run(meter, mark)
+  // Only the slowest tally matters here, so this does without a run and its lists.
+  var slowest = Tally(meter.max_rate), start = 0, found = List<Conflict>()
+  for i in 1..marks.size {
+    step = Step { meter, from: marks[i - 1], to: marks[i] }
+    if slowest.can_take(step) {
+      slowest = slowest.after(step, step.least())
+    } else {
+      found.push(shortest_conflict(meter, marks[start..i], [], step.to))
+      (slowest, start) = (Tally(meter.max_rate), i)
     }
   }
 
   found
 }
 
-// Finds the shortest stretch that's too fast, where the run goes on through `more` to end at
-// `next`. Both of its values are known, since a step to or from an unknown value needs no counting.
-fn Run.conflict_with(self, more: [Mark], next: Mark) -> Conflict? {
+// Finds the shortest stretch that's too fast, where the meter goes through `marks` and then `more`
+// to end at `next`. Both of its values are known, since a step to or from an unknown value needs no
+// counting.
+fn shortest_conflict(meter: Meter, marks: [Mark], more: [Mark], next: Mark) -> Conflict {
   var needed: i128 = 0, to = next
-  for i in reverse 0..@marks.size + more.size {
-    from = if i < @marks.size { @marks[i] } else { more[i - @marks.size] }
-    needed += Step { meter: @meter, from, to }.least()
-    allowed = Tally(@meter.max_rate).limit(Step { meter: @meter, from, to: next })
-    if needed > allowed {
-      return Conflict { from: try from.reading(), to: try next.reading(), needed, allowed }
+  for i in reverse 0..marks.size + more.size {
+    from = if i < marks.size { marks[i] } else { more[i - marks.size] }
+    needed += Step { meter, from, to }.least()
+    allowed = Tally(meter.max_rate).limit(Step { meter, from, to: next })
+    if needed > allowed and from.reading() is some(first) and next.reading() is some(last) {
+      return Conflict { from: first, to: last, needed, allowed }
     }
 
     to = from
   }
 
-  none
+  panic("a mark was refused without a conflict")
 }
