@@ -6,7 +6,7 @@ import ./change { Change }
 import ./history { listed }
 import ./installation { Installation, are_in_order, as_marks, has_marks }
 import ./joining { can_join, joined, meet, seam }
-import ./knowledge { Knowledge, agree }
+import ./knowledge { Knowledge, agrees_at_seam, is_in_order, take_turns }
 import ./meter { Meter }
 import ./narrowing { can_narrow, narrowed, with_reading }
 import ./proofs/lists { filter_is_slice }
@@ -121,13 +121,14 @@ pub fn Counter.across(self, readings: [Reading]) -> Usage fails Unexplained {
     stints.push(stint)
   }
 
-  // The stints are back to back, since each replacement ends one and starts the next.
-  prove every i in 1..stints.size {
-    stints[i - 1].run.last() == involved[i - 1].closing
-      and stints[i].run.first() == involved[i].opening
+  first = @index_at(readings[0].at)
+  prove first == @serving_at(readings[0].at)
+      and first + stints.size == @serving_at(readings[readings.size - 1].at) + 1 by {
+    lists_records(self, readings)
   }
 
-  first = @index_at(readings[0].at)
+  prove stints.map(stint => stint.record()) == @records(readings)
+  proof knows_soundly(self, readings)
   Usage.of_track(Track(@name, @change_before(first), stints, @change_before(first + stints.size)))
 }
 
@@ -235,6 +236,7 @@ spec fn are_consecutive(installations: [Installation]) -> Bool {
     and every j in 1..installations.size {
       installations[j].opening is some(opening)
         and installations[j - 1].closing?.at == opening.at
-        and every i in 0..j { installations[i].is_closed_by(opening.at) }
+        and (every i in 0..j { installations[i].is_closed_by(opening.at) })
+        and not (installations[j - 1].opening is some(earlier) and opening.at <= earlier.at)
     }
 }

@@ -1,7 +1,10 @@
 // What it means to join two periods of one counter, in terms that the claims use. None of this is
 // compiled.
 
-import ./knowledge { Knowledge, agree }
+part proofs/joining
+
+import ./change { Change }
+import ./knowledge { Knowledge, agree, changes_rise, is_in_order, lays_out, take_turns }
 import ./record { Record }
 import ./step { Mark }
 
@@ -51,11 +54,32 @@ internal spec fn seam(earlier: [Record], later: [Record]) -> Record {
   }
 }
 
-// This checks the definitions above against the harm that they're to prevent. A join keeps each
-// opening and closing that either period knew of, except that of a meter which was gone before
-// both.
+// These two check the definitions above against the harm that they're to prevent. A join knows just
+// the replacements that either period did, each in full, except one that's no longer the nearest
+// before it. So the periods can't have told of one moment's replacement in two ways.
+internal proof fn keeps_replacements(earlier: Knowledge, later: Knowledge, change: Change) {
+  require earlier.is_sound() and later.is_sound() and can_join(earlier, later)
+
+  spec both = joined(earlier, later)
+  spec is_superseded = both.previous is some(newer) and change.at < newer.at
+
+  claim both.has(change) == ((earlier.has(change) or later.has(change)) and not is_superseded)
+  claim every other: Change {
+    if earlier.has(change) and later.has(other) and change.at == other.at { change == other }
+  }
+
+  lays_out(earlier)
+  lays_out(later)
+  stays_sound(earlier, later)
+  lays_out(both)
+  lines_up(earlier, later)
+  has_both(earlier, later, change)
+}
+
+// The amounts go by each opening and closing that either period did, except that of a meter which
+// was gone before both.
 internal proof fn forgets_no_replacement(earlier: Knowledge, later: Knowledge, mark: Mark) {
-  require can_join(earlier, later)
+  require earlier.is_sound() and later.is_sound() and can_join(earlier, later)
 
   spec both = joined(earlier, later).records
 
@@ -65,6 +89,14 @@ internal proof fn forgets_no_replacement(earlier: Knowledge, later: Knowledge, m
 
   claim if has_closing(earlier.records, mark) or has_closing(later.records, mark) {
     has_closing(both, mark)
+  }
+
+  lays_out(earlier)
+  lays_out(later)
+  stays_sound(earlier, later)
+  if later.previous is some(change) {
+    keeps_replacements(earlier, later, change)
+    has_its_opening(joined(earlier, later), change)
   }
 }
 

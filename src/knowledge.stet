@@ -1,6 +1,8 @@
 // What a usage knows of one counter, and when two usages contradict each other, in terms that the
 // claims use. None of this is compiled.
 
+part proofs/knowledge
+
 import ./change { Change }
 import ./meter { Meter }
 import ./record { Record }
@@ -10,24 +12,25 @@ import ./step { Mark }
 internal spec data Knowledge { previous: Change?, records: List<Record>, next: Change? }
 
 internal spec fn Knowledge.has(self, change: Change) -> Bool {
-  @previous == change
-    or @next == change
-    or any i in 1..@records.size { is_between(change, @records[i - 1], @records[i]) }
+  opaque
+
+  any i in 0..@records.size + 1 { @change_before(i) == change }
 }
 
-internal spec fn is_between(change: Change, before: Record, after: Record) -> Bool {
-  change.old_meter == before.meter
-    and change.new_meter == after.meter
-    and before.marks.last() == closing_of(change)
-    and after.marks.first() == opening_of(change)
-}
+// The replacement that put a record's meter in, or just past the last record, that took it out.
+internal spec fn Knowledge.change_before(self, index: Int) -> Change? {
+  if index == 0 { return @previous }
+  if index == @records.size { return @next }
 
-internal spec fn closing_of(change: Change) -> Mark {
-  Mark { at: change.at, value: change.closing }
-}
-
-internal spec fn opening_of(change: Change) -> Mark {
-  Mark { at: change.at, value: change.opening }
+  (before, after) = (try @records.get(index - 1), try @records.get(index))
+  (closing, opening) = (try before.marks.last(), try after.marks.first())
+  Change {
+    at: opening.at,
+    closing: closing.value,
+    opening: opening.value,
+    old_meter: before.meter,
+    new_meter: after.meter,
+  }
 }
 
 // Whether one counter could have made both, and neither counts straight through a replacement that
@@ -43,7 +46,7 @@ internal spec fn agree(one: Knowledge, other: Knowledge) -> Bool {
 internal spec fn Knowledge.rules_out(self, change: Change) -> Bool {
   if @has(change) { return false }
   if @previous is some(previous) and change.at < previous.at {
-    // Nothing fits between these two, so they're about the same meter.
+    // If nothing fits between the two, they're about the same meter.
     return change.at.micros() + 1 == previous.at.micros() and change.new_meter != previous.old_meter
   }
 
@@ -51,14 +54,52 @@ internal spec fn Knowledge.rules_out(self, change: Change) -> Bool {
 }
 
 spec fn Knowledge.counts_through(self, at: Moment) -> Bool {
-  @records.first()?.marks.first() is some(first)
-    and @records.last()?.marks.last() is some(last)
-    and first.at < at <= last.at
+  @start() is some(start) and @end() is some(end) and start < at <= end
 }
+
+internal spec fn Knowledge.start(self) -> Moment? { @records.first()?.marks.first()?.at }
+internal spec fn Knowledge.end(self) -> Moment? { @records.last()?.marks.last()?.at }
 
 // The meter that was there before any replacement, if that's known.
 internal spec fn Knowledge.original(self) -> Meter? {
   previous = @previous else return @records.first()?.meter
   is_first_moment = previous.at.micros() == -(1 << 59)
   if is_first_moment { previous.old_meter } else { none }
+}
+
+// Whether the replacements are in order, with no two at once, and the nearest on each side are the
+// ones that the records go by.
+internal spec fn Knowledge.is_sound(self) -> Bool {
+  @records.size > 0
+    and (every record in @records { is_in_order(record) })
+    and (every i in 1..@records.size { take_turns(@records[i - 1], @records[i]) })
+    and opens(@previous, @records[0])
+    and closes(@next, @records[@records.size - 1])
+}
+
+internal spec fn is_in_order(record: Record) -> Bool {
+  record.marks.size > 0 and record.marks[0].at <= record.marks[record.marks.size - 1].at
+}
+
+internal spec fn take_turns(before: Record, after: Record) -> Bool {
+  before.marks.size > 0
+    and after.marks.size > 0
+    and before.marks[0].at < after.marks[0].at
+    and before.marks[before.marks.size - 1].at == after.marks[0].at
+}
+
+internal spec fn opens(previous: Change?, record: Record) -> Bool {
+  change = previous else return record.opening is none
+  record.opening == Mark { at: change.at, value: change.opening }
+    and record.meter == change.new_meter
+    and record.marks.first() is some(first)
+    and change.at <= first.at
+}
+
+internal spec fn closes(next: Change?, record: Record) -> Bool {
+  change = next else return record.closing is none
+  record.closing == Mark { at: change.at, value: change.closing }
+    and record.meter == change.old_meter
+    and record.marks.last() is some(last)
+    and last.at < change.at
 }

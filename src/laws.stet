@@ -34,6 +34,15 @@ internal proof fn joining_is_as_across(counter: Counter, earlier: [Reading], lat
 
   (before, after) = (counter.records(earlier), counter.records(later))
   shares_seam(meters[shared], earlier, later, before, after)
+
+  // Both know the same replacements on each side of the seam.
+  knows_soundly(counter, earlier)
+  knows_soundly(counter, later)
+  agrees_at_seam(counter.knowledge(earlier), counter.knowledge(later))
+  prove counter.knowledge(earlier).change_before(before.size - 1)
+    == counter.knowledge(later).previous
+  prove counter.knowledge(later).change_before(1) == counter.knowledge(earlier).next
+  prove joined(counter.knowledge(earlier), counter.knowledge(later)).records == counter.records(all)
 }
 
 // An extra reading from within the period is accepted just when it would have been among the

@@ -6,7 +6,7 @@ import ./interval { Interval }
 import ./meter { Meter }
 import ./reading { Conflict }
 import ./record { Record }
-import ./standing { Standing, Trail }
+import ./standing { Standing, Trail, is_slowest, stays_slowest }
 import ./step { Mark, Step }
 import ./tally { Tally, step_limits }
 
@@ -85,14 +85,17 @@ fn Run.push(edit self, mark: Mark) fails Conflict {
 
   step = @step_to(mark)
   @check_step([], @standing, step)
-  @standing = @standing.after(step, proof_only(@trail()))
+  spec trail = @trail()
   @marks.push(mark)
+  @standing = @standing.after(step, proof_only(trail))
 }
 
 // Where the run would stand after these marks, and what it would then have counted on its way to
 // the closing. It takes no longer for a long run.
 internal fn Run.preview(self, marks: [Mark], closing: Mark?) -> (Standing, Bounds) fails Conflict {
   spec longer = @trail().plus(marks)
+
+  require marks.size <= Size.max_items() - @marks.size
 
   claim succeeds == longer.record(closing).is_explained()
   claim if succeeds {
@@ -188,10 +191,21 @@ internal fn conflicts(meter: Meter, marks: [Mark]) -> List<Conflict> {
 
   claim if marks.size > 0 { result.is_empty() == not is_unexplained(meter, marks) }
 
+  if marks.is_empty() { return [] }
+
   // Only the slowest tally matters here, so this does without a run and its lists.
   var slowest = Tally(meter.max_rate), start = 0, found = List<Conflict>()
+  prove explains([], meter, marks[..1])
   for i in 1..marks.size {
+    invariant if found.is_empty() {
+      is_slowest(slowest, meter, marks[..i])
+    } else {
+      is_unexplained(meter, marks)
+    }
+
     step = Step { meter, from: marks[i - 1], to: marks[i] }
+    proof if found.is_empty() { stays_slowest(slowest, step, marks[..i]) }
+    proof stays_unexplained(meter, marks[..i] + [marks[i]], marks[i + 1..])
     if slowest.can_take(step) {
       slowest = slowest.after(step, step.least())
     } else {

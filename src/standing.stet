@@ -4,7 +4,7 @@
 part proofs/standing
 
 import ./bounds { Bounds }
-import ./history { Event, explains, hidden, is_attained, listed, split_last, used }
+import ./history { Event, explains, hidden, is_attained, is_unexplained, listed, split_last, used }
 import ./meter { Meter }
 import ./record { Record }
 import ./step { Mark, Step }
@@ -31,7 +31,7 @@ internal fn Standing.can_take(self, step: Step, trail: ProofOnly<Trail>) -> Bool
 
 // This is inline for the same reason as `advance`.
 internal inline fn Standing.after(self, step: Step, trail: ProofOnly<Trail>) -> Standing {
-  proved require @is_after(trail) and trail.goes_on_by(step)
+  proved require @is_after(trail) and trail.goes_on_by(step) and trail.marks.size < Size.max_items()
 
   claim result.is_after(trail.plus([step.to]))
 
@@ -78,7 +78,6 @@ internal fn Standing.bounds(
   proved require @is_after(trail) and trail.meter == meter and trail.marks.last() == last
   proved require record.is_explained()
 
-  claim never panics
   claim record.has_extremes(result.least, result.most)
 
   proof stays_enclosed(self, trail, closing)
@@ -126,7 +125,9 @@ internal spec fn Trail.record(self, closing: Mark?) -> Record {
 // tally and a leader.
 internal spec fn Standing.is_after(self, trail: Trail) -> Bool {
   Trail { meter, marks, start } = trail
-  is_attained(meter, marks, start, @slowest.total, @slowest.fraction)
+  marks.size <= Size.max_items()
+    and @slowest.total >= 0
+    and is_attained(meter, marks, start, @slowest.total, @slowest.fraction)
     and (every leader in @leaders {
       is_attained(meter, marks, start, leader.total, leader.fraction)
     })

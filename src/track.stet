@@ -6,8 +6,8 @@ import ./bounds { Bounds, nothing }
 import ./change { Change }
 import ./history { Event }
 import ./interval { Interval, describe, describe_both }
-import ./joining { can_join, joined, meet, seam }
-import ./knowledge { Knowledge }
+import ./joining { can_join, joined, meet, seam, stays_sound }
+import ./knowledge { Knowledge, agree, agrees_at_seam, changes_rise }
 import ./meter { Meter }
 import ./mismatch { Mismatch }
 import ./narrowing { can_narrow, narrowed, never_widens, with_reading }
@@ -29,11 +29,16 @@ internal type Track {
   next: Box<Change>?,
 } where stints.size > 0
   claim are_back_to_back(@stints)
+  claim knowledge_of(@previous?.value, @stints, @next?.value).is_sound()
   claim @past.least == least_of(@stints[..@stints.size - 1])
   claim @past.most == most_of(@stints[..@stints.size - 1])
 
 internal spec fn are_back_to_back(stints: [Stint]) -> Bool {
   every i in 1..stints.size { stints[i - 1].run.last().at == stints[i].run.first().at }
+}
+
+internal spec fn knowledge_of(previous: Change?, stints: [Stint], next: Change?) -> Knowledge {
+  Knowledge { previous, records: stints.map(stint => stint.record()), next }
 }
 
 pub Track is Equal
@@ -44,7 +49,7 @@ internal fn Track.new(
   take stints: List<Stint>,
   next: Change?,
 ) -> Track {
-  proved require are_back_to_back(stints)
+  proved require knowledge_of(previous, stints, next).is_sound()
 
   past = total_of(stints[..stints.size - 1])
   Track { counter, stints, past, previous: boxed(previous), next: boxed(next) }
@@ -55,7 +60,7 @@ fn boxed(change: Change?) -> Box<Change>? { Box.of(try change) }
 internal spec fn Track.records(self) -> [Record] { @stints.map(stint => stint.record()) }
 
 internal spec fn Track.knowledge(self) -> Knowledge {
-  Knowledge { previous: @previous?.value, records: @records(), next: @next?.value }
+  knowledge_of(@previous?.value, @stints, @next?.value)
 }
 
 fn Track.last(self) -> read Stint { @stints[@stints.size - 1] }
@@ -115,7 +120,7 @@ internal fn Track.intervals(self) -> List<Interval> {
 
 // A join that's been checked and worked out, so that making it can't fail.
 internal type Splice {
-  later: read Track,
+  internal readonly later: read Track,
   extension: Extension,
   // What the joined track will have counted.
   internal readonly bounds: Bounds,
@@ -140,6 +145,9 @@ internal fn Track.splice(self, later: Track) -> Splice fails Mismatch | Unexplai
   claim succeeds == can_join(@knowledge(), later.knowledge())
   claim if succeeds { result.joins(self, later) }
 
+  spec (earlier, after) = (@records(), later.records())
+  prove earlier[earlier.size - 1] == @last().record() and after[0] == later.stints[0].record()
+  prove meet(earlier, after) == (@last().run.last() == later.stints[0].run.first())
   if @end() != later.start() {
     fail Mismatch { counter: @counter, reason: :not_end_to_end(@end(), later.start()) }
   }
@@ -158,6 +166,13 @@ internal fn Track.splice(self, later: Track) -> Splice fails Mismatch | Unexplai
   }
 
   closing = if later.stints.size > 1 { none } else { next.closing else last.closing }
+  prove seam(earlier, after) == Record {
+    meter: last.run.meter,
+    opening,
+    marks: last.run.period() + next.run.period()[1..],
+    closing,
+  }
+
   extension = last.extension(opening, next.run.period()[1..], closing) catch conflict {
     fail Unexplained { counter: @counter, problem: :too_fast(conflict) }
   }
@@ -169,16 +184,22 @@ internal fn Track.splice(self, later: Track) -> Splice fails Mismatch | Unexplai
 internal fn Track.join(edit self, take splice: Splice) {
   proved require splice.joins(self, splice.later)
 
-  claim @counter == old @counter and @bounds() == (old splice).bounds
+  claim @counter == old @counter
+  claim least_of(@stints) == (old splice).bounds.least
+    and most_of(@stints) == (old splice).bounds.most
   claim @knowledge() == joined((old self).knowledge(), (old splice).later.knowledge())
 
   Splice { later, extension, .. } = take splice
   spec whole = seam(@records(), later.records())
+  proof stays_sound(@knowledge(), later.knowledge())
   if @lacks_previous_of(later) { @previous = later.previous }
   if later.stints.size > 1 or later.next is not none { @next = later.next }
   shared = @stints.size - 1
   @stints[shared].extend(later.stints[0].run.period()[1..], extension, proof_only(whole))
   @stints.extend(later.stints[1..])
+  prove @records() == joined((old self).knowledge(), later.knowledge()).records
+  prove @knowledge() == joined((old self).knowledge(), later.knowledge())
+  prove every i, stint in @stints { stint.record() == @records()[i] }
   @past = @past.plus(total_of(@stints[shared..@stints.size - 1]))
 }
 
@@ -190,6 +211,8 @@ fn Track.lacks_previous_of(self, later: Track) -> Bool {
 
 // The replacement that put a stint's meter in, or just past the last stint, that took it out.
 fn Track.change_before(self, index: Int) -> Change? {
+  claim result == @knowledge().change_before(index)
+
   if index == 0 { return @previous?.value }
   if index == @stints.size { return @next?.value }
 
@@ -206,6 +229,13 @@ fn Track.change_before(self, index: Int) -> Change? {
 // Whether one counter could have made both this track and the one that follows it. Either may have
 // been made before some replacements were recorded, but not have readings from both sides of one.
 fn Track.agrees_with(self, later: Track) -> Bool {
+  proved require meet(@records(), later.records())
+
+  claim result
+    == (@records().last()?.meter == later.records().first()?.meter
+      and agree(@knowledge(), later.knowledge()))
+
+  proof agrees_at_seam(@knowledge(), later.knowledge())
   meter = @last().run.meter
   if meter != later.stints[0].run.meter { return false }
 
@@ -230,6 +260,9 @@ fn Track.agrees_with(self, later: Track) -> Bool {
 
 // Whether this track's counter may once have had `meter`, since that replacement or from the start.
 fn Track.may_have_had(self, meter: Meter, since: Change?) -> Bool {
+  claim result == @knowledge().may_have_had(meter, since)
+
+  proof changes_rise(@knowledge())
   if @change_before(0) is some(previous) and previous.can_follow(since, meter) { return true }
 
   change = since else return @previous is none and @stints[0].run.meter == meter
@@ -242,7 +275,10 @@ internal fn Track.narrow(edit self, reading: Reading) fails Mismatch | Unexplain
 
   claim @counter == old @counter
   claim succeeds == can_narrow(before, reading)
-  claim if succeeds { @records() == narrowed(before, reading) }
+  claim if succeeds {
+    @knowledge() == Knowledge { ..(old self).knowledge(), records: narrowed(before, reading) }
+  }
+
   claim least_of(old @stints) <= least_of(@stints) and most_of(@stints) <= most_of(old @stints)
 
   prove before[0].marks[0] == @stints[0].run.first()
@@ -275,6 +311,7 @@ internal fn Track.narrow(edit self, reading: Reading) fails Mismatch | Unexplain
 
   prove stint.record() == more
   proof bounds_stay_within(was, stint)
+  proof narrowing_is_sound((old self).knowledge(), serving, index, Mark.of_reading(reading))
   narrower = stint.bounds()
   if serving < @stints.size - 1 { @past = @past.revised(wider, narrower) }
 }

@@ -17,7 +17,7 @@ import ./period { BadPeriod, Period, add_remainders, remainder_stays_within }
 import ./reading { Reading, Unexplained }
 import ./record { Record, are_extremes, can_exceed }
 import ./span { Span }
-import ./track { Splice, Track, add_stints, least_of, most_of }
+import ./track { Splice, Track, add_splice, add_stints, least_of, most_of }
 
 // What some counters counted, each from one of its readings to a later one.
 pub type Usage {
@@ -46,7 +46,16 @@ spec fn are_indexed(tracks: [Track], places: Map<Text, Int>, first: Int) -> Bool
 }
 
 fn Usage.position(self, counter: Str) -> Int? { (try @places.get(counter)) - @first_place }
-fn Usage.track(self, counter: Str) -> read Track? { @tracks[try @position(counter)] }
+
+fn Usage.track(self, counter: Str) -> read Track? {
+  claim if result is some(track) {
+    track.counter == counter and @tracks.items().has(track)
+  } else {
+    every track in @tracks.items() { track.counter != counter }
+  }
+
+  @tracks[try @position(counter)]
+}
 
 spec fn Usage.counters(self) -> [Text] { @tracks.items().map(track => track.counter) }
 spec fn least_in(tracks: [Track]) -> Int { tracks.sum(track => least_of(track.stints)) }
@@ -274,12 +283,37 @@ pub fn Usage.add(take self, take other: Usage) -> Usage fails Mismatch | TooLarg
 }
 
 fn Usage.followed_by(take self, take tracks: Deque<Track>) -> Usage {
-  while tracks.pop_front() is some(track) { @push_back(track) }
+  spec all = (old @tracks).items() + (old tracks).items()
+
+  proved require are_distinct(all)
+
+  claim result.tracks.items() == all
+
+  while tracks.pop_front() is some(track) {
+    invariant @tracks.items() + tracks.items() == all
+
+    prove all[@tracks.size] == track and every i, own in @tracks.items() { all[i] == own }
+    @push_back(track)
+  }
+
   self
 }
 
 fn Usage.preceded_by(take self, take tracks: Deque<Track>) -> Usage {
-  while tracks.pop_back() is some(track) { @push_front(track) }
+  spec all = (old tracks).items() + (old @tracks).items()
+
+  proved require are_distinct(all)
+
+  claim result.tracks.items() == all
+
+  while tracks.pop_back() is some(track) {
+    invariant tracks.items() + @tracks.items() == all
+
+    prove all[tracks.size] == track
+      and every i, own in @tracks.items() { all[tracks.size + 1 + i] == own }
+    @push_front(track)
+  }
+
   self
 }
 
@@ -289,7 +323,10 @@ pub fn Usage.join(take self, later: Usage) -> Usage fails Mismatch | Unexplained
   spec earlier = old self
 
   claim (succeeds or fails TooLarge) == earlier.can_join(later)
-  claim if fails TooLarge(_) { can_exceed(earlier.records_with(later), i128.max_value()) }
+  claim if fails TooLarge(_) {
+    can_exceed(records_with(earlier.tracks.items(), later), i128.max_value())
+  }
+
   claim if succeeds { result.is_join_of(earlier, later) }
 
   @extend(later)
@@ -302,7 +339,10 @@ pub fn Usage.extend(edit self, later: Usage) fails Mismatch | Unexplained | TooL
   spec earlier = old self
 
   claim (succeeds or fails TooLarge) == earlier.can_join(later)
-  claim if fails TooLarge(_) { can_exceed(earlier.records_with(later), i128.max_value()) }
+  claim if fails TooLarge(_) {
+    can_exceed(records_with(earlier.tracks.items(), later), i128.max_value())
+  }
+
   claim if succeeds { @is_join_of(earlier, later) } else { identical(self, earlier) }
 
   for track in later.tracks {
@@ -311,18 +351,38 @@ pub fn Usage.extend(edit self, later: Usage) fails Mismatch | Unexplained | TooL
 
   // Any counter may be refused, and so may their total, so nothing changes until all are checked.
   var splices = List<Splice>()
-  for track in @tracks {
+  for i, track in @tracks {
+    invariant are_splices(splices, @tracks.items()[..i], later)
+
     next = later.track(track.counter)
       else fail Mismatch { counter: track.counter, reason: :missing }
     splices.push(track.splice(next))
   }
 
+  proof add_splices(splices, @tracks.items(), later)
   var total = nothing
-  for splice in splices {
+  for i, splice in splices {
+    invariant total.least == splices[..i].sum(done => done.bounds.least)
+    invariant total.most == splices[..i].sum(done => done.bounds.most)
+
     total = total.checked_add(splice.bounds) else fail TooLarge {}
   }
 
-  for i, splice in take splices { @tracks[i].join(splice) }
+  spec planned = splices
+  for i, splice in take splices {
+    invariant @tracks.size == earlier.tracks.size
+    invariant every j in 0..@tracks.size {
+      if j < i {
+        is_spliced(@tracks.items()[j], earlier.tracks.items()[j], planned[j])
+      } else {
+        @tracks.items()[j] == earlier.tracks.items()[j]
+      }
+    }
+
+    @tracks[i].join(splice)
+  }
+
+  proof total_spliced(@tracks.items(), earlier.tracks.items(), planned, later)
   @total = total
 }
 
@@ -333,13 +393,12 @@ spec fn Usage.can_join(self, later: Usage) -> Bool {
     }
 }
 
-spec fn Usage.records_with(self, later: Usage) -> [Record] {
-  @tracks.items()
-    .flat_map(track => joined(track.knowledge(), later.knowledge_of(track.counter)).records)
+spec fn records_with(tracks: [Track], later: Usage) -> [Record] {
+  tracks.flat_map(track => joined(track.knowledge(), later.knowledge_of(track.counter)).records)
 }
 
 spec fn Usage.is_join_of(self, earlier: Usage, later: Usage) -> Bool {
-  @records() == earlier.records_with(later)
+  @records() == records_with(earlier.tracks.items(), later)
     and @counters() == earlier.counters()
     and every track in @tracks.items() {
       track.knowledge()
@@ -356,6 +415,11 @@ pub fn Usage.narrow(take self, counter: Str, reading: Reading) -> Usage
   claim succeeds == can_narrow(before.records_of(counter), reading)
   claim if succeeds {
     result.records_of(counter) == narrowed(before.records_of(counter), reading)
+  }
+
+  claim if succeeds {
+    (now, was) = (result.knowledge_of(counter), before.knowledge_of(counter))
+    now.previous == was.previous and now.next == was.next
   }
 
   claim if succeeds { result.counters() == before.counters() }
@@ -376,6 +440,9 @@ pub fn Usage.narrow(take self, counter: Str, reading: Reading) -> Usage
   wider = track.bounds()
   track.narrow(reading)
   narrower = track.bounds()
+  spec now = track
+  prove tracks.items() == before.tracks.items().with_item_at(position, now)
+  proof revises_total(before.tracks.items(), position, now)
   Usage {
     tracks,
     places: take @places,

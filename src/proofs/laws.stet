@@ -26,6 +26,41 @@ proof fn lists_records(counter: Counter, readings: [Reading]) {
   filter_is_slice(counter.installations, one => one.overlaps(readings), first, last + 1)
 }
 
+// A usage knows a stretch of its counter's replacements, in order.
+proof fn knows_soundly(counter: Counter, readings: [Reading]) {
+  require readings.size > 0 and are_in_order(readings)
+
+  spec known = counter.knowledge(readings)
+  spec first = counter.serving_at(readings[0].at)
+
+  claim known.is_sound()
+  claim every i in 0..known.records.size + 1 {
+    known.change_before(i) == counter.change_before(first + i)
+  }
+
+  lists_records(counter, readings)
+  prove every i, record in known.records {
+    meter = counter.installations[first + i]
+    record.meter == meter.meter
+      and record.marks.size > 0
+      and (if i == 0 {
+        record.marks[0].at == readings[0].at
+      } else {
+        record.marks[0] == meter.opening
+      })
+      and if i == known.records.size - 1 {
+        record.marks.last()?.at == readings[readings.size - 1].at
+      } else {
+        record.marks.last() == meter.closing
+      }
+  } by {
+    spans_period(counter.installations[first + i], readings)
+  }
+
+  prove every i in 0..known.records.size { is_in_order(known.records[i]) }
+  prove every i in 1..known.records.size { take_turns(known.records[i - 1], known.records[i]) }
+}
+
 // Whether the later readings start with the one that the earlier ones end with.
 spec fn adjoin(earlier: [Reading], later: [Reading]) -> Bool {
   are_in_order(earlier)

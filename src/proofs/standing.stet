@@ -9,6 +9,7 @@ spec fn Trail.is_in_time(self, tally: Tally, closing: Mark?) -> Bool {
 }
 
 proof fn can_close(trail: Trail, tally: Tally, closing: Mark?) {
+  require trail.marks.size <= Size.max_items()
   require is_attained(trail.meter, trail.marks, trail.start, tally.total, tally.fraction)
 
   spec record = trail.record(closing)
@@ -71,5 +72,29 @@ proof fn stays_enclosed(standing: Standing, trail: Trail, closing: Mark?) {
       prove event.fits(trail.meter, trail.marks[trail.marks.size - 1], mark)
         and event.start_fraction <= hidden(earlier, trail.meter)
     }
+  }
+}
+
+// Whether some history of the marks ends with this tally, and none with a larger fraction.
+internal spec fn is_slowest(tally: Tally, meter: Meter, marks: [Mark]) -> Bool {
+  is_attained(meter, marks, 0, tally.total, tally.fraction) and every history: [Event] {
+    if explains(history, meter, marks) { hidden(history, meter) <= tally.fraction }
+  }
+}
+
+// The slowest tally alone tells whether the next mark can be explained.
+internal proof fn stays_slowest(tally: Tally, step: Step, marks: [Mark]) {
+  require 0 < marks.size <= Size.max_items() and marks[marks.size - 1] == step.from
+  require is_slowest(tally, step.meter, marks)
+
+  claim if tally.can_take(step) {
+    is_slowest(tally.after(step, step.least()), step.meter, marks + [step.to])
+  } else {
+    is_unexplained(step.meter, marks + [step.to])
+  }
+
+  split_last(step.meter, marks, 0, step.to)
+  if tally.can_take(step) {
+    stays_attained(tally, tally.after(step, step.least()), step, marks, 0)
   }
 }

@@ -57,3 +57,49 @@ proof fn bounds_stay_within(before: Stint, after: Stint) {
   prove before.record().can_use(after.bounds().least)
   prove before.record().can_use(after.bounds().most)
 }
+
+// An extra mark moves no replacement, if it's after its meter's first and before its closing.
+proof fn narrowing_is_sound(knowledge: Knowledge, serving: Int, index: Int, mark: Mark) {
+  require knowledge.is_sound() and 0 <= serving < knowledge.records.size
+
+  spec record = knowledge.records[serving]
+
+  require 0 < index <= record.marks.size
+  require index < record.marks.size or record.marks[index - 1].at == mark.at
+
+  spec more = Record { ..record, marks: record.marks[..index] + [mark] + record.marks[index..] }
+
+  claim Knowledge { ..knowledge, records: knowledge.records.with_item_at(serving, more) }.is_sound()
+
+  prove more.marks[0] == record.marks[0] and more.marks.last()?.at == record.marks.last()?.at
+}
+
+internal proof fn add_splice(
+  records: [Record],
+  least: Int,
+  most: Int,
+  track: Track,
+  splice: Splice,
+) {
+  require are_extremes(least, most, records) and splice.joins(track, splice.later)
+
+  claim are_extremes(
+    least + splice.bounds.least,
+    most + splice.bounds.most,
+    records + joined(track.knowledge(), splice.later.knowledge()).records,
+  )
+
+  (past, own) = (track.stints[..track.stints.size - 1], splice.extension.bounds)
+  earlier = records + past.map(stint => stint.record())
+  shared = seam(track.records(), splice.later.records())
+  add_stints(records, least, most, past)
+  add_extremes(earlier, least + least_of(past), most + most_of(past), shared, own.least, own.most)
+  add_stints(
+    earlier + [shared],
+    least + least_of(past) + own.least,
+    most + most_of(past) + own.most,
+    splice.later.stints[1..],
+  )
+  prove earlier + [shared] + splice.later.stints[1..].map(stint => stint.record())
+    == records + joined(track.knowledge(), splice.later.knowledge()).records
+}

@@ -70,3 +70,69 @@ proof fn keeps_records(tracks: [Track], ledgers: [Ledger]) {
     keeps_records(tracks[..tracks.size - 1], ledgers[..ledgers.size - 1])
   }
 }
+
+spec fn are_distinct(tracks: [Track]) -> Bool {
+  every j in 0..tracks.size {
+    every i in 0..j { tracks[i].counter != tracks[j].counter }
+  }
+}
+
+// Whether there's a splice for each track, with the later usage's track of the same counter.
+spec fn are_splices(splices: [Splice], tracks: [Track], later: Usage) -> Bool {
+  splices.size == tracks.size and every i, splice in splices {
+    splice.joins(tracks[i], splice.later)
+      and later.knowledge_of(tracks[i].counter) == splice.later.knowledge()
+  }
+}
+
+spec fn is_spliced(now: Track, was: Track, splice: Splice) -> Bool {
+  now.counter == was.counter
+    and now.knowledge() == joined(was.knowledge(), splice.later.knowledge())
+    and least_of(now.stints) == splice.bounds.least
+    and most_of(now.stints) == splice.bounds.most
+}
+
+proof fn add_splices(splices: [Splice], tracks: [Track], later: Usage) {
+  require are_splices(splices, tracks, later)
+
+  claim are_extremes(
+    splices.sum(one => one.bounds.least),
+    splices.sum(one => one.bounds.most),
+    records_with(tracks, later),
+  )
+
+  if splices.last() is some(last) {
+    (others, before) = (splices[..splices.size - 1], tracks[..tracks.size - 1])
+    add_splices(others, before, later)
+    add_splice(
+      records_with(before, later),
+      others.sum(one => one.bounds.least),
+      others.sum(one => one.bounds.most),
+      tracks[tracks.size - 1],
+      last,
+    )
+  }
+}
+
+proof fn total_spliced(now: [Track], was: [Track], splices: [Splice], later: Usage) {
+  require are_splices(splices, was, later) and now.size == was.size
+  require every i, track in now { is_spliced(track, was[i], splices[i]) }
+
+  claim least_in(now) == splices.sum(one => one.bounds.least)
+    and most_in(now) == splices.sum(one => one.bounds.most)
+  claim records_in(now) == records_with(was, later)
+
+  if now.size > 0 {
+    total_spliced(now[..now.size - 1], was[..now.size - 1], splices[..now.size - 1], later)
+  }
+}
+
+proof fn revises_total(tracks: [Track], i: Int, now: Track) {
+  require 0 <= i < tracks.size and now.counter == tracks[i].counter
+
+  spec revised = tracks.with_item_at(i, now)
+
+  claim least_in(revised) == least_in(tracks) - least_of(tracks[i].stints) + least_of(now.stints)
+  claim most_in(revised) == most_in(tracks) - most_of(tracks[i].stints) + most_of(now.stints)
+  claim revised.map(track => track.counter) == tracks.map(track => track.counter)
+}

@@ -1,0 +1,132 @@
+part of knowledge
+
+// Each meter's marks start after those of the one before it, and within the period.
+proof fn starts_rise(knowledge: Knowledge, i: Int, j: Int) {
+  require knowledge.is_sound() and 0 <= i <= j < knowledge.records.size
+
+  claim knowledge.records[i].marks[0].at.micros() + (j - i)
+    <= knowledge.records[j].marks[0].at.micros()
+
+  decreases j - i
+
+  if i < j { starts_rise(knowledge, i, j - 1) }
+}
+
+internal proof fn changes_rise(knowledge: Knowledge) {
+  require knowledge.is_sound()
+
+  spec size = knowledge.records.size
+
+  claim every j in 0..size + 1 {
+    every i in 0..j {
+      if knowledge.change_before(i) is some(one) and knowledge.change_before(j) is some(other) {
+        one.at.micros() + (j - i) <= other.at.micros()
+      }
+    }
+  } by {
+    starts_rise(knowledge, i, min(j, size - 1))
+  }
+
+  claim every i in 1..size {
+    knowledge.change_before(i) is some(change)
+      and change.at == knowledge.records[i].marks[0].at
+      and knowledge.counts_through(change.at)
+  } by {
+    starts_rise(knowledge, 0, i)
+    starts_rise(knowledge, i, size - 1)
+  }
+
+  claim knowledge.start() is some(start) and knowledge.end() is some(end) and start <= end by {
+    starts_rise(knowledge, 0, size - 1)
+  }
+}
+
+// All that a join needs to know of where a usage's replacements are.
+internal spec fn Knowledge.is_laid_out(self) -> Bool {
+  (first, last) = (@change_before(1), @change_before(@records.size - 1))
+  @start() is some(start)
+    and @end() is some(end)
+    and start <= end
+    and (if @previous is some(change) {
+      @has(change) and change.at <= start and change.new_meter == @records.first()?.meter
+    })
+    and (if first is some(change) { @has(change) and start < change.at })
+    and (if last is some(change) {
+      @has(change) and change.at <= end and change.new_meter == @records.last()?.meter
+    })
+    and (if @next is some(change) { @has(change) and end < change.at })
+    and (@records.size == 1
+      or (last is some(change) and start < change.at and first is some(early) and early.at <= end))
+    and (every change: Change {
+      if @has(change) {
+        (@previous == change or (first is some(known) and known.at <= change.at))
+          and (@next == change or (last is some(known) and change.at <= known.at))
+      }
+    })
+    and every one: Change {
+      every other: Change {
+        if @has(one) and @has(other) {
+          (one.at != other.at or one == other)
+            and (one.at.micros() + 1 != other.at.micros() or one.new_meter == other.old_meter)
+        }
+      }
+    }
+}
+
+internal proof fn lays_out(knowledge: Knowledge) {
+  require knowledge.is_sound()
+
+  claim knowledge.is_laid_out()
+
+  size = knowledge.records.size
+  changes_rise(knowledge)
+  prove every i in 0..size + 1 {
+    if knowledge.change_before(i) is some(change) {
+      knowledge.has(change)
+        and (i == 0 or change.old_meter == knowledge.records[i - 1].meter)
+        and (i == size or change.new_meter == knowledge.records[i].meter)
+    }
+  }
+}
+
+internal spec fn Knowledge.may_have_had(self, meter: Meter, since: Change?) -> Bool {
+  (@previous is some(previous) and previous.can_follow(since, meter))
+    or if since is some(change) {
+      @has(change) and not (@next == change)
+    } else {
+      @previous is none and @records.first()?.meter == meter
+    }
+}
+
+// Two usages that meet can only disagree if they do so on the replacements nearest to the seam.
+internal proof fn agrees_at_seam(earlier: Knowledge, later: Knowledge) {
+  require earlier.is_sound() and later.is_sound() and earlier.end() == later.start()
+
+  spec meter = later.records[0].meter
+  spec last = earlier.change_before(earlier.records.size - 1)
+  spec first = later.change_before(1)
+  spec agree_after = if earlier.next is some(next) {
+    first == next or (first is none and later.end() is some(end) and end < next.at)
+  } else {
+    true
+  }
+
+  spec is_news = later.previous is some(change)
+    and earlier.start() is some(start)
+    and change.at <= start
+    and change.can_follow(last, meter)
+
+  claim if earlier.records.last()?.meter == meter {
+    agree(earlier, later)
+      == (agree_after
+        and (last == later.previous
+          or if is_news {
+            earlier.next is none
+          } else {
+            first is none and earlier.may_have_had(meter, later.previous)
+          }))
+  }
+
+  lays_out(earlier)
+  lays_out(later)
+}
