@@ -44,8 +44,6 @@ internal proof fn reduce_alike(one: Meter, other: Meter) {
   claim (one.reduced() == other.reduced()) == have_same_limits(one, other)
 
   (first, second) = (one.reduced().max_rate, other.reduced().max_rate)
-  keeps_ratio(first, one.max_rate, other.max_rate)
-  keeps_ratio(second, other.max_rate, first)
   if first.amount * second.per.micros() == second.amount * first.per.micros() {
     is_unique(first, second)
   }

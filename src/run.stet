@@ -10,7 +10,7 @@ import ./standing { Standing, Trail, is_slowest, stays_slowest }
 import ./step { Mark, Step }
 import ./tally { Tally, step_limits }
 
-// Something always explains a run's marks, since `push` refuses any other.
+// Something always explains a run's marks, since `push` and `preview` refuse any others.
 internal type Run {
   internal readonly meter: Meter,
   internal readonly marks: List<Mark>,
@@ -195,8 +195,8 @@ internal fn conflicts(meter: Meter, marks: [Mark]) -> List<Conflict> {
 
   // Only the slowest tally matters here, so this does without a run and its lists.
   var slowest = Tally(meter.max_rate), start = 0, found = List<Conflict>()
-  prove explains([], meter, marks[..1])
   for i in 1..marks.size {
+    // Until the first conflict, the tally is that of all the marks so far.
     invariant if found.is_empty() {
       is_slowest(slowest, meter, marks[..i])
     } else {

@@ -147,7 +147,6 @@ internal fn Track.splice(self, later: Track) -> Splice fails Mismatch | Unexplai
 
   spec (earlier, after) = (@records(), later.records())
   prove earlier[earlier.size - 1] == @last().record() and after[0] == later.stints[0].record()
-  prove meet(earlier, after) == (@last().run.last() == later.stints[0].run.first())
   if @end() != later.start() {
     fail Mismatch { counter: @counter, reason: :not_end_to_end(@end(), later.start()) }
   }

@@ -153,8 +153,6 @@ pub fn Usage.intervals(self) -> List<Interval> {
 
   var intervals = List<Interval>()
   for i, track in @tracks {
-    invariant describe(intervals, records_in(@tracks.items()[..i]))
-
     own = track.intervals()
     proof describe_both(intervals, records_in(@tracks.items()[..i]), own, track.records())
     intervals.append(own)
@@ -193,7 +191,6 @@ pub fn Usage.coverage(self) -> Span? {
 
   var shared: Span? = none
   for i, track in @tracks {
-    invariant (shared is none) == (i == 0)
     invariant every at: Moment {
       (shared is none or (shared is some(span) and span.start <= at <= span.end))
         == every done in @tracks.items()[..i] { covers(done.records(), at, at) }
@@ -237,7 +234,7 @@ pub fn Usage.split(self, moments: [Moment]) -> List<Period> fails BadPeriod {
     }
   }
 
-  ledgers = @tracks.map(track => Ledger(track))
+  ledgers = List.filled_by(@tracks.size, i => Ledger(@tracks[i]))
   prove ledgers.size == @tracks.size and every i, track in @tracks.items() {
     ledgers[i].counter == track.counter and ledgers[i].records() == track.records()
   }
@@ -289,13 +286,7 @@ fn Usage.followed_by(take self, take tracks: Deque<Track>) -> Usage {
 
   claim result.tracks.items() == all
 
-  while tracks.pop_front() is some(track) {
-    invariant @tracks.items() + tracks.items() == all
-
-    prove all[@tracks.size] == track and every i, own in @tracks.items() { all[i] == own }
-    @push_back(track)
-  }
-
+  while tracks.pop_front() is some(track) { @push_back(track) }
   self
 }
 
@@ -309,8 +300,6 @@ fn Usage.preceded_by(take self, take tracks: Deque<Track>) -> Usage {
   while tracks.pop_back() is some(track) {
     invariant tracks.items() + @tracks.items() == all
 
-    prove all[tracks.size] == track
-      and every i, own in @tracks.items() { all[tracks.size + 1 + i] == own }
     @push_front(track)
   }
 

@@ -41,10 +41,6 @@ proof fn lines_up(earlier: Knowledge, later: Knowledge) {
     both.change_before(i)
       == if i <= shared { earlier.change_before(i) } else { later.change_before(i - shared) }
   }
-
-  marks = seam(earlier.records, later.records).marks
-  prove marks.first() == earlier.records[shared].marks.first()
-    and marks.last() == later.records[0].marks.last()
 }
 
 proof fn has_both(earlier: Knowledge, later: Knowledge, change: Change) {

@@ -1,17 +1,5 @@
 part of knowledge
 
-// Each meter's marks start after those of the one before it, and within the period.
-proof fn starts_rise(knowledge: Knowledge, i: Int, j: Int) {
-  require knowledge.is_sound() and 0 <= i <= j < knowledge.records.size
-
-  claim knowledge.records[i].marks[0].at.micros() + (j - i)
-    <= knowledge.records[j].marks[0].at.micros()
-
-  decreases j - i
-
-  if i < j { starts_rise(knowledge, i, j - 1) }
-}
-
 internal proof fn changes_rise(knowledge: Knowledge) {
   require knowledge.is_sound()
 
@@ -23,22 +11,15 @@ internal proof fn changes_rise(knowledge: Knowledge) {
         one.at.micros() + (j - i) <= other.at.micros()
       }
     }
-  } by {
-    starts_rise(knowledge, i, min(j, size - 1))
   }
 
   claim every i in 1..size {
     knowledge.change_before(i) is some(change)
       and change.at == knowledge.records[i].marks[0].at
       and knowledge.counts_through(change.at)
-  } by {
-    starts_rise(knowledge, 0, i)
-    starts_rise(knowledge, i, size - 1)
   }
 
-  claim knowledge.start() is some(start) and knowledge.end() is some(end) and start <= end by {
-    starts_rise(knowledge, 0, size - 1)
-  }
+  claim knowledge.start() is some(start) and knowledge.end() is some(end) and start <= end
 }
 
 // All that a join needs to know of where a usage's replacements are.
@@ -78,15 +59,7 @@ internal proof fn lays_out(knowledge: Knowledge) {
 
   claim knowledge.is_laid_out()
 
-  size = knowledge.records.size
   changes_rise(knowledge)
-  prove every i in 0..size + 1 {
-    if knowledge.change_before(i) is some(change) {
-      knowledge.has(change)
-        and (i == 0 or change.old_meter == knowledge.records[i - 1].meter)
-        and (i == size or change.new_meter == knowledge.records[i].meter)
-    }
-  }
 }
 
 internal spec fn Knowledge.may_have_had(self, meter: Meter, since: Change?) -> Bool {

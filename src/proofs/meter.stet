@@ -21,9 +21,7 @@ proof fn divides_out(amount: Int, micros: Int) {
   } by {
     if amount / divisor % factor == 0 and micros / divisor % factor == 0 {
       is_multiple(amount, amount / divisor / factor, divisor * factor)
-      is_multiple(micros, micros / divisor / factor, divisor * factor)
       prove divisor < divisor * factor <= micros
-      prove divisor % (divisor * factor) == 0
     }
   }
 }
@@ -32,16 +30,6 @@ proof fn is_multiple(product: Int, times: Int, factor: Int) {
   require factor > 0 and times >= 0 and product == times * factor
 
   claim product % factor == 0
-}
-
-proof fn keeps_ratio(one: Rate, same: Rate, other: Rate) {
-  require one.amount * same.per.micros() == same.amount * one.per.micros()
-
-  claim (one.amount * other.per.micros() == other.amount * one.per.micros())
-    == (same.amount * other.per.micros() == other.amount * same.per.micros())
-
-  prove same.per.micros() * (one.amount * other.per.micros() - other.amount * one.per.micros())
-    == one.per.micros() * (same.amount * other.per.micros() - other.amount * same.per.micros())
 }
 
 // Two equal fractions, as multiples of a third.
@@ -77,9 +65,5 @@ proof fn is_unique(one: Rate, other: Rate) {
 
   both = as_multiples(one.amount, one.per.micros(), other.amount, other.per.micros())
   is_multiple(one.amount, both.amount, both.first)
-  is_multiple(one.per.micros(), both.micros, both.first)
   is_multiple(other.amount, both.amount, both.second)
-  is_multiple(other.per.micros(), both.micros, both.second)
-  prove both.first <= one.per.micros() and both.second <= other.per.micros()
-  prove both.first == 1 and both.second == 1
 }

@@ -38,9 +38,7 @@ proof fn is_serving(track: Track, reading: Reading, index: Int) {
   claim narrowed(records, reading) == records.with_item_at(index, more)
   claim more.is_explained() == every record in narrowed(records, reading) { record.is_explained() }
 
-  prove every stint in track.stints { stint.run.first().at <= stint.run.last().at } by {
-    marks_rise(stint.record())
-  }
+  prove every stint in track.stints { stint.run.first().at <= stint.run.last().at }
 
   keeps_rising(track.stints, stint => stint.run.first().at.micros())
   prove every i, record in records { record.has_begun_by(reading.at) == (i <= index) }
@@ -70,8 +68,6 @@ proof fn narrowing_is_sound(knowledge: Knowledge, serving: Int, index: Int, mark
   spec more = Record { ..record, marks: record.marks[..index] + [mark] + record.marks[index..] }
 
   claim Knowledge { ..knowledge, records: knowledge.records.with_item_at(serving, more) }.is_sound()
-
-  prove more.marks[0] == record.marks[0] and more.marks.last()?.at == record.marks.last()?.at
 }
 
 internal proof fn add_splice(
@@ -100,6 +96,4 @@ internal proof fn add_splice(
     most + most_of(past) + own.most,
     splice.later.stints[1..],
   )
-  prove earlier + [shared] + splice.later.stints[1..].map(stint => stint.record())
-    == records + joined(track.knowledge(), splice.later.knowledge()).records
 }
