@@ -150,25 +150,29 @@ A call fails with `Unexplained` for readings that are out of range, out of order
 **A replacement outside the period is evidence too.** It adds nothing to a usage, but the meter had to get from its opening to the first reading, and from the last reading to its closing. That can narrow the bounds, or rule a reading out.
 
 **Make a usage again after you change its counter's past.** A usage keeps what was known when it was made: the replacements in its period and the nearest on each side, each with its time, closing, opening and both meters' limits. `join` refuses two usages as `:different_meters` if that can't have come from one counter whose replacements were recorded oldest first and never changed. So it notices a correction that they differ on, including an unknown value that was filled in. A usage that was only made before a replacement was recorded still joins, unless it counts straight through that replacement or gives the shared meter other limits. There are two limits:
-- **A withdrawn replacement can look like one that wasn't recorded yet.** If the old usage has it, and the new one knows of none after it, the join keeps it and counts it.
+- **A withdrawn replacement can look like one that wasn't recorded yet.** If the old usage has it, and the new one knows of none after it, the join keeps it.
 - **`narrow` can't know of a replacement that was recorded after the usage was made.** It takes the extra reading to be of the old meter, and may give a wrong amount as exact.
 
-So when you correct or withdraw a replacement, make each usage that knew of it again, from its readings and the up-to-date counter. When you record one, do the same for each usage that ends at or after it.
+So when you correct or withdraw a replacement, make each usage again that knew of it or now would, from its readings and the up-to-date counter. When you record one, do the same for each usage that ends at or after it.
 
 **Speed.** A year of readings at one a minute takes about 0.1 s, or 0.3 s if they're joined one at a time, by `join` in a variable or by `extend` anywhere. Totaling 100,000 counters takes 0.1 s, with the sum so far on either side of `add`. Splitting the year into hours takes 0.1 s, and into minutes 0.4 s. `intervals`, `usage.rollover()`, `during` and `split` go through all the readings again, so ask for many periods with one `split`. `remainder` only looks at the counters that it's given, and takes about 0.01 s for 100,000. These take quadratic time:
 - Joining newest first, since `join` goes through the later usage's readings. 10,000 such joins take 2 s.
 - Joining, adding or narrowing in a loop that still needs the old usage, as it does if that's stored or if it catches a failure and goes on. Each call copies the usage, which `stet check` warns of. To join, use `extend`.
+- Many joins that each bring news of a replacement from before the usage's start, even if they're refused, since each goes through its readings again.
 - Narrowing one meter many times, since `narrow` goes through that meter's readings. Use `across`.
 - Readings that are each timed to barely allow a reset. 10,000 of them take 3 s, and so does a period that holds them all.
 
 ## What's proved
 An amount *fits* if a meter could have counted it, given its limits and the readings, openings and closings that the usage knows. For any number of readings, replacements and counters, it's proved that:
 - **Readings.** `between` and `across` accept readings just when there's at least one, they're in order, and something explains them for each meter that was in service. `problems` is empty in just those cases. The usage keeps each reading as given, with the meter that it's of.
-- **Replacements.** `replace` records just what it's given. It refuses only a replacement that isn't the latest or has a value out of range, and then changes nothing.
+- **Replacements.** `replace` records just what it's given, with the rate in lowest terms. It refuses only a replacement that isn't the latest or has a value out of range, and then changes nothing. A usage from `between` or `across` knows the replacements in its period and the nearest on each side, in full.
+- **Rates.** A counter keeps two meters as equal just if their capacities, their rates as fractions, and whether they can reset are the same (src/meter.stet).
 - **Bounds.** However a usage was made, its bounds include every amount that fits, and each bound is such an amount. So `exact` gives an amount just when only one fits.
 - **Explanations.** A usage has an interval between each two neighboring readings or replacements, and whatever really happened there is among its explanations. If a rollover is called certain, there's one in everything that could have happened. If it's ruled out, there was none in any interval without a reset.
-- **Adding.** `add` keeps every counter of both usages and sums their bounds. It fails just when a counter is on both sides or the total is too large.
-- **Joining.** `join` accepts just the usages that have the same counters, meet end to end, can be explained together, and don't disagree on the shared meter's limits or on an opening or a closing that they know, unless the total is too large. It keeps every reading of both, and the shared ones once. It also keeps each opening and closing that either knew of, except the opening of a meter that was gone before the first reading.
+- **Adding.** `add` keeps every counter of both usages, the left side's and then the right's, and sums their bounds. It fails just when a counter is on both sides or the total is too large.
+- **Joining.** `join` and `extend` accept just the usages that have the same counters, meet end to end, give the shared meter the same limits, agree on the replacements, and can be explained together, unless the total is too large. They keep every reading of both, and the shared ones once. They also keep each replacement that either knew of, in full, except one that's no longer the nearest before the period, and add none.
+- **Agreeing on the replacements.** Usages that are joined never tell of one moment's replacement in two ways. Neither lacks one that the other knows of, if it's in its period, or if it knows of a later one, unless the one that it lacks is older than its nearest before its period. If both know the counter's first meter, they agree on its limits (src/knowledge.stet).
+- **A refused `extend`** leaves the usage just as it was.
 - **Narrowing.** `narrow` accepts a reading just when it's within its counter's period and can be explained with the others. It keeps them all, leaves other counters alone, and never widens the bounds.
 - **Joining and narrowing agree with `across`.** For usages made by the same `Counter`, with no replacement recorded in between, joining end to end and narrowing within the period accept just what `across` would of all the readings, and give the same bounds (src/laws.stet).
 - **Periods.** `during` and `split` answer just when there are two or more moments, they're in order, and every counter covers them. If there's a counter, `coverage` gives just the moments that they all cover. Each period has every counter in order, and their sum. For each counter and in total, its bounds include every amount that fits, and each bound is such an amount. Both calls give the same answer, and an extra reading never widens its bounds.
@@ -180,6 +184,7 @@ An amount *fits* if a meter could have counted it, given its limits and the read
 **Where the proofs stop:**
 - Except for `remainder`, they're about calls that don't panic, and they say whether a call fails but not what it reports.
 - They go by what a usage knows, which may be out of date, as described above.
+- They go by each rate in lowest terms. That this allows just what the given rate does is tested against the model below.
 - A remainder's bounds and estimate needn't be amounts that the readings allow.
 - They take the definitions of "fits" as right (src/history.stet, record.stet, passage.stet and billing.stet). The tests check those against a model that tries every history of a tiny meter (tests/model.tests).
 
@@ -189,5 +194,7 @@ An amount *fits* if a meter could have counted it, given its limits and the read
 - Against that model: that no impossible explanation is listed, that intervals are in order, that no reset hides a rollover that was ruled out, and that a rollover is only called possible if neither other verdict applies.
 - Against that model too: that src/estimate.stet's running total is raised by just enough, as described above.
 - What a report names and says (tests/reports.tests), which `BadPeriod` is reported and how a period prints (tests/periods.tests), how a `BadRemainder` prints (tests/remainders.tests), which counter an interval names, and that a replacement is listed as an interval from its closing to its opening.
+- That usages agree on the replacements just if one counter could have made both and neither counts straight through one, against every counter over nine moments (tests/contradictions.tests).
+- That `extend` reports the same refusal as `join`, which repeated counter `add` names, and that `==` on usages ignores the order of their counters (tests/extending.tests and adding.tests).
 - That usages made before and after a replacement was recorded still join, if it keeps the meter's limits and is outside the older usage's period (tests/knowledge.tests).
 - That the calls other than `remainder` never panic, with meters, times and values of any size (tests/extremes.tests).
