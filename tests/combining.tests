@@ -91,3 +91,20 @@ test "a total that doesn't fit is refused" {
   expect early.add(Counter("one more", fastest).between(first, last)) fails TooLarge {}
   expect early.join(late) fails TooLarge {}
 }
+
+test "a join names a counter that only the later usage has, or else the first that's in the way" {
+  early_gas = gas.between(at(0, 0), at(1, 10))
+  early_water = Counter("water", dial).between(at(0, 0), at(1, 10))
+  (gas_first, water_first) = (early_gas.add(early_water), early_water.add(early_gas))
+  later = gas.between(at(1, 11), at(2, 20))
+  expect gas_first.join(later) fails Mismatch { counter: "gas", reason: :not_end_to_end(_, _) }
+  expect water_first.join(later) fails Mismatch { counter: "water", reason: :missing }
+
+  oil = Counter("oil", dial).between(at(1, 0), at(2, 5))
+  expect each(gas_first, water_first).join(each(later.add(oil), oil.add(later))) fails Mismatch {
+    counter: "oil",
+    reason: :missing,
+  }
+}
+
+test "usages of no counters join" { expect Usage.zero().join(Usage.zero()).exact() == 0 }

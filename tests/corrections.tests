@@ -67,3 +67,24 @@ test "narrowing goes by what was recorded when the usage was made" {
   expect Counter("gas", dial).between(first, last).narrow("gas", extra).exact() == 1050
   expect gas(9, 300).between(first, last).narrow("gas", extra).exact() == 350
 }
+
+test "a counter that's described with only its new meter doesn't join a usage of the old one" {
+  replaced = gas(2, 50, old_meter: Meter { ..dial, capacity: 1020 })
+  later = Counter("gas", dial).between(at(3, 10), at(5, 60))
+  expect replaced.between(at(0, 950), at(3, 10)).join(later) fails Mismatch(e)
+    and e == different_meters
+  expect replaced.between(at(2, 0), at(3, 10)).join(later).exact() == 60
+}
+
+test "a stored usage remembers a replacement to come, though it's extended by one that doesn't" {
+  (replaced, unreplaced) = (gas(4, 200), Counter("gas", dial))
+  var stored = replaced.between(at(0, 0), at(1, 50))
+  stored.extend(unreplaced.between(at(1, 50), at(2, 100)))
+  expect stored.exact() == 100
+
+  expect stored.extend(unreplaced.between(at(2, 100), at(5, 250))) fails Mismatch(e)
+    and e == different_meters
+
+  stored.extend(replaced.between(at(2, 100), at(5, 30)))
+  expect stored.exact() == 230
+}

@@ -1,7 +1,7 @@
 // Joining onto a usage where it's stored.
 
 import rolling { Counter, Meter, Mismatch, Rate, Reading, Span, TooLarge, Unexplained, Usage }
-import ./helpers { at, dial, expect_extends_as_joined }
+import ./helpers { at, dial, expect_extends_as_joined, too_fast }
 
 const gas = Counter("gas", dial)
 const water = Counter("water", Meter { ..dial, max_rate: Rate { amount: 1, per: 1h } })
@@ -58,4 +58,14 @@ test "a total that doesn't fit leaves a stored usage as it was" {
 
   expect early.join(late) fails TooLarge {}
   expect_extends_as_joined(early, late)
+}
+
+test "a stretch that's too fast is reported across the seam, and changes nothing" {
+  daily = Counter("gas", Meter { ..dial, max_rate: Rate { amount: 1, per: 24h } })
+  var stored = daily.across([at(0, 5), at(1, 5), at(2, 6)])
+  later = daily.across([at(2, 6), at(3, 6), at(4, 7)])
+  report = Unexplained { counter: "gas", problem: too_fast(at(1, 5), at(4, 7), 2, 1) }
+  expect stored.join(later) fails Unexplained(e) and e == report
+  expect stored.extend(later) fails Unexplained(e) and e == report
+  expect stored.exact() == 1 and stored.intervals().size == 2
 }

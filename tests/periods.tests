@@ -151,3 +151,10 @@ test "a period of the largest meter doesn't overflow" {
   expect usage.during(hour(0), hour(0) + 1us * (1 << 39)).total
     == amount(0, 1 << 100, estimate: 1 << 99)
 }
+
+test "a rollover that a reset also fits is estimated as the reset" {
+  log = [at(0, 990), at(1, 40)]
+  expect "{used(Counter("gas", dial).across(log), 0, 1)}" == "exactly 50"
+  expect "{used(Counter("gas", Meter { ..dial, can_reset: true }).across(log), 0, 1)}"
+    == "40 to 100, estimate 40"
+}

@@ -138,3 +138,12 @@ test "each refusal of a remainder prints as a message" {
   expect "{BadRemainder.estimates_exceed("house", range(0, 950))}"
     == "house: the remainder is 0 to 950, but its estimate would be negative"
 }
+
+test "honest readings can be refused, if a submeter ticks before its main meter" {
+  usage = Counter("house", dial)
+    .across([at(0, 0), at(1, 0), at(2, 5)])
+    .add(Counter("flat", dial).across([at(0, 0), at(1, 1), at(2, 1)]))
+  expect during(usage, 0, 1).remainder("house", ["flat"]) fails :submeters_exceed("house")
+  expect during(usage, 1, 2).remainder("house", ["flat"]).exact() == 5
+  expect during(usage, 0, 2).remainder("house", ["flat"]).exact() == 4
+}

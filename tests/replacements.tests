@@ -77,3 +77,22 @@ test "a bad replacement is refused, and changes nothing" {
   expect gas.replace(Replacement { at: hour(3), opening: -1 }) fails :out_of_range(_)
   expect gas.between(at(1, 500), at(4, 43)).exact() == 100
 }
+
+test "the old meter's last value, given as a reading, makes a false certain rollover" {
+  counter = gas_with([Replacement { at: hour(24), closing: 700 }])
+  mistaken = counter.across([at(20, 600), at(24, 700), at(28, 20)])
+  expect mistaken.exact() == 420 and mistaken.rollover() == :certain
+
+  usage = counter.between(at(20, 600), at(28, 20))
+  expect usage.bounds() == range(100, 500) and usage.rollover() == :possible
+}
+
+test "usages are equal just if they know the same of the nearest replacements" {
+  nearest = Replacement { at: hour(2), closing: 150, opening: 0 }
+  older = Replacement { at: hour(0), closing: 7, opening: 0 }
+  usage = gas_with([nearest]).between(at(3, 10), at(4, 20))
+  corrected = gas_with([Replacement { ..nearest, closing: 250 }]).between(at(3, 10), at(4, 20))
+  with_older = gas_with([older, nearest]).between(at(3, 10), at(4, 20))
+  expect [usage, corrected, with_older].all(one => one.exact() == 10)
+  expect corrected != usage and with_older == usage
+}
