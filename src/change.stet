@@ -1,4 +1,5 @@
 import ./meter { Meter }
+import ./step { Mark }
 
 // A replacement in full. A value that wasn't written down differs from any that was.
 internal data Change {
@@ -8,6 +9,9 @@ internal data Change {
   old_meter: Meter,
   new_meter: Meter,
 }
+
+internal fn Change.closing_mark(self) -> Mark { Mark { at: @at, value: @closing } }
+internal fn Change.opening_mark(self) -> Mark { Mark { at: @at, value: @opening } }
 
 // Whether this could be a later replacement of a counter that had `meter` ever since `last`, or
 // from the start. The meters needn't match if there was time for another replacement in between.

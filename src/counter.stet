@@ -107,29 +107,34 @@ pub fn Counter.across(self, readings: [Reading]) -> Usage fails Unexplained {
   if @problems(readings).first() is some(problem) { fail Unexplained { counter: @name, problem } }
 
   involved = @in_service(readings)
+  first = @index_at(readings[0].at)
+  prove first == @serving_at(readings[0].at)
+      and first + involved.size == @serving_at(readings[readings.size - 1].at) + 1 by {
+    lists_records(self, readings)
+  }
+
+  proof knows_soundly(self, readings)
   var stints = List<Stint>()
   for i, installation in involved {
     invariant stints.size == i
-    invariant every j, stint in stints { stint.record() == involved[j].record(readings) }
+    invariant every j, stint in stints {
+      stint.record() == involved[j].record(readings)
+        and stint.is_between(
+          if j == 0 { @change_before(first) } else { none },
+          if j == involved.size - 1 { @change_before(first + involved.size) } else { none },
+        )
+    }
 
     prove @records(readings)[i] == installation.record(readings)
-    (is_first, is_last) = (i == 0, i == involved.size - 1)
-    stint = installation.stint(readings, is_first, is_last) catch _ {
-      panic("a conflict was missed")
-    }
+    previous = if i == 0 { @change_before(first) } else { none }
+    next = if i == involved.size - 1 { @change_before(first + involved.size) } else { none }
+    stint = installation.stint(readings, previous, next) catch _ { panic("a conflict was missed") }
 
     stints.push(stint)
   }
 
-  first = @index_at(readings[0].at)
-  prove first == @serving_at(readings[0].at)
-      and first + stints.size == @serving_at(readings[readings.size - 1].at) + 1 by {
-    lists_records(self, readings)
-  }
-
   prove stints.map(stint => stint.record()) == @records(readings)
-  proof knows_soundly(self, readings)
-  Usage.of_track(Track(@name, @change_before(first), stints, @change_before(first + stints.size)))
+  Usage.of_track(Track(@name, stints))
 }
 
 // The replacement that put a meter in. There's none before the first meter, or after the last.

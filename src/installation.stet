@@ -2,6 +2,7 @@
 
 part proofs/installation
 
+import ./change { Change }
 import ./history { listed }
 import ./meter { Meter }
 import ./proofs/lists { filter_is_slice }
@@ -33,28 +34,27 @@ internal fn Installation.problems(self, readings: [Reading]) -> List<Problem> {
   problems
 }
 
-// The first meter's opening and the last one's closing are outside the period.
-internal fn Installation.stint(self, readings: [Reading], is_first: Bool, is_last: Bool) -> Stint
+// `previous` and `next` are the replacements that put the meter in and took it out, where those are
+// outside the period.
+internal fn Installation.stint(self, readings: [Reading], previous: Change?, next: Change?) -> Stint
     fails Conflict {
   proved require readings.size > 0 and are_in_order(readings) and @overlaps(readings)
-  proved require is_first == @is_open_by(readings[0].at)
-  proved require is_last == not @is_closed_by(readings[readings.size - 1].at)
+  proved require @record(readings).opening == previous?.opening_mark()
+  proved require @record(readings).closing == next?.closing_mark()
   proved require @record(readings).is_explained()
 
   // So `across` never panics over a conflict that `problems` missed.
-  claim succeeds and result.record() == @record(readings)
+  claim succeeds and result.record() == @record(readings) and result.is_between(previous, next)
 
   within_period = Installation {
     meter: @meter,
-    opening: if is_first { none } else { @opening },
-    closing: if is_last { none } else { @closing },
+    opening: if previous is none { @opening } else { none },
+    closing: if next is none { @closing } else { none },
   }
 
   proof has_marks(self, readings)
   prove within_period.served(readings) == @served(readings)
-  opening = if is_first { @opening } else { none }
-  closing = if is_last { @closing } else { none }
-  Stint(@meter, opening, within_period.marks(readings), closing)
+  Stint(@meter, previous, within_period.marks(readings), next)
 }
 
 // The readings that were taken while this meter was in service.

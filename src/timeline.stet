@@ -45,7 +45,7 @@ internal fn Timeline.new(stint: Stint) -> Timeline {
 
   run = stint.run
   var marks = copy run.marks
-  if stint.closing is some(mark) { marks.push(mark) }
+  if stint.closing() is some(mark) { marks.push(mark) }
   span = Span { start: run.first().at, end: run.last().at }
   (saved, reserved) = (saved_at_each(run.meter, marks), reserved_at_each(run.meter, marks))
   proof has_room(run.meter, marks, saved, reserved)

@@ -16,52 +16,43 @@ import ./reading { Reading, Unexplained }
 import ./record { Record, add_extremes, are_extremes, explains_start, marks_rise }
 import ./span { Span }
 import ./step { Explanation, Mark }
-import ./stint { Extension, Stint }
+import ./stint { Extension, News, Stint }
 
 internal type Track {
   internal readonly counter: Text,
   internal readonly stints: List<Stint>,
   // What the meters before the last one counted, so that no change has to go through them all.
   past: Bounds,
-  // The nearest replacement on each side of the period. They're boxed, since they're large and most
-  // counters have none.
-  previous: Box<Change>?,
-  next: Box<Change>?,
 } where stints.size > 0
-  claim are_back_to_back(@stints)
-  claim knowledge_of(@previous?.value, @stints, @next?.value).is_sound()
+  claim knowledge_of(@stints).is_sound()
+
+  // A replacement within the period is only kept as the marks where two stints meet.
+  claim every i in 1..@stints.size { @stints[i - 1].next is none and @stints[i].previous is none }
   claim @past.least == least_of(@stints[..@stints.size - 1])
   claim @past.most == most_of(@stints[..@stints.size - 1])
 
-internal spec fn are_back_to_back(stints: [Stint]) -> Bool {
-  every i in 1..stints.size { stints[i - 1].run.last().at == stints[i].run.first().at }
-}
-
-internal spec fn knowledge_of(previous: Change?, stints: [Stint], next: Change?) -> Knowledge {
-  Knowledge { previous, records: stints.map(stint => stint.record()), next }
+internal spec fn knowledge_of(stints: [Stint]) -> Knowledge {
+  Knowledge {
+    previous: stints.first()?.previous?.value,
+    records: stints.map(stint => stint.record()),
+    next: stints.last()?.next?.value,
+  }
 }
 
 pub Track is Equal
 
-internal fn Track.new(
-  counter: Str,
-  previous: Change?,
-  take stints: List<Stint>,
-  next: Change?,
-) -> Track {
-  proved require knowledge_of(previous, stints, next).is_sound()
+internal fn Track.new(counter: Str, take stints: List<Stint>) -> Track {
+  proved require knowledge_of(stints).is_sound()
+  proved require every i in 1..stints.size {
+    stints[i - 1].next is none and stints[i].previous is none
+  }
 
   past = total_of(stints[..stints.size - 1])
-  Track { counter, stints, past, previous: boxed(previous), next: boxed(next) }
+  Track { counter, stints, past }
 }
-
-fn boxed(change: Change?) -> Box<Change>? { Box.of(try change) }
 
 internal spec fn Track.records(self) -> [Record] { @stints.map(stint => stint.record()) }
-
-internal spec fn Track.knowledge(self) -> Knowledge {
-  knowledge_of(@previous?.value, @stints, @next?.value)
-}
+internal spec fn Track.knowledge(self) -> Knowledge { knowledge_of(@stints) }
 
 fn Track.last(self) -> read Stint { @stints[@stints.size - 1] }
 
@@ -130,11 +121,8 @@ internal type Splice {
 internal spec fn Splice.joins(self, track: Track, later: Track) -> Bool {
   @later == later
     and can_join(track.knowledge(), later.knowledge())
-    and @extension.leads(
-      track.last(),
-      later.stints[0].run.period()[1..],
-      seam(track.records(), later.records()),
-    )
+    and @extension.news == track.news_from(later)
+    and @extension.joins(track.last(), later.stints[0])
     and @bounds.least == track.past.least + @extension.bounds.least + least_of(later.stints[1..])
     and @bounds.most == track.past.most + @extension.bounds.most + most_of(later.stints[1..])
 }
@@ -155,24 +143,9 @@ internal fn Track.splice(self, later: Track) -> Splice fails Mismatch | Unexplai
     fail Mismatch { counter: @counter, reason: :different_meters }
   }
 
-  (last, next) = (@last(), later.stints[0])
-  opening = if @lacks_previous_of(later) {
-    next.run.opening()
-  } else if @stints.size > 1 {
-    none
-  } else {
-    last.run.opening()
-  }
-
-  closing = if later.stints.size > 1 { none } else { next.closing else last.closing }
-  prove seam(earlier, after) == Record {
-    meter: last.run.meter,
-    opening,
-    marks: last.run.period() + next.run.period()[1..],
-    closing,
-  }
-
-  extension = last.extension(opening, next.run.period()[1..], closing) catch conflict {
+  news = @news_from(later)
+  prove seam(earlier, after) == @last().record_with(later.stints[0], news)
+  extension = @last().extension(later.stints[0], news) catch conflict {
     fail Unexplained { counter: @counter, problem: :too_fast(conflict) }
   }
 
@@ -189,12 +162,9 @@ internal fn Track.join(edit self, take splice: Splice) {
   claim @knowledge() == joined((old self).knowledge(), (old splice).later.knowledge())
 
   Splice { later, extension, .. } = take splice
-  spec whole = seam(@records(), later.records())
   proof stays_sound(@knowledge(), later.knowledge())
-  if @lacks_previous_of(later) { @previous = later.previous }
-  if later.stints.size > 1 or later.next is not none { @next = later.next }
   shared = @stints.size - 1
-  @stints[shared].extend(later.stints[0].run.period()[1..], extension, proof_only(whole))
+  @stints[shared].extend(later.stints[0], extension)
   @stints.extend(later.stints[1..])
   prove @records() == joined((old self).knowledge(), later.knowledge()).records
   prove @knowledge() == joined((old self).knowledge(), later.knowledge())
@@ -202,18 +172,24 @@ internal fn Track.join(edit self, take splice: Splice) {
   @past = @past.plus(total_of(@stints[shared..@stints.size - 1]))
 }
 
-// Whether this track's only meter turns out to have been put in later than it knew.
-fn Track.lacks_previous_of(self, later: Track) -> Bool {
-  change = later.previous else return false
-  @stints.size == 1 and not (@previous is some(own) and change.at <= own.at)
+// Of two replacements before the period, the later one stands. The one after it is the later
+// track's, unless that knows of none since the seam.
+fn Track.news_from(self, later: Track) -> News {
+  (own, other) = (@last(), later.stints[0])
+  is_newer =
+    other.previous is some(new) and not (own.previous is some(known) and new.at <= known.at)
+  News {
+    has_previous: @stints.size == 1 and is_newer,
+    has_next: later.stints.size > 1 or other.next is not none,
+  }
 }
 
 // The replacement that put a stint's meter in, or just past the last stint, that took it out.
 fn Track.change_before(self, index: Int) -> Change? {
   claim result == @knowledge().change_before(index)
 
-  if index == 0 { return @previous?.value }
-  if index == @stints.size { return @next?.value }
+  if index == 0 { return @stints[0].previous?.value }
+  if index == @stints.size { return @last().next?.value }
 
   (before, after) = (@stints[index - 1].run, @stints[index].run)
   Change {
@@ -264,7 +240,7 @@ fn Track.may_have_had(self, meter: Meter, since: Change?) -> Bool {
   proof changes_rise(@knowledge())
   if @change_before(0) is some(previous) and previous.can_follow(since, meter) { return true }
 
-  change = since else return @previous is none and @stints[0].run.meter == meter
+  change = since else return @stints[0].previous is none and @stints[0].run.meter == meter
   index = @stints.find_last_where(stint => stint.run.first().at <= change.at) else 0
   @change_before(index) == change
 }
@@ -304,7 +280,7 @@ internal fn Track.narrow(edit self, reading: Reading) fails Mismatch | Unexplain
   spec was = stint
   prove marks == more.marks
   wider = stint.bounds()
-  stint = Stint(run.meter, run.opening(), marks, stint.closing) catch conflict {
+  stint = Stint(run.meter, stint.previous?.value, marks, stint.next?.value) catch conflict {
     fail Unexplained { counter: @counter, problem: :too_fast(conflict) }
   }
 
