@@ -8,9 +8,9 @@ import ./meter { Meter }
 import ./proofs/lists { filter_is_slice }
 import ./reading { Conflict, Problem, Reading }
 import ./record { Record }
-import ./run { conflicts }
 import ./step { Mark }
 import ./stint { Stint }
+import ./stretch { conflicts }
 
 // One meter's time in service. The first has no opening, and the last has no closing.
 internal data Installation { meter: Meter, opening: Mark? = none, closing: Mark? = none }

@@ -31,8 +31,8 @@ pub proof fn whole_estimate_is_least(usage: Usage, i: Int) {
   require 0 <= i < usage.tracks.size
 
   spec track = usage.tracks.items()[i]
-  spec start = track.stints[0].run.first().at
-  spec end = track.stints[track.stints.size - 1].run.last().at
+  spec start = track.stints[0].first().at
+  spec end = track.stints[track.stints.size - 1].last().at
 
   claim if usage.during(start, end) returns whole {
     whole.counters.values()[i].estimate == least_of(track.stints)

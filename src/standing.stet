@@ -4,10 +4,13 @@
 part proofs/standing
 
 import ./bounds { Bounds }
-import ./history { Event, explains, hidden, is_attained, is_unexplained, listed, split_last, used }
+import ./history {
+  Event, explains, hidden, is_attained, is_unexplained, listed, split_last, stays_unexplained, used,
+}
 import ./meter { Meter }
 import ./record { Record }
 import ./step { Mark, Step }
+import ./stretch { Stretch }
 import ./tally { Tally, advance, reaches, stays_attained }
 
 internal data Standing {
@@ -16,10 +19,76 @@ internal data Standing {
   leaders: List<Tally>,
 }
 
-internal fn Standing.new(tally: Tally) -> Standing { Standing { slowest: tally, leaders: [tally] } }
+// Where a meter stands at the first mark of a period. An opening from before then counts for
+// nothing, but it may show that the meter wasn't about to tick.
+internal fn Standing.new(meter: Meter, opening: Mark?, first: Mark) -> Standing fails Stretch {
+  require first.suits(meter)
+
+  spec trail = Trail.of(meter, opening, [first])
+
+  claim succeeds == trail.record(none).is_explained()
+  claim if succeeds { result.is_after(trail) }
+
+  var tally = Tally(meter.max_rate)
+  if opening is some(mark) {
+    step = Step { meter, from: mark, to: first }
+    prove explains([], meter, [mark])
+    proof stays_slowest(tally, step, [mark])
+    if not tally.can_take(step) { fail Stretch(meter, first) }
+    tally = Tally { ..tally.after(step, step.least()), total: 0 }
+  } else {
+    prove explains([], meter, [first])
+  }
+
+  Standing { slowest: tally, leaders: [tally] }
+}
+
+// Goes from the first of the marks, where the meter stands now, to the last, and checks that it can
+// then get to the closing. If it can't get to one of them in time, this fails with the stretch up
+// to that one, which the caller may have to take further back.
+internal fn Standing.walk(
+  take self,
+  meter: Meter,
+  marks: [Mark],
+  closing: Mark?,
+  trail: ProofOnly<Trail>,
+) -> Standing fails Stretch {
+  spec longer = trail.plus(marks[1..])
+
+  proved require marks.size > 0 and trail.marks.size + marks.size - 1 <= Size.max_items()
+  proved require @is_after(trail) and trail.meter == meter and trail.marks.last() == marks[0]
+
+  claim succeeds == longer.record(closing).is_explained()
+  claim if succeeds { result.is_after(longer) }
+
+  var standing = self, last = marks[0]
+  for i in 1..marks.size {
+    invariant standing.is_after(trail.plus(marks[1..i]))
+    invariant (trail.marks + marks[1..i]).last() == last
+
+    spec walked = trail.plus(marks[1..i])
+    proof stays_unexplained(meter, walked.marks + [marks[i]], marks[i + 1..] + listed(closing))
+    step = Step { meter, from: last, to: marks[i] }
+    if not standing.can_take(step, proof_only(walked)) {
+      fail Stretch(meter, step.to).back_through(marks[..i])
+    }
+
+    standing = standing.after(step, proof_only(walked))
+    last = step.to
+  }
+
+  if closing is some(mark) {
+    step = Step { meter, from: last, to: mark }
+    if not standing.can_take(step, proof_only(longer)) {
+      fail Stretch(meter, mark).back_through(marks)
+    }
+  }
+
+  standing
+}
 
 // Whether the meter can get to the end of the next step in time.
-internal fn Standing.can_take(self, step: Step, trail: ProofOnly<Trail>) -> Bool {
+fn Standing.can_take(self, step: Step, trail: ProofOnly<Trail>) -> Bool {
   proved require @is_after(trail) and trail.goes_on_by(step)
 
   claim result == trail.record(step.to).is_explained()
@@ -30,7 +99,7 @@ internal fn Standing.can_take(self, step: Step, trail: ProofOnly<Trail>) -> Bool
 }
 
 // This is inline for the same reason as `advance`.
-internal inline fn Standing.after(self, step: Step, trail: ProofOnly<Trail>) -> Standing {
+inline fn Standing.after(self, step: Step, trail: ProofOnly<Trail>) -> Standing {
   proved require @is_after(trail) and trail.goes_on_by(step) and trail.marks.size < Size.max_items()
 
   claim result.is_after(trail.plus([step.to]))
@@ -106,11 +175,17 @@ internal fn Standing.bounds(
 internal spec data Trail { meter: Meter, marks: List<Mark>, start: Int }
   where 0 <= start <= 1 and start < marks.size
 
+internal spec fn Trail.of(meter: Meter, opening: Mark?, marks: [Mark]) -> Trail {
+  require marks.size > 0
+
+  Trail { meter, marks: listed(opening) + marks, start: listed(opening).size }
+}
+
 internal spec fn Trail.plus(self, marks: [Mark]) -> Trail {
   Trail { ..self, marks: @marks + marks }
 }
 
-internal spec fn Trail.goes_on_by(self, step: Step) -> Bool {
+spec fn Trail.goes_on_by(self, step: Step) -> Bool {
   step.meter == @meter and @marks.last() == step.from
 }
 

@@ -7,144 +7,210 @@ import ./interval { Interval, describe }
 import ./meter { Meter }
 import ./reading { Conflict }
 import ./record { Record, explains_start }
-import ./run { Run }
 import ./standing { Standing, Trail }
-import ./step { Mark }
+import ./step { Mark, Step }
+import ./tally { step_limits }
 
 internal type Stint {
-  internal readonly run: Run,
+  internal readonly meter: Meter,
+  // The meter's readings in the period, with its opening and its closing if they're in it too.
+  internal readonly marks: List<Mark>,
   // The replacements that put the meter in and took it out, if they're outside the period. They add
   // nothing, but the meter has to get from the one's opening to the other's closing in time.
   // They're boxed, since they're large and most stints have none.
   internal readonly previous: Box<Change>?,
   internal readonly next: Box<Change>?,
-}
-  claim @run.opening() == @previous?.opening_mark()
-  claim @run.record(@next?.closing_mark()).is_explained()
+  standing: Standing,
+} where marks.size > 0
+  claim @standing.is_after(Trail.of(@meter, @previous?.opening_mark(), @marks))
+  claim record_of(@meter, @previous?.value, @marks, @next?.value).is_explained()
 
 pub Stint is Equal
 
-internal fn Stint.closing(self) -> Mark? { @next?.closing_mark() }
-
-internal spec fn Stint.record(self) -> Record { @run.record(@closing()) }
-
-internal fn Stint.new(meter: Meter, previous: Change?, marks: [Mark], next: Change?) -> Stint
-    fails Conflict {
+internal fn Stint.new(
+  meter: Meter,
+  previous: Change?,
+  take marks: List<Mark>,
+  next: Change?,
+) -> Stint fails Conflict {
   require marks.size > 0
 
-  spec record = record_of(meter, previous, marks, next)
+  spec record = record_of(meter, previous, old marks, next)
 
   claim succeeds == record.is_explained()
   claim if succeeds {
     result.record() == record and result.is_between(previous, next)
   }
 
-  proof stays_unexplained(meter, listed(record.opening) + marks, listed(record.closing))
-  run = Run.through(meter, previous?.opening_mark(), marks)
-  if next is some(change) { run.check_next(change.closing_mark()) }
-  Stint { run, previous: boxed(previous), next: boxed(next) }
+  standing = standing_after(meter, previous?.opening_mark(), marks, next?.closing_mark())
+  Stint { meter, marks, previous: boxed(previous), next: boxed(next), standing }
 }
 
 fn boxed(change: Change?) -> Box<Change>? { Box.of(try change) }
 
-internal spec fn record_of(
-  meter: Meter,
-  previous: Change?,
-  marks: [Mark],
-  next: Change?,
-) -> Record {
-  Record { meter, opening: previous?.opening_mark(), marks, closing: next?.closing_mark() }
-}
+// Goes through all of a period's marks, from the opening before it to the closing after it.
+fn standing_after(meter: Meter, opening: Mark?, marks: [Mark], closing: Mark?) -> Standing
+    fails Conflict {
+  require 0 < marks.size < Size.max_items()
 
-internal spec fn Stint.is_between(self, previous: Change?, next: Change?) -> Bool {
-  @previous?.value == previous and @next?.value == next
-}
+  claim succeeds == Record { meter, opening, marks, closing }.is_explained()
+  claim if succeeds { result.is_after(Trail.of(meter, opening, marks)) }
 
-// Which replacements a joined stint takes from the later of its two parts. It keeps the earlier
-// one's otherwise.
-internal data News { has_previous: Bool, has_next: Bool }
-
-internal spec fn Stint.previous_with(self, later: Stint, news: News) -> Change? {
-  if news.has_previous { later.previous?.value } else { @previous?.value }
-}
-
-internal spec fn Stint.next_with(self, later: Stint, news: News) -> Change? {
-  if news.has_next { later.next?.value } else { @next?.value }
-}
-
-internal spec fn Stint.record_with(self, later: Stint, news: News) -> Record {
-  marks = @run.period() + later.run.period()[1..]
-  record_of(@run.meter, @previous_with(later, news), marks, @next_with(later, news))
-}
-
-// What a stint will be like once a later one is joined to it.
-internal type Extension {
-  internal readonly news: News,
-  // A new opening bears on every step, so then the stint's own marks are gone through again.
-  reopened: Box<Run>?,
-  standing: Standing,
-  internal readonly bounds: Bounds,
-}
-
-// Whether this is the extension for those two stints.
-internal spec fn Extension.joins(self, stint: Stint, later: Stint) -> Bool {
-  record = stint.record_with(later, @news)
-  trail = (@reopened?.value else stint.run).trail().plus(later.run.period()[1..])
-  @standing.is_after(trail)
-    and trail.record(record.closing) == record
-    and record.has_extremes(@bounds.least, @bounds.most)
-}
-
-// Works out how the stint would take the marks of a later one, which starts where it ends.
-internal fn Stint.extension(self, later: Stint, news: News) -> Extension fails Conflict {
-  spec record = @record_with(later, news)
-
-  claim succeeds == record.is_explained()
-  claim if succeeds { result.news == news and result.joins(self, later) }
-
-  proof explains_start(record, @run.period().size)
-  reopened = if news.has_previous {
-    Box.of(Run.through(@run.meter, later.run.opening(), @run.period()))
-  } else {
-    none
+  spec trail = Trail.of(meter, opening, [marks[0]])
+  proof stays_unexplained(meter, trail.marks, marks[1..] + listed(closing))
+  prove trail.plus(marks[1..]) == Trail.of(meter, opening, marks)
+  Standing(meter, opening, marks[0]).walk(meter, marks, closing, proof_only(trail)) catch stretch {
+    fail stretch.conflict(opening)
   }
-
-  marks = later.run.period()[1..]
-  closing = if news.has_next { later.closing() } else { @closing() }
-  (standing, bounds) = if reopened is some(run) {
-    run.preview(marks, closing)
-  } else {
-    @run.preview(marks, closing)
-  }
-
-  Extension { news, reopened, standing, bounds }
 }
 
-internal fn Stint.extend(edit self, later: Stint, take extension: Extension) {
-  spec was = old self
-  spec chosen = (old extension).news
+internal fn Stint.first(self) -> Mark { @marks[0] }
+internal fn Stint.last(self) -> Mark { @marks[@marks.size - 1] }
 
-  proved require extension.joins(self, later)
+fn Stint.opening(self) -> Mark? { @previous?.opening_mark() }
+fn Stint.closing(self) -> Mark? { @next?.closing_mark() }
 
-  claim @record() == was.record_with(later, chosen) and @bounds() == (old extension).bounds
-  claim @is_between(was.previous_with(later, chosen), was.next_with(later, chosen))
+// The marks with the opening and the closing from outside the period.
+internal fn Stint.all_marks(self) -> List<Mark> {
+  claim result == @record().all_marks()
 
-  Extension { news, reopened, standing, .. } = take extension
-  if take reopened is some(run) { @run = run.value }
-  @run.append(later.run.period()[1..], standing)
-  if news.has_previous { @previous = later.previous }
-  if news.has_next { @next = later.next }
+  var marks = List<Mark>()
+  marks.reserve(@marks.size + 2)
+  if @opening() is some(mark) { marks.push(mark) }
+  marks.extend(@marks)
+  if @closing() is some(mark) { marks.push(mark) }
+  marks
 }
 
 internal fn Stint.bounds(self) -> Bounds {
   claim never panics
   claim @record().has_extremes(result.least, result.most)
 
-  @run.bounds(@closing())
+  @standing.bounds(@meter, @last(), @closing(), proof_only(@trail()))
 }
 
 internal fn Stint.intervals(self, counter: Str) -> List<Interval> {
   claim describe(result, [@record()])
 
-  @run.intervals(counter, @closing())
+  marks = @all_marks()
+  start = if @previous is none { 0 } else { 1 }
+  steps =
+    List.filled_by(marks.size - 1, i => Step { meter: @meter, from: marks[i], to: marks[i + 1] })
+  limits = step_limits(@meter.max_rate, steps)
+  List.filled_by(@marks.size - 1, i => {
+    (step, limit) = (steps[start + i], limits[start + i])
+    Interval { counter, from: step.from, to: step.to, explanations: step.explanations(limit) }
+  })
+}
+
+// Puts another mark among the others. If nothing can explain it, the stint stays as it was.
+internal fn Stint.insert(edit self, index: Int, mark: Mark) fails Conflict {
+  require 0 <= index <= @marks.size
+
+  spec was = old self
+  spec more = Record { ..was.record(), marks: was.marks[..index] + [mark] + was.marks[index..] }
+
+  claim succeeds == more.is_explained()
+  claim if succeeds {
+    @record() == more and @is_between(was.previous?.value, was.next?.value)
+  } else {
+    self == was
+  }
+
+  var marks = copy @marks
+  marks.insert(index, mark)
+  @standing = standing_after(@meter, @opening(), marks, @closing())
+  @marks = marks
+}
+
+// Which replacements a joined stint takes from the later of its two parts. It keeps the earlier
+// one's otherwise.
+internal data News { has_previous: Bool, has_next: Bool }
+
+// What a stint will be like once a later one is joined to it.
+internal type Extension {
+  internal readonly news: News,
+  standing: Standing,
+  internal readonly bounds: Bounds,
+}
+
+// Works out how the stint would take the marks of a later one, which starts where it ends.
+internal fn Stint.extension(self, later: Stint, news: News) -> Extension fails Conflict {
+  require @marks.size + later.marks.size <= Size.max_items()
+  proved require @last() == later.first()
+
+  spec record = @record_with(later, news)
+
+  claim succeeds == record.is_explained()
+  claim if succeeds { result.news == news and result.joins(self, later) }
+
+  opening = if news.has_previous { later.opening() } else { @opening() }
+  closing = if news.has_next { later.closing() } else { @closing() }
+  spec trail = Trail.of(@meter, opening, @marks)
+  proof explains_start(record, @marks.size)
+
+  // A new opening bears on every step, so only then are this stint's own marks gone through again.
+  at_seam = if news.has_previous {
+    standing_after(@meter, opening, @marks, none)
+  } else {
+    @standing
+  }
+
+  standing = at_seam.walk(@meter, later.marks, closing, proof_only(trail)) catch stretch {
+    fail stretch.back_through(@marks[..@marks.size - 1]).conflict(opening)
+  }
+
+  bounds = standing.bounds(@meter, later.last(), closing, proof_only(trail.plus(later.marks[1..])))
+  Extension { news, standing, bounds }
+}
+
+internal fn Stint.extend(edit self, later: Stint, take extension: Extension) {
+  spec was = old self
+  spec news = (old extension).news
+
+  proved require extension.joins(self, later)
+
+  claim @record() == was.record_with(later, news) and @bounds() == (old extension).bounds
+  claim @is_between(was.previous_with(later, news), was.next_with(later, news))
+
+  if extension.news.has_previous { @previous = later.previous }
+  if extension.news.has_next { @next = later.next }
+  @marks.extend(later.marks[1..])
+  @standing = take extension.standing
+}
+
+// The rest of this file defines the terms of the claims above.
+
+spec fn record_of(meter: Meter, previous: Change?, marks: [Mark], next: Change?) -> Record {
+  Record { meter, opening: previous?.opening_mark(), marks, closing: next?.closing_mark() }
+}
+
+internal spec fn Stint.record(self) -> Record {
+  record_of(@meter, @previous?.value, @marks, @next?.value)
+}
+
+spec fn Stint.trail(self) -> Trail { Trail.of(@meter, @opening(), @marks) }
+
+internal spec fn Stint.is_between(self, previous: Change?, next: Change?) -> Bool {
+  @previous?.value == previous and @next?.value == next
+}
+
+spec fn Stint.previous_with(self, later: Stint, news: News) -> Change? {
+  if news.has_previous { later.previous?.value } else { @previous?.value }
+}
+
+spec fn Stint.next_with(self, later: Stint, news: News) -> Change? {
+  if news.has_next { later.next?.value } else { @next?.value }
+}
+
+internal spec fn Stint.record_with(self, later: Stint, news: News) -> Record {
+  marks = @marks + later.marks[1..]
+  record_of(@meter, @previous_with(later, news), marks, @next_with(later, news))
+}
+
+// Whether this is the extension for those two stints.
+internal spec fn Extension.joins(self, stint: Stint, later: Stint) -> Bool {
+  record = stint.record_with(later, @news)
+  @standing.is_after(Trail.of(record.meter, record.opening, record.marks))
+    and record.has_extremes(@bounds.least, @bounds.most)
 }

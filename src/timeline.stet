@@ -43,13 +43,11 @@ internal type Timeline {
 internal fn Timeline.new(stint: Stint) -> Timeline {
   claim result.record == stint.record()
 
-  run = stint.run
-  var marks = copy run.marks
-  if stint.closing() is some(mark) { marks.push(mark) }
-  span = Span { start: run.first().at, end: run.last().at }
-  (saved, reserved) = (saved_at_each(run.meter, marks), reserved_at_each(run.meter, marks))
-  proof has_room(run.meter, marks, saved, reserved)
-  Timeline { meter: run.meter, marks, span, saved, reserved, record: proof_only(stint.record()) }
+  (meter, marks) = (stint.meter, stint.all_marks())
+  span = Span { start: stint.first().at, end: stint.last().at }
+  (saved, reserved) = (saved_at_each(meter, marks), reserved_at_each(meter, marks))
+  proof has_room(meter, marks, saved, reserved)
+  Timeline { meter, marks, span, saved, reserved, record: proof_only(stint.record()) }
 }
 
 fn saved_at_each(meter: Meter, marks: [Mark]) -> List<i128> {

@@ -57,11 +57,11 @@ internal spec fn Track.knowledge(self) -> Knowledge { knowledge_of(@stints) }
 fn Track.last(self) -> read Stint { @stints[@stints.size - 1] }
 
 internal fn Track.start(self) -> Reading {
-  @stints[0].run.first().reading() else panic("a track starts with an unknown value")
+  @stints[0].first().reading() else panic("a track starts with an unknown value")
 }
 
 internal fn Track.end(self) -> Reading {
-  @last().run.last().reading() else panic("a track ends with an unknown value")
+  @last().last().reading() else panic("a track ends with an unknown value")
 }
 
 internal fn Track.span(self) -> Span {
@@ -96,7 +96,7 @@ internal fn Track.intervals(self) -> List<Interval> {
     // The intervals so far are those of the earlier meters.
     invariant describe(intervals, @records()[..i])
 
-    (from, to) = (@stints[i - 1].run.last(), @stints[i].run.first())
+    (from, to) = (@stints[i - 1].last(), @stints[i].first())
     change = Interval { counter: @counter, from, to, explanations: [replaced] }
     proof describe_both(intervals, @records()[..i], [change], [])
     intervals.push(change)
@@ -191,7 +191,7 @@ fn Track.change_before(self, index: Int) -> Change? {
   if index == 0 { return @stints[0].previous?.value }
   if index == @stints.size { return @last().next?.value }
 
-  (before, after) = (@stints[index - 1].run, @stints[index].run)
+  (before, after) = (@stints[index - 1], @stints[index])
   Change {
     at: after.first().at,
     closing: before.last().value,
@@ -211,8 +211,8 @@ fn Track.agrees_with(self, later: Track) -> Bool {
       and agree(@knowledge(), later.knowledge()))
 
   proof agrees_at_seam(@knowledge(), later.knowledge())
-  meter = @last().run.meter
-  if meter != later.stints[0].run.meter { return false }
+  meter = @last().meter
+  if meter != later.stints[0].meter { return false }
 
   // What each takes for the last replacement up to the seam, and for the first one after it.
   (own_last, own_next) = (@change_before(@stints.size - 1), @change_before(@stints.size))
@@ -240,8 +240,8 @@ fn Track.may_have_had(self, meter: Meter, since: Change?) -> Bool {
   proof changes_rise(@knowledge())
   if @change_before(0) is some(previous) and previous.can_follow(since, meter) { return true }
 
-  change = since else return @stints[0].previous is none and @stints[0].run.meter == meter
-  index = @stints.find_last_where(stint => stint.run.first().at <= change.at) else 0
+  change = since else return @stints[0].previous is none and @stints[0].meter == meter
+  index = @stints.find_last_where(stint => stint.first().at <= change.at) else 0
   @change_before(index) == change
 }
 
@@ -256,31 +256,27 @@ internal fn Track.narrow(edit self, reading: Reading) fails Mismatch | Unexplain
 
   claim least_of(old @stints) <= least_of(@stints) and most_of(@stints) <= most_of(old @stints)
 
-  prove before[0].marks[0] == @stints[0].run.first()
-  prove before[before.size - 1].marks.last() == @last().run.last()
+  prove before[0].marks[0] == @stints[0].first()
+  prove before[before.size - 1].marks.last() == @last().last()
   if not (@start().at <= reading.at <= @end().at) {
     fail Mismatch { counter: @counter, reason: :outside_period(reading) }
   }
 
-  serving = @stints.partition_point(earlier => earlier.run.first().at <= reading.at) - 1
+  serving = @stints.partition_point(earlier => earlier.first().at <= reading.at) - 1
   proof is_serving(self, reading, serving)
   edit stint = @stints[serving]
-  run = stint.run
-  index = run.period().partition_point(mark => mark.at <= reading.at)
+  index = stint.marks.partition_point(mark => mark.at <= reading.at)
   proof never_widens(stint.record(), reading, index)
   spec more = with_reading(before[serving], reading)
-  if not run.meter.can_show(reading.value) {
+  if not stint.meter.can_show(reading.value) {
     prove more.all_marks()[more.start() + index].value == reading.value
     prove not more.is_explained()
     fail Unexplained { counter: @counter, problem: :out_of_range(reading) }
   }
 
-  var marks = copy run.period()
-  marks.insert(index, Mark.of_reading(reading))
   spec was = stint
-  prove marks == more.marks
   wider = stint.bounds()
-  stint = Stint(run.meter, stint.previous?.value, marks, stint.next?.value) catch conflict {
+  stint.insert(index, Mark.of_reading(reading)) catch conflict {
     fail Unexplained { counter: @counter, problem: :too_fast(conflict) }
   }
 

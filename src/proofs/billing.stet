@@ -110,7 +110,7 @@ proof fn meter_estimate_is_least(record: Record, period: Span, least: Int, most:
 
 proof fn stints_estimate_is_least(stints: [Stint], period: Span) {
   require every stint in stints {
-    period.start <= stint.run.first().at and stint.run.last().at <= period.end
+    period.start <= stint.first().at and stint.last().at <= period.end
   }
 
   claim estimate_during(stints.map(stint => stint.record()), period) == least_of(stints)
@@ -123,16 +123,16 @@ proof fn stints_estimate_is_least(stints: [Stint], period: Span) {
 }
 
 internal proof fn track_estimate_is_least(track: Track) {
-  spec start = track.stints[0].run.first().at
-  spec end = track.stints[track.stints.size - 1].run.last().at
+  spec start = track.stints[0].first().at
+  spec end = track.stints[track.stints.size - 1].last().at
 
   claim start <= end
     and estimate_during(track.records(), Span { start, end }) == least_of(track.stints)
 
-  prove every stint in track.stints { stint.run.first().at <= stint.run.last().at } by {
+  prove every stint in track.stints { stint.first().at <= stint.last().at } by {
     marks_rise(stint.record())
   }
 
-  keeps_rising(track.stints, stint => stint.run.first().at.micros())
+  keeps_rising(track.stints, stint => stint.first().at.micros())
   stints_estimate_is_least(track.stints, Span { start, end })
 }

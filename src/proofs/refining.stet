@@ -86,7 +86,7 @@ internal proof fn allows_no_more(track: Track, reading: Reading, period: Span, t
   if records.find_last_where(record => record.has_begun_by(reading.at)) is some(i) {
     prove records[i] == track.stints[i].record()
     prove i + 1 == records.size or not records[i + 1].has_begun_by(reading.at)
-    prove reading.at <= track.stints[i].run.last().at
+    prove reading.at <= track.stints[i].last().at
     prove every shares: Shares {
       if fit_during(shares, narrowed(records, reading), period) {
         fit_during(shares, records, period)

@@ -29,8 +29,8 @@ internal proof fn add_stints(records: [Record], least: Int, most: Int, stints: [
 
 // Only this stint gets the reading, so only it can refuse it.
 proof fn is_serving(track: Track, reading: Reading, index: Int) {
-  require 0 <= index < track.stints.size and track.stints[index].run.first().at <= reading.at
-  require index + 1 == track.stints.size or reading.at < track.stints[index + 1].run.first().at
+  require 0 <= index < track.stints.size and track.stints[index].first().at <= reading.at
+  require index + 1 == track.stints.size or reading.at < track.stints[index + 1].first().at
 
   spec records = track.records()
   spec more = with_reading(records[index], reading)
@@ -38,9 +38,9 @@ proof fn is_serving(track: Track, reading: Reading, index: Int) {
   claim narrowed(records, reading) == records.with_item_at(index, more)
   claim more.is_explained() == every record in narrowed(records, reading) { record.is_explained() }
 
-  prove every stint in track.stints { stint.run.first().at <= stint.run.last().at }
+  prove every stint in track.stints { stint.first().at <= stint.last().at }
 
-  keeps_rising(track.stints, stint => stint.run.first().at.micros())
+  keeps_rising(track.stints, stint => stint.first().at.micros())
   prove every i, record in records { record.has_begun_by(reading.at) == (i <= index) }
 }
 
