@@ -127,15 +127,15 @@ internal fn Stint.insert(edit self, index: Int, mark: Mark) fails Conflict {
 // one's otherwise.
 internal data News { has_previous: Bool, has_next: Bool }
 
-// What a stint will be like once a later one is joined to it.
-internal type Extension {
+// A join of two stints that's been checked and worked out, so that making it can't fail.
+internal type StintPlan {
   internal readonly news: News,
   standing: Standing,
   internal readonly bounds: Bounds,
 }
 
-// Works out how the stint would take the marks of a later one, which starts where it ends.
-internal fn Stint.extension(self, later: Stint, news: News) -> Extension fails Conflict {
+// Checks a join with a later stint of the same meter, and changes nothing.
+internal fn Stint.plan_join(self, later: Stint, news: News) -> StintPlan fails Conflict {
   require @marks.size + later.marks.size <= Size.max_items()
   proved require @last() == later.first()
 
@@ -161,22 +161,22 @@ internal fn Stint.extension(self, later: Stint, news: News) -> Extension fails C
   }
 
   bounds = standing.bounds(@meter, later.last(), closing, proof_only(trail.plus(later.marks[1..])))
-  Extension { news, standing, bounds }
+  StintPlan { news, standing, bounds }
 }
 
-internal fn Stint.extend(edit self, later: Stint, take extension: Extension) {
+internal fn Stint.make_join(edit self, later: Stint, take plan: StintPlan) {
   spec was = old self
-  spec news = (old extension).news
+  spec news = (old plan).news
 
-  proved require extension.joins(self, later)
+  proved require plan.joins(self, later)
 
-  claim @record() == was.record_with(later, news) and @bounds() == (old extension).bounds
+  claim @record() == was.record_with(later, news) and @bounds() == (old plan).bounds
   claim @is_between(was.previous_with(later, news), was.next_with(later, news))
 
-  if extension.news.has_previous { @previous = later.previous }
-  if extension.news.has_next { @next = later.next }
+  if plan.news.has_previous { @previous = later.previous }
+  if plan.news.has_next { @next = later.next }
   @marks.extend(later.marks[1..])
-  @standing = take extension.standing
+  @standing = take plan.standing
 }
 
 // The rest of this file defines the terms of the claims above.
@@ -208,8 +208,8 @@ internal spec fn Stint.record_with(self, later: Stint, news: News) -> Record {
   record_of(@meter, @previous_with(later, news), marks, @next_with(later, news))
 }
 
-// Whether this is the extension for those two stints.
-internal spec fn Extension.joins(self, stint: Stint, later: Stint) -> Bool {
+// Whether this is the plan for those two stints.
+internal spec fn StintPlan.joins(self, stint: Stint, later: Stint) -> Bool {
   record = stint.record_with(later, @news)
   @standing.is_after(Trail.of(record.meter, record.opening, record.marks))
     and record.has_extremes(@bounds.least, @bounds.most)

@@ -16,7 +16,7 @@ import ./reading { Reading, Unexplained }
 import ./record { Record, add_extremes, are_extremes, explains_start, marks_rise }
 import ./span { Span }
 import ./step { Explanation, Mark }
-import ./stint { Extension, News, Stint }
+import ./stint { StintPlan, News, Stint }
 
 internal type Track {
   internal readonly counter: Text,
@@ -109,25 +109,27 @@ internal fn Track.intervals(self) -> List<Interval> {
   intervals
 }
 
-// A join that's been checked and worked out, so that making it can't fail.
-internal type Splice {
+// A join of two tracks that's been checked and worked out, so that making it can't fail.
+internal type TrackPlan {
   internal readonly later: read Track,
-  extension: Extension,
+  // For the meter that's in both tracks. The later track's other stints are taken as they are.
+  shared: StintPlan,
   // What the joined track will have counted.
   internal readonly bounds: Bounds,
 }
 
-// Whether this is the splice for those two tracks.
-internal spec fn Splice.joins(self, track: Track, later: Track) -> Bool {
+// Whether this is the plan for those two tracks.
+internal spec fn TrackPlan.joins(self, track: Track, later: Track) -> Bool {
   @later == later
     and can_join(track.knowledge(), later.knowledge())
-    and @extension.news == track.news_from(later)
-    and @extension.joins(track.last(), later.stints[0])
-    and @bounds.least == track.past.least + @extension.bounds.least + least_of(later.stints[1..])
-    and @bounds.most == track.past.most + @extension.bounds.most + most_of(later.stints[1..])
+    and @shared.news == track.news_from(later)
+    and @shared.joins(track.last(), later.stints[0])
+    and @bounds.least == track.past.least + @shared.bounds.least + least_of(later.stints[1..])
+    and @bounds.most == track.past.most + @shared.bounds.most + most_of(later.stints[1..])
 }
 
-internal fn Track.splice(self, later: Track) -> Splice fails Mismatch | Unexplained {
+// Checks a join with the counter's next track, and changes nothing.
+internal fn Track.plan_join(self, later: Track) -> TrackPlan fails Mismatch | Unexplained {
   from later
 
   claim succeeds == can_join(@knowledge(), later.knowledge())
@@ -145,31 +147,30 @@ internal fn Track.splice(self, later: Track) -> Splice fails Mismatch | Unexplai
 
   news = @news_from(later)
   prove seam(earlier, after) == @last().record_with(later.stints[0], news)
-  extension = @last().extension(later.stints[0], news) catch conflict {
+  shared = @last().plan_join(later.stints[0], news) catch conflict {
     fail Unexplained { counter: @counter, problem: :too_fast(conflict) }
   }
 
-  bounds = @past.plus(extension.bounds).plus(total_of(later.stints[1..]))
-  Splice { later, extension, bounds }
+  bounds = @past.plus(shared.bounds).plus(total_of(later.stints[1..]))
+  TrackPlan { later, shared, bounds }
 }
 
-internal fn Track.join(edit self, take splice: Splice) {
-  proved require splice.joins(self, splice.later)
+internal fn Track.make_join(edit self, take plan: TrackPlan) {
+  proved require plan.joins(self, plan.later)
 
   claim @counter == old @counter
-  claim least_of(@stints) == (old splice).bounds.least
-    and most_of(@stints) == (old splice).bounds.most
-  claim @knowledge() == joined((old self).knowledge(), (old splice).later.knowledge())
+  claim least_of(@stints) == (old plan).bounds.least and most_of(@stints) == (old plan).bounds.most
+  claim @knowledge() == joined((old self).knowledge(), (old plan).later.knowledge())
 
-  Splice { later, extension, .. } = take splice
+  TrackPlan { later, shared, .. } = take plan
   proof stays_sound(@knowledge(), later.knowledge())
-  shared = @stints.size - 1
-  @stints[shared].extend(later.stints[0], extension)
+  index = @stints.size - 1
+  @stints[index].make_join(later.stints[0], shared)
   @stints.extend(later.stints[1..])
   prove @records() == joined((old self).knowledge(), later.knowledge()).records
   prove @knowledge() == joined((old self).knowledge(), later.knowledge())
   prove every i, stint in @stints { stint.record() == @records()[i] }
-  @past = @past.plus(total_of(@stints[shared..@stints.size - 1]))
+  @past = @past.plus(total_of(@stints[index..@stints.size - 1]))
 }
 
 // Of two replacements before the period, the later one stands. The one after it is the later

@@ -17,7 +17,7 @@ import ./period { BadPeriod, Period, add_remainders, remainder_stays_within }
 import ./reading { Reading, Unexplained }
 import ./record { Record, are_extremes, can_exceed }
 import ./span { Span }
-import ./track { Splice, Track, add_splice, add_stints, least_of, most_of }
+import ./track { TrackPlan, Track, add_plan, add_stints, least_of, most_of }
 
 // What some counters counted, each from one of its readings to a later one.
 pub type Usage {
@@ -339,39 +339,39 @@ pub fn Usage.extend(edit self, later: Usage) fails Mismatch | Unexplained | TooL
   }
 
   // Any counter may be refused, and so may their total, so nothing changes until all are checked.
-  var splices = List<Splice>()
+  var plans = List<TrackPlan>()
   for i, track in @tracks {
-    invariant are_splices(splices, @tracks.items()[..i], later)
+    invariant are_plans(plans, @tracks.items()[..i], later)
 
     next = later.track(track.counter)
       else fail Mismatch { counter: track.counter, reason: :missing }
-    splices.push(track.splice(next))
+    plans.push(track.plan_join(next))
   }
 
-  proof add_splices(splices, @tracks.items(), later)
+  proof add_plans(plans, @tracks.items(), later)
   var total = nothing
-  for i, splice in splices {
-    invariant total.least == splices[..i].sum(done => done.bounds.least)
-    invariant total.most == splices[..i].sum(done => done.bounds.most)
+  for i, plan in plans {
+    invariant total.least == plans[..i].sum(done => done.bounds.least)
+    invariant total.most == plans[..i].sum(done => done.bounds.most)
 
-    total = total.checked_add(splice.bounds) else fail TooLarge {}
+    total = total.checked_add(plan.bounds) else fail TooLarge {}
   }
 
-  spec planned = splices
-  for i, splice in take splices {
+  spec planned = plans
+  for i, plan in take plans {
     invariant @tracks.size == earlier.tracks.size
     invariant every j in 0..@tracks.size {
       if j < i {
-        is_spliced(@tracks.items()[j], earlier.tracks.items()[j], planned[j])
+        is_as_planned(@tracks.items()[j], earlier.tracks.items()[j], planned[j])
       } else {
         @tracks.items()[j] == earlier.tracks.items()[j]
       }
     }
 
-    @tracks[i].join(splice)
+    @tracks[i].make_join(plan)
   }
 
-  proof total_spliced(@tracks.items(), earlier.tracks.items(), planned, later)
+  proof total_as_planned(@tracks.items(), earlier.tracks.items(), planned, later)
   @total = total
 }
 

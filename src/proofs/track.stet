@@ -70,30 +70,30 @@ proof fn narrowing_is_sound(knowledge: Knowledge, serving: Int, index: Int, mark
   claim Knowledge { ..knowledge, records: knowledge.records.with_item_at(serving, more) }.is_sound()
 }
 
-internal proof fn add_splice(
+internal proof fn add_plan(
   records: [Record],
   least: Int,
   most: Int,
   track: Track,
-  splice: Splice,
+  plan: TrackPlan,
 ) {
-  require are_extremes(least, most, records) and splice.joins(track, splice.later)
+  require are_extremes(least, most, records) and plan.joins(track, plan.later)
 
   claim are_extremes(
-    least + splice.bounds.least,
-    most + splice.bounds.most,
-    records + joined(track.knowledge(), splice.later.knowledge()).records,
+    least + plan.bounds.least,
+    most + plan.bounds.most,
+    records + joined(track.knowledge(), plan.later.knowledge()).records,
   )
 
-  (past, own) = (track.stints[..track.stints.size - 1], splice.extension.bounds)
+  (past, own) = (track.stints[..track.stints.size - 1], plan.shared.bounds)
   earlier = records + past.map(stint => stint.record())
-  shared = seam(track.records(), splice.later.records())
+  shared = seam(track.records(), plan.later.records())
   add_stints(records, least, most, past)
   add_extremes(earlier, least + least_of(past), most + most_of(past), shared, own.least, own.most)
   add_stints(
     earlier + [shared],
     least + least_of(past) + own.least,
     most + most_of(past) + own.most,
-    splice.later.stints[1..],
+    plan.later.stints[1..],
   )
 }

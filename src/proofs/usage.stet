@@ -77,34 +77,34 @@ spec fn are_distinct(tracks: [Track]) -> Bool {
   }
 }
 
-// Whether there's a splice for each track, with the later usage's track of the same counter.
-spec fn are_splices(splices: [Splice], tracks: [Track], later: Usage) -> Bool {
-  splices.size == tracks.size and every i, splice in splices {
-    splice.joins(tracks[i], splice.later)
-      and later.knowledge_of(tracks[i].counter) == splice.later.knowledge()
+// Whether there's a plan for each track, with the later usage's track of the same counter.
+spec fn are_plans(plans: [TrackPlan], tracks: [Track], later: Usage) -> Bool {
+  plans.size == tracks.size and every i, plan in plans {
+    plan.joins(tracks[i], plan.later)
+      and later.knowledge_of(tracks[i].counter) == plan.later.knowledge()
   }
 }
 
-spec fn is_spliced(now: Track, was: Track, splice: Splice) -> Bool {
+spec fn is_as_planned(now: Track, was: Track, plan: TrackPlan) -> Bool {
   now.counter == was.counter
-    and now.knowledge() == joined(was.knowledge(), splice.later.knowledge())
-    and least_of(now.stints) == splice.bounds.least
-    and most_of(now.stints) == splice.bounds.most
+    and now.knowledge() == joined(was.knowledge(), plan.later.knowledge())
+    and least_of(now.stints) == plan.bounds.least
+    and most_of(now.stints) == plan.bounds.most
 }
 
-proof fn add_splices(splices: [Splice], tracks: [Track], later: Usage) {
-  require are_splices(splices, tracks, later)
+proof fn add_plans(plans: [TrackPlan], tracks: [Track], later: Usage) {
+  require are_plans(plans, tracks, later)
 
   claim are_extremes(
-    splices.sum(one => one.bounds.least),
-    splices.sum(one => one.bounds.most),
+    plans.sum(one => one.bounds.least),
+    plans.sum(one => one.bounds.most),
     records_with(tracks, later),
   )
 
-  if splices.last() is some(last) {
-    (others, before) = (splices[..splices.size - 1], tracks[..tracks.size - 1])
-    add_splices(others, before, later)
-    add_splice(
+  if plans.last() is some(last) {
+    (others, before) = (plans[..plans.size - 1], tracks[..tracks.size - 1])
+    add_plans(others, before, later)
+    add_plan(
       records_with(before, later),
       others.sum(one => one.bounds.least),
       others.sum(one => one.bounds.most),
@@ -114,16 +114,16 @@ proof fn add_splices(splices: [Splice], tracks: [Track], later: Usage) {
   }
 }
 
-proof fn total_spliced(now: [Track], was: [Track], splices: [Splice], later: Usage) {
-  require are_splices(splices, was, later) and now.size == was.size
-  require every i, track in now { is_spliced(track, was[i], splices[i]) }
+proof fn total_as_planned(now: [Track], was: [Track], plans: [TrackPlan], later: Usage) {
+  require are_plans(plans, was, later) and now.size == was.size
+  require every i, track in now { is_as_planned(track, was[i], plans[i]) }
 
-  claim least_in(now) == splices.sum(one => one.bounds.least)
-    and most_in(now) == splices.sum(one => one.bounds.most)
+  claim least_in(now) == plans.sum(one => one.bounds.least)
+    and most_in(now) == plans.sum(one => one.bounds.most)
   claim records_in(now) == records_with(was, later)
 
   if now.size > 0 {
-    total_spliced(now[..now.size - 1], was[..now.size - 1], splices[..now.size - 1], later)
+    total_as_planned(now[..now.size - 1], was[..now.size - 1], plans[..now.size - 1], later)
   }
 }
 
