@@ -2,13 +2,12 @@
 
 part proofs/track
 
+import ./agreement { are_of_one_counter }
 import ./bounds { Bounds, nothing }
-import ./change { Change }
 import ./history { Event }
 import ./interval { Interval, describe, describe_both }
-import ./joining { can_join, joined, meet, seam, stays_sound }
-import ./knowledge { Knowledge, agree, agrees_at_seam, changes_rise }
-import ./meter { Meter }
+import ./joining { can_join, joined, seam, stays_sound }
+import ./knowledge { Knowledge }
 import ./mismatch { Mismatch }
 import ./narrowing { can_narrow, narrowed, never_widens, with_reading }
 import ./proofs/lists { keeps_rising }
@@ -54,7 +53,7 @@ internal fn Track.new(counter: Str, take stints: List<Stint>) -> Track {
 internal spec fn Track.records(self) -> [Record] { @stints.map(stint => stint.record()) }
 internal spec fn Track.knowledge(self) -> Knowledge { knowledge_of(@stints) }
 
-fn Track.last(self) -> read Stint { @stints[@stints.size - 1] }
+internal fn Track.last(self) -> read Stint { @stints[@stints.size - 1] }
 
 internal fn Track.start(self) -> Reading {
   @stints[0].first().reading() else panic("a track starts with an unknown value")
@@ -69,6 +68,15 @@ internal fn Track.span(self) -> Span {
   claim @records().last()?.marks.last()?.at == result.end
 
   Span { start: @start().at, end: @end().at }
+}
+
+// Finds the stint that was in service at a moment, or the first for a moment before the period.
+internal fn Track.index_at(self, at: Moment) -> Int {
+  claim 0 <= result < @stints.size
+  claim result == 0 or @stints[result].first().at <= at
+  claim result + 1 == @stints.size or at < @stints[result + 1].first().at
+
+  @stints[1..].partition_point(stint => stint.first().at <= at)
 }
 
 internal fn Track.bounds(self) -> Bounds {
@@ -141,7 +149,7 @@ internal fn Track.plan_join(self, later: Track) -> TrackPlan fails Mismatch | Un
     fail Mismatch { counter: @counter, reason: :not_end_to_end(@end(), later.start()) }
   }
 
-  if not @agrees_with(later) {
+  if not are_of_one_counter(self, later) {
     fail Mismatch { counter: @counter, reason: :different_meters }
   }
 
@@ -185,67 +193,6 @@ fn Track.news_from(self, later: Track) -> News {
   }
 }
 
-// The replacement that put a stint's meter in, or just past the last stint, that took it out.
-fn Track.change_before(self, index: Int) -> Change? {
-  claim result == @knowledge().change_before(index)
-
-  if index == 0 { return @stints[0].previous?.value }
-  if index == @stints.size { return @last().next?.value }
-
-  (before, after) = (@stints[index - 1], @stints[index])
-  Change {
-    at: after.first().at,
-    closing: before.last().value,
-    opening: after.first().value,
-    old_meter: before.meter,
-    new_meter: after.meter,
-  }
-}
-
-// Whether one counter could have made both this track and the one that follows it. Either may have
-// been made before some replacements were recorded, but not have readings from both sides of one.
-fn Track.agrees_with(self, later: Track) -> Bool {
-  proved require meet(@records(), later.records())
-
-  claim result
-    == (@records().last()?.meter == later.records().first()?.meter
-      and agree(@knowledge(), later.knowledge()))
-
-  proof agrees_at_seam(@knowledge(), later.knowledge())
-  meter = @last().meter
-  if meter != later.stints[0].meter { return false }
-
-  // What each takes for the last replacement up to the seam, and for the first one after it.
-  (own_last, own_next) = (@change_before(@stints.size - 1), @change_before(@stints.size))
-  (later_last, later_next) = (later.change_before(0), later.change_before(1))
-  if own_next is some(change) and later_next != change {
-    if later_next is not none or change.at <= later.end().at { return false }
-  }
-
-  if own_last == later_last { return true }
-
-  // Replacements are recorded oldest first, so the track that lacks one can't know of a newer one.
-  if later_last is some(change)
-      and change.at <= @start().at
-      and change.can_follow(own_last, meter) {
-    return own_next is none
-  }
-
-  later_next is none and @may_have_had(meter, since: later_last)
-}
-
-// Whether this track's counter may once have had `meter`, since that replacement or from the start.
-fn Track.may_have_had(self, meter: Meter, since: Change?) -> Bool {
-  claim result == @knowledge().may_have_had(meter, since)
-
-  proof changes_rise(@knowledge())
-  if @change_before(0) is some(previous) and previous.can_follow(since, meter) { return true }
-
-  change = since else return @stints[0].previous is none and @stints[0].meter == meter
-  index = @stints.find_last_where(stint => stint.first().at <= change.at) else 0
-  @change_before(index) == change
-}
-
 internal fn Track.narrow(edit self, reading: Reading) fails Mismatch | Unexplained {
   spec before = (old self).records()
 
@@ -263,7 +210,7 @@ internal fn Track.narrow(edit self, reading: Reading) fails Mismatch | Unexplain
     fail Mismatch { counter: @counter, reason: :outside_period(reading) }
   }
 
-  serving = @stints.partition_point(earlier => earlier.first().at <= reading.at) - 1
+  serving = @index_at(reading.at)
   proof is_serving(self, reading, serving)
   edit stint = @stints[serving]
   index = stint.marks.partition_point(mark => mark.at <= reading.at)

@@ -65,39 +65,38 @@ internal proof fn lays_out(knowledge: Knowledge) {
 internal spec fn Knowledge.may_have_had(self, meter: Meter, since: Change?) -> Bool {
   (@previous is some(previous) and previous.can_follow(since, meter))
     or if since is some(change) {
-      @has(change) and not (@next == change)
+      @has(change) and not (@next == change) and change.new_meter == meter
     } else {
       @previous is none and @records.first()?.meter == meter
     }
+}
+
+// Whether this may be what was known before the other, where each has the same meter at that index.
+spec fn Knowledge.may_predate(self, index: Int, other: Knowledge, other_index: Int) -> Bool {
+  require 0 <= index < @records.size
+
+  put_in = @change_before(index)
+  @change_before(index + 1) is none
+    and not @skips(other.change_before(other_index), put_in)
+    and not @skips(other.change_before(other_index + 1), put_in)
+    and other.may_have_had(@records[index].meter, put_in)
+}
+
+spec fn Knowledge.skips(self, replacement: Change?, known: Change?) -> Bool {
+  replacement is some(change) and replacement != known and @counts_through(change.at)
 }
 
 // Two usages that meet can only disagree if they do so on the replacements nearest to the seam.
 internal proof fn agrees_at_seam(earlier: Knowledge, later: Knowledge) {
   require earlier.is_sound() and later.is_sound() and earlier.end() == later.start()
 
-  spec meter = later.records[0].meter
-  spec last = earlier.change_before(earlier.records.size - 1)
-  spec first = later.change_before(1)
-  spec agree_after = if earlier.next is some(next) {
-    first == next or (first is none and later.end() is some(end) and end < next.at)
-  } else {
-    true
-  }
+  spec last = earlier.records.size - 1
+  spec are_same =
+    earlier.change_before(last) == later.previous and earlier.next == later.change_before(1)
 
-  spec is_news = later.previous is some(change)
-    and earlier.start() is some(start)
-    and change.at <= start
-    and change.can_follow(last, meter)
-
-  claim if earlier.records.last()?.meter == meter {
+  claim if earlier.records[last].meter == later.records[0].meter {
     agree(earlier, later)
-      == (agree_after
-        and (last == later.previous
-          or if is_news {
-            earlier.next is none
-          } else {
-            first is none and earlier.may_have_had(meter, later.previous)
-          }))
+      == (are_same or earlier.may_predate(last, later, 0) or later.may_predate(0, earlier, last))
   }
 
   lays_out(earlier)
