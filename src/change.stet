@@ -13,10 +13,13 @@ internal data Change {
 internal fn Change.closing_mark(self) -> Mark { Mark { at: @at, value: @closing } }
 internal fn Change.opening_mark(self) -> Mark { Mark { at: @at, value: @opening } }
 
+// No Moment is earlier than this, in microseconds.
+const first_moment = -(1 << 59)
+
 // Whether this could be a later replacement of a counter that had `meter` ever since `last`, or
-// from the start. The meters needn't match if there was time for another replacement in between.
+// from the start. If it takes out some other meter, there has to have been a moment before it for
+// the replacement that put that one in.
 internal fn Change.can_follow(self, last: Change?, meter: Meter) -> Bool {
-  if last is some(change) and @at <= change.at { return false }
-  just_before = Moment.checked_from_micros(@at.micros() - 1)
-  @old_meter == meter or just_before != last?.at
+  first_free = if last is some(change) { change.at.micros() + 1 } else { first_moment }
+  if @old_meter == meter { first_free <= @at.micros() } else { first_free < @at.micros() }
 }

@@ -60,10 +60,11 @@ spec fn Knowledge.counts_through(self, at: Moment) -> Bool {
 internal spec fn Knowledge.start(self) -> Moment? { @records.first()?.marks.first()?.at }
 internal spec fn Knowledge.end(self) -> Moment? { @records.last()?.marks.last()?.at }
 
-// The meter that was there before any replacement, if that's known.
+// The meter that was there before any replacement, if that's known. A replacement before the period
+// hides it, unless there's no earlier Moment at which there could have been another.
 internal spec fn Knowledge.original(self) -> Meter? {
   previous = @previous else return @records.first()?.meter
-  is_first_moment = previous.at.micros() == -(1 << 59)
+  is_first_moment = Moment.checked_from_micros(previous.at.micros() - 1) is none
   if is_first_moment { previous.old_meter } else { none }
 }
 
