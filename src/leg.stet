@@ -65,7 +65,7 @@ internal fn Leg.most(self, span: Span) -> i128? {
   }
 
   proof limits_agree(self, span)
-  limit = @limit(@span(), @saved - @reserved)
+  limit = @step_limit()
   at_limit = @most_of(try @step.most(limit), span)
 
   // Counting the limit can take the hidden fraction, which the span could have had instead.
@@ -76,8 +76,7 @@ internal fn Leg.most(self, span: Span) -> i128? {
 // The most of the step's amount that can fall within the span.
 fn Leg.most_of(self, amount: i128, span: Span) -> i128 {
   proved require @has_fractions() and @holds(span)
-  proved require can_count(@step.meter, @step.from, @step.to, amount)
-    and amount <= @limit(@span(), @saved - @reserved)
+  proved require can_count(@step.meter, @step.from, @step.to, amount) and amount <= @step_limit()
 
   claim can_pass(@step, span, @saved, result, @reserved)
 
@@ -159,6 +158,9 @@ fn Leg.tally_from(self, start: Moment, step_cap: i128, rest_cap: i128) -> Tally?
   )
   tally
 }
+
+// The most that the whole step can count while all the others can still be explained.
+internal fn Leg.step_limit(self) -> i128 { @limit(@span(), @saved - @reserved) }
 
 fn Leg.limit_until(self, at: Moment) -> i128 {
   @limit(Span { start: @step.from.at, end: at }, @saved)

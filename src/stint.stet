@@ -3,13 +3,11 @@
 import ./bounds { Bounds }
 import ./change { Change }
 import ./history { listed, stays_unexplained }
-import ./interval { Interval, describe }
 import ./meter { Meter }
 import ./reading { Conflict }
 import ./record { Record, explains_start }
 import ./standing { Standing, Trail }
-import ./step { Mark, Step }
-import ./tally { step_limits }
+import ./step { Mark }
 
 internal type Stint {
   internal readonly meter: Meter,
@@ -87,20 +85,6 @@ internal fn Stint.bounds(self) -> Bounds {
   claim @record().has_extremes(result.least, result.most)
 
   @standing.bounds(@meter, @last(), @closing(), proof_only(@trail()))
-}
-
-internal fn Stint.intervals(self, counter: Str) -> List<Interval> {
-  claim describe(result, [@record()])
-
-  marks = @all_marks()
-  start = if @previous is none { 0 } else { 1 }
-  steps =
-    List.filled_by(marks.size - 1, i => Step { meter: @meter, from: marks[i], to: marks[i + 1] })
-  limits = step_limits(@meter.max_rate, steps)
-  List.filled_by(@marks.size - 1, i => {
-    (step, limit) = (steps[start + i], limits[start + i])
-    Interval { counter, from: step.from, to: step.to, explanations: step.explanations(limit) }
-  })
 }
 
 // Puts another mark among the others. If nothing can explain it, the stint stays as it was.

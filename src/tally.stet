@@ -24,14 +24,13 @@ fn Tally.parts_at_full_speed(self, step: Step) -> i128 {
   @fraction + step.meter.max_rate.parts_between(step.from.at, step.to.at)
 }
 
-// The most that the rate lets the meter count in the next step, if it has to end with at least the
-// reserved fraction.
-internal fn Tally.limit(self, step: Step, reserved: i128 = 0) -> i128 {
+// The most that the rate lets the meter count in the next step.
+internal fn Tally.limit(self, step: Step) -> i128 {
   claim every event: Event {
-    if @allows(step, event) and reserved <= event.end_fraction { event.amount <= result }
+    if @allows(step, event) { event.amount <= result }
   }
 
-  (@parts_at_full_speed(step) - reserved) / step.meter.max_rate.parts_per_unit()
+  @parts_at_full_speed(step) / step.meter.max_rate.parts_per_unit()
 }
 
 internal fn Tally.can_take(self, step: Step) -> Bool {
@@ -68,54 +67,6 @@ internal fn Tally.after(self, step: Step, amount: i128) -> Tally {
   rate = step.meter.max_rate
   left = @parts_at_full_speed(step) - amount * rate.parts_per_unit()
   Tally { total: @total + amount, fraction: min(left, largest_fraction(rate)) }
-}
-
-// The most that each step can count while all the others can still be explained, which is when they
-// count as little as they can.
-internal fn step_limits(rate: Rate, steps: [Step]) -> List<i128> {
-  proved require every step in steps { step.meter.max_rate == rate }
-
-  claim result.size == steps.size and are_limits(result, steps)
-
-  reserved = reserved_fractions(rate, steps)
-  var limits = List<i128>(), tally = Tally(rate)
-  for i, step in steps {
-    // No history hides a larger fraction than the tally does, so none gets past its limits.
-    invariant limits.size == i and are_limits(limits, steps)
-    invariant every history: [Event] {
-      if i < steps.size and passes(history, steps) { history[i].start_fraction <= tally.fraction }
-    }
-
-    limits.push(tally.limit(step, reserved[i]))
-    tally = tally.after(step, step.least())
-  }
-
-  limits
-}
-
-// The fraction that each step has to leave for the later ones. The rate is the same with time
-// reversed, so that's whatever a tally lacks after it has gone through them backward.
-fn reserved_fractions(rate: Rate, steps: [Step]) -> List<i128> {
-  proved require every step in steps { step.meter.max_rate == rate }
-
-  claim result.size == steps.size and are_left(result, steps, 0)
-
-  var reserved = List.filled(steps.size, i128(0)), tally = Tally(rate)
-  for i, step in reverse steps {
-    // Every history enters the later steps with at least the fraction that the tally lacks.
-    invariant reserved.size == steps.size and are_left(reserved, steps, i)
-    invariant if i == steps.size { tally.fraction == largest_fraction(rate) }
-    invariant every history: [Event] {
-      if i < steps.size and passes(history, steps) {
-        largest_fraction(rate) - tally.fraction <= history[i].start_fraction
-      }
-    }
-
-    reserved[i] = largest_fraction(rate) - tally.fraction
-    tally = tally.after(step, step.least())
-  }
-
-  reserved
 }
 
 // Takes the tallies that could still end up highest through one more step. There may be several,
@@ -235,30 +186,6 @@ internal spec fn Tally.leads_to(self, after: Tally, step: Step) -> Bool {
     } else {
       true
     }
-}
-
-// Whether the events, one after another, could have been these steps.
-spec fn passes(history: [Event], steps: [Step]) -> Bool {
-  history.size == steps.size
-    and (every i, step in steps { history[i].fits(step.meter, step.from, step.to) })
-    and every i in 1..history.size { history[i].start_fraction == history[i - 1].end_fraction }
-}
-
-spec fn are_limits(limits: [i128], steps: [Step]) -> Bool {
-  limits.size <= steps.size and every history: [Event] {
-    if passes(history, steps) {
-      every i, limit in limits { history[i].amount <= limit }
-    }
-  }
-}
-
-// Whether every history ends each step from `first` on with at least that step's fraction.
-spec fn are_left(fractions: [i128], steps: [Step], first: Int) -> Bool {
-  0 <= first and fractions.size == steps.size and every history: [Event] {
-    if passes(history, steps) {
-      every i in first..steps.size { fractions[i] <= history[i].end_fraction }
-    }
-  }
 }
 
 spec fn follows_under_limit(next: [Tally], tally: Tally, step: Step) -> Bool {

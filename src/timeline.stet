@@ -1,4 +1,6 @@
-// One meter's marks, prepared so that the work for a period is only that of the steps within it.
+// One meter's marks, with the fractions that it can be hiding at each. Those are all that one step
+// needs to know of the others, so the work for an interval or a period is only that of its own
+// steps.
 
 part proofs/timeline
 
@@ -10,6 +12,7 @@ import ./estimate {
   starts_flat,
 }
 import ./history { Event, explains, is_unexplained }
+import ./interval { Interval, describe }
 import ./leg { Leg, can_idle }
 import ./meter { Meter }
 import ./passage {
@@ -84,6 +87,33 @@ fn slack(meter: Meter, from: Mark, to: Mark) -> i128 {
 
   rate = meter.max_rate
   rate.parts_between(from.at, to.at) - Step { meter, from, to }.least() * rate.parts_per_unit()
+}
+
+// The explanations from each of a stint's marks to the next.
+internal fn intervals_of(stint: Stint, counter: Str) -> List<Interval> {
+  claim result.size == stint.marks.size - 1
+  claim every i, interval in result { interval.covers(stint.record(), i) }
+  claim describe(result, [stint.record()])
+
+  timeline = Timeline(stint)
+  start = if stint.previous is none { 0 } else { 1 }
+  List.filled_by(stint.marks.size - 1, i => timeline.interval(counter, start + i))
+}
+
+fn Timeline.interval(self, counter: Str, i: Int) -> Interval {
+  proved require 0 <= i < @marks.size - 1
+
+  claim result.from == @marks[i] and result.to == @marks[i + 1]
+  claim every history: [Event] {
+    if explains(history, @meter, @marks) { result.lists(history[i]) }
+  } by {
+    hides_no_more(history, @meter, @marks, @saved, i)
+    hides_no_less(history, @meter, @marks, i + 1)
+  }
+
+  leg = @leg(i)
+  explanations = leg.step.explanations(leg.step_limit())
+  Interval { counter, from: leg.step.from, to: leg.step.to, explanations }
 }
 
 // What the meter counted in the part of a period when it was in service.

@@ -16,6 +16,7 @@ import ./record { Record, add_extremes, are_extremes, explains_start, marks_rise
 import ./span { Span }
 import ./step { Explanation, Mark }
 import ./stint { StintPlan, News, Stint }
+import ./timeline { intervals_of }
 
 internal type Track {
   internal readonly counter: Text,
@@ -99,7 +100,7 @@ const replaced = Explanation { cause: :replaced, amount: Bounds { least: 0, most
 internal fn Track.intervals(self) -> List<Interval> {
   claim describe(result, @records())
 
-  var intervals = @stints[0].intervals(@counter)
+  var intervals = intervals_of(@stints[0], @counter)
   for i in 1..@stints.size {
     // The intervals so far are those of the earlier meters.
     invariant describe(intervals, @records()[..i])
@@ -109,7 +110,7 @@ internal fn Track.intervals(self) -> List<Interval> {
     proof describe_both(intervals, @records()[..i], [change], [])
     intervals.push(change)
 
-    own = @stints[i].intervals(@counter)
+    own = intervals_of(@stints[i], @counter)
     proof describe_both(intervals, @records()[..i], own, [@stints[i].record()])
     intervals.append(own)
   }
