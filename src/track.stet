@@ -203,6 +203,7 @@ internal fn Track.narrow(edit self, reading: Reading) fails Mismatch | Unexplain
     @knowledge() == Knowledge { ..(old self).knowledge(), records: narrowed(before, reading) }
   }
 
+  claim if fails { self == old self }
   claim least_of(old @stints) <= least_of(@stints) and most_of(@stints) <= most_of(old @stints)
 
   prove before[0].marks[0] == @stints[0].first()

@@ -14,6 +14,7 @@ import ./ledger { Ledger }
 import ./mismatch { Mismatch, TooLarge }
 import ./narrowing { can_narrow, narrowed }
 import ./period { BadPeriod, Period, add_remainders, remainder_stays_within }
+import ./places { Places }
 import ./reading { Reading, Unexplained }
 import ./record { Record, are_extremes, can_exceed }
 import ./span { Span }
@@ -23,13 +24,11 @@ import ./track { TrackPlan, Track, add_plan, add_stints, least_of, most_of }
 pub type Usage {
   // In the order that they were added, which may be at either end.
   tracks: Deque<Track>,
-  // The tracks are numbered from `first_place` up, so that one can go in front with no renumbering.
-  places: Map<Text, Int>,
-  first_place: Int,
+  places: Places,
   total: Bounds,
 }
   claim @total.least == least_in(@tracks.items()) and @total.most == most_in(@tracks.items())
-  claim are_indexed(@tracks.items(), @places, @first_place)
+  claim @places.are_of(@tracks.items())
 
 // The order of the counters makes no difference.
 pub Usage is Equal {
@@ -38,15 +37,6 @@ pub Usage is Equal {
   }
 }
 
-spec fn are_indexed(tracks: [Track], places: Map<Text, Int>, first: Int) -> Bool {
-  (every i, track in tracks { places.get(track.counter) == first + i })
-    and every counter, place in places {
-      0 <= place - first < tracks.size and tracks[place - first].counter == counter
-    }
-}
-
-fn Usage.position(self, counter: Str) -> Int? { (try @places.get(counter)) - @first_place }
-
 fn Usage.track(self, counter: Str) -> read Track? {
   claim if result is some(track) {
     track.counter == counter and @tracks.items().has(track)
@@ -54,7 +44,7 @@ fn Usage.track(self, counter: Str) -> read Track? {
     every track in @tracks.items() { track.counter != counter }
   }
 
-  @tracks[try @position(counter)]
+  @tracks[try @places.position(counter)]
 }
 
 spec fn Usage.counters(self) -> [Text] { @tracks.items().map(track => track.counter) }
@@ -97,7 +87,7 @@ spec fn Usage.has_period(self, period: Period, start: Moment, end: Moment) -> Bo
 pub fn Usage.zero() -> Usage {
   claim result.records().size == 0
 
-  Usage { tracks: Deque(), places: Map(), first_place: 0, total: nothing }
+  Usage { tracks: Deque(), places: Places(), total: nothing }
 }
 
 internal fn Usage.of_track(take track: Track) -> Usage {
@@ -114,7 +104,7 @@ fn Usage.push_back(edit self, take track: Track) {
 
   claim @tracks.items() == (old @tracks).items() + [old track]
 
-  @places[track.counter] = @first_place + @tracks.size
+  @places.push_back(track.counter)
   @total = @total.plus(track.bounds())
   @tracks.push_back(track)
 }
@@ -124,8 +114,7 @@ fn Usage.push_front(edit self, take track: Track) {
 
   claim @tracks.items() == [old track] + (old @tracks).items()
 
-  @first_place -= 1
-  @places[track.counter] = @first_place
+  @places.push_front(track.counter)
   @total = @total.plus(track.bounds())
   @tracks.push_front(track)
 }
@@ -265,18 +254,30 @@ pub fn Usage.add(take self, take other: Usage) -> Usage fails Mismatch | TooLarg
 
   claim if succeeds { result.records() == left.records() + right.records() }
 
-  // Only the side with fewer counters is gone through, unless there's a repeat to name.
-  is_larger = @tracks.size >= other.tracks.size
-  if is_larger or @tracks.any(track => other.places.has(track.counter)) {
-    for track in other.tracks {
-      if @places.has(track.counter) {
-        fail Mismatch { counter: track.counter, reason: :counted_twice }
-      }
+  @check_no_repeats(other)
+  if @total.checked_add(other.total) is none { fail TooLarge {} }
+
+  // The side with fewer counters is moved, so that a sum can be built up from either end.
+  if @tracks.size >= other.tracks.size {
+    @followed_by(take other.tracks)
+  } else {
+    other.preceded_by(take @tracks)
+  }
+}
+
+// Fails with the first of the other's counters that this usage has too.
+fn Usage.check_no_repeats(self, other: Usage) fails Mismatch {
+  claim fails == any track in other.tracks.items() { @places.has(track.counter) }
+
+  // A larger usage is only gone through if there's a repeat to name.
+  is_smaller = @tracks.size < other.tracks.size
+  if is_smaller and not @tracks.any(track => other.places.has(track.counter)) { return }
+
+  for track in other.tracks {
+    if @places.has(track.counter) {
+      fail Mismatch { counter: track.counter, reason: :counted_twice }
     }
   }
-
-  if @total.checked_add(other.total) is none { fail TooLarge {} }
-  if is_larger { @followed_by(take other.tracks) } else { other.preceded_by(take @tracks) }
 }
 
 fn Usage.followed_by(take self, take tracks: Deque<Track>) -> Usage {
@@ -423,21 +424,16 @@ pub fn Usage.narrow(take self, counter: Str, reading: Reading) -> Usage
     before.bounds().least <= result.bounds().least and result.bounds().most <= before.bounds().most
   }
 
-  position = @position(counter) else fail Mismatch { counter, reason: :missing }
-  var tracks = take @tracks
-  edit track = tracks[position]
+  position = @places.position(counter) else fail Mismatch { counter, reason: :missing }
+  edit track = @tracks[position]
   wider = track.bounds()
   track.narrow(reading)
   narrower = track.bounds()
   spec now = track
-  prove tracks.items() == before.tracks.items().with_item_at(position, now)
+  prove @tracks.items() == before.tracks.items().with_item_at(position, now)
   proof revises_total(before.tracks.items(), position, now)
-  Usage {
-    tracks,
-    places: take @places,
-    first_place: @first_place,
-    total: @total.revised(wider, narrower),
-  }
+  @total = @total.revised(wider, narrower)
+  self
 }
 
 pub Usage is Shown {
