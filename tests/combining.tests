@@ -1,10 +1,8 @@
-import rolling {
-  Counter, Meter, Mismatch, Rate, Reading, Replacement, TooLarge, Unexplained, Usage,
+import rolling { Counter, Meter, Mismatch, Rate, TooLarge, Unexplained, Usage }
+import ./helpers {
+  at, dial, fastest, first_of_all, gas, join_halves, largest_halves, last_of_all, range, replaced,
+  replacement, too_fast, water,
 }
-import ./helpers { at, dial, hour, range }
-
-const gas = Counter("gas", dial)
-const water = Counter("water", Meter { ..dial, can_reset: true })
 
 test "usages join end to end" {
   joined = gas.between(at(0, 900), at(1, 990)).join(gas.between(at(1, 990), at(2, 40)))
@@ -33,10 +31,8 @@ test "only the same counters with the same meters join" {
 }
 
 test "a usage still joins after a later replacement is recorded" {
-  var replaced = gas
-  first = replaced.between(at(0, 0), at(1, 50))
-  replaced.replace(Replacement { at: hour(2), closing: 60, opening: 0 })
-  expect first.join(replaced.between(at(1, 50), at(3, 5))).exact() == 65
+  readings = [at(0, 0), at(1, 50), at(3, 5)]
+  expect join_halves(gas, replaced(gas, [replacement(2, 60)]), readings).exact() == 65
 }
 
 test "usages that are too fast together don't join" {
@@ -79,16 +75,10 @@ test "it doesn't matter whether usages are added or joined first" {
 }
 
 test "a total that doesn't fit is refused" {
-  fastest = Meter { ..dial, max_rate: Rate { amount: Int.max_value(), per: 1us } }
-  first = Reading { at: Moment.epoch() - 1us * (1 << 59), value: 0 }
-  last = Reading { at: Moment.epoch() + 1us * (1 << 59), value: 0 }
-  var early = Usage.zero(), late = Usage.zero()
-  for n in 0..32 {
-    early = early.add(Counter("{n}", fastest).between(first, at(0, 0)))
-    late = late.add(Counter("{n}", fastest).between(at(0, 0), last))
-  }
-
-  expect early.add(Counter("one more", fastest).between(first, last)) fails TooLarge {}
+  (early, late) = largest_halves()
+  expect early.add(
+    Counter("one more", fastest).between(first_of_all, last_of_all)
+  ) fails TooLarge {}
   expect early.join(late) fails TooLarge {}
 }
 

@@ -1,16 +1,12 @@
-import rolling { Counter, Replacement, Usage }
-import ./helpers { at, dial, hour, hours }
+import rolling { Counter, Usage }
+import ./helpers { at, dial, hours, replaced, replacement }
 
 fn idle(name: Str, start: Int, end: Int) -> Usage {
   Counter(name, dial).between(at(start, 0), at(end, 0))
 }
 
 test "a usage covers its first reading to its last, whatever replacements it knows of" {
-  var kiln = Counter("kiln", dial)
-  for n in [-1, 2, 9] {
-    kiln.replace(Replacement { at: hour(n), closing: 0, opening: 0 })
-  }
-
+  kiln = replaced(Counter("kiln", dial), [-1, 2, 9].map(n => replacement(n, 0)))
   expect kiln.between(at(0, 0), at(4, 0)).coverage() == hours(0, 4)
   expect kiln.across([at(3, 0)]).coverage() == hours(3, 3)
 }

@@ -1,7 +1,6 @@
 import rolling { Counter, Explanation, Interval, Mark, Meter, Rate, Reading }
-import ./helpers { at, dial, explained, hour, range }
+import ./helpers { at, dial, explained, gas, hour, range }
 
-const gas = Counter("gas", dial)
 const resetting = Counter("gas", Meter { ..dial, can_reset: true })
 
 test "an interval says where it is and what fits" {

@@ -1,10 +1,9 @@
 // Joining onto a usage where it's stored.
 
 import rolling { Counter, Meter, Mismatch, Rate, Reading, Span, TooLarge, Unexplained, Usage }
-import ./helpers { at, dial, expect_extends_as_joined, too_fast }
+import ./helpers { at, dial, expect_extends_as_joined, gas, largest_halves, too_fast }
 
-const gas = Counter("gas", dial)
-const water = Counter("water", Meter { ..dial, max_rate: Rate { amount: 1, per: 1h } })
+const slow_water = Counter("water", Meter { ..dial, max_rate: Rate { amount: 1, per: 1h } })
 
 fn second(n: Int, value: i128) -> Reading { Reading { at: Moment.from_seconds(n), value } }
 
@@ -15,7 +14,7 @@ fn seconds(start: Int, end: Int) -> Span {
 // Both counters, over the second after `start`.
 fn both(start: Int, from: i128, gas_to: i128, water_to: i128) -> Usage {
   gas.between(second(start, from), second(start + 1, gas_to))
-    .add(water.between(second(start, from), second(start + 1, water_to)))
+    .add(slow_water.between(second(start, from), second(start + 1, water_to)))
 }
 
 test "a refusal by one counter leaves them all as they were, ready for the next join" {
@@ -36,7 +35,7 @@ test "a refusal by one counter leaves them all as they were, ready for the next 
 test "each kind of mismatch leaves a stored usage as it was" {
   later = each(
     Usage.zero(),
-    gas.between(at(1, 50), at(2, 60)).add(water.across([at(1, 0)])),
+    gas.between(at(1, 50), at(2, 60)).add(slow_water.across([at(1, 0)])),
     gas.between(at(1, 51), at(2, 60)),
     Counter("gas", Meter { ..dial, can_reset: true }).between(at(1, 50), at(2, 60)),
   )
@@ -47,15 +46,7 @@ test "each kind of mismatch leaves a stored usage as it was" {
 }
 
 test "a total that doesn't fit leaves a stored usage as it was" {
-  fastest = Meter { ..dial, max_rate: Rate { amount: Int.max_value(), per: 1us } }
-  first = Reading { at: Moment.epoch() - 1us * (1 << 59), value: 0 }
-  last = Reading { at: Moment.epoch() + 1us * (1 << 59), value: 0 }
-  var early = Usage.zero(), late = Usage.zero()
-  for n in 0..32 {
-    early = early.add(Counter("{n}", fastest).between(first, at(0, 0)))
-    late = late.add(Counter("{n}", fastest).between(at(0, 0), last))
-  }
-
+  (early, late) = largest_halves()
   expect early.join(late) fails TooLarge {}
   expect_extends_as_joined(early, late)
 }

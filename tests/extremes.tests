@@ -2,17 +2,14 @@
 // So these make every call with limits, times and values of any size.
 
 import rolling { Counter, Meter, Rate, Reading, Replacement, Unexplained, Usage }
+import ./helpers { replaced }
 
 // A meter that was put in, and when. Its values aren't known, so they can't be too fast.
 data Change { at: Moment, meter: Meter }
 
 fn counter_with(meter: Meter, changes: [Change]) -> Counter {
-  var counter = Counter("any", meter)
-  for change in changes {
-    counter.replace(Replacement { at: change.at, meter: change.meter })
-  }
-
-  counter
+  replacements = changes.map(change => Replacement { at: change.at, meter: change.meter })
+  replaced(Counter("any", meter), replacements)
 }
 
 fn expect_consistent(usage: Usage) {

@@ -1,56 +1,48 @@
 // Joins of usages that were made with different knowledge of a counter's replacements.
 
-import rolling { Counter, Mismatch, Replacement, Usage }
-import ./helpers { at, dial, hour }
+import rolling { Mismatch, Reading, Replacement, Usage }
+import ./helpers { at, gas, join_halves, replaced, replacement }
 
-const first = at(0, 0)
-const seam = at(3, 0)
-const last = at(5, 0)
+const readings = [at(0, 0), at(3, 0), at(5, 0)]
 
 // The hours at which a meter may have been replaced: before, at, between and after the readings.
-const hours = [-2, -1, 0, 1, 2, 3, 4, 5, 6]
-
-fn replaced_at(times: [Int]) -> Counter {
-  var gas = Counter("gas", dial)
-  for n in times {
-    gas.replace(Replacement { at: hour(n), closing: 0, opening: 0 })
-  }
-
-  gas
-}
+const possible_hours = [-2, -1, 0, 1, 2, 3, 4, 5, 6]
 
 // Every list of up to three replacements.
-fn histories() -> List<List<Int>> {
-  var all: List<List<Int>> = [[]]
-  for n in hours {
-    all += all.filter(times => times.size < 3).map(times => times + [n])
+fn histories() -> List<List<Replacement>> {
+  var all: List<List<Replacement>> = [[]]
+  for n in possible_hours {
+    all += all.filter(history => history.size < 3).map(history => history + [replacement(n, 0)])
   }
 
   all
 }
 
 // A usage knows the replacements in its period, and the nearest on each side.
-fn known(times: [Int], start: Moment, end: Moment) -> List<Int> {
-  times.filter(n => hour(n) <= start).last_items(1)
-    + times.filter(n => start < hour(n) <= end)
-    + times.filter(n => end < hour(n)).first_items(1)
+fn known(history: [Replacement], start: Reading, end: Reading) -> List<Replacement> {
+  history.filter(one => one.at <= start.at).last_items(1)
+    + history.filter(one => start.at < one.at <= end.at)
+    + history.filter(one => end.at < one.at).first_items(1)
 }
 
 // The whole period's usage, from a counter with the replacements that either half knew of.
-fn pooled(earlier: [Int], later: [Int]) -> Usage {
-  both = known(earlier, first.at, seam.at) + known(later, seam.at, last.at)
-  replaced_at(hours.filter(n => both.has(n))).across([first, seam, last])
-}
-
-fn join_halves(earlier: [Int], later: [Int]) -> Usage {
-  replaced_at(earlier).between(first, seam).join(replaced_at(later).between(seam, last))
+fn pooled(earlier: [Replacement], later: [Replacement]) -> Usage {
+  both = known(earlier, readings[0], readings[1]) + known(later, readings[1], readings[2])
+  replaced(gas, Set.of(both).keys().sorted_by(one => one.at)).across(readings)
 }
 
 test "a join keeps the replacements that either usage knew of, or is refused" {
   all = histories()
   for one in all {
     for other in all {
-      joined = join_halves(one, other) catch Mismatch { reason: :different_meters, .. } { continue }
+      (earlier, later) = (replaced(gas, one), replaced(gas, other))
+      joined = join_halves(earlier, later, readings) catch Mismatch {
+        reason: :different_meters,
+        ..,
+      } {
+        continue
+      }
+
       expect joined == pooled(one, other)
     }
   }
@@ -59,13 +51,14 @@ test "a join keeps the replacements that either usage knew of, or is refused" {
 test "a usage still joins if what was recorded after it is outside its period" {
   for current in histories() {
     for recorded in 0..=current.size {
-      (stale, missed) = (current[..recorded], current[recorded..].map(hour))
-      if not missed.any(moment => first.at < moment <= seam.at) {
-        expect join_halves(stale, current) == pooled(stale, current)
+      (stale, missed) = (current[..recorded], current[recorded..])
+      (before, now) = (replaced(gas, stale), replaced(gas, current))
+      if not missed.any(one => readings[0].at < one.at <= readings[1].at) {
+        expect join_halves(before, now, readings) == pooled(stale, current)
       }
 
-      if not missed.any(moment => seam.at < moment <= last.at) {
-        expect join_halves(current, stale) == pooled(current, stale)
+      if not missed.any(one => readings[1].at < one.at <= readings[2].at) {
+        expect join_halves(now, before, readings) == pooled(current, stale)
       }
     }
   }

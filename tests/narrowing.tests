@@ -1,8 +1,5 @@
-import rolling { Counter, Meter, Mismatch, Rate, Reading, Replacement, Unexplained }
-import ./helpers { at, dial, explained, hour, range }
-
-const gas = Counter("gas", dial)
-const water = Counter("water", Meter { ..dial, can_reset: true })
+import rolling { Counter, Meter, Mismatch, Rate, Replacement, Unexplained }
+import ./helpers { at, dial, explained, gas, hour, range, replaced, too_fast, water }
 
 test "an extra reading settles whether there was a rollover" {
   usage = gas.between(at(0, 100), at(12, 150))
@@ -25,9 +22,7 @@ test "an extra reading narrows just its own counter in a sum" {
 }
 
 test "an extra reading goes to the meter that was in service" {
-  var replaced = gas
-  replaced.replace(Replacement { at: hour(2) })
-  usage = replaced.between(at(0, 500), at(4, 30))
+  usage = replaced(gas, [Replacement { at: hour(2) }]).between(at(0, 500), at(4, 30))
   expect usage.bounds() == range(0, 400)
   expect usage.narrow("gas", at(1, 510)).bounds() == range(10, 310)
   expect usage.narrow("gas", at(2, 10)).bounds() == range(20, 220)

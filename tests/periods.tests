@@ -1,7 +1,7 @@
 // What was used from one moment to another.
 
 import rolling { Amount, BadPeriod, Counter, Meter, Period, Rate, Reading, Replacement, Usage }
-import ./helpers { amount, at, dial, hour, hours }
+import ./helpers { amount, at, dial, gas, hour, hours, replaced, replacement }
 
 fn kiln() -> Usage { Counter("kiln", dial).between(at(0, 900), at(4, 250)) }
 fn oven() -> Usage { Counter("oven", dial).between(at(1, 10), at(7, 70)) }
@@ -42,15 +42,13 @@ test "a period may hold part of a possible rollover, until a reading settles it"
   expect used(settled, 3, 9) == amount(450, 600, estimate: 525)
 }
 
-fn replaced(closing: i128?) -> Usage {
-  var gas = Counter("gas", dial)
-  gas.replace(Replacement { at: hour(2), closing, opening: 0 })
-  gas.between(at(0, 100), at(5, 60))
+fn across_replacement(closing: i128?) -> Usage {
+  replaced(gas, [replacement(2, closing)]).between(at(0, 100), at(5, 60))
 }
 
 test "a period adds up the meters on both sides of a replacement" {
-  expect used(replaced(250), 1, 3) == amount(50, 160, estimate: 95)
-  expect used(replaced(none), 1, 3) == amount(0, 160, estimate: 20)
+  expect used(across_replacement(250), 1, 3) == amount(50, 160, estimate: 95)
+  expect used(across_replacement(none), 1, 3) == amount(0, 160, estimate: 20)
 }
 
 test "a period may hold a reset" {
@@ -104,12 +102,7 @@ test "a period outside a counter's readings is refused, naming the first such co
 }
 
 test "an opening or a closing doesn't extend what's covered" {
-  var gas = Counter("gas", dial)
-  for n in [0, 9] {
-    gas.replace(Replacement { at: hour(n), closing: 0, opening: 0 })
-  }
-
-  usage = gas.between(at(2, 0), at(4, 0))
+  usage = replaced(gas, [0, 9].map(n => replacement(n, 0))).between(at(2, 0), at(4, 0))
   expect used(usage, 1, 4) fails e and e == :not_covered("gas", hours(2, 4))
   expect used(usage, 2, 5) fails e and e == :not_covered("gas", hours(2, 4))
 }
@@ -154,7 +147,7 @@ test "a period of the largest meter doesn't overflow" {
 
 test "a rollover that a reset also fits is estimated as the reset" {
   log = [at(0, 990), at(1, 40)]
-  expect "{used(Counter("gas", dial).across(log), 0, 1)}" == "exactly 50"
+  expect "{used(gas.across(log), 0, 1)}" == "exactly 50"
   expect "{used(Counter("gas", Meter { ..dial, can_reset: true }).across(log), 0, 1)}"
     == "40 to 100, estimate 40"
 }

@@ -1,26 +1,22 @@
 // One rate, written in different ways.
 
 import rolling { Counter, Meter, Mismatch, Rate, Replacement, Usage }
-import ./helpers { at, dial, hour }
+import ./helpers { at, dial, hour, join_halves, replaced }
 
-fn limited_to(amount: Int, per: Duration) -> Meter {
-  Meter { ..dial, max_rate: Rate { amount, per } }
+fn limited_to(amount: Int, per: Duration) -> Counter {
+  Counter("gas", Meter { ..dial, max_rate: Rate { amount, per } })
 }
 
-fn join_halves(earlier: Meter, later: Meter) -> Usage {
-  Counter("gas", earlier)
-    .between(at(0, 0), at(1, 50))
-    .join(Counter("gas", later).between(at(1, 50), at(2, 100)))
-}
+const readings = [at(0, 0), at(1, 50), at(2, 100)]
 
 test "60 an hour joins 1 a minute" {
-  usage = join_halves(limited_to(60, 1h), limited_to(1, 1m))
+  usage = join_halves(limited_to(60, 1h), limited_to(1, 1m), readings)
   expect usage.exact() == 100
   expect "{usage.during(hour(0) + 30m, hour(0) + 90m)}" == "40 to 60, estimate 50"
 }
 
 test "61 an hour doesn't" {
-  expect join_halves(limited_to(61, 1h), limited_to(1, 1m)) fails Mismatch {
+  expect join_halves(limited_to(61, 1h), limited_to(1, 1m), readings) fails Mismatch {
     counter: "gas",
     reason: :different_meters,
   }
@@ -42,10 +38,13 @@ fn join_with(position: Int, earlier: Rate, later: Rate) -> Usage? {
 fn usage_with(position: Int, max_rate: Rate, start: Int, end: Int) -> Usage {
   var meters = [dial; 3]
   meters[position] = Meter { ..dial, max_rate, can_reset: true }
-  var gas = Counter("gas", meters[0])
-  gas.replace(Replacement { at: hour(0), meter: meters[1] })
-  gas.replace(Replacement { at: hour(4), meter: meters[2] })
-  gas.across(List.filled_by(end + 1 - start, i => at(start + i, 0)))
+  replacements = [
+    Replacement { at: hour(0), meter: meters[1] },
+    Replacement { at: hour(4), meter: meters[2] },
+  ]
+
+  replaced(Counter("gas", meters[0]), replacements)
+    .across(List.filled_by(end + 1 - start, i => at(start + i, 0)))
 }
 
 test "it makes no difference how a rate is written, for any meter that a usage knows" (

@@ -1,7 +1,5 @@
 import rolling { Counter, Meter, Rate, Reading, Unexplained }
-import ./helpers { at, dial, range, too_fast }
-
-const gas = Counter("gas", dial)
+import ./helpers { at, dial, gas, range, too_fast }
 
 test "a difference is exact when only one amount fits" {
   expect gas.between(at(0, 100), at(1, 150)).exact() == 50

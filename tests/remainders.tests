@@ -1,7 +1,7 @@
 // What a main meter counted beyond its submeters.
 
-import rolling { BadRemainder, Counter, Meter, Period, Rate, Reading, Replacement, Usage }
-import ./helpers { amount, at, dial, hour, range }
+import rolling { BadRemainder, Counter, Meter, Period, Rate, Reading, Usage }
+import ./helpers { amount, at, dial, hour, range, replaced, replacement }
 
 const submeter = Meter { ..dial, max_rate: Rate { amount: 10, per: 1h } }
 
@@ -52,8 +52,7 @@ test "the first name that's missing or given twice is refused" {
 }
 
 fn with_replaced_flat(closing: i128?) -> Period {
-  var flat = Counter("flat", submeter)
-  flat.replace(Replacement { at: hour(2), closing, opening: 0 })
+  flat = replaced(Counter("flat", submeter), [replacement(2, closing)])
   house = Counter("house", dial).between(at(0, 900), at(4, 250))
   during(house.add(flat.between(at(0, 10), at(4, 12))), 0, 4)
 }

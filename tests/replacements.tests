@@ -1,23 +1,17 @@
-import rolling { Counter, Explanation, Interval, Mark, Meter, Rate, Replacement }
-import ./helpers { at, dial, explained, hour, range, too_fast }
-
-fn gas_with(replacements: [Replacement]) -> Counter {
-  var gas = Counter("gas", dial)
-  for replacement in replacements { gas.replace(replacement) }
-  gas
-}
+import rolling { Explanation, Interval, Mark, Meter, Rate, Replacement }
+import ./helpers { at, dial, explained, gas, hour, range, replaced, too_fast }
 
 const recorded = Replacement { at: hour(2), closing: 560, opening: 3 }
 
 test "a replacement with both of its values keeps the amount exact" {
-  usage = gas_with([recorded]).between(at(1, 500), at(3, 43))
+  usage = replaced(gas, [recorded]).between(at(1, 500), at(3, 43))
   expect usage.exact() == 100
   expect usage.rollover() == :ruled_out
   expect explained(usage) == ["counted up (exactly 60)", "replaced", "counted up (exactly 40)"]
 }
 
 test "a replacement's interval goes from its closing to its opening, and counts nothing" {
-  expect gas_with([recorded]).between(at(1, 500), at(3, 43)).intervals()[1] == Interval {
+  expect replaced(gas, [recorded]).between(at(1, 500), at(3, 43)).intervals()[1] == Interval {
     counter: "gas",
     from: Mark { at: hour(2), value: 560 },
     to: Mark { at: hour(2), value: 3 },
@@ -26,43 +20,43 @@ test "a replacement's interval goes from its closing to its opening, and counts 
 }
 
 test "a value that wasn't written down leaves bounds" {
-  no_closing = gas_with([Replacement { ..recorded, closing: none }])
+  no_closing = replaced(gas, [Replacement { ..recorded, closing: none }])
   expect no_closing.between(at(1, 500), at(3, 43)).bounds() == range(40, 140)
 
-  no_opening = gas_with([Replacement { ..recorded, opening: none }])
+  no_opening = replaced(gas, [Replacement { ..recorded, opening: none }])
   expect no_opening.between(at(1, 500), at(3, 43)).bounds() == range(60, 160)
 }
 
 test "a meter that was never read still counts" {
-  gas = gas_with([recorded, Replacement { at: hour(3), closing: 53, opening: 0 }])
-  expect gas.between(at(1, 500), at(4, 7)).exact() == 60 + 50 + 7
+  counter = replaced(gas, [recorded, Replacement { at: hour(3), closing: 53, opening: 0 }])
+  expect counter.between(at(1, 500), at(4, 7)).exact() == 60 + 50 + 7
 }
 
 test "each meter has its own limits, which the next one inherits" {
   larger = Meter { ..dial, capacity: 10_000, max_rate: Rate { amount: 2000, per: 1h } }
-  gas = gas_with([Replacement { ..recorded, meter: larger }, Replacement { at: hour(9) }])
-  expect gas.between(at(1, 500), at(3, 1503)).exact() == 1560
-  expect gas.between(at(10, 9000), at(11, 500)).exact() == 1500
-  expect gas.problems([at(1, 1503)]) == [:out_of_range(at(1, 1503))]
+  counter = replaced(gas, [Replacement { ..recorded, meter: larger }, Replacement { at: hour(9) }])
+  expect counter.between(at(1, 500), at(3, 1503)).exact() == 1560
+  expect counter.between(at(10, 9000), at(11, 500)).exact() == 1500
+  expect counter.problems([at(1, 1503)]) == [:out_of_range(at(1, 1503))]
 }
 
 test "a reading at the moment of a replacement is of the new meter" {
-  gas = gas_with([recorded])
-  expect gas.between(at(1, 500), at(2, 3)).exact() == 60
-  expect gas.between(at(2, 3), at(3, 43)).exact() == 40
-  expect gas.problems([at(1, 500), at(2, 560)]) == [too_fast(at(2, 3), at(2, 560), 557, 0)]
+  counter = replaced(gas, [recorded])
+  expect counter.between(at(1, 500), at(2, 3)).exact() == 60
+  expect counter.between(at(2, 3), at(3, 43)).exact() == 40
+  expect counter.problems([at(1, 500), at(2, 560)]) == [too_fast(at(2, 3), at(2, 560), 557, 0)]
 }
 
 test "a replacement outside the period adds nothing, but the readings have to agree with it" {
-  gas = gas_with([recorded])
-  expect gas.between(at(0, 490), at(1, 500)).exact() == 10
-  expect gas.between(at(3, 43), at(4, 50)).exact() == 7
-  expect gas.problems([at(0, 90), at(1, 100)]) == [too_fast(at(1, 100), at(2, 560), 460, 100)]
-  expect gas.problems([at(3, 600), at(4, 610)]) == [too_fast(at(2, 3), at(3, 600), 597, 100)]
+  counter = replaced(gas, [recorded])
+  expect counter.between(at(0, 490), at(1, 500)).exact() == 10
+  expect counter.between(at(3, 43), at(4, 50)).exact() == 7
+  expect counter.problems([at(0, 90), at(1, 100)]) == [too_fast(at(1, 100), at(2, 560), 460, 100)]
+  expect counter.problems([at(3, 600), at(4, 610)]) == [too_fast(at(2, 3), at(3, 600), 597, 100)]
 }
 
 test "the problems of every meter are listed, oldest meter first" {
-  expect gas_with([recorded]).problems([at(0, 100), at(1, -1), at(3, 600), at(4, 1000)]) == [
+  expect replaced(gas, [recorded]).problems([at(0, 100), at(1, -1), at(3, 600), at(4, 1000)]) == [
     :out_of_range(at(1, -1)),
     too_fast(at(0, 100), at(2, 560), 460, 200),
     :out_of_range(at(4, 1000)),
@@ -71,15 +65,15 @@ test "the problems of every meter are listed, oldest meter first" {
 }
 
 test "a bad replacement is refused, and changes nothing" {
-  var gas = gas_with([recorded])
-  expect gas.replace(Replacement { at: hour(each(1, 2)) }) fails :not_after_previous(_)
-  expect gas.replace(Replacement { at: hour(3), closing: 1000 }) fails :out_of_range(_)
-  expect gas.replace(Replacement { at: hour(3), opening: -1 }) fails :out_of_range(_)
-  expect gas.between(at(1, 500), at(4, 43)).exact() == 100
+  var counter = replaced(gas, [recorded])
+  expect counter.replace(Replacement { at: hour(each(1, 2)) }) fails :not_after_previous(_)
+  expect counter.replace(Replacement { at: hour(3), closing: 1000 }) fails :out_of_range(_)
+  expect counter.replace(Replacement { at: hour(3), opening: -1 }) fails :out_of_range(_)
+  expect counter.between(at(1, 500), at(4, 43)).exact() == 100
 }
 
 test "the old meter's last value, given as a reading, makes a false certain rollover" {
-  counter = gas_with([Replacement { at: hour(24), closing: 700 }])
+  counter = replaced(gas, [Replacement { at: hour(24), closing: 700 }])
   mistaken = counter.across([at(20, 600), at(24, 700), at(28, 20)])
   expect mistaken.exact() == 420 and mistaken.rollover() == :certain
 
@@ -90,9 +84,9 @@ test "the old meter's last value, given as a reading, makes a false certain roll
 test "usages are equal just if they know the same of the nearest replacements" {
   nearest = Replacement { at: hour(2), closing: 150, opening: 0 }
   older = Replacement { at: hour(0), closing: 7, opening: 0 }
-  usage = gas_with([nearest]).between(at(3, 10), at(4, 20))
-  corrected = gas_with([Replacement { ..nearest, closing: 250 }]).between(at(3, 10), at(4, 20))
-  with_older = gas_with([older, nearest]).between(at(3, 10), at(4, 20))
+  usage = replaced(gas, [nearest]).between(at(3, 10), at(4, 20))
+  corrected = replaced(gas, [Replacement { ..nearest, closing: 250 }]).between(at(3, 10), at(4, 20))
+  with_older = replaced(gas, [older, nearest]).between(at(3, 10), at(4, 20))
   expect [usage, corrected, with_older].all(one => one.exact() == 10)
   expect corrected != usage and with_older == usage
 }

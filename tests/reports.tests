@@ -3,7 +3,7 @@
 import rolling {
   BadReplacement, Counter, Meter, Mismatch, MismatchReason, Problem, Rate, Reading, TooLarge,
 }
-import ./helpers { at, hour, too_fast }
+import ./helpers { at, gas, hour, too_fast }
 
 // Four values, and three ticks in two hours.
 const tiny = Meter { capacity: 4, max_rate: Rate { amount: 3, per: 2h }, can_reset: false }
