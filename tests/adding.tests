@@ -1,7 +1,36 @@
-// Sums that are put together in any order.
+// Sums of the usages of different counters.
 
-import rolling { Counter, Mismatch, Usage }
-import ./helpers { at, dial, hour }
+import rolling { Counter, Mismatch, TooLarge, Usage }
+import ./helpers {
+  at, dial, fastest, first_of_all, gas, hour, largest_halves, last_of_all, range, water,
+}
+
+test "usages add across counters, and keep their explanations" {
+  sum = Usage.zero()
+    .add(gas.between(at(0, 990), at(1, 40)))
+    .add(water.between(at(0, 500), at(2, 30)))
+  expect sum.bounds() == range(80, 250)
+  expect sum.rollover() == :certain
+  expect sum.intervals().map(interval => interval.counter) == ["gas", "water"]
+}
+
+test "a rollover that's possible in any counter is possible in their sum" {
+  (brief, long) = (gas.between(at(0, 10), at(1, 40)), water.between(at(0, 10), at(24, 40)))
+  expect brief.rollover() == :ruled_out
+  expect brief.add(long).rollover() == :possible and long.add(brief).rollover() == :possible
+}
+
+test "a counter isn't added twice" {
+  usage = gas.between(at(0, 0), at(1, 50))
+  sum = usage.add(water.between(at(0, 0), at(1, 50)))
+  expect sum.add(usage) fails Mismatch { counter: "gas", reason: :counted_twice }
+}
+
+test "a sum that doesn't fit is refused" {
+  (early, _) = largest_halves()
+  more = Counter("one more", fastest).between(first_of_all, last_of_all)
+  expect early.add(more) fails TooLarge {}
+}
 
 // Counter n counts n in each hour.
 fn hourly(n: u8, start: Int = 0) -> Usage {

@@ -1,5 +1,5 @@
 import rolling { Counter, Meter, Mismatch, Rate, Replacement, Unexplained }
-import ./helpers { at, dial, explained, gas, hour, range, replaced, too_fast, water }
+import ./helpers { at, dial, explained, gas, hour, range, replaced, replacement, water }
 
 test "an extra reading settles whether there was a rollover" {
   usage = gas.between(at(0, 100), at(12, 150))
@@ -48,4 +48,11 @@ test "an extra reading that doesn't belong or doesn't fit is reported" {
     problem: :too_fast(_),
     ..,
   }
+}
+
+test "narrowing goes by what was recorded when the usage was made" {
+  (first, extra, last) = (at(0, 100), at(10, 20), at(12, 150))
+  current = replaced(gas, [replacement(9, 300)])
+  expect gas.between(first, last).narrow("gas", extra).exact() == 1050
+  expect current.between(first, last).narrow("gas", extra).exact() == 350
 }

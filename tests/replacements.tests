@@ -1,5 +1,9 @@
-import rolling { Explanation, Interval, Mark, Meter, Rate, Replacement }
-import ./helpers { at, dial, explained, gas, hour, range, replaced, too_fast }
+// Counters whose meters were replaced, within a usage's period or outside it.
+
+import rolling { Explanation, Interval, Mark, Meter, Rate, Replacement, Unexplained }
+import ./helpers {
+  at, at_micro, dial, digit, explained, gas, hour, micro, range, replaced, too_fast,
+}
 
 const recorded = Replacement { at: hour(2), closing: 560, opening: 3 }
 
@@ -89,4 +93,41 @@ test "usages are equal just if they know the same of the nearest replacements" {
   with_older = replaced(gas, [older, nearest]).between(at(3, 10), at(4, 20))
   expect [usage, corrected, with_older].all(one => one.exact() == 10)
   expect corrected != usage and with_older == usage
+}
+
+test "an opening before the period narrows the bounds" {
+  expect digit.between(at_micro(1, 1), at_micro(92, 1)).bounds() == range(0, 10)
+
+  counter = replaced(digit, [Replacement { at: micro(0), opening: 0 }])
+  usage = counter.between(at_micro(1, 1), at_micro(92, 1))
+  expect usage.exact() == 0 and usage.rollover() == :ruled_out
+}
+
+test "across, join and narrow all refuse readings that an opening rules out" {
+  counter = replaced(digit, [Replacement { at: micro(0), opening: 0 }])
+  (first, middle, last) = (at_micro(1, 1), at_micro(2, 2), at_micro(13, 2))
+  report = Unexplained { counter: "digit", problem: too_fast(at_micro(0, 0), middle, 2, 1) }
+  expect counter.across([first, middle, last]) fails e and e == report
+  expect counter.between(first, last).narrow("digit", middle) fails Unexplained(e) and e == report
+  expect digit.across([first, middle, last]).join(counter.across([last])) fails Unexplained(e)
+    and e == report
+}
+
+test "a closing after the period narrows the bounds" {
+  expect digit.between(at_micro(0, 0), at_micro(91, 0)).bounds() == range(0, 10)
+
+  counter = replaced(digit, [Replacement { at: micro(92), closing: 1 }])
+  usage = counter.between(at_micro(0, 0), at_micro(91, 0))
+  expect usage.exact() == 0 and usage.rollover() == :ruled_out
+}
+
+test "across, join and narrow all refuse readings that a closing rules out" {
+  counter = replaced(digit, [Replacement { at: micro(13), closing: 2 }])
+  (first, middle, last) = (at_micro(0, 0), at_micro(11, 0), at_micro(12, 1))
+  report = Unexplained { counter: "digit", problem: too_fast(middle, at_micro(13, 2), 2, 1) }
+  expect counter.across([first, middle, last]) fails e and e == report
+  expect counter.between(first, last).narrow("digit", middle) fails Unexplained(e) and e == report
+  expect counter.between(first, at_micro(1, 0))
+      .join(digit.across([at_micro(1, 0), middle, last])) fails Unexplained(e)
+    and e == report
 }

@@ -1,8 +1,7 @@
+// Which usages join, and what a join gives, where no replacement is in question.
+
 import rolling { Counter, Meter, Mismatch, Rate, TooLarge, Unexplained, Usage }
-import ./helpers {
-  at, dial, fastest, first_of_all, gas, join_halves, largest_halves, last_of_all, range, replaced,
-  replacement, too_fast, water,
-}
+import ../helpers { at, dial, gas, largest_halves, water }
 
 test "usages join end to end" {
   joined = gas.between(at(0, 900), at(1, 990)).join(gas.between(at(1, 990), at(2, 40)))
@@ -30,11 +29,6 @@ test "only the same counters with the same meters join" {
   }
 }
 
-test "a usage still joins after a later replacement is recorded" {
-  readings = [at(0, 0), at(1, 50), at(3, 5)]
-  expect join_halves(gas, replaced(gas, [replacement(2, 60)]), readings).exact() == 65
-}
-
 test "usages that are too fast together don't join" {
   daily = Counter("gas", Meter { ..dial, max_rate: Rate { amount: 1, per: 24h } })
   expect daily.between(at(0, 5), at(1, 6))
@@ -44,27 +38,6 @@ test "usages that are too fast together don't join" {
     }
 }
 
-test "usages add across counters, and keep their explanations" {
-  sum = Usage.zero()
-    .add(gas.between(at(0, 990), at(1, 40)))
-    .add(water.between(at(0, 500), at(2, 30)))
-  expect sum.bounds() == range(80, 250)
-  expect sum.rollover() == :certain
-  expect sum.intervals().map(interval => interval.counter) == ["gas", "water"]
-}
-
-test "a rollover that's possible in any counter is possible in their sum" {
-  (brief, long) = (gas.between(at(0, 10), at(1, 40)), water.between(at(0, 10), at(24, 40)))
-  expect brief.rollover() == :ruled_out
-  expect brief.add(long).rollover() == :possible and long.add(brief).rollover() == :possible
-}
-
-test "a counter isn't added twice" {
-  usage = gas.between(at(0, 0), at(1, 50))
-  sum = usage.add(water.between(at(0, 0), at(1, 50)))
-  expect sum.add(usage) fails Mismatch { counter: "gas", reason: :counted_twice }
-}
-
 test "it doesn't matter whether usages are added or joined first" {
   early_gas = gas.between(at(0, 900), at(1, 990))
   late_gas = gas.between(at(1, 990), at(30, 40))
@@ -72,14 +45,6 @@ test "it doesn't matter whether usages are added or joined first" {
   late_water = water.between(at(2, 30), at(3, 35))
   expect early_gas.add(early_water).join(late_water.add(late_gas))
     == early_water.join(late_water).add(early_gas.join(late_gas))
-}
-
-test "a total that doesn't fit is refused" {
-  (early, late) = largest_halves()
-  expect early.add(
-    Counter("one more", fastest).between(first_of_all, last_of_all)
-  ) fails TooLarge {}
-  expect early.join(late) fails TooLarge {}
 }
 
 test "a join names a counter that only the later usage has, or else the first that's in the way" {
@@ -98,3 +63,8 @@ test "a join names a counter that only the later usage has, or else the first th
 }
 
 test "usages of no counters join" { expect Usage.zero().join(Usage.zero()).exact() == 0 }
+
+test "a join whose total doesn't fit is refused" {
+  (early, late) = largest_halves()
+  expect early.join(late) fails TooLarge {}
+}

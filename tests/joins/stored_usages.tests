@@ -1,7 +1,7 @@
-// Joining onto a usage where it's stored.
+// Joins by `extend`, which changes a usage where it's stored.
 
 import rolling { Counter, Meter, Mismatch, Rate, Reading, Span, TooLarge, Unexplained, Usage }
-import ./helpers { at, dial, expect_extends_as_joined, gas, largest_halves, too_fast }
+import ../helpers { at, dial, expect_extends_as_joined, gas, largest_halves, too_fast }
 
 const slow_water = Counter("water", Meter { ..dial, max_rate: Rate { amount: 1, per: 1h } })
 

@@ -1,7 +1,9 @@
-// Joins of usages that were made before and after a replacement was corrected.
+// Joins of usages that were made before and after a replacement was corrected or withdrawn.
 
 import rolling { Counter, Meter, Mismatch, Replacement }
-import ./helpers { at, dial, different_meters, gas, join_halves, replaced, replacement }
+import ../helpers {
+  at, at_micro, dial, different_meters, digit, gas, join_halves, micro, replaced, replacement,
+}
 
 // A counter whose first meter had a capacity of 1,020, and was replaced by a dial at hour 2.
 const downsized = replaced(Counter("gas", Meter { ..dial, capacity: 1020 }), [
@@ -53,34 +55,41 @@ test "a counter that's described with only its new meter doesn't join a usage of
   expect join_halves(downsized, gas, [at(2, 0), at(3, 10), at(5, 60)]).exact() == 60
 }
 
-test "a replacement that was only recorded later is no correction" {
-  once = replaced(gas, [replacement(2, 150)])
-  twice = replaced(once, [replacement(4, 40)])
-  expect join_halves(once, twice, [at(0, 100), at(3, 10), at(5, 25)]).exact() == 115
-  expect join_halves(once, gas, [at(0, 100), at(3, 10), at(5, 60)]).exact() == 110
-}
-
 test "a withdrawn replacement is kept, since it may just not have been recorded yet" {
   readings = [at(0, 100), at(3, 100), at(5, 200)]
   expect join_halves(replaced(gas, [replacement(2, 150)]), gas, readings).exact() == 250
 }
 
-test "narrowing goes by what was recorded when the usage was made" {
-  (first, extra, last) = (at(0, 100), at(10, 20), at(12, 150))
-  current = replaced(gas, [replacement(9, 300)])
-  expect gas.between(first, last).narrow("gas", extra).exact() == 1050
-  expect current.between(first, last).narrow("gas", extra).exact() == 350
+test "usages that disagree on an opening don't join" {
+  recorded = Replacement { at: micro(0), opening: 0 }
+  later = replaced(digit, [recorded]).between(at_micro(50, 1), at_micro(60, 1))
+  other_value = replaced(digit, [Replacement { ..recorded, opening: 1 }])
+  other_time = replaced(digit, [Replacement { at: micro(-1), opening: 1 }])
+  (counter, start) = each((digit, -1), (other_value, -1), (other_value, 40), (other_time, -2))
+  earlier = counter.between(at_micro(start, 1), at_micro(50, 1))
+  expect earlier.join(later) fails Mismatch { counter: "digit", reason: :different_meters }
 }
 
-test "a stored usage remembers a replacement to come, though it's extended by one that doesn't" {
-  current = replaced(gas, [replacement(4, 200)])
-  var stored = current.between(at(0, 0), at(1, 50))
-  stored.extend(gas.between(at(1, 50), at(2, 100)))
-  expect stored.exact() == 100
+test "a later replacement doesn't hide a disagreement on an opening" {
+  recorded = Replacement { at: micro(0), opening: 0 }
+  later = replaced(digit, [recorded]).between(at_micro(50, 1), at_micro(60, 1))
+  before = each(
+    digit,
+    replaced(digit, [Replacement { at: micro(-500), opening: 7 }]),
+    replaced(digit, [Replacement { ..recorded, opening: 1 }]),
+  )
 
-  expect stored.extend(gas.between(at(2, 100), at(5, 250))) fails Mismatch(e)
-    and e == different_meters
+  counter = replaced(before, [Replacement { at: micro(20), opening: 1 }])
+  earlier = counter.between(at_micro(each(-1, 1), 1), at_micro(50, 1))
+  expect earlier.join(later) fails Mismatch { counter: "digit", reason: :different_meters }
+}
 
-  stored.extend(current.between(at(2, 100), at(5, 30)))
-  expect stored.exact() == 230
+test "usages that disagree on a closing don't join" {
+  recorded = Replacement { at: micro(50), closing: 1 }
+  earlier = replaced(digit, [recorded]).between(at_micro(0, 1), at_micro(10, 1))
+  other_value = replaced(digit, [Replacement { ..recorded, closing: 2 }])
+  other_time = replaced(digit, [Replacement { ..recorded, at: micro(51) }])
+  (counter, end) = each((digit, 50), (other_value, 20), (other_value, 60), (other_time, 20))
+  later = counter.between(at_micro(10, 1), at_micro(end, 1))
+  expect earlier.join(later) fails Mismatch { counter: "digit", reason: :different_meters }
 }

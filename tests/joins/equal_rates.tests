@@ -1,7 +1,7 @@
-// One rate, written in different ways.
+// Joins of usages whose meters have one rate, written in different ways.
 
 import rolling { Counter, Meter, Mismatch, Rate, Replacement, Usage }
-import ./helpers { at, dial, hour, join_halves, replaced }
+import ../helpers { at, dial, hour, join_halves, replaced }
 
 fn limited_to(amount: Int, per: Duration) -> Counter {
   Counter("gas", Meter { ..dial, max_rate: Rate { amount, per } })
