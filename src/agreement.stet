@@ -2,10 +2,10 @@
 // can only disagree about the meter that they share, or the replacements at each end of its time.
 
 import ./change { Change }
-import ./joining { meet }
-import ./knowledge { agree, agrees_at_seam, changes_rise }
 import ./meter { Meter }
 import ./track { Track }
+import ./spec/joining { meet }
+import ./spec/knowledge { agree, agrees_at_seam, changes_rise }
 
 // They agree if they say the same, or if one was made before the rest was recorded.
 internal fn are_of_one_counter(earlier: Track, later: Track) -> Bool {

@@ -1,21 +1,21 @@
 // A counter's description, and the check of readings against it.
 
-part laws, proofs/laws
+part laws/counter, proofs/counter
 
 import ./change { Change }
-import ./history { listed }
 import ./installation { Installation, are_in_order, as_marks, has_marks }
-import ./joining { can_join, joined, meet, seam }
-import ./knowledge { Knowledge, agrees_at_seam, is_in_order, take_turns }
 import ./meter { Meter }
-import ./narrowing { can_narrow, narrowed, with_reading }
-import ./proofs/lists { filter_is_slice }
 import ./reading { Problem, Reading, Unexplained }
-import ./record { Record }
 import ./step { Mark }
 import ./stint { Stint }
 import ./track { Track }
 import ./usage { Usage }
+import ./proofs/lists { filter_is_slice }
+import ./spec/history { listed }
+import ./spec/joining { can_join, joined, meet, seam }
+import ./spec/knowledge { Knowledge, agrees_at_seam, is_in_order, take_turns }
+import ./spec/narrowing { can_narrow, narrowed, with_reading }
+import ./spec/record { Record }
 
 // One meter was taken out and another put in. A reading at that very moment is of the new one.
 pub data Replacement {

@@ -3,14 +3,14 @@
 part proofs/installation
 
 import ./change { Change }
-import ./history { listed }
 import ./meter { Meter }
-import ./proofs/lists { filter_is_slice }
 import ./reading { Conflict, Problem, Reading }
-import ./record { Record }
 import ./step { Mark }
 import ./stint { Stint }
 import ./stretch { conflicts }
+import ./proofs/lists { filter_is_slice }
+import ./spec/history { listed }
+import ./spec/record { Record }
 
 // One meter's time in service. The first has no opening, and the last has no closing.
 internal data Installation { meter: Meter, opening: Mark? = none, closing: Mark? = none }

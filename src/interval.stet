@@ -1,6 +1,6 @@
-import ./history { Event }
-import ./record { Record }
 import ./step { Explanation, Mark }
+import ./spec/history { Event }
+import ./spec/record { Record }
 
 // The time from one of a counter's marks to its next, with everything that may have happened in it.
 pub data Interval { counter: Text, from: Mark, to: Mark, explanations: List<Explanation> }

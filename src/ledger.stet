@@ -3,11 +3,11 @@
 part proofs/ledger
 
 import ./amount { Amount, zero }
-import ./billing { add_amounts, is_amount_of, is_amount_of_one, of_idle_meters, of_one_meter }
-import ./record { Record }
 import ./span { Span }
 import ./timeline { Timeline, is_idle }
 import ./track { Track }
+import ./spec/billing { add_amounts, is_amount_of, is_amount_of_one, of_idle_meters, of_one_meter }
+import ./spec/record { Record }
 
 // A timeline for each of the counter's meters, oldest first.
 internal type Ledger { internal readonly counter: Text, timelines: List<Timeline> }

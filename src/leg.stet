@@ -2,12 +2,12 @@
 
 part proofs/leg
 
-import ./estimate { rise }
-import ./history { can_count }
-import ./passage { Split, can_pass, least_amount, parts }
 import ./span { Span }
 import ./step { Step }
 import ./tally { Tally, reaches }
+import ./spec/estimate { rise }
+import ./spec/history { can_count }
+import ./spec/passage { Split, can_pass, least_amount, parts }
 
 // A step, and all that the meter's other steps have to say about it: the largest fraction that the
 // earlier ones can leave it, and the fraction that it has to leave for the later ones.

@@ -1,13 +1,13 @@
 // What was used from one moment to another, whether or not there are readings at those moments.
 
-part proofs/remainder, remainder, remainder_laws
+part laws/remainder, proofs/remainder, remainder
 
 import ./amount { Amount, is_within, zero }
-import ./billing { add_amounts, is_amount_of }
 import ./bounds { Bounds }
 import ./ledger { Ledger }
-import ./record { Record }
 import ./span { Span }
+import ./spec/billing { add_amounts, is_amount_of }
+import ./spec/record { Record }
 
 // The counters are in the order that they were added to the usage.
 pub data Period { span: Span, total: Amount, counters: Map<Text, Amount> }

@@ -4,14 +4,14 @@
 part proofs/standing
 
 import ./bounds { Bounds }
-import ./history {
-  Event, explains, hidden, is_attained, is_unexplained, listed, split_last, stays_unexplained, used,
-}
 import ./meter { Meter }
-import ./record { Record }
 import ./step { Mark, Step }
 import ./stretch { Stretch }
 import ./tally { Tally, advance, reaches, stays_attained }
+import ./spec/history {
+  Event, explains, hidden, is_attained, is_unexplained, listed, split_last, stays_unexplained, used,
+}
+import ./spec/record { Record }
 
 internal data Standing {
   // Counts as little as it can in every step, which also leaves the most room for the next.

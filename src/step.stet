@@ -3,9 +3,9 @@
 part proofs/step
 
 import ./bounds { Bounds }
-import ./history { Event, can_count }
 import ./meter { Meter }
 import ./reading { Reading }
+import ./spec/history { Event, can_count }
 
 // A moment in a meter's life, and what it showed then. The value is none if nobody wrote it down.
 pub data Mark { at: Moment, value: i128? }

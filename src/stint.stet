@@ -2,12 +2,12 @@
 
 import ./bounds { Bounds }
 import ./change { Change }
-import ./history { listed, stays_unexplained }
 import ./meter { Meter }
 import ./reading { Conflict }
-import ./record { Record, explains_start }
 import ./standing { Standing, Trail }
 import ./step { Mark }
+import ./spec/history { listed, stays_unexplained }
+import ./spec/record { Record, explains_start }
 
 internal type Stint {
   internal readonly meter: Meter,

@@ -1,11 +1,11 @@
 // Finds the stretches of a meter's marks in which it would have had to count too fast.
 
-import ./history { is_unexplained, stays_unexplained }
 import ./meter { Meter }
 import ./reading { Conflict }
 import ./standing { is_slowest, stays_slowest }
 import ./step { Mark, Step }
 import ./tally { Tally }
+import ./spec/history { is_unexplained, stays_unexplained }
 
 // The marks that lead up to one that the meter can't get to in time. A stretch grows backward until
 // it's too fast, and then no further, so it ends up as the shortest that shows the conflict.

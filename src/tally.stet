@@ -7,9 +7,9 @@
 
 part proofs/tally
 
-import ./history { Event, add_event, can_count, is_attained }
 import ./meter { Rate }
 import ./step { Mark, Step }
+import ./spec/history { Event, add_event, can_count, is_attained }
 
 // One way through the steps so far: the units that it counted, and the largest fraction that the
 // meter may now be hiding, in parts of a unit.

@@ -5,25 +5,25 @@
 part proofs/timeline
 
 import ./amount { Amount, zero }
-import ./billing { is_amount_of_one }
 import ./bounds { Bounds }
-import ./estimate {
-  estimate_of, head_start, hidden_at, hides_no_less, running_total, spare_parts, spends_slack,
-  starts_flat,
-}
-import ./history { Event, explains, is_unexplained }
 import ./interval { Interval, describe }
 import ./leg { Leg, can_idle }
 import ./meter { Meter }
-import ./passage {
-  Course, Move, Passage, Progress, Split, arrives_at_first, arrives_with_less, can_pass, counted,
-  least_amount, parts, step_back, step_forward,
-}
-import ./record { Record }
 import ./span { Span }
 import ./step { Mark, Step }
 import ./stint { Stint }
 import ./tally { Tally, advance, come_from, follows, reaches }
+import ./spec/billing { is_amount_of_one }
+import ./spec/estimate {
+  estimate_of, head_start, hidden_at, hides_no_less, running_total, spare_parts, spends_slack,
+  starts_flat,
+}
+import ./spec/history { Event, explains, is_unexplained }
+import ./spec/passage {
+  Course, Move, Passage, Progress, Split, arrives_at_first, arrives_with_less, can_pass, counted,
+  least_amount, parts, step_back, step_forward,
+}
+import ./spec/record { Record }
 
 internal type Timeline {
   meter: Meter,

@@ -4,19 +4,19 @@ part proofs/track
 
 import ./agreement { are_of_one_counter }
 import ./bounds { Bounds, nothing }
-import ./history { Event }
 import ./interval { Interval, describe, describe_both }
-import ./joining { can_join, joined, seam, stays_sound }
-import ./knowledge { Knowledge }
 import ./mismatch { Mismatch }
-import ./narrowing { can_narrow, narrowed, never_widens, with_reading }
-import ./proofs/lists { keeps_rising }
 import ./reading { Reading, Unexplained }
-import ./record { Record, add_extremes, are_extremes, explains_start, marks_rise }
 import ./span { Span }
 import ./step { Explanation, Mark }
-import ./stint { StintPlan, News, Stint }
+import ./stint { News, Stint, StintPlan }
 import ./timeline { intervals_of }
+import ./proofs/lists { keeps_rising }
+import ./spec/history { Event }
+import ./spec/joining { can_join, joined, seam, stays_sound }
+import ./spec/knowledge { Knowledge }
+import ./spec/narrowing { can_narrow, narrowed, never_widens, with_reading }
+import ./spec/record { Record, add_extremes, are_extremes, explains_start, marks_rise }
 
 internal type Track {
   internal readonly counter: Text,

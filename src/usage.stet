@@ -1,25 +1,25 @@
 // The difference between readings, as a value.
 
 part usage/adding, usage/joining, usage/narrowing, usage/periods
-part period_laws, proofs/usage, spec/usage
+part laws/periods, proofs/usage, spec/usage
 
 import ./amount { Amount, is_within }
-import ./billing {
-  add_estimates, allows_no_more, covers, estimate_during, is_amount_of, track_estimate_is_least,
-}
 import ./bounds { Bounds, nothing }
 import ./interval { Interval, Verdict, describe, describe_both, rollover_verdict }
-import ./joining { can_join, joined }
-import ./knowledge { Knowledge }
 import ./ledger { Ledger }
 import ./mismatch { Mismatch, TooLarge }
-import ./narrowing { can_narrow, narrowed }
 import ./period { BadPeriod, Period, add_remainders, remainder_stays_within }
 import ./places { Places }
 import ./reading { Reading, Unexplained }
-import ./record { Record, are_extremes, can_exceed }
 import ./span { Span }
-import ./track { TrackPlan, Track, add_plan, add_stints, least_of, most_of }
+import ./track { Track, TrackPlan, add_plan, add_stints, least_of, most_of }
+import ./spec/billing {
+  add_estimates, allows_no_more, covers, estimate_during, is_amount_of, track_estimate_is_least,
+}
+import ./spec/joining { can_join, joined }
+import ./spec/knowledge { Knowledge }
+import ./spec/narrowing { can_narrow, narrowed }
+import ./spec/record { Record, are_extremes, can_exceed }
 
 // What some counters counted, each from one of its readings to a later one.
 pub type Usage {

@@ -3,22 +3,22 @@
 
 part proofs/knowledge
 
-import ./change { Change }
-import ./meter { Meter }
+import ../change { Change }
+import ../meter { Meter }
+import ../step { Mark }
 import ./record { Record }
-import ./step { Mark }
 
 // A record for each meter of the period, oldest first, and the nearest replacement on each side.
-internal spec data Knowledge { previous: Change?, records: List<Record>, next: Change? }
+pub spec data Knowledge { previous: Change?, records: List<Record>, next: Change? }
 
-internal spec fn Knowledge.has(self, change: Change) -> Bool {
+pub spec fn Knowledge.has(self, change: Change) -> Bool {
   opaque
 
   any i in 0..@records.size + 1 { @change_before(i) == change }
 }
 
 // The replacement that put a record's meter in, or just past the last record, that took it out.
-internal spec fn Knowledge.change_before(self, index: Int) -> Change? {
+pub spec fn Knowledge.change_before(self, index: Int) -> Change? {
   if index == 0 { return @previous }
   if index == @records.size { return @next }
 
@@ -35,7 +35,7 @@ internal spec fn Knowledge.change_before(self, index: Int) -> Change? {
 
 // Whether one counter could have made both, and neither counts straight through a replacement that
 // the other knows of.
-internal spec fn agree(one: Knowledge, other: Knowledge) -> Bool {
+pub spec fn agree(one: Knowledge, other: Knowledge) -> Bool {
   (every change: Change { not (one.has(change) and other.rules_out(change)) })
     and (every change: Change { not (other.has(change) and one.rules_out(change)) })
     and not (one.original() is some(meter) and other.original() is some(rival) and meter != rival)
@@ -43,7 +43,7 @@ internal spec fn agree(one: Knowledge, other: Knowledge) -> Bool {
 
 // A usage may lack a replacement that's older than the one before its period, or that's outside its
 // period and was recorded after all that it knows of.
-internal spec fn Knowledge.rules_out(self, change: Change) -> Bool {
+pub spec fn Knowledge.rules_out(self, change: Change) -> Bool {
   if @has(change) { return false }
   if @previous is some(previous) and change.at < previous.at {
     // If nothing fits between the two, they're about the same meter.
@@ -57,12 +57,12 @@ spec fn Knowledge.counts_through(self, at: Moment) -> Bool {
   @start() is some(start) and @end() is some(end) and start < at <= end
 }
 
-internal spec fn Knowledge.start(self) -> Moment? { @records.first()?.marks.first()?.at }
-internal spec fn Knowledge.end(self) -> Moment? { @records.last()?.marks.last()?.at }
+pub spec fn Knowledge.start(self) -> Moment? { @records.first()?.marks.first()?.at }
+pub spec fn Knowledge.end(self) -> Moment? { @records.last()?.marks.last()?.at }
 
 // The meter that was there before any replacement, if that's known. A replacement before the period
 // hides it, unless there's no earlier Moment at which there could have been another.
-internal spec fn Knowledge.original(self) -> Meter? {
+pub spec fn Knowledge.original(self) -> Meter? {
   previous = @previous else return @records.first()?.meter
   is_first_moment = Moment.checked_from_micros(previous.at.micros() - 1) is none
   if is_first_moment { previous.old_meter } else { none }
@@ -70,7 +70,7 @@ internal spec fn Knowledge.original(self) -> Meter? {
 
 // Whether the replacements are in order, with no two at once, and the nearest on each side are the
 // ones that the records go by.
-internal spec fn Knowledge.is_sound(self) -> Bool {
+pub spec fn Knowledge.is_sound(self) -> Bool {
   @records.size > 0
     and (every record in @records { is_in_order(record) })
     and (every i in 1..@records.size { take_turns(@records[i - 1], @records[i]) })
@@ -78,18 +78,18 @@ internal spec fn Knowledge.is_sound(self) -> Bool {
     and closes(@next, @records[@records.size - 1])
 }
 
-internal spec fn is_in_order(record: Record) -> Bool {
+pub spec fn is_in_order(record: Record) -> Bool {
   record.marks.size > 0 and record.marks[0].at <= record.marks[record.marks.size - 1].at
 }
 
-internal spec fn take_turns(before: Record, after: Record) -> Bool {
+pub spec fn take_turns(before: Record, after: Record) -> Bool {
   before.marks.size > 0
     and after.marks.size > 0
     and before.marks[0].at < after.marks[0].at
     and before.marks[before.marks.size - 1].at == after.marks[0].at
 }
 
-internal spec fn opens(previous: Change?, record: Record) -> Bool {
+pub spec fn opens(previous: Change?, record: Record) -> Bool {
   change = previous else return record.opening is none
   record.opening == Mark { at: change.at, value: change.opening }
     and record.meter == change.new_meter
@@ -97,7 +97,7 @@ internal spec fn opens(previous: Change?, record: Record) -> Bool {
     and change.at <= first.at
 }
 
-internal spec fn closes(next: Change?, record: Record) -> Bool {
+pub spec fn closes(next: Change?, record: Record) -> Bool {
   change = next else return record.closing is none
   record.closing == Mark { at: change.at, value: change.closing }
     and record.meter == change.old_meter

@@ -3,12 +3,12 @@
 
 part proofs/joining
 
-import ./change { Change }
+import ../change { Change }
+import ../step { Mark }
 import ./knowledge { Knowledge, agree, changes_rise, is_in_order, lays_out, take_turns }
 import ./record { Record }
-import ./step { Mark }
 
-internal spec fn can_join(earlier: Knowledge, later: Knowledge) -> Bool {
+pub spec fn can_join(earlier: Knowledge, later: Knowledge) -> Bool {
   meet(earlier.records, later.records)
     and earlier.records.last()?.meter == later.records.first()?.meter
     and agree(earlier, later)
@@ -17,7 +17,7 @@ internal spec fn can_join(earlier: Knowledge, later: Knowledge) -> Bool {
 
 // Every meter of both periods, with the one that they share just once, and the nearest replacement
 // on each side that either knew of.
-internal spec fn joined(earlier: Knowledge, later: Knowledge) -> Knowledge {
+pub spec fn joined(earlier: Knowledge, later: Knowledge) -> Knowledge {
   (before, after) = (earlier.records, later.records)
   if not meet(before, after) { return Knowledge { previous: none, records: [], next: none } }
 
@@ -32,7 +32,7 @@ internal spec fn joined(earlier: Knowledge, later: Knowledge) -> Knowledge {
 }
 
 // Whether there's no gap and no overlap.
-internal spec fn meet(earlier: [Record], later: [Record]) -> Bool {
+pub spec fn meet(earlier: [Record], later: [Record]) -> Bool {
   earlier.last() is some(before)
     and later.first() is some(after)
     and before.marks.last() is some(mark)
@@ -40,7 +40,7 @@ internal spec fn meet(earlier: [Record], later: [Record]) -> Bool {
 }
 
 // The shared meter has the marks of both periods, with the one at which they meet just once.
-internal spec fn seam(earlier: [Record], later: [Record]) -> Record {
+pub spec fn seam(earlier: [Record], later: [Record]) -> Record {
   require meet(earlier, later)
 
   (before, after) = (earlier[earlier.size - 1], later[0])
@@ -57,7 +57,7 @@ internal spec fn seam(earlier: [Record], later: [Record]) -> Record {
 // These two check the definitions above against the harm that they're to prevent. A join knows just
 // the replacements that either period did, each in full, except one that's no longer the nearest
 // before it. So the periods can't have told of one moment's replacement in two ways.
-internal proof fn keeps_replacements(earlier: Knowledge, later: Knowledge, change: Change) {
+pub proof fn keeps_replacements(earlier: Knowledge, later: Knowledge, change: Change) {
   require earlier.is_sound() and later.is_sound() and can_join(earlier, later)
 
   spec both = joined(earlier, later)
@@ -78,7 +78,7 @@ internal proof fn keeps_replacements(earlier: Knowledge, later: Knowledge, chang
 
 // The amounts go by each opening and closing that either period did, except that of a meter which
 // was gone before both.
-internal proof fn forgets_no_replacement(earlier: Knowledge, later: Knowledge, mark: Mark) {
+pub proof fn forgets_no_replacement(earlier: Knowledge, later: Knowledge, mark: Mark) {
   require earlier.is_sound() and later.is_sound() and can_join(earlier, later)
 
   spec both = joined(earlier, later).records

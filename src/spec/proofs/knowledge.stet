@@ -1,6 +1,6 @@
 part of knowledge
 
-internal proof fn changes_rise(knowledge: Knowledge) {
+pub proof fn changes_rise(knowledge: Knowledge) {
   require knowledge.is_sound()
 
   spec size = knowledge.records.size
@@ -23,7 +23,7 @@ internal proof fn changes_rise(knowledge: Knowledge) {
 }
 
 // All that a join needs to know of where a usage's replacements are.
-internal spec fn Knowledge.is_laid_out(self) -> Bool {
+pub spec fn Knowledge.is_laid_out(self) -> Bool {
   (first, last) = (@change_before(1), @change_before(@records.size - 1))
   @start() is some(start)
     and @end() is some(end)
@@ -54,7 +54,7 @@ internal spec fn Knowledge.is_laid_out(self) -> Bool {
     }
 }
 
-internal proof fn lays_out(knowledge: Knowledge) {
+pub proof fn lays_out(knowledge: Knowledge) {
   require knowledge.is_sound()
 
   claim knowledge.is_laid_out()
@@ -62,7 +62,7 @@ internal proof fn lays_out(knowledge: Knowledge) {
   changes_rise(knowledge)
 }
 
-internal spec fn Knowledge.may_have_had(self, meter: Meter, since: Change?) -> Bool {
+pub spec fn Knowledge.may_have_had(self, meter: Meter, since: Change?) -> Bool {
   (@previous is some(previous) and previous.can_follow(since, meter))
     or if since is some(change) {
       @has(change) and not (@next == change) and change.new_meter == meter
@@ -87,7 +87,7 @@ spec fn Knowledge.skips(self, replacement: Change?, known: Change?) -> Bool {
 }
 
 // Two usages that meet can only disagree if they do so on the replacements nearest to the seam.
-internal proof fn agrees_at_seam(earlier: Knowledge, later: Knowledge) {
+pub proof fn agrees_at_seam(earlier: Knowledge, later: Knowledge) {
   require earlier.is_sound() and later.is_sound() and earlier.end() == later.start()
 
   spec last = earlier.records.size - 1

@@ -1,14 +1,14 @@
 part of billing
 
 // The same as `is_amount_of`, for one meter.
-internal spec fn is_amount_of_one(amount: Amount, record: Record, period: Span) -> Bool {
+pub spec fn is_amount_of_one(amount: Amount, record: Record, period: Span) -> Bool {
   course = course_of(record, period)
   course.has_extremes(amount.bounds.least, amount.bounds.most)
     and amount.estimate == estimate_of(course)
     and course.can_use(amount.estimate)
 }
 
-internal proof fn of_one_meter(amount: Amount, record: Record, period: Span) {
+pub proof fn of_one_meter(amount: Amount, record: Record, period: Span) {
   require is_amount_of_one(amount, record, period)
 
   claim is_amount_of(amount, [record], period)
@@ -18,7 +18,7 @@ internal proof fn of_one_meter(amount: Amount, record: Record, period: Span) {
   prove fit_during(Shares { amounts: [amount.estimate] }, [record], period)
 }
 
-internal proof fn add_amounts(
+pub proof fn add_amounts(
   sum: Amount,
   one: Amount,
   records: [Record],
@@ -61,7 +61,7 @@ proof fn add_totals(records: [Record], total: Int, others: [Record], more: Int, 
   }
 }
 
-internal proof fn of_idle_meters(records: [Record], period: Span) {
+pub proof fn of_idle_meters(records: [Record], period: Span) {
   require every record in records { is_amount_of_one(zero, record, period) }
 
   claim is_amount_of(zero, records, period)
@@ -74,7 +74,7 @@ internal proof fn of_idle_meters(records: [Record], period: Span) {
   }
 }
 
-internal proof fn add_estimates(records: [Record], start: Moment, cut: Moment, end: Moment) {
+pub proof fn add_estimates(records: [Record], start: Moment, cut: Moment, end: Moment) {
   require start <= cut <= end
 
   claim estimate_during(records, Span { start, end: cut })
@@ -122,7 +122,7 @@ proof fn stints_estimate_is_least(stints: [Stint], period: Span) {
   }
 }
 
-internal proof fn track_estimate_is_least(track: Track) {
+pub proof fn track_estimate_is_least(track: Track) {
   spec start = track.stints[0].first().at
   spec end = track.stints[track.stints.size - 1].last().at
 

@@ -75,7 +75,7 @@ proof fn meter_allows_no_more(record: Record, reading: Reading, period: Span, am
 }
 
 // An extra reading allows no amount in any period that wasn't possible without it.
-internal proof fn allows_no_more(track: Track, reading: Reading, period: Span, total: Int) {
+pub proof fn allows_no_more(track: Track, reading: Reading, period: Span, total: Int) {
   spec records = track.records()
 
   require can_narrow(records, reading)

@@ -3,24 +3,24 @@
 
 part proofs/billing, proofs/refining
 
-import ./amount { Amount, zero }
+import ../amount { Amount, zero }
+import ../meter { Meter }
+import ../reading { Reading }
+import ../span { Span }
+import ../step { Mark }
+import ../stint { Stint }
+import ../track { Track, least_of }
+import ../proofs/lists { keeps_rising }
 import ./estimate {
   counts_no_less, estimate_of, slowest_counts_least, slowest_explains, totals_least_at,
 }
 import ./history { Event }
-import ./meter { Meter }
 import ./narrowing { can_narrow, in_sequence, narrowed, never_widens, sequence_fits, with_reading }
 import ./passage { Course, Passage, clip, counted }
-import ./proofs/lists { keeps_rising }
-import ./reading { Reading }
 import ./record { Record, Shares, marks_rise }
-import ./span { Span }
-import ./step { Mark }
-import ./stint { Stint }
-import ./track { Track, least_of }
 
 // A meter's marks, with the part of a period in which it was in service.
-internal spec fn course_of(record: Record, period: Span) -> Course {
+pub spec fn course_of(record: Record, period: Span) -> Course {
   own = if record.marks.size > 0 {
     clip(period, record.marks[0].at, record.marks[record.marks.size - 1].at)
   } else {
@@ -36,19 +36,19 @@ spec fn fit_during(shares: Shares, records: [Record], period: Span) -> Bool {
 }
 
 // Whether the meters can use just this total between them.
-internal spec fn can_total_during(records: [Record], period: Span, total: Int) -> Bool {
+pub spec fn can_total_during(records: [Record], period: Span, total: Int) -> Bool {
   any shares: Shares {
     fit_during(shares, records, period) and shares.amounts.sum() == total
   }
 }
 
-internal spec fn estimate_during(records: [Record], period: Span) -> Int {
+pub spec fn estimate_during(records: [Record], period: Span) -> Int {
   records.sum(record => estimate_of(course_of(record, period)))
 }
 
 // Whether the bounds are the least and the most that the meters can use, and the estimate is theirs
 // and is an amount that they can use too.
-internal spec fn is_amount_of(amount: Amount, records: [Record], period: Span) -> Bool {
+pub spec fn is_amount_of(amount: Amount, records: [Record], period: Span) -> Bool {
   (least, most) = (amount.bounds.least, amount.bounds.most)
   can_total_during(records, period, least)
     and can_total_during(records, period, most)
@@ -61,7 +61,7 @@ internal spec fn is_amount_of(amount: Amount, records: [Record], period: Span) -
 
 // Whether a counter's first reading is no later than one moment, and its last no earlier than
 // another.
-internal spec fn covers(records: [Record], start: Moment, end: Moment) -> Bool {
+pub spec fn covers(records: [Record], start: Moment, end: Moment) -> Bool {
   records.first()?.marks.first() is some(first)
     and records.last()?.marks.last() is some(last)
     and first.at <= start

@@ -1,13 +1,13 @@
 part of passage
 
 // A passage, reduced to the units before, within and after a span of its step.
-internal spec data Split { before: Int, within: Int, after: Int }
+pub spec data Split { before: Int, within: Int, after: Int }
 
-internal spec fn Split.amount(self) -> Int { @before + @within + @after }
+pub spec fn Split.amount(self) -> Int { @before + @within + @after }
 
 // Whether a meter that has saved one fraction can count like this, and leave at least the other.
 // There's a limit from each of the four moments to each later one.
-internal spec fn Split.fits(self, step: Step, span: Span, saved: Int, left: Int) -> Bool {
+pub spec fn Split.fits(self, step: Step, span: Span, saved: Int, left: Int) -> Bool {
   (rate, unit) = (step.meter.max_rate, step.meter.max_rate.per.micros())
   (from, to) = (step.from.at, step.to.at)
   can_count(step.meter, step.from, step.to, @amount())
@@ -24,27 +24,27 @@ internal spec fn Split.fits(self, step: Step, span: Span, saved: Int, left: Int)
     and @after * unit + left < unit + parts(rate, span.end, to)
 }
 
-internal spec fn can_pass(step: Step, span: Span, saved: Int, within: Int, left: Int) -> Bool {
+pub spec fn can_pass(step: Step, span: Span, saved: Int, within: Int, left: Int) -> Bool {
   any split: Split {
     split.fits(step, span, saved, left) and split.within == within
   }
 }
 
-internal spec fn Course.has_step(self, i: Int) -> Bool {
+pub spec fn Course.has_step(self, i: Int) -> Bool {
   0 <= i < @marks.size - 1 < Size.max_items()
     and @marks[i].at <= @marks[i + 1].at
     and @marks[i].suits(@meter)
     and @marks[i + 1].suits(@meter)
 }
 
-internal spec fn Course.step(self, i: Int) -> Step {
+pub spec fn Course.step(self, i: Int) -> Step {
   require @has_step(i)
 
   Step { meter: @meter, from: @marks[i], to: @marks[i + 1] }
 }
 
 // The part of the period that's in a step.
-internal spec fn Course.span(self, i: Int) -> Span {
+pub spec fn Course.span(self, i: Int) -> Span {
   require @has_step(i)
 
   clip(@period, @marks[i].at, @marks[i + 1].at)
@@ -52,7 +52,7 @@ internal spec fn Course.span(self, i: Int) -> Span {
 
 // Whether the meter can get to a mark with this total in the period so far, and with at least this
 // fraction.
-internal spec fn Course.arrives(self, i: Int, total: Int, fraction: Int) -> Bool {
+pub spec fn Course.arrives(self, i: Int, total: Int, fraction: Int) -> Bool {
   opaque
 
   claim if result { 0 <= fraction < @meter.max_rate.per.micros() }
@@ -69,17 +69,17 @@ spec fn Course.ends_with(self, passages: [Passage], i: Int, total: Int, fraction
 }
 
 // These let `every` and `any` range over numbers of any size.
-internal spec data Progress { total: Int, fraction: Int }
-internal spec data Move { saved: Int, split: Split }
+pub spec data Progress { total: Int, fraction: Int }
+pub spec data Move { saved: Int, split: Split }
 
-internal proof fn arrives_at_first(course: Course, total: Int, fraction: Int) {
+pub proof fn arrives_at_first(course: Course, total: Int, fraction: Int) {
   require course.marks.size > 0
 
   claim course.arrives(0, total, fraction)
     == (total == 0 and 0 <= fraction < course.meter.max_rate.per.micros())
 }
 
-internal proof fn arrives_with_less(course: Course, i: Int, total: Int, fraction: Int, less: Int) {
+pub proof fn arrives_with_less(course: Course, i: Int, total: Int, fraction: Int, less: Int) {
   claim if course.arrives(i, total, fraction) and 0 <= less <= fraction {
     course.arrives(i, total, less)
   }
@@ -100,14 +100,7 @@ spec fn Split.eager(self, event: Event, step: Step, span: Span, saved: Int) -> P
   }
 }
 
-internal proof fn step_forward(
-  course: Course,
-  i: Int,
-  total: Int,
-  saved: Int,
-  within: Int,
-  left: Int,
-) {
+pub proof fn step_forward(course: Course, i: Int, total: Int, saved: Int, within: Int, left: Int) {
   require course.has_step(i) and course.arrives(i, total, saved)
   require can_pass(course.step(i), course.span(i), saved, within, left)
 
@@ -150,14 +143,14 @@ proof fn add_passage(course: Course, passages: [Passage], next: Passage, left: I
 }
 
 // Whether the meter can get to a mark, and then go on by this move.
-internal spec fn Course.goes_on(self, i: Int, move: Move, total: Int, left: Int) -> Bool {
+pub spec fn Course.goes_on(self, i: Int, move: Move, total: Int, left: Int) -> Bool {
   require @has_step(i)
 
   @arrives(i, total - move.split.within, move.saved)
     and move.split.fits(@step(i), @span(i), move.saved, left)
 }
 
-internal proof fn step_back(course: Course, i: Int, total: Int, left: Int) {
+pub proof fn step_back(course: Course, i: Int, total: Int, left: Int) {
   require course.has_step(i) and course.arrives(i + 1, total, left)
 
   claim any move: Move { course.goes_on(i, move, total, left) }

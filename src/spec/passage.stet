@@ -4,13 +4,13 @@
 
 part proofs/passage
 
+import ../meter { Meter, Rate }
+import ../span { Span }
+import ../step { Mark, Step }
 import ./history { Event, can_count }
-import ./meter { Meter, Rate }
-import ./span { Span }
-import ./step { Mark, Step }
 
 // An event, and what readings at the start and the end of a period would have found in it.
-internal spec data Passage {
+pub spec data Passage {
   event: Event,
   // The units that came before the period, and within it.
   before: Int,
@@ -21,7 +21,7 @@ internal spec data Passage {
 }
 
 // Whether the event fits the marks, and keeps to the rate before, within and after the period.
-internal spec fn Passage.fits(self, meter: Meter, from: Mark, to: Mark, period: Span) -> Bool {
+pub spec fn Passage.fits(self, meter: Meter, from: Mark, to: Mark, period: Span) -> Bool {
   (rate, span) = (meter.max_rate, clip(period, from.at, to.at))
   after = @event.amount - @before - @within
   @event.fits(meter, from, to)
@@ -42,17 +42,17 @@ spec fn can_move(
   amount >= 0 and 0 <= next < unit and 0 <= amount * unit + next - fraction <= parts(rate, from, to)
 }
 
-internal spec fn parts(rate: Rate, from: Moment, to: Moment) -> Int {
+pub spec fn parts(rate: Rate, from: Moment, to: Moment) -> Int {
   rate.amount * (to.micros() - from.micros())
 }
 
 // The part of a period that's between two moments.
-internal spec fn clip(period: Span, first: Moment, last: Moment) -> Span {
+pub spec fn clip(period: Span, first: Moment, last: Moment) -> Span {
   Span { start: min(max(period.start, first), last), end: min(max(period.end, first), last) }
 }
 
 // All of one meter's marks, and a period within them.
-internal spec data Course { meter: Meter, marks: List<Mark>, period: Span }
+pub spec data Course { meter: Meter, marks: List<Mark>, period: Span }
 
 // Whether the passages, one after another, could have been the meter's first.
 spec fn Course.starts_with(self, passages: [Passage]) -> Bool {
@@ -63,25 +63,25 @@ spec fn Course.starts_with(self, passages: [Passage]) -> Bool {
     }
 }
 
-internal spec fn Course.allows(self, passages: [Passage]) -> Bool {
+pub spec fn Course.allows(self, passages: [Passage]) -> Bool {
   passages.size == @marks.size - 1 and @starts_with(passages)
 }
 
-internal spec fn counted(passages: [Passage]) -> Int { passages.sum(passage => passage.within) }
+pub spec fn counted(passages: [Passage]) -> Int { passages.sum(passage => passage.within) }
 
 // Whether the meter can count just this amount in the period.
-internal spec fn Course.can_use(self, amount: Int) -> Bool {
+pub spec fn Course.can_use(self, amount: Int) -> Bool {
   any passages: [Passage] { @allows(passages) and counted(passages) == amount }
 }
 
-internal spec fn Course.has_extremes(self, least: Int, most: Int) -> Bool {
+pub spec fn Course.has_extremes(self, least: Int, most: Int) -> Bool {
   @can_use(least) and @can_use(most) and every passages: [Passage] {
     if @allows(passages) { least <= counted(passages) <= most }
   }
 }
 
 // The least that a meter can count from one mark to the next.
-internal spec fn least_amount(meter: Meter, from: Mark, to: Mark) -> Int {
+pub spec fn least_amount(meter: Meter, from: Mark, to: Mark) -> Int {
   start = from.value else return 0
   end = to.value else return 0
   if start <= end { return end - start }

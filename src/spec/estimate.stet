@@ -2,20 +2,20 @@
 
 part proofs/estimate
 
+import ../meter { Meter }
+import ../step { Mark }
+import ../proofs/lists { keeps_rising }
 import ./history { Event, explains, used }
-import ./meter { Meter }
 import ./passage { Course, least_amount, parts }
-import ./proofs/lists { keeps_rising }
-import ./step { Mark }
 
-internal spec fn estimate_of(course: Course) -> Int {
+pub spec fn estimate_of(course: Course) -> Int {
   (meter, marks, steps) = (course.meter, course.marks, course.marks.size - 1)
   running_total(meter, marks, steps, course.period.end)
     - running_total(meter, marks, steps, course.period.start)
 }
 
 // What the first `steps` steps have added to the total by this moment.
-internal spec fn running_total(meter: Meter, marks: [Mark], steps: Int, at: Moment) -> Int {
+pub spec fn running_total(meter: Meter, marks: [Mark], steps: Int, at: Moment) -> Int {
   if steps <= 0 or steps >= marks.size { return 0 }
   running_total(meter, marks, steps - 1, at)
     + rise(meter, marks[steps - 1], marks[steps], head_start(meter, marks, steps), at)
@@ -23,7 +23,7 @@ internal spec fn running_total(meter: Meter, marks: [Mark], steps: Int, at: Mome
 
 // A step's least amount is spread evenly, unless the meter then couldn't finish it in time with the
 // fraction that it needs.
-internal spec fn rise(meter: Meter, from: Mark, to: Mark, needed: Int, at: Moment) -> Int {
+pub spec fn rise(meter: Meter, from: Mark, to: Mark, needed: Int, at: Moment) -> Int {
   (amount, unit) = (least_amount(meter, from, to), meter.max_rate.per.micros())
   if at >= to.at { return amount }
   if at < from.at { return 0 }
@@ -33,7 +33,7 @@ internal spec fn rise(meter: Meter, from: Mark, to: Mark, needed: Int, at: Momen
 }
 
 // The fraction that the meter needs at a mark, to get to all the later ones in time.
-internal spec fn head_start(meter: Meter, marks: [Mark], i: Int) -> Int {
+pub spec fn head_start(meter: Meter, marks: [Mark], i: Int) -> Int {
   decreases marks.size - i
 
   claim result >= 0
@@ -43,7 +43,7 @@ internal spec fn head_start(meter: Meter, marks: [Mark], i: Int) -> Int {
 }
 
 // The parts of a unit that the rate allows in a step, beyond its least amount.
-internal spec fn spare_parts(meter: Meter, from: Mark, to: Mark) -> Int {
+pub spec fn spare_parts(meter: Meter, from: Mark, to: Mark) -> Int {
   rate = meter.max_rate
   parts(rate, from.at, to.at) - least_amount(meter, from, to) * rate.per.micros()
 }

@@ -1,6 +1,6 @@
 part of joining
 
-internal proof fn stays_sound(earlier: Knowledge, later: Knowledge) {
+pub proof fn stays_sound(earlier: Knowledge, later: Knowledge) {
   require earlier.is_sound() and later.is_sound() and can_join(earlier, later)
 
   claim joined(earlier, later).is_sound()

@@ -1,7 +1,7 @@
 part of narrowing
 
 // The reading belongs at this index, and allows no amount that wasn't possible without it.
-internal proof fn never_widens(record: Record, reading: Reading, index: Int) {
+pub proof fn never_widens(record: Record, reading: Reading, index: Int) {
   require record.is_explained() and 0 < index <= record.marks.size
   require record.marks[index - 1].at <= reading.at <= record.marks[record.marks.size - 1].at
   require index == record.marks.size or reading.at < record.marks[index].at
@@ -35,7 +35,7 @@ spec fn merged(history: [Event], at: Int) -> [Event] {
   history[..at - 1] + [in_sequence(history[at - 1], history[at])] + history[at + 1..]
 }
 
-internal spec fn in_sequence(first: Event, second: Event) -> Event {
+pub spec fn in_sequence(first: Event, second: Event) -> Event {
   Event {
     start: first.start,
     end: second.end,
@@ -47,7 +47,7 @@ internal spec fn in_sequence(first: Event, second: Event) -> Event {
   }
 }
 
-internal proof fn sequence_fits(
+pub proof fn sequence_fits(
   first: Event,
   second: Event,
   meter: Meter,

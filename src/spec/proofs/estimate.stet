@@ -1,6 +1,6 @@
 part of estimate
 
-internal spec fn hidden_at(history: [Event], i: Int) -> Int {
+pub spec fn hidden_at(history: [Event], i: Int) -> Int {
   require 0 <= i <= history.size
 
   if i > 0 {
@@ -12,13 +12,13 @@ internal spec fn hidden_at(history: [Event], i: Int) -> Int {
   }
 }
 
-internal proof fn spends_slack(event: Event, meter: Meter, from: Mark, to: Mark) {
+pub proof fn spends_slack(event: Event, meter: Meter, from: Mark, to: Mark) {
   require event.fits(meter, from, to)
 
   claim event.end_fraction <= event.start_fraction + spare_parts(meter, from, to)
 }
 
-internal proof fn hides_no_less(history: [Event], meter: Meter, marks: [Mark], i: Int) {
+pub proof fn hides_no_less(history: [Event], meter: Meter, marks: [Mark], i: Int) {
   require explains(history, meter, marks) and 0 <= i < marks.size
   decreases marks.size - i
 
@@ -28,7 +28,7 @@ internal proof fn hides_no_less(history: [Event], meter: Meter, marks: [Mark], i
 }
 
 // The total isn't raised at a mark, since the meter can get on from there.
-internal proof fn starts_flat(meter: Meter, from: Mark, to: Mark, needed: Int) {
+pub proof fn starts_flat(meter: Meter, from: Mark, to: Mark, needed: Int) {
   require from.at <= to.at and needed >= 0 and least_amount(meter, from, to) >= 0
   require needed - spare_parts(meter, from, to) < meter.max_rate.per.micros()
 
@@ -36,19 +36,13 @@ internal proof fn starts_flat(meter: Meter, from: Mark, to: Mark, needed: Int) {
 }
 
 // The least amounts of the first steps, added up.
-internal spec fn least_total(meter: Meter, marks: [Mark], steps: Int) -> Int {
+pub spec fn least_total(meter: Meter, marks: [Mark], steps: Int) -> Int {
   if steps <= 0 or steps >= marks.size { return 0 }
   least_total(meter, marks, steps - 1) + least_amount(meter, marks[steps - 1], marks[steps])
 }
 
 // At a mark, the running total has the least amounts of the steps before it, and nothing else.
-internal proof fn totals_least_at(
-  history: [Event],
-  meter: Meter,
-  marks: [Mark],
-  steps: Int,
-  i: Int,
-) {
+pub proof fn totals_least_at(history: [Event], meter: Meter, marks: [Mark], steps: Int, i: Int) {
   require explains(history, meter, marks) and 0 <= steps < marks.size and 0 <= i < marks.size
 
   claim running_total(meter, marks, steps, marks[i].at) == least_total(meter, marks, min(steps, i))
@@ -62,13 +56,7 @@ internal proof fn totals_least_at(
   }
 }
 
-internal proof fn counts_no_less(
-  history: [Event],
-  meter: Meter,
-  marks: [Mark],
-  first: Int,
-  last: Int,
-) {
+pub proof fn counts_no_less(history: [Event], meter: Meter, marks: [Mark], first: Int, last: Int) {
   require explains(history, meter, marks) and 0 <= first <= last < marks.size
 
   claim least_total(meter, marks, last) - least_total(meter, marks, first)
@@ -78,7 +66,7 @@ internal proof fn counts_no_less(
 }
 
 // Counts the least in each step, and hides no more than it needs to.
-internal spec fn slowest_history(meter: Meter, marks: [Mark]) -> [Event] {
+pub spec fn slowest_history(meter: Meter, marks: [Mark]) -> [Event] {
   require marks.size > 0
 
   range_list(0, marks.size - 1).map(i => slowest_event(meter, marks, i))
@@ -102,7 +90,7 @@ spec fn slowest_event(meter: Meter, marks: [Mark], i: Int) -> Event {
   }
 }
 
-internal proof fn slowest_explains(history: [Event], meter: Meter, marks: [Mark]) {
+pub proof fn slowest_explains(history: [Event], meter: Meter, marks: [Mark]) {
   require explains(history, meter, marks)
 
   claim explains(slowest_history(meter, marks), meter, marks)
@@ -114,7 +102,7 @@ internal proof fn slowest_explains(history: [Event], meter: Meter, marks: [Mark]
   }
 }
 
-internal proof fn slowest_counts_least(meter: Meter, marks: [Mark], first: Int, last: Int) {
+pub proof fn slowest_counts_least(meter: Meter, marks: [Mark], first: Int, last: Int) {
   require 0 <= first <= last < marks.size
 
   claim used(slowest_history(meter, marks)[first..last])

@@ -1,13 +1,13 @@
 part of record
 
 // The same as `are_extremes`, for one meter.
-internal spec fn Record.has_extremes(self, least: Int, most: Int) -> Bool {
+pub spec fn Record.has_extremes(self, least: Int, most: Int) -> Bool {
   @can_use(least) and @can_use(most) and every history: [Event] {
     if @allows(history) { least <= @used(history) <= most }
   }
 }
 
-internal proof fn add_extremes(
+pub proof fn add_extremes(
   records: [Record],
   least: Int,
   most: Int,
@@ -44,7 +44,7 @@ proof fn add_share(records: [Record], total: Int, next: Record, amount: Int) {
 }
 
 // Whatever explains a record also explains its first marks, with no closing.
-internal proof fn explains_start(record: Record, count: Int) {
+pub proof fn explains_start(record: Record, count: Int) {
   require 0 < count <= record.marks.size
 
   spec start = Record { ..record, marks: record.marks[..count], closing: none }
@@ -55,7 +55,7 @@ internal proof fn explains_start(record: Record, count: Int) {
   stays_unexplained(record.meter, start.all_marks(), rest)
 }
 
-internal proof fn marks_rise(record: Record) {
+pub proof fn marks_rise(record: Record) {
   require record.is_explained()
 
   claim every j in 0..record.marks.size {

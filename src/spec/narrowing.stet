@@ -3,14 +3,14 @@
 
 part proofs/narrowing
 
+import ../meter { Meter }
+import ../reading { Reading }
+import ../step { Mark }
+import ../proofs/lists { filter_is_slice }
 import ./history { Event, explains, listed, used }
-import ./meter { Meter }
-import ./proofs/lists { filter_is_slice }
-import ./reading { Reading }
 import ./record { Record, marks_rise }
-import ./step { Mark }
 
-internal spec fn can_narrow(records: [Record], reading: Reading) -> Bool {
+pub spec fn can_narrow(records: [Record], reading: Reading) -> Bool {
   records.first() is some(first)
     and first.has_begun_by(reading.at)
     and records[records.size - 1].marks.last() is some(end)
@@ -19,12 +19,12 @@ internal spec fn can_narrow(records: [Record], reading: Reading) -> Bool {
 }
 
 // The reading goes to the meter that was then in service.
-internal spec fn narrowed(records: [Record], reading: Reading) -> [Record] {
+pub spec fn narrowed(records: [Record], reading: Reading) -> [Record] {
   i = records.find_last_where(record => record.has_begun_by(reading.at)) else return records
   records.with_item_at(i, with_reading(records[i], reading))
 }
 
-internal spec fn with_reading(record: Record, reading: Reading) -> Record {
+pub spec fn with_reading(record: Record, reading: Reading) -> Record {
   before = record.marks.filter(mark => mark.at <= reading.at)
   after = record.marks.filter(mark => mark.at > reading.at)
   Record { ..record, marks: before + [Mark { at: reading.at, value: reading.value }] + after }

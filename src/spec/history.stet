@@ -3,11 +3,11 @@
 
 part proofs/history
 
-import ./meter { Meter }
-import ./step { Explanation, Mark }
+import ../meter { Meter }
+import ../step { Explanation, Mark }
 
 // What happened between two marks.
-internal spec data Event {
+pub spec data Event {
   // What the meter showed at each end.
   start: Int,
   end: Int,
@@ -20,7 +20,7 @@ internal spec data Event {
 }
 
 // Whether the event takes the meter from one mark's value to the other's, at any speed.
-internal spec fn Event.links(self, meter: Meter, from: Mark, to: Mark) -> Bool {
+pub spec fn Event.links(self, meter: Meter, from: Mark, to: Mark) -> Bool {
   if not shows(meter, from, @start) or not shows(meter, to, @end) { return false }
   if from.at > to.at or @amount < 0 or @rollovers < 0 { return false }
   if @was_reset {
@@ -34,7 +34,7 @@ spec fn shows(meter: Meter, mark: Mark, value: Int) -> Bool {
   0 <= value < meter.capacity and if mark.value is some(seen) { seen == value } else { true }
 }
 
-internal spec fn Event.keeps_to_rate(self, meter: Meter, from: Mark, to: Mark) -> Bool {
+pub spec fn Event.keeps_to_rate(self, meter: Meter, from: Mark, to: Mark) -> Bool {
   unit = meter.max_rate.per.micros()
   moved = @amount * unit + @end_fraction - @start_fraction
   0 <= @start_fraction < unit
@@ -42,25 +42,25 @@ internal spec fn Event.keeps_to_rate(self, meter: Meter, from: Mark, to: Mark) -
     and 0 <= moved <= meter.max_rate.amount * (to.at.micros() - from.at.micros())
 }
 
-internal spec fn Event.fits(self, meter: Meter, from: Mark, to: Mark) -> Bool {
+pub spec fn Event.fits(self, meter: Meter, from: Mark, to: Mark) -> Bool {
   @links(meter, from, to) and @keeps_to_rate(meter, from, to)
 }
 
 // Whether the events, one after another, could have left these marks.
-internal spec fn explains(history: [Event], meter: Meter, marks: [Mark]) -> Bool {
+pub spec fn explains(history: [Event], meter: Meter, marks: [Mark]) -> Bool {
   history.size == marks.size - 1
     and shows(meter, marks[0], marks[0].value else 0)
     and (every i in 0..history.size { history[i].fits(meter, marks[i], marks[i + 1]) })
     and every i in 1..history.size { history[i].start_fraction == history[i - 1].end_fraction }
 }
 
-internal spec fn is_unexplained(meter: Meter, marks: [Mark]) -> Bool {
+pub spec fn is_unexplained(meter: Meter, marks: [Mark]) -> Bool {
   every history: [Event] { not explains(history, meter, marks) }
 }
 
-internal spec fn used(history: [Event]) -> Int { history.sum(event => event.amount) }
+pub spec fn used(history: [Event]) -> Int { history.sum(event => event.amount) }
 
-internal spec fn Event.is_described_by(self, explanation: Explanation) -> Bool {
+pub spec fn Event.is_described_by(self, explanation: Explanation) -> Bool {
   explanation.amount.least <= @amount <= explanation.amount.most and match explanation.cause {
     :counted_up => not @was_reset and @rollovers == 0
     :rolled_over(times) => not @was_reset and 1 <= @rollovers <= times
@@ -70,19 +70,19 @@ internal spec fn Event.is_described_by(self, explanation: Explanation) -> Bool {
 }
 
 // The fraction that the meter hides after a history, or the most that it can hide before one.
-internal spec fn hidden(history: [Event], meter: Meter) -> Int {
+pub spec fn hidden(history: [Event], meter: Meter) -> Int {
   if history.size == 0 { return meter.max_rate.per.micros() - 1 }
   history[history.size - 1].end_fraction
 }
 
 // Whether the meter can count just this amount between the marks, at some speed.
-internal spec fn can_count(meter: Meter, from: Mark, to: Mark, amount: Int) -> Bool {
+pub spec fn can_count(meter: Meter, from: Mark, to: Mark, amount: Int) -> Bool {
   any event: Event { event.links(meter, from, to) and event.amount == amount }
 }
 
 // Whether some history of the marks counts just this total from `marks[start]` on, and ends with
 // this fraction.
-internal spec fn is_attained(
+pub spec fn is_attained(
   meter: Meter,
   marks: [Mark],
   start: Int,
@@ -96,6 +96,6 @@ internal spec fn is_attained(
   }
 }
 
-internal spec fn listed(mark: Mark?) -> [Mark] {
+pub spec fn listed(mark: Mark?) -> [Mark] {
   if mark is some(known) { [known] } else { [] }
 }

@@ -1,7 +1,7 @@
 part of history
 
 // Whatever explains one more mark is a history of the earlier marks, and then one more event.
-internal proof fn split_last(meter: Meter, marks: [Mark], start: Int, next: Mark) {
+pub proof fn split_last(meter: Meter, marks: [Mark], start: Int, next: Mark) {
   require 0 <= start < marks.size
 
   claim every history: [Event] {
@@ -16,7 +16,7 @@ internal proof fn split_last(meter: Meter, marks: [Mark], start: Int, next: Mark
   }
 }
 
-internal proof fn add_event(
+pub proof fn add_event(
   meter: Meter,
   marks: [Mark],
   start: Int,
@@ -40,7 +40,7 @@ internal proof fn add_event(
 }
 
 // More marks can't make up for ones that nothing explains.
-internal proof fn stays_unexplained(meter: Meter, marks: [Mark], more: [Mark]) {
+pub proof fn stays_unexplained(meter: Meter, marks: [Mark], more: [Mark]) {
   require marks.size > 0
 
   claim if is_unexplained(meter, marks) { is_unexplained(meter, marks + more) }
