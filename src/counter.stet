@@ -13,7 +13,7 @@ import ./usage { Usage }
 import ./proofs/lists { filter_is_slice }
 import ./spec/history { listed }
 import ./spec/joining { can_join, joined, meet, seam }
-import ./spec/knowledge { Knowledge, agrees_at_seam, is_in_order, take_turns }
+import ./spec/knowledge { Knowledge, agrees_at_seam, is_in_order, is_replaced_by }
 import ./spec/narrowing { can_narrow, narrowed, with_reading }
 import ./spec/record { Record }
 

@@ -17,7 +17,7 @@ internal fn Ledger.new(track: Track) -> Ledger {
   claim result.counter == track.counter and result.records() == track.records()
 
   timelines = track.stints.map(stint => Timeline(stint))
-  proof take_turns(timelines)
+  proof all_are_in_turn(timelines)
   Ledger { counter: track.counter, timelines }
 }
 

@@ -7,7 +7,8 @@ pub type BadRemainder =
   | missing(Text)
   // This name was already given, as the main meter or as a submeter.
   | given_twice(Text)
-  // The submeters' least is more than this main meter's most, so nothing can explain them.
+  // The submeters' least is more than this main meter's most. A reading may be wrong, but honest
+  // ones can get this too, since a submeter may tick just before its main meter does.
   | submeters_exceed(Text)
   // The submeters may fit within this main meter, and would leave an amount within these bounds.
   // But their estimate is more than its own, so the remainder's would be negative.

@@ -58,7 +58,7 @@ proof fn knows_soundly(counter: Counter, readings: [Reading]) {
   }
 
   prove every i in 0..known.records.size { is_in_order(known.records[i]) }
-  prove every i in 1..known.records.size { take_turns(known.records[i - 1], known.records[i]) }
+  prove every i in 1..known.records.size { is_replaced_by(known.records[i - 1], known.records[i]) }
 }
 
 // Whether the later readings start with the one that the earlier ones end with.

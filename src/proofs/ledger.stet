@@ -9,7 +9,7 @@ spec fn are_in_turn(timelines: [Timeline]) -> Bool {
   }
 }
 
-proof fn take_turns(timelines: [Timeline]) {
+proof fn all_are_in_turn(timelines: [Timeline]) {
   require every i in 1..timelines.size { timelines[i - 1].span.end == timelines[i].span.start }
 
   claim are_in_turn(timelines)

@@ -73,7 +73,7 @@ pub spec fn Knowledge.original(self) -> Meter? {
 pub spec fn Knowledge.is_sound(self) -> Bool {
   @records.size > 0
     and (every record in @records { is_in_order(record) })
-    and (every i in 1..@records.size { take_turns(@records[i - 1], @records[i]) })
+    and (every i in 1..@records.size { is_replaced_by(@records[i - 1], @records[i]) })
     and opens(@previous, @records[0])
     and closes(@next, @records[@records.size - 1])
 }
@@ -82,7 +82,7 @@ pub spec fn is_in_order(record: Record) -> Bool {
   record.marks.size > 0 and record.marks[0].at <= record.marks[record.marks.size - 1].at
 }
 
-pub spec fn take_turns(before: Record, after: Record) -> Bool {
+pub spec fn is_replaced_by(before: Record, after: Record) -> Bool {
   before.marks.size > 0
     and after.marks.size > 0
     and before.marks[0].at < after.marks[0].at

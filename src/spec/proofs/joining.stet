@@ -14,7 +14,7 @@ pub proof fn stays_sound(earlier: Knowledge, later: Knowledge) {
   prove shared.marks[0] == before[before.size - 1].marks[0]
   prove shared.marks.last() == after[0].marks.last()
   prove every i in 0..both.records.size { is_in_order(both.records[i]) }
-  prove every i in 1..both.records.size { take_turns(both.records[i - 1], both.records[i]) }
+  prove every i in 1..both.records.size { is_replaced_by(both.records[i - 1], both.records[i]) }
 }
 
 // Where each record and each replacement of the two periods is in their join.
