@@ -73,8 +73,9 @@ internal fn Leg.most(self, span: Span) -> i128? {
   max(at_limit, @most_of(amount, span))
 }
 
-// The most of the step's amount that can fall within the span.
-fn Leg.most_of(self, amount: i128, span: Span) -> i128 {
+// The most of the step's amount that can fall within the span. It's inline so that its two calls
+// share their limits.
+inline fn Leg.most_of(self, amount: i128, span: Span) -> i128 {
   proved require @has_fractions() and @holds(span)
   proved require can_count(@step.meter, @step.from, @step.to, amount) and amount <= @step_limit()
 

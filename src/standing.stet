@@ -45,8 +45,9 @@ internal fn Standing.new(meter: Meter, opening: Mark?, first: Mark) -> Standing 
 
 // Goes from the first of the marks, where the meter stands now, to the last, and checks that it can
 // then get to the closing. If it can't get to one of them in time, this fails with the stretch up
-// to that one, which the caller may have to take further back.
-internal fn Standing.walk(
+// to that one, which the caller may have to take further back. It's inline, since most walks are
+// only one step long.
+internal inline fn Standing.walk(
   take self,
   meter: Meter,
   marks: [Mark],
@@ -62,19 +63,19 @@ internal fn Standing.walk(
   claim if succeeds { result.is_after(longer) }
 
   var standing = self, last = marks[0]
-  for i in 1..marks.size {
-    invariant standing.is_after(trail.plus(marks[1..i]))
-    invariant (trail.marks + marks[1..i]).last() == last
+  for i, mark in marks[1..] {
+    invariant standing.is_after(trail.plus(marks[1..i + 1]))
+    invariant (trail.marks + marks[1..i + 1]).last() == last
 
-    spec walked = trail.plus(marks[1..i])
-    proof stays_unexplained(meter, walked.marks + [marks[i]], marks[i + 1..] + listed(closing))
-    step = Step { meter, from: last, to: marks[i] }
+    spec walked = trail.plus(marks[1..i + 1])
+    proof stays_unexplained(meter, walked.marks + [mark], marks[i + 2..] + listed(closing))
+    step = Step { meter, from: last, to: mark }
     if not standing.can_take(step, proof_only(walked)) {
-      fail Stretch(meter, step.to).back_through(marks[..i])
+      fail Stretch(meter, mark).back_through(marks[..=i])
     }
 
     standing = standing.after(step, proof_only(walked))
-    last = step.to
+    last = mark
   }
 
   if closing is some(mark) {

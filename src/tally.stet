@@ -81,6 +81,7 @@ internal inline fn advance(leaders: [Tally], step: Step) -> List<Tally> {
   // Staying one unit under the limit already saves the largest fraction, so counting even less
   // would gain nothing, and only one of these is kept.
   var next = List<Tally>()
+  next.reserve(leaders.size + 1)
   for i, tally in leaders {
     invariant every done in leaders[..i] { follows_under_limit(next, done, step) }
 

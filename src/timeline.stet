@@ -48,36 +48,36 @@ internal fn Timeline.new(stint: Stint) -> Timeline {
 
   (meter, marks) = (stint.meter, stint.all_marks())
   span = Span { start: stint.first().at, end: stint.last().at }
-  (saved, reserved) = (saved_at_each(meter, marks), reserved_at_each(meter, marks))
+  (saved, reserved) = fractions_at_each(meter, marks)
   proof has_room(meter, marks, saved, reserved)
   Timeline { meter, marks, span, saved, reserved, record: proof_only(stint.record()) }
 }
 
-fn saved_at_each(meter: Meter, marks: [Mark]) -> List<i128> {
+// The saved fractions are worked out forward, and the reserved ones backward.
+fn fractions_at_each(meter: Meter, marks: [Mark]) -> (List<i128>, List<i128>) {
   proved require marks.size > 0
 
-  claim are_saved(result, meter, marks, marks.size - 1)
+  claim are_saved(result.0, meter, marks, marks.size - 1)
+  claim are_reserved(result.1, meter, marks, 0)
 
+  // Each step's slack waits in `reserved` for the way back, since it's slow to work out twice.
   largest = meter.max_rate.parts_per_unit() - 1
-  var saved = List.filled(marks.size, largest)
+  var saved = List.filled(marks.size, largest), reserved = List.filled(marks.size, i128(0))
   for i in 0..marks.size - 1 {
-    saved[i + 1] = min(saved[i] + slack(meter, marks[i], marks[i + 1]), largest)
+    invariant are_saved(saved, meter, marks, i) and are_slacks(reserved, meter, marks, i)
+    invariant reserved[marks.size - 1] == 0
+
+    reserved[i] = slack(meter, marks[i], marks[i + 1])
+    saved[i + 1] = min(saved[i] + reserved[i], largest)
   }
 
-  saved
-}
-
-fn reserved_at_each(meter: Meter, marks: [Mark]) -> List<i128> {
-  proved require marks.size > 0
-
-  claim are_reserved(result, meter, marks, 0)
-
-  var reserved = List.filled(marks.size, i128(0))
   for i in reverse 0..marks.size - 1 {
-    reserved[i] = max(reserved[i + 1] - slack(meter, marks[i], marks[i + 1]), 0)
+    invariant are_slacks(reserved, meter, marks, i) and are_reserved(reserved, meter, marks, i)
+
+    reserved[i] = max(reserved[i + 1] - reserved[i], 0)
   }
 
-  reserved
+  (saved, reserved)
 }
 
 // The parts of a unit that the rate allows in a step, beyond its least amount. It's negative if the

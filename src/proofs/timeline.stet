@@ -16,6 +16,12 @@ spec fn are_reserved(reserved: [i128], meter: Meter, marks: [Mark], first: Int) 
     and every i in first..marks.size { reserved[i] == head_start(meter, marks, i) }
 }
 
+spec fn are_slacks(slacks: [i128], meter: Meter, marks: [Mark], count: Int) -> Bool {
+  slacks.size == marks.size
+    and 0 <= count < marks.size
+    and every i in 0..count { slacks[i] == spare_parts(meter, marks[i], marks[i + 1]) }
+}
+
 spec fn are_in_order(meter: Meter, marks: [Mark]) -> Bool {
   (every mark in marks { mark.suits(meter) }) and every j in 0..marks.size {
     every i in 0..=j { marks[i].at <= marks[j].at }
