@@ -35,7 +35,7 @@ fn Tenure.is_same_as(self, other: Tenure) -> Bool {
 
 // Replacements are recorded oldest first, so the track that was made first takes this meter for the
 // counter's latest, and that has to have been true once. What it missed can't be in its period.
-fn Tenure.may_predate(self, other: Tenure) -> Bool {
+inline fn Tenure.may_predate(self, other: Tenure) -> Bool {
   @taken_out is none
     and not @counts_through(other.put_in)
     and not @counts_through(other.taken_out)

@@ -30,7 +30,9 @@ pub fn Usage.extend(edit self, later: Usage) fails Mismatch | Unexplained | TooL
 
   claim if succeeds { @is_join_of(earlier, later) } else { identical(self, earlier) }
 
-  for track in later.tracks {
+  for i, track in later.tracks {
+    invariant every done in later.tracks.items()[..i] { @places.has(done.counter) }
+
     if not @places.has(track.counter) { fail Mismatch { counter: track.counter, reason: :missing } }
   }
 
@@ -44,6 +46,7 @@ pub fn Usage.extend(edit self, later: Usage) fails Mismatch | Unexplained | TooL
     plans.push(track.plan_join(next))
   }
 
+  prove @can_join(later)
   proof add_plans(plans, @tracks.items(), later)
   var total = nothing
   for i, plan in plans {
