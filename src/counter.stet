@@ -3,7 +3,7 @@
 part laws/counter, proofs/counter
 
 import ./change { Change }
-import ./installation { Installation, are_in_order, as_marks, has_marks }
+import ./installation { Installation, are_in_order, as_marks }
 import ./meter { Meter }
 import ./reading { Problem, Reading, Unexplained }
 import ./step { Mark }

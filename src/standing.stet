@@ -32,12 +32,9 @@ internal fn Standing.new(meter: Meter, opening: Mark?, first: Mark) -> Standing 
   var tally = Tally(meter.max_rate)
   if opening is some(mark) {
     step = Step { meter, from: mark, to: first }
-    prove explains([], meter, [mark])
     proof stays_slowest(tally, step, [mark])
     if not tally.can_take(step) { fail Stretch(meter, first) }
     tally = Tally { ..tally.after(step, step.least()), total: 0 }
-  } else {
-    prove explains([], meter, [first])
   }
 
   Standing { slowest: tally, leaders: [tally] }
@@ -64,6 +61,7 @@ internal inline fn Standing.walk(
 
   var standing = self, last = marks[0]
   for i, mark in marks[1..] {
+    // The standing is that of the trail and the marks so far, which end with `last`.
     invariant standing.is_after(trail.plus(marks[1..i + 1]))
     invariant (trail.marks + marks[1..i + 1]).last() == last
 

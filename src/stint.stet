@@ -56,7 +56,6 @@ fn standing_after(meter: Meter, opening: Mark?, marks: [Mark], closing: Mark?) -
 
   spec trail = Trail.of(meter, opening, [marks[0]])
   proof stays_unexplained(meter, trail.marks, marks[1..] + listed(closing))
-  prove trail.plus(marks[1..]) == Trail.of(meter, opening, marks)
   Standing(meter, opening, marks[0]).walk(meter, marks, closing, proof_only(trail)) catch stretch {
     fail stretch.conflict(opening)
   }

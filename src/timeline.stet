@@ -64,6 +64,7 @@ fn fractions_at_each(meter: Meter, marks: [Mark]) -> (List<i128>, List<i128>) {
   largest = meter.max_rate.parts_per_unit() - 1
   var saved = List.filled(marks.size, largest), reserved = List.filled(marks.size, i128(0))
   for i in 0..marks.size - 1 {
+    // The saved fractions are done up to this mark, and the slacks up to the step before it.
     invariant are_saved(saved, meter, marks, i) and are_slacks(reserved, meter, marks, i)
     invariant reserved[marks.size - 1] == 0
 

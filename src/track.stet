@@ -219,8 +219,7 @@ internal fn Track.narrow(edit self, reading: Reading) fails Mismatch | Unexplain
   proof never_widens(stint.record(), reading, index)
   spec more = with_reading(before[serving], reading)
   if not stint.meter.can_show(reading.value) {
-    prove more.all_marks()[more.start() + index].value == reading.value
-    prove not more.is_explained()
+    proof shows_its_marks(more, index)
     fail Unexplained { counter: @counter, problem: :out_of_range(reading) }
   }
 

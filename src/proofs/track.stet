@@ -44,6 +44,15 @@ proof fn is_serving(track: Track, reading: Reading, index: Int) {
   prove every i, record in records { record.has_begun_by(reading.at) == (i <= index) }
 }
 
+// Nothing explains a value that the meter can't show.
+proof fn shows_its_marks(record: Record, index: Int) {
+  require 0 <= index < record.marks.size
+
+  claim if record.is_explained() { record.marks[index].suits(record.meter) }
+
+  prove record.all_marks()[record.start() + index] == record.marks[index]
+}
+
 proof fn bounds_stay_within(before: Stint, after: Stint) {
   require every history: [Event] {
     if after.record().allows(history) { before.record().can_use(after.record().used(history)) }

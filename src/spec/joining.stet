@@ -5,7 +5,7 @@ part proofs/joining
 
 import ../change { Change }
 import ../step { Mark }
-import ./knowledge { Knowledge, agree, changes_rise, is_in_order, lays_out, is_replaced_by }
+import ./knowledge { Knowledge, agree, is_in_order, lays_out, is_replaced_by }
 import ./record { Record }
 
 pub spec fn can_join(earlier: Knowledge, later: Knowledge) -> Bool {

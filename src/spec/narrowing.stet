@@ -7,7 +7,7 @@ import ../meter { Meter }
 import ../reading { Reading }
 import ../step { Mark }
 import ../proofs/lists { filter_is_slice }
-import ./history { Event, explains, listed, used }
+import ./history { Event, explains, used }
 import ./record { Record, marks_rise }
 
 pub spec fn can_narrow(records: [Record], reading: Reading) -> Bool {
