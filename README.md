@@ -1,7 +1,8 @@
 # rolling
-A Stet package for the readings of counters that roll over, reset or get replaced, such as odometers, byte counters and water meters. The difference between two readings is a `Usage`. It's an exact amount where only one is possible and bounds otherwise, and it lists the explanations that fit.
+This is a Stet package that works out how much was used from the readings of a counter, such as an odometer, a byte counter or a water meter. Subtracting one reading from another goes wrong once the counter has rolled over, reset or had its meter replaced. This package allows for all three. It gives an exact amount if only one fits the readings, and otherwise the least and the most that can have been used. If nothing can explain the readings, it reports them and never adjusts them.
 
-Add it to your program with `stet add DIR local/rolling`, where DIR is this folder.
+## Finding what was used
+Add the package to your program with `stet add DIR local/rolling`, where DIR is this folder. Then describe your counter, tell it of any replacements, oldest first, and give it readings.
 
 ```stet
 import local/rolling { Counter, Meter, Rate, Reading, Replacement }
@@ -32,10 +33,34 @@ fn main() {
 }
 ```
 
-demo/main.stet is a longer program, with resets, a reading that can't be explained, a bill for two meters and a landlord's share.
+A `Meter` shows 0 to `capacity - 1`, and then rolls over to 0. It counts no faster than its `max_rate`. If it `can_reset`, it may also go back to 0 at any time, and what it counted before then is still usage.
+
+A `Replacement` has the old meter's last value as its `closing`, and the new meter's first as its `opening`. Leave either out if you don't know it, and give a `meter` if the limits changed. A known restart is a replacement with `opening: 0`.
+
+`between` takes two readings and `across` takes a list, and both return a `Usage`. They fail with `Unexplained` if the readings are out of range, out of order or too fast, and `problems` lists all such faults. A usage has these calls:
+- `exact()` returns the amount if only one fits, and `bounds()` returns the least and the most. Not every amount between those need be possible.
+- `intervals()` lists what may have happened from each reading to the next, and `rollover()` says whether a rollover is `:ruled_out`, `:possible` or `:certain`.
+- `narrow(name, reading)` takes in an extra reading from within the usage, which may settle what happened.
+- `join(later)` joins on a usage of the same counters that starts with the readings that this one ends with.
+- `add(other)` adds a usage of other counters, which are told apart by name alone. You can start a sum with `Usage.zero()`, and join or narrow it like any other usage.
+
+Usages that don't go together fail with `Mismatch`, and a total that outgrows an `i128` fails with `TooLarge`. `replace` fails with `BadReplacement`. Every failure prints as a message. demo/main.stet is a longer example, and src/README.md is the place to start if you want to change the package.
+
+### What to watch for
+**A reading at the very moment of a replacement is of the new meter.** So give the old meter's last value as the closing, and not as a reading. Otherwise the new meter seems to fall from that value to its next one, which can make a false rollover that's called certain.
+
+**The rate rounds up.** A meter may be about to tick when it's read, so at 1 an hour it can go up by 1 within a second, but not twice in that hour. The limit holds between any two moments, so a join can be narrower than the sum of its parts, or be refused as too fast. It makes no difference whether you write 60 an hour or 1 a minute.
+
+**A replacement outside a usage is evidence too.** It adds nothing, but the meter had to get from its opening to the first reading, and from the last reading to its closing. That can narrow the bounds, or rule a reading out.
+
+**Make a usage again after you change its counter's past.** A usage keeps the replacements that were known when it was made, which are those between its readings and the nearest on each side. `join` refuses two usages that contradict each other about those, as `:different_meters`. A usage that only missed a later replacement still joins, unless it counts straight through it or gives the meter other limits. But two mistakes can't be caught:
+- A replacement that you withdrew can look like one that wasn't recorded yet, and then the join keeps it.
+- `narrow` can't know of a replacement that was recorded after the usage was made, so it may give a wrong amount as exact.
+
+So when you correct or withdraw a replacement, make each usage that knew of it, or now would, again from its readings. When you record one, do the same for each usage that ends at or after it.
 
 ## Keeping a usage up to date
-`join` makes a new usage, so it copies one that's stored in a table, a list or a field. `extend` joins onto it where it is. It has the same answers and refusals, and a refusal leaves the usage just as it was, for all its counters.
+`join` makes a new usage, so it copies one that's stored in a table, a list or a field. `extend` makes the same join in place, and a refusal leaves the usage just as it was.
 
 ```stet
 import local/rolling { Counter, Meter, Rate, Reading }
@@ -57,8 +82,8 @@ fn main() {
 }
 ```
 
-## A monthly bill
-Meters are seldom read at midnight on the first. `during` says what was used between any two moments, and `split` does that for a list of them.
+## Making a monthly bill
+Meters are seldom read at midnight on the first. `during(start, end)` says what was used between any two moments, and `split` does that from each moment of a list to the next. Nothing is projected, so they fail with `BadPeriod` unless the moments are in order and within `usage.coverage()`, which is the time that all its counters' readings cover.
 
 ```stet
 import local/rolling { Counter, Meter, Rate, Reading }
@@ -84,16 +109,14 @@ fn main() {
 }
 ```
 
-**The bounds** are the least and the most that can have been counted in the period, given all that the usage knows, inside the period or outside it. A unit belongs to the period if a reading at its end would have counted it, and one at its start wouldn't.
+Each answer is a `Period`, which has an `Amount` in `total` and one for each counter in `counters`, in the order they were added. An amount's `bounds` are the least and the most that can have been counted then, given all the readings. Its `estimate` is the one number that a bill needs. It assumes that the meter counted the least that fits from each reading to the next, and at as steady a pace as its rate allows. So a rollover that's only possible adds nothing, and nor does the time between a reading and an unknown opening or closing.
 
-**The estimate assumes** two things about the time from each reading, opening or closing to the next:
-- The meter counted the least that fits. So a rollover or a reset that's only possible adds nothing, and nor does the time between a reading and an unknown opening or closing.
-- It counted at a steady pace, rounded down to whole units. Where that would leave more than the rate allows before a later reading or closing, units are moved earlier, by just enough.
+**A busy counter that can reset is underbilled.** Each rollover that a reset also fits is estimated as a reset, since that counts less. If the kiln's meter reads 990 and then 40 an hour later, it used exactly 50. If that meter can reset, the hour is "40 to 100, estimate 40".
 
-That makes a running total, and an estimate is the total at the period's end less that at its start. So the estimates for the parts of a period add up to the one for the whole, though their bounds needn't. This holds within one usage. A new reading can change the estimate for a month that you've already billed, so to correct for that, bill the estimate for all the time so far, less what you've billed before.
+**A new reading can change the estimate for a month that you've billed.** The estimates for the parts of a period add up to the whole's, though their bounds needn't, but that only holds within one usage. So bill the estimate for all the time so far, less what you've billed before.
 
-## A landlord's share
-A building's main meter also counts what goes through its tenants' submeters. `remainder` takes them off, which leaves the stairs and the boiler.
+## Finding a landlord's share
+A building's main meter also counts what goes through its tenants' submeters. `remainder` takes them off, which leaves the stairs and the boiler. Don't bill `period.total` here, since it has the tenants' units twice.
 
 ```stet
 import local/rolling { Counter, Meter, Rate, Reading }
@@ -115,86 +138,50 @@ fn main() {
 }
 ```
 
-Its bounds run from the main meter's least less the submeters' most, to the main meter's most less the submeters' least. Its estimate is the main meter's less the submeters', so the building's bill is shared out in full. Don't bill `period.total` here, since it has the tenants' units twice.
+A remainder's estimate is the main meter's less the submeters', so the building's bill is shared out in full. Its least is the main meter's least less the submeters' most, or 0 if that's negative, and its most is the main meter's most less the submeters' least. It goes by that period's amounts alone, and never takes a submeter as evidence that the main meter rolled over, so its bounds may be wider than the readings allow.
 
-**It goes by that period's amounts alone.** It doesn't look at the readings again or at other periods, and a submeter is never taken as evidence that its main meter rolled over. So its bounds may be wider than the readings allow.
+**The landlord's estimate takes up whatever a tenant's unknown closing hides.** The tenant's old meter is estimated to have counted nothing after its last reading, but the main meter counted it all.
 
-**It's never negative.** A least that would be below 0 is 0, and two cases are refused:
-- `:submeters_exceed(main)`: the submeters' least is more than the main meter's most. A reading may be wrong, or one of them may not be behind that meter. But it can also happen when little is used, since a submeter may tick before its main meter does.
-- `:estimates_exceed(main, bounds)`: the submeters may fit, and would leave an amount within those bounds, but their estimate is more than the main meter's. No share of 0 or more would add up. This can come from a rollover that's only possible, from meters that were read at different times, or from rounding, where the landlord's share of the period is less than one unit for each submeter. Extra readings or a longer period may settle it.
+`remainder` fails with `BadRemainder` if a name is missing or given twice, and then in these two cases, which both name the main meter:
+- It's `:submeters_exceed` if the submeters' least is more than the main meter's most. A reading may be wrong, or a submeter may not be behind that meter. But honest readings can get this too when little is used, since a submeter may tick before its main meter does.
+- Otherwise it's `:estimates_exceed`, with the remainder's bounds, if the submeters' estimate is more than the main meter's. No tenant's estimate gives way. This can come from a rollover that's only possible, from meters that were read at different times, or from rounding when the landlord's share is under one unit for each submeter. Extra readings or a longer period may settle it.
 
-## Calls
-| Call | What it does |
-|-|-|
-| `Counter(name, meter)` | Describes a counter. A meter shows 0 to `capacity - 1`, and a capacity of `1 << 64` is fine. If it `can_reset`, it may go back to 0 at any time. |
-| `counter.replace(replacement)` | Records a replacement, oldest first. Leave out `closing` or `opening` if it isn't known, and give `meter` if the limits changed. A known restart is a replacement with `opening: 0`. |
-| `counter.between(earlier, later)`, `counter.across(readings)` | The usage from the first reading to the last. |
-| `counter.problems(readings)` | Lists what can't be explained, without stopping at the first. |
-| `usage.exact()`, `usage.bounds()` | The amount if only one fits, and the least and most that do. Amounts are `i128`. |
-| `usage.intervals()` | The explanations from each reading to the next: `:counted_up`, `:rolled_over(most_times)`, `:reset` or `:replaced`, each with its own bounds. |
-| `usage.rollover()`, `interval.rollover()` | `:ruled_out`, `:possible` or `:certain`. |
-| `usage.join(later)` | Joins usages of the same counters, if `later` starts with the readings that `usage` ends with. |
-| `usage.extend(later)` | The same join, made in place. A refusal changes nothing. |
-| `usage.add(other)`, `Usage.zero()` | Adds usages of different counters. Sums can be joined and narrowed too. |
-| `usage.narrow(name, reading)` | Takes in an extra reading from within the period. |
-| `usage.coverage()` | The `Span` from the first to the last moment that all its counters cover. It's none if there are no counters, or they share no moment. |
-| `usage.during(start, end)` | The `Period` from one moment to another. Nothing is projected, so every counter's readings have to cover it. |
-| `usage.split(moments)` | The `Period` from each moment to the next. |
-| `period.total`, `period.counters` | An `Amount` for all the counters, and a Map with one for each, in the order they were added. An amount has `bounds`, `exact()` and `estimate`. |
-| `period.remainder(main, submeters)` | The `Amount` that the counter named `main` counted beyond those named in the list. |
+## Speed
+A year of readings at one a minute takes about 0.1 s. Joining them one at a time takes 0.3 s, by `join` in a variable or by `extend` anywhere, even if you catch refusals. Splitting that year into hours takes 0.1 s, and into minutes 0.4 s. Totaling 100,000 counters takes 0.1 s, with the sum on either side of `add`, and taking them all off a main meter takes 0.01 s.
 
-A call fails with `Unexplained` for readings that are out of range, out of order or too fast, and with `Mismatch` for usages that don't go together. `replace` fails with `BadReplacement`, and a total that outgrows an `i128` with `TooLarge`. `during` and `split` fail with `BadPeriod`, which is `:too_few_moments`, `:out_of_order(first, second)` or `:not_covered(counter, span)`. `remainder` fails with `BadRemainder`. That's `:missing(name)` or `:given_twice(name)` for the first bad name, starting with the main meter, or else one of the two refusals above. Each prints as a message.
+`intervals`, `rollover`, `during` and `split` each go through all the readings again, so ask for many periods with one `split`. These take quadratic time:
+- Overlapping periods, such as the last 24 hours at every hour, need a `during` each, which is slow for many of them.
+- Joining newest first goes through the later usage's readings each time, so 10,000 such joins take 2 s.
+- Joining, adding or narrowing copies the usage if your loop still needs the old one, as it does if that's stored or if it catches a failure and goes on. `stet check` warns of this. To join, use `extend`.
+- A join that brings news of a replacement from before the usage's start goes through its readings again, even if it's refused, so many such joins are slow.
+- `narrow` goes through its meter's readings, so use `across` to take in many of them.
+- Readings that are each timed to barely allow a reset are slow. 10,000 of them take 3 s, and so does a period that holds them all.
 
-**The rate rounds up.** A meter may be about to tick when it's read, so at 1 an hour it can go up by 1 within a second, but not twice in that hour. The limit holds between any two readings of a meter. So a join can be narrower than the sum of its parts, or be reported as too fast. It makes no difference how a rate is written, so a usage at 60 an hour joins one at 1 a minute.
+## What's proved and what's only tested
+An amount *fits* if a meter could have counted it, given its limits and all that the usage knows. The following are proved for any number of readings, replacements and counters.
+- **Readings** are accepted just when there's at least one, they're in order and something explains them. The usage keeps each as it was given.
+- **A replacement** is recorded as given, unless it isn't the latest or has a value out of range. Two meters are kept as equal just if their limits are.
+- **The bounds** of a usage or a period include every amount that fits, and each bound is such an amount.
+- **The explanations** include whatever really happened. If a rollover is called certain, there was one. If it's ruled out, there was none in any interval without a reset.
+- **A sum** keeps every counter and adds their bounds. It's refused just when a counter is on both sides or the total is too large.
+- **A join** is accepted just when the usages have the same counters, meet end to end, agree on the meter and the replacements, and can be explained together, unless the total is too large. It counts nothing twice, and keeps every reading and replacement, except a replacement that's no longer the nearest before it. A refused `extend` changes nothing.
+- **An extra reading** is accepted just when it's within its counter's readings and can be explained with them. It never widens the bounds of a usage, a period or a remainder, though it can get a remainder refused.
+- **Joining and narrowing agree with `across`,** if one `Counter` made the usages and no replacement was recorded in between.
+- **A period** is given just when there are two or more moments, they're in order and every counter covers them. `during` and `split` give the same answer.
+- **An estimate** for a counter or a total is an amount that fits. Wherever a period is cut, the parts' estimates add up to the whole's.
+- **A remainder** is given or refused just as described above, and never panics. Its bounds include what was really left, if each counter's use was within its own bounds and the submeters used no more than the main meter.
+- **Remainders' estimates add up** wherever a period is cut, if both parts have one. But a part can be refused though the whole isn't, and then the other part's estimate is more than the whole's.
 
-**A replacement outside the period is evidence too.** It adds nothing to a usage, but the meter had to get from its opening to the first reading, and from the last reading to its closing. That can narrow the bounds, or rule a reading out.
-
-**Make a usage again after you change its counter's past.** A usage keeps what was known when it was made: the replacements in its period and the nearest on each side, each with its time, closing, opening and both meters' limits. `join` refuses two usages as `:different_meters` if that can't have come from one counter whose replacements were recorded oldest first and never changed. So it notices a correction that they differ on, including an unknown value that was filled in. A usage that was only made before a replacement was recorded still joins, unless it counts straight through that replacement or gives the shared meter other limits. There are two limits:
-- **A withdrawn replacement can look like one that wasn't recorded yet.** If the old usage has it, and the new one knows of none after it, the join keeps it.
-- **`narrow` can't know of a replacement that was recorded after the usage was made.** It takes the extra reading to be of the old meter, and may give a wrong amount as exact.
-
-So when you correct or withdraw a replacement, make each usage again that knew of it or now would, from its readings and the up-to-date counter. When you record one, do the same for each usage that ends at or after it.
-
-**Speed.** A year of readings at one a minute takes about 0.1 s, or 0.3 s if they're joined one at a time, by `join` in a variable or by `extend` anywhere. Totaling 100,000 counters takes 0.1 s, with the sum so far on either side of `add`. Splitting the year into hours takes 0.1 s, and into minutes 0.4 s. `intervals`, `usage.rollover()`, `during` and `split` go through all the readings again, so ask for many periods with one `split`. `remainder` only looks at the counters that it's given, and takes about 0.01 s for 100,000. These take quadratic time:
-- Joining newest first, since `join` goes through the later usage's readings. 10,000 such joins take 2 s.
-- Joining, adding or narrowing in a loop that still needs the old usage, as it does if that's stored or if it catches a failure and goes on. Each call copies the usage, which `stet check` warns of. To join, use `extend`.
-- Many joins that each bring news of a replacement from before the usage's start, even if they're refused, since each goes through its readings again.
-- Narrowing one meter many times, since `narrow` goes through that meter's readings. Use `across`.
-- Readings that are each timed to barely allow a reset. 10,000 of them take 3 s, and so does a period that holds them all.
-
-## What's proved
-An amount *fits* if a meter could have counted it, given its limits and the readings, openings and closings that the usage knows. For any number of readings, replacements and counters, it's proved that:
-- **Readings.** `between` and `across` accept readings just when there's at least one, they're in order, and something explains them for each meter that was in service. `problems` is empty in just those cases. The usage keeps each reading as given, with the meter that it's of.
-- **Replacements.** `replace` records just what it's given, with the rate in lowest terms. It refuses only a replacement that isn't the latest or has a value out of range, and then changes nothing. A usage from `between` or `across` knows the replacements in its period and the nearest on each side, in full.
-- **Rates.** A counter keeps two meters as equal just if their capacities, their rates as fractions, and whether they can reset are the same (src/meter.stet).
-- **Bounds.** However a usage was made, its bounds include every amount that fits, and each bound is such an amount. So `exact` gives an amount just when only one fits.
-- **Explanations.** A usage has an interval between each two neighboring readings or replacements, and whatever really happened there is among its explanations. If a rollover is called certain, there's one in everything that could have happened. If it's ruled out, there was none in any interval without a reset.
-- **Adding.** `add` keeps every counter of both usages, the left side's and then the right's, and sums their bounds. It fails just when a counter is on both sides or the total is too large.
-- **Joining.** `join` and `extend` accept just the usages that have the same counters, meet end to end, give the shared meter the same limits, agree on the replacements, and can be explained together, unless the total is too large. They keep every reading of both, and the shared ones once. They also keep each replacement that either knew of, in full, except one that's no longer the nearest before the period, and add none.
-- **Agreeing on the replacements.** Usages that are joined never tell of one moment's replacement in two ways. Neither lacks one that the other knows of, if it's in its period, or if it knows of a later one, unless the one that it lacks is older than its nearest before its period. If both know the counter's first meter, they agree on its limits (src/knowledge.stet).
-- **A refused `extend`** leaves the usage just as it was.
-- **Narrowing.** `narrow` accepts a reading just when it's within its counter's period and can be explained with the others. It keeps them all, leaves other counters alone, and never widens the bounds.
-- **Joining and narrowing agree with `across`.** For usages made by the same `Counter`, with no replacement recorded in between, joining end to end and narrowing within the period accept just what `across` would of all the readings, and give the same bounds (src/laws.stet).
-- **Periods.** `during` and `split` answer just when there are two or more moments, they're in order, and every counter covers them. If there's a counter, `coverage` gives just the moments that they all cover. Each period has every counter in order, and their sum. For each counter and in total, its bounds include every amount that fits, and each bound is such an amount. Both calls give the same answer, and an extra reading never widens its bounds.
-- **Estimates.** A counter's estimate, or a period's total estimate, is an amount that fits, so it's within its bounds. It's the rise in the running total of src/estimate.stet. Wherever a period is cut, the two parts' estimates add up to the whole's, which from a counter's first reading to its last is its least amount (src/period_laws.stet).
-- **Remainders.** `remainder` answers just when the period has every name, none is given twice, and the submeters' estimate is no more than the main meter's. Its bounds and estimate are then as described above, so its estimate and the submeters' add up to the main meter's. Otherwise it gives the refusal described above. The order of the submeters doesn't change a remainder, and with none it's the main meter's amount. It never panics.
-- **A remainder's bounds.** Whatever the counters used within their bounds, if the submeters used no more than the main meter, the difference is within the remainder's bounds, and `:submeters_exceed` isn't reported (src/remainder_laws.stet). An extra reading never widens those bounds, though it can lead to a refusal.
-- **Remainders add up, unless a part is refused.** Wherever a period is cut, if both parts have a remainder then so does the whole, and their estimates add up to its estimate (src/period_laws.stet). A part can be refused though the whole isn't, and then the other part's estimate is more than the whole's.
-
-**Where the proofs stop:**
+The proofs have these limits:
 - Except for `remainder`, they're about calls that don't panic, and they say whether a call fails but not what it reports.
-- They go by what a usage knows, which may be out of date, as described above.
-- They go by each rate in lowest terms. That this allows just what the given rate does is tested against the model below.
+- They go by what a usage knows, which may be out of date, and by each rate in lowest terms.
 - A remainder's bounds and estimate needn't be amounts that the readings allow.
-- They take the definitions of "fits" as right (src/history.stet, record.stet, passage.stet and billing.stet). The tests check those against a model that tries every history of a tiny meter (tests/model.tests).
+- They take the definitions in src/spec/ as right, such as those of "fits", of the estimate and of agreeing on replacements.
 
-**Checked at run time:** no `Bounds` are ever negative, and no `Amount` has an estimate outside its bounds.
+It's checked at run time that no `Bounds` are negative, and that no `Amount` has an estimate outside its bounds.
 
-**Only tested:**
-- Against that model: that no impossible explanation is listed, that intervals are in order, that no reset hides a rollover that was ruled out, and that a rollover is only called possible if neither other verdict applies.
-- Against that model too: that src/estimate.stet's running total is raised by just enough, as described above.
-- What a report names and says (tests/reports.tests), which `BadPeriod` is reported and how a period prints (tests/periods.tests), how a `BadRemainder` prints (tests/remainders.tests), which counter an interval names, and that a replacement is listed as an interval from its closing to its opening.
-- That usages agree on the replacements just if one counter could have made both and neither counts straight through one, against every counter over nine moments (tests/contradictions.tests).
-- That `extend` reports the same refusal as `join`, which repeated counter `add` names, and that `==` on usages ignores the order of their counters (tests/extending.tests and adding.tests).
-- That usages made before and after a replacement was recorded still join, if it keeps the meter's limits and is outside the older usage's period (tests/knowledge.tests).
-- That the calls other than `remainder` never panic, with meters, times and values of any size (tests/extremes.tests).
+The rest is only tested:
+- A model that tries every history of a tiny meter checks the definitions of "fits" and of the estimate, and that a rate allows the same in lowest terms. It also checks that intervals are in order, that no impossible explanation is listed, and that each verdict on a rollover is the right one (tests/model.tests).
+- A model of every counter over nine moments checks that usages agree on the replacements just if one counter could have made both, and neither counts straight through one (tests/joins/every_counter.tests).
+- Other tests check that a usage still joins after a replacement outside it is recorded, what refusals and intervals name, how answers and refusals print, and how `==` compares usages.
+- That the calls other than `remainder` never panic is tested with meters, times and values of any size (tests/extremes.tests).
